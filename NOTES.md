@@ -1,0 +1,14 @@
+# Notes
+
+## Open questions
+1. **Is a figure secret from one round to the next?** SPEC.md promises secrecy for "the totals released in a round", so each round's figures count as new unknowns. But if a shop misses a round, and nobody else in its group changes their price, the difference between the two rounds' totals is that shop's earlier figure. Stopping that would take withholding more totals, or adding noise, and the spec asks for neither.
+2. **Is an estimate a leak?** Only solving exactly is ruled out. A total of 0 shows that each of its shops reported 0, and a shop that learns the total of itself and one other shop learns the other's figure.
+3. **Should a grant ever expire?** Here it never does, even if the group was dropped before its first total. Prices change slowly, so forgetting a group would let an analyst swap it for one that has a shop fewer. The cost is that an early group blocks later ones for good.
+
+## Rules that must always hold
+1. Nobody can work out my shop's figure by adding and subtracting multiples of a round's totals, whichever shops miss the round, and even if all the analysts pool what they were sent.
+2. A group isn't granted if it would expose a shop together with the groups that were ever granted to anyone.
+3. Unsubscribing, or a restart, never erases a grant or a total that was released.
+4. Every total is the exact sum of the figures that its shops reported for that round.
+5. A group is only refused, and a total only withheld, if it really would expose a shop, or is over a quota. The figures themselves never decide it.
+6. Only my shop can report its figure, only the team can publish, and an analyst is only sent their own subscriptions' totals.
