@@ -1,0 +1,42 @@
+// totals --listen HOST:PORT --tokens FILE --data DIR
+//
+// A broker that streams price totals over groups of shops, and keeps each shop's figure secret.
+// README.md describes the protocol.
+import cli
+import net
+import system
+import tasks
+import server/listener
+import server/saved_state
+import ./roster { Roster }
+import ./state { database }
+import ./talk
+
+data Options is cli.Cli {
+  listen: net.Address,  // where clients connect
+  tokens: cli.File,     // lines of NAME ROLE TOKEN, where 1 is a shop, 2 an analyst and 3 the team
+  data: cli.File,       // the folder for the broker's data
+}
+
+fn run_listener(address: net.Address, members: Roster) {
+  has_listened = listener.serve(
+    address.host,
+    address.port,
+    talk.options,
+    port => Console.line("listening on {address.line_with_port(port)}"),
+    connection => talk.handle_connection(edit connection, members),
+    talk.send_goodbye,
+  )
+  if not has_listened { tasks.quit(1) }
+}
+
+// The exit code is 2 for a bad option, 3 if the data is in use, 4 if it's damaged, and 1 for any
+// other failure.
+fn main() {
+  system.private_file_modes()  // so that this machine's other users can't read the shops' figures
+  options = cli.read<Options>("totals")
+  members = roster.load(options.tokens.path())
+  with saved_state.Store = database.open_in(options.data.path()) {
+    database.upkeep().run(() => run_listener(options.listen, members))
+  }
+}

@@ -1,0 +1,45 @@
+// Who may sign in, and as what.
+import net
+import server/auth_throttle
+import server/config
+import ./values { Name }
+
+// `number` stands for the role in the file of tokens.
+pub table Role | number: Int {
+  shop         | 1
+  analyst      | 2
+  team         | 3
+}
+
+pub type Caller { pub readonly name: Name, pub readonly role: Role }
+pub type Roster { tokens: config.Tokens, roles: Map<Text, Role> }
+
+pub fn load(file: Path) -> Roster {
+  tokens = config.tokens_from_file(file)
+  var roles = Map<Text, Role>()
+  for role in Role.all {
+    for name in tokens.names_with(role.number) {
+      // A token only gives its owner's name, so a second role would apply to all their tokens.
+      if roles.has(name) { fail config.exit_error(2, "{name} has more than one role") }
+      roles[name] = role
+    }
+  }
+
+  for name in tokens.names() {
+    if Name.of(name) is none { fail config.exit_error(2, "{name} isn't a valid name") }
+    if not roles.has(name) { fail config.exit_error(2, "{name} needs the role 1, 2 or 3") }
+  }
+
+  Roster { tokens, roles }
+}
+
+pub fn Roster.sign_in(self, socket: net.Conn, token: Str) -> auth_throttle.Outcome<Caller> {
+  match auth_throttle.verify_token_text(socket, token, @tokens) {
+    :valid(name) => :valid(Caller {
+      name: Name.of(name) else panic("load checked every name"),
+      role: @roles.get(name) else panic("load gave every name a role"),
+    })
+    :invalid => :invalid
+    :try_later => :try_later
+  }
+}

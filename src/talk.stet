@@ -1,0 +1,70 @@
+// Handles one connection. A write gets its reply only once it's on disk.
+import error
+import net
+import server/listener
+import server/rules
+import ./protocol { Request }
+import ./refusal { Refusal }
+import ./roster { Caller, Roster }
+import ./state { database }
+
+const max_line_size = 256
+
+pub const options: listener.Options = listener.Options {
+  request_read_timeout: 30s,
+  shutdown_timeout: 4s,
+}
+
+pub fn handle_connection(edit connection: listener.Connection, roster: Roster) {
+  connection.mark_idle()
+  login = connection.read_line(max_line_size)
+  token = protocol.parse_login(login) else return connection.send("ERR bad-request\n")
+  match roster.sign_in(connection.socket, token) {
+    :valid(caller) => {
+      connection.send("OK {caller.role.name} {caller.name}\n")
+      serve(edit connection, caller)
+    }
+    :invalid => connection.send("ERR bad-token\n")
+    :try_later => connection.send("ERR try-later\n")
+  }
+}
+
+fn serve(edit connection: listener.Connection, caller: Caller) {
+  loop {
+    connection.mark_idle()  // A shutdown doesn't wait for a connection that is between requests.
+    line = connection.read_line(max_line_size)
+
+    // The client may be speaking another protocol, so its later lines mustn't run as requests.
+    request = protocol.parse(line) else return connection.send("ERR bad-request\n")
+    reply = respond(caller, request) catch e {
+      match e {
+        Refusal(refusal) => refusal.reply()
+        error.Error(failure) => {
+          Log.line("can't finish a request: {failure}")
+          return connection.send("ERR down\n")
+        }
+      }
+    }
+
+    connection.send("{reply}\n")
+  }
+}
+
+fn respond(caller: Caller, request: Request) -> Text {
+  if not protocol.may_send(caller.role, request) { fail Refusal.forbidden }
+  match request {
+    :round => "OK {database.state().round} open"
+    :report(round, cents) => {
+      database.change(rules.no_caller(), (state, _) => state.report(caller.name, round, cents))
+      "OK"
+    }
+  }
+}
+
+pub fn send_goodbye(socket: net.Conn, reason: listener.EndReason) {
+  match reason {
+    :full => _ = Net.write(socket, "ERR try-later\n")
+    :too_long => _ = Net.write(socket, "ERR too-long\n")
+    :draining | :idle | :stopped(_) | :closed | :aborted => {}
+  }
+}

@@ -1,0 +1,13 @@
+// Names, prices and round numbers. Each one's range is part of its type, so it's checked once,
+// where it's read from a request or from the disk.
+
+pub const max_name_size = 32
+pub const max_cents = 1_000_000_000_000
+
+pub type Cents = Int where 0 <= it <= max_cents
+pub type Round = Int where it >= 1
+pub type Name = Text where is_name(it)
+
+fn is_name(text: Str) -> Bool {
+  1 <= text.size <= max_name_size and text.bytes.all(c => c is 'a'..='z' | '0'..='9' | '-' | '_')
+}
