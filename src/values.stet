@@ -11,3 +11,7 @@ pub type Name = Text where is_name(it)
 fn is_name(text: Str) -> Bool {
   1 <= text.size <= max_name_size and text.bytes.all(c => c is 'a'..='z' | '0'..='9' | '-' | '_')
 }
+
+// Shops are numbered from 0.
+pub type Shop = Size
+pub type Group = List<Shop>

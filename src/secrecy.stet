@@ -1,0 +1,197 @@
+// What it means for totals to expose a shop, and the evidence that settles it either way.
+//
+// Finding that evidence takes elimination, but checking it only takes sums. So these checks are
+// small enough to prove, and nothing has to trust the elimination.
+import big { Integer }
+import ./values { Group, Shop }
+
+// Whole numbers of any size, such as a figure for each shop. Any beyond the list's end are 0.
+pub spec data Numbers { values: List<Int> }
+
+pub spec fn Numbers.at(self, index: Int) -> Int { @values.get(index) else 0 }
+
+pub spec fn total(group: [Shop], figures: Numbers) -> Int { group.sum(shop => figures.at(shop)) }
+
+// What you get by multiplying each group's total by its multiple, and adding them up.
+pub spec fn combination(groups: [Group], multiples: Numbers, figures: Numbers) -> Int {
+  range_list(0, groups.size).sum(i => multiples.at(i) * total(groups[i], figures))
+}
+
+// A way to combine totals, and divide the answer. That covers fractional multiples too.
+pub spec data Recipe { multiples: Numbers, divisor: Int }
+
+// The recipe gives the shop's figure, whatever the figures are.
+pub spec fn solves_for(shop: Int, groups: [Group], recipe: Recipe) -> Bool {
+  recipe.divisor != 0 and every figures: Numbers {
+    combination(groups, recipe.multiples, figures) == recipe.divisor * figures.at(shop)
+  }
+}
+
+pub spec fn is_exposed(shop: Int, groups: [Group]) -> Bool {
+  any recipe: Recipe { solves_for(shop, groups, recipe) }
+}
+
+pub spec fn keeps_secrets(groups: [Group], shop_count: Int) -> Bool {
+  every shop in 0..shop_count { not is_exposed(shop, groups) }
+}
+
+spec fn numbers(integers: [Integer]) -> Numbers {
+  claim result.values.size == integers.size
+  claim every i in 0..integers.size { result.at(i) == integers[i].value() }
+
+  Numbers { values: integers.map(integer => integer.value()) }
+}
+
+// ## Evidence that no shop is exposed
+
+// Checks that adding `shifts` to the figures would change every shop's, and no group's total.
+// Someone who only sees the totals then can't tell the true figures from the shifted ones.
+pub fn shifts_hide_every_shop(groups: [Group], shifts: [Integer]) -> Bool {
+  claim if result { keeps_secrets(groups, shifts.size) }
+
+  if shifts.any(shift => shift.is_zero()) { return false }
+  for done, group in groups {
+    invariant every i in 0..done { total(groups[i], numbers(shifts)) == 0 }
+
+    if not sum_over(group, shifts).is_zero() { return false }
+  }
+
+  proof unseen_shifts_keep_secrets(groups, numbers(shifts), shifts.size)
+  true
+}
+
+fn sum_over(group: [Shop], shifts: [Integer]) -> Integer {
+  claim result.value() == total(group, numbers(shifts))
+
+  var sum = Integer.from_int(0)
+  for done, shop in group {
+    invariant sum.value() == total(group[..done], numbers(shifts))
+
+    sum = sum.add(shifts[shop])
+  }
+
+  sum
+}
+
+// Every combination of the shifts' totals is 0, so it can't be a multiple of any shop's shift.
+proof fn unseen_shifts_keep_secrets(groups: [Group], shifts: Numbers, shop_count: Int) {
+  require every group in groups { total(group, shifts) == 0 }
+  require every shop in 0..shop_count { shifts.at(shop) != 0 }
+  claim keeps_secrets(groups, shop_count)
+
+  prove every recipe: Recipe { combination(groups, recipe.multiples, shifts) == 0 } by {
+    sum_bounds(
+      range_list(0, groups.size),
+      i => recipe.multiples.at(i) * total(groups[i], shifts),
+      0,
+      0,
+    )
+  }
+}
+
+// ## Evidence that a shop is exposed
+
+// Checks that combining the totals with these multiples cancels every figure but this shop's.
+pub fn multiples_isolate(
+  shop: Shop,
+  groups: [Group],
+  multiples: [Integer],
+  shop_count: Size,
+) -> Bool {
+  claim if result { is_exposed(shop, groups) }
+
+  weights = weights_of(groups, multiples, shop_count)
+  if weights[shop].is_zero() { return false }
+  for other, weight in weights {
+    invariant every i in 0..other { i == shop or numbers(weights).at(i) == 0 }
+
+    if other != shop and not weight.is_zero() { return false }
+  }
+
+  proof lone_weight_exposes(shop, groups, numbers(multiples), numbers(weights))
+  true
+}
+
+// Returns how many times each shop's figure is counted when the totals are combined.
+pub fn weights_of(groups: [Group], multiples: [Integer], shop_count: Size) -> List<Integer> {
+  claim result.size == shop_count
+  claim every figures: Numbers {
+    weighted(numbers(result), figures) == combination(groups, numbers(multiples), figures)
+  }
+
+  var weights = List.filled(shop_count, Integer.from_int(0))
+  for done, group in groups {
+    invariant weights.size == shop_count
+    invariant every figures: Numbers {
+      weighted(numbers(weights), figures)
+        == combination(groups[..done], numbers(multiples), figures)
+    }
+
+    if not multiples[done].is_zero() { add_weight(edit weights, group, multiples[done]) }
+  }
+
+  weights
+}
+
+fn add_weight(edit weights: List<Integer>, group: [Shop], weight: Integer) {
+  claim weights.size == old weights.size
+  claim every figures: Numbers {
+    weighted(numbers(weights), figures)
+      == weighted(numbers(old weights), figures) + weight.value() * total(group, figures)
+  }
+
+  for done, shop in group {
+    invariant weights.size == old weights.size
+    invariant every figures: Numbers {
+      weighted(numbers(weights), figures)
+        == weighted(numbers(old weights), figures) + weight.value() * total(group[..done], figures)
+    }
+
+    spec before = numbers(weights)
+    weights[shop] = weights[shop].add(weight)
+    proof one_weight_changes(before, numbers(weights), shop, weight.value())
+  }
+}
+
+spec fn weighted(weights: Numbers, figures: Numbers) -> Int {
+  range_list(0, weights.values.size).sum(shop => weights.at(shop) * figures.at(shop))
+}
+
+proof fn one_weight_changes(before: Numbers, after: Numbers, shop: Int, added: Int) {
+  require 0 <= shop < before.values.size, after.values.size == before.values.size
+  require after.at(shop) == before.at(shop) + added
+  require every i in 0..before.values.size { i == shop or after.at(i) == before.at(i) }
+  claim every figures: Numbers {
+    weighted(after, figures) == weighted(before, figures) + added * figures.at(shop)
+  } by {
+    sum_differs_at(
+      range_list(0, before.values.size),
+      shop,
+      i => after.at(i) * figures.at(i),
+      i => before.at(i) * figures.at(i),
+    )
+  }
+}
+
+proof fn lone_weight_exposes(shop: Int, groups: [Group], multiples: Numbers, weights: Numbers) {
+  require 0 <= shop < weights.values.size, weights.at(shop) != 0
+  require every i in 0..weights.values.size { i == shop or weights.at(i) == 0 }
+  require every figures: Numbers {
+    weighted(weights, figures) == combination(groups, multiples, figures)
+  }
+
+  claim is_exposed(shop, groups)
+
+  prove every figures: Numbers {
+    weighted(weights, figures) == weights.at(shop) * figures.at(shop)
+  } by {
+    sum_differs_at(
+      range_list(0, weights.values.size),
+      shop,
+      i => weights.at(i) * figures.at(i),
+      _ => 0,
+    )
+  }
+
+  prove solves_for(shop, groups, Recipe { multiples, divisor: weights.at(shop) })
+}
