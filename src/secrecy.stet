@@ -89,6 +89,12 @@ proof fn unseen_shifts_keep_secrets(groups: [Group], shifts: Numbers, shop_count
   }
 }
 
+pub proof fn no_groups_keep_secrets(shop_count: Size) {
+  claim keeps_secrets([], shop_count)
+
+  unseen_shifts_keep_secrets([], Numbers { values: range_list(1, shop_count + 1) }, shop_count)
+}
+
 // ## Evidence that a shop is exposed
 
 // Checks that combining the totals with these multiples cancels every figure but this shop's.

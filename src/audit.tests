@@ -1,0 +1,72 @@
+import ./model
+
+// Admits every group but the last, and returns the verdict on that one.
+fn verdict_on_last(shop_count: Size, groups: [Group]) -> Verdict {
+  var audit = Audit(shop_count)
+  for group in groups[..groups.size - 1] { expect audit.admit(group) == :admitted }
+  audit.admit(groups[groups.size - 1])
+}
+
+test "a group of one, and a group that differs from another by one, expose that shop" {
+  expect verdict_on_last(3, [[1]]) == :exposes(1)
+  expect verdict_on_last(3, [[0, 1], [0, 1, 2]]) == :exposes(2)
+  expect verdict_on_last(3, [[0, 1, 2], [1, 2]]) == :exposes(0)
+}
+
+test "a group can expose a shop that isn't in it, by way of several others" {
+  expect verdict_on_last(5, [[0, 1, 2, 3, 4], [0, 1], [2, 3]]) == :exposes(4)
+}
+
+test "a combination may need halves, or any other fraction" {
+  expect verdict_on_last(3, [[0, 1], [1, 2], [0, 2]]) == :exposes(0)
+  expect verdict_on_last(4, [[0, 1, 2], [0, 3], [1, 3], [2, 3]]) == :exposes(0)
+}
+
+test "a group that adds nothing to what's known is admitted" {
+  expect verdict_on_last(2, [[0, 1], [0, 1]]) == :admitted
+  expect verdict_on_last(2, [[0, 1], []]) == :admitted
+  expect verdict_on_last(4, [[0, 1], [2, 3], [0, 2], [1, 3], [0, 1, 2, 3]]) == :admitted
+}
+
+fn compare_with_model(shop_count: Size, groups: [Group]) {
+  var audit = Audit(shop_count), admitted = List<Group>()
+  for group in groups {
+    var proposed = copy admitted
+    proposed.push(group)
+    match model.exposed_shops(proposed, shop_count).first() {
+      some(shop) => expect audit.admit(group) == :exposes(shop)
+      none => {
+        expect audit.admit(group) == :admitted
+        admitted = proposed
+      }
+    }
+
+    expect audit.groups == admitted
+  }
+}
+
+test "agrees with the model on every four groups of four shops" {
+  for bits in 0..(1 << 16) {
+    compare_with_model(4, [0, 4, 8, 12].map(at => model.shops_in((bits >> at) & 15)))
+  }
+}
+
+test "agrees with the model on groups of eight shops" (groups: List<u8>) {
+  compare_with_model(8, groups.map(bits => model.shops_in(bits)))
+}
+
+test "stays exact when its numbers outgrow 128 bits" {
+  // With random groups, nothing is exposed until there are as many groups as shops.
+  var rng = random.new(7), audit = Audit(100)
+  for count in 1..=100 {
+    var group = List<Shop>()
+    for shop in 0..100 {
+      if rng.below(2) == 0 { group.push(shop) }
+    }
+
+    expect audit.admit(group) == if count < 100 { :admitted } else { :exposes(0) }
+  }
+
+  shifts = audit.elimination.draw_shifts(audit.groups, 100, edit rng)
+  expect shifts.all(shift => shift.magnitude.bit_length() > 128)
+}
