@@ -4,18 +4,35 @@
 // README.md describes the protocol.
 import cli
 import net
+import semaphore
 import system
 import tasks
+import server/config
 import server/listener
+import server/rules
 import server/saved_state
 import ./roster { Roster }
-import ./state { database }
+import ./state { database, TooManyShops }
+import ./subscribing
 import ./talk
+import ./values { max_shops }
 
 data Options is cli.Cli {
   listen: net.Address,  // where clients connect
   tokens: cli.File,     // lines of NAME ROLE TOKEN, where 1 is a shop, 2 an analyst and 3 the team
   data: cli.File,       // the folder for the broker's data
+}
+
+fn run_broker(address: net.Address, members: Roster) {
+  shops = members.shops()
+  database.change(rules.no_caller(), (state, _) => state.enroll(shops)) catch TooManyShops(_) {
+    fail config.exit_error(2, "there's only room for {max_shops} shops, including former ones")
+  }
+
+  cache = subscribing.new_cache(database.state().shop_count())
+  with subscribing.Turn = semaphore.Semaphore.new(1), subscribing.Cache = cache {
+    run_listener(address, members)
+  }
 }
 
 fn run_listener(address: net.Address, members: Roster) {
@@ -37,6 +54,6 @@ fn main() {
   options = cli.read<Options>("totals")
   members = roster.load(options.tokens.path())
   with saved_state.Store = database.open_in(options.data.path()) {
-    database.upkeep().run(() => run_listener(options.listen, members))
+    database.upkeep().run(() => run_broker(options.listen, members))
   }
 }

@@ -1,5 +1,6 @@
 // These tests run the real main on a simulated network, disk and clock.
-import server/scenarios { checkpoint, send_sigterm, start, write_bytes }
+import tasks
+import server/scenarios { checkpoint, power_loss, send_sigterm, start, write_bytes }
 
 with scenarios
 
@@ -28,6 +29,14 @@ fn log_in(names: Str) {
   for name in names.words() {
     expect send(name, "LOGIN {token_of(name)}").starts_with("OK ")
   }
+}
+
+// Cuts the power and starts the broker again. These members then open new connections.
+fn restart(names: Str) {
+  power_loss()
+  for name in names.words() { scenarios.close(name) }
+  start([])
+  log_in(names)
 }
 
 // ## Signing in
@@ -82,6 +91,78 @@ test "a figure has to be a whole number of cents within the limit" {
     expect send("a", "REPORT 1 {cents}") == "ERR bad-request"
   })
 }
+
+// ## Subscribing
+
+test "a group is checked against every analyst's groups" {
+  with_broker(() => {
+    log_in("ann bob")
+    expect send("ann", "SUBSCRIBE alone c") == "ERR exposes c"
+    expect send("ann", "SUBSCRIBE north a b c") == "OK 1"
+    expect send("bob", "SUBSCRIBE small a b") == "ERR exposes c"
+    expect send("bob", "SUBSCRIBE same c b a") == "OK 1"
+    expect send("bob", "SUBSCRIBE south d e") == "OK 1"
+    expect send("ann", "SUBSCRIBE all a b c d e f") == "ERR exposes f"
+    expect send("ann", "LIST") == "OK north"
+    expect send("bob", "LIST") == "OK same south"
+  })
+}
+
+test "a grant still counts after unsubscribing, and after a power failure" {
+  with_broker(() => {
+    log_in("ann")
+    expect send("ann", "SUBSCRIBE north a b c") == "OK 1"
+    expect send("ann", "UNSUBSCRIBE north") == "OK"
+    expect send("ann", "LIST") == "OK"
+    expect send("ann", "SUBSCRIBE north a b") == "ERR exposes c"
+
+    restart("ann")
+    expect send("ann", "SUBSCRIBE north a b") == "ERR exposes c"
+    expect send("ann", "SUBSCRIBE north a b c") == "OK 1"
+  })
+}
+
+test "grants keep their meaning when shops join and leave" {
+  with_broker(() => {
+    log_in("ann")
+    expect send("ann", "SUBSCRIBE north b c d") == "OK 1"
+
+    scenarios.write_file("tokens", everyone().replace("a 1 ", "z 1 "))
+    restart("ann")
+    expect send("ann", "SUBSCRIBE small b c") == "ERR exposes d"
+    expect send("ann", "SUBSCRIBE large b c d z") == "ERR exposes z"
+  })
+}
+
+test "a subscription needs an analyst, known shops and a free name" {
+  with_broker(() => {
+    log_in("a tess ann bob")
+    for caller in ["a", "tess"] {
+      expect send(caller, "SUBSCRIBE north a b") == "ERR forbidden"
+    }
+
+    expect send("ann", "SUBSCRIBE north a bob") == "ERR unknown-shop bob"
+    expect send("ann", "SUBSCRIBE north a b a") == "ERR repeated-shop a"
+    expect send("ann", "SUBSCRIBE north a b") == "OK 1"
+    expect send("ann", "SUBSCRIBE north c d") == "ERR name-taken"
+    expect send("bob", "UNSUBSCRIBE north") == "ERR not-subscribed"
+
+    // The group that was refused for its name wasn't granted.
+    expect send("bob", "SUBSCRIBE north c d e") == "OK 1"
+    expect send("bob", "SUBSCRIBE nobody") == "ERR bad-request"
+  })
+}
+
+test "when two analysts ask at once for groups that are only safe apart, one gets theirs" {
+  with_broker(() => {
+    log_in("ann bob")
+    requests = [("ann", "SUBSCRIBE x a b"), ("bob", "SUBSCRIBE y a b c")]
+    replies = simulate(only: [], () => tasks.map(requests, ((name, line)) => send(name, line)))
+    expect replies.sorted() == ["ERR exposes c", "OK 1"]
+  })
+}
+
+// ## Stopping
 
 test "a shutdown doesn't wait for an idle client" {
   with_broker(() => {

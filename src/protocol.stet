@@ -2,12 +2,18 @@
 import ./roster { Role }
 import ./values { Cents, Name, Round }
 
-pub type Request = round | report(round: Round, cents: Cents)
+pub type Request =
+  | round
+  | report(round: Round, cents: Cents)
+  | subscribe(name: Name, shops: List<Name>)
+  | unsubscribe(name: Name)
+  | list
 
 pub table may_send(role: Role, request: Request) -> Bool {
-  _     | :round        => true
-  :shop | :report(_, _) => true
-  _     | _             => false
+  _        | :round        => true
+  :shop    | :report(_, _) => true
+  :analyst | :subscribe(_, _) or :unsubscribe(_) or :list => true
+  _        | _             => false
 }
 
 // Returns the token from a connection's first line.
@@ -17,11 +23,22 @@ pub fn parse_login(line: [u8]) -> Text? {
 }
 
 pub fn parse(line: [u8]) -> Request? {
-  match (try line.utf8()).words().list() {
+  words = (try line.utf8()).words().list()
+  match words {
     ["ROUND"] => :round
     ["REPORT", round, cents] => :report(try parse_round(round), try parse_cents(cents))
+    ["SUBSCRIBE", name, _, ..] => :subscribe(try Name.of(name), try parse_names(words[2..]))
+    ["UNSUBSCRIBE", name] => :unsubscribe(try Name.of(name))
+    ["LIST"] => :list
     else => none
   }
+}
+
+fn parse_names(words: [Str]) -> List<Name>? {
+  var names = List<Name>()
+  for word in words { names.push(try Name.of(word)) }
+
+  names
 }
 
 fn parse_round(word: Str) -> Round? { Round.of(try word.parse_digits(10)) }

@@ -1,14 +1,31 @@
 // Why a request was refused. A refused request changes nothing.
+import ./values { Name }
 
 pub type Refusal =
   | forbidden  // The caller's role may not make this request.
   | not_open   // The round hasn't opened yet.
   | closed     // The round takes no more reports.
+  | unknown_shop(Name)
+  | repeated_shop(Name)
+  | exposes(Name)  // This shop's figure could be solved for.
+  | name_taken
+  | not_subscribed
+  | too_many_subscriptions
+  | too_many_groups
+  | try_later
 
 pub fn Refusal.reply(self) -> Text {
   match self {
     :forbidden => "ERR forbidden"
     :not_open => "ERR not-open"
     :closed => "ERR closed"
+    :unknown_shop(shop) => "ERR unknown-shop {shop}"
+    :repeated_shop(shop) => "ERR repeated-shop {shop}"
+    :exposes(shop) => "ERR exposes {shop}"
+    :name_taken => "ERR name-taken"
+    :not_subscribed => "ERR not-subscribed"
+    :too_many_subscriptions => "ERR too-many-subscriptions"
+    :too_many_groups => "ERR too-many-groups"
+    :try_later => "ERR try-later"
   }
 }

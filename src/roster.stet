@@ -33,13 +33,19 @@ pub fn load(file: Path) -> Roster {
   Roster { tokens, roles }
 }
 
+pub fn Roster.shops(self) -> List<Name> {
+  @tokens.names_with(Role.shop.number).sorted().map(checked_name)
+}
+
 pub fn Roster.sign_in(self, socket: net.Conn, token: Str) -> auth_throttle.Outcome<Caller> {
   match auth_throttle.verify_token_text(socket, token, @tokens) {
     :valid(name) => :valid(Caller {
-      name: Name.of(name) else panic("load checked every name"),
+      name: checked_name(name),
       role: @roles.get(name) else panic("load gave every name a role"),
     })
     :invalid => :invalid
     :try_later => :try_later
   }
 }
+
+fn checked_name(name: Text) -> Name { Name.of(name) else panic("load checked every name") }

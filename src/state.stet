@@ -2,14 +2,34 @@
 // discarded if the change is refused.
 import server/saved_state
 import server/store
+import ./audit { Audit }
 import ./refusal { Refusal }
-import ./values { Cents, Name, Round }
+import ./values { Cents, Group, max_shops, Name, Round, Shop }
 
+// Grants are permanent, so no one analyst may use them all up.
+const max_grants = 500
+const max_grants_per_analyst = 100
+const max_subscriptions_per_analyst = 100
+
+data Enrollment { number: Shop }
 data Report { cents: Cents }
+
+// Grants are numbered from 0, oldest first. `analyst` is the first who asked for the group.
+data Grant { group: Group, analyst: Name }
+data Subscription { grant: Size, first_round: Round }
+
+data ShopIndexes { number: store.Index<Int> }
+
+ShopIndexes is store.Indexes<Name, Enrollment> {
+  fn add_keys(edit self, _name: Name, shop: Enrollment) { @number.add_unique(shop.number) }
+}
 
 pub type State {
   pub readonly round: Round = 1,  // The first round that hasn't been published.
   reports: store.Table<Name, Report> = store.Table(),  // Each shop's figure for that round.
+  shops: store.Table<Name, Enrollment, store.InMemory, ShopIndexes> = store.Table(),
+  grants: store.Table<Int, Grant> = store.Table(),
+  subscriptions: store.Table<(Name, Name), Subscription> = store.Table(),  // By analyst and name.
 }
 
 pub State is store.Tables
@@ -17,8 +37,90 @@ pub State is store.Tables
 pub const database = saved_state.Database<State>.new()
 
 pub State is saved_state.Stored {
-  fn rules(_before: State, _after: State, edit _tx: saved_state.Tx) {}
+  // This runs after every change, and nothing is saved if a rule is broken.
+  fn rules(before: State, after: State, edit tx: saved_state.Tx) {
+    tx.guard_rule("a shop keeps its number", after.shops.all_old_rows(before.shops, _ => false))
+
+    grants_stay = after.grants.all_old_rows(before.grants, _ => false)
+    tx.guard_rule("a grant is never changed or removed", grants_stay)
+  }
 }
+
+// ## Shops
+
+pub data TooManyShops {}
+
+// Numbers the shops that are new. One that has left keeps its number, since grants still name it.
+pub fn State.enroll(edit self, names: [Name]) {
+  for name in names {
+    if @shops.has(name) { continue }
+    if @shops.size() >= max_shops { fail TooManyShops {} }
+    @shops.insert(name, Enrollment { number: @shops.size() })
+  }
+}
+
+pub fn State.shop_count(self) -> Size { @shops.size() }
+
+pub fn State.shop_name(self, shop: Shop) -> Name {
+  (name, _) = @shops.find(it => it.number, shop) else panic("every number is an enrolled shop's")
+  name
+}
+
+// The group is in order, so the same shops always make the same group.
+pub fn State.group_of(self, names: [Name]) -> Group {
+  var shops = Set<Shop>()
+  for name in names {
+    enrollment = @shops.get(name) else fail Refusal.unknown_shop(name)
+    if not shops.add(enrollment.number) { fail Refusal.repeated_shop(name) }
+  }
+
+  shops.keys().sorted()
+}
+
+// ## Subscriptions
+
+// Returns the groups that were ever granted, oldest first, without the first `skipped` of them.
+pub fn State.granted_groups(self, skipped: Size = 0) -> List<Group> {
+  @grants.all().from(skipped).values().map(grant => grant.group)
+}
+
+// Returns the first round that the subscription covers. `audit` has to hold every granted group,
+// and then `group` if that's new. This is the only way to make a grant.
+pub fn State.subscribe(edit self, analyst: Name, name: Name, group: Group, audit: Audit) -> Round {
+  if @subscriptions.has((analyst, name)) { fail Refusal.name_taken }
+  if @subscriptions.count_under(analyst) >= max_subscriptions_per_analyst {
+    fail Refusal.too_many_subscriptions
+  }
+
+  var groups = @granted_groups()
+  grant = groups.find(group) else groups.size
+  if grant == groups.size {
+    @check_room_for_grant(analyst)
+    @grants.insert(grant, Grant { group, analyst })
+    groups.push(group)
+  }
+
+  // Another grant may have been saved since the audit was made.
+  if audit.groups != groups or audit.shop_count != @shop_count() { fail Refusal.try_later }
+  @subscriptions.insert((analyst, name), Subscription { grant, first_round: @round })
+  @round
+}
+
+fn State.check_room_for_grant(self, analyst: Name) {
+  own = @grants.all().values().count(grant => grant.analyst == analyst)
+  if own >= max_grants_per_analyst or @grants.size() >= max_grants { fail Refusal.too_many_groups }
+}
+
+pub fn State.unsubscribe(edit self, analyst: Name, name: Name) {
+  if not @subscriptions.has((analyst, name)) { fail Refusal.not_subscribed }
+  @subscriptions.remove((analyst, name))
+}
+
+pub fn State.subscription_names(self, analyst: Name) -> List<Name> {
+  @subscriptions.all().under(analyst).keys().map(((_, name)) => name)
+}
+
+// ## Rounds
 
 // A second report for the same round replaces the first.
 pub fn State.report(edit self, shop: Name, round: Round, cents: Cents) {

@@ -7,8 +7,11 @@ import ./protocol { Request }
 import ./refusal { Refusal }
 import ./roster { Caller, Roster }
 import ./state { database }
+import ./subscribing
+import ./values { max_name_size, max_shops }
 
 const max_line_size = 256
+const max_analyst_line_size = max_line_size + max_shops * (max_name_size + 1)  // to name every shop
 
 pub const options: listener.Options = listener.Options {
   request_read_timeout: 30s,
@@ -30,9 +33,10 @@ pub fn handle_connection(edit connection: listener.Connection, roster: Roster) {
 }
 
 fn serve(edit connection: listener.Connection, caller: Caller) {
+  max_size = if caller.role is :analyst { max_analyst_line_size } else { max_line_size }
   loop {
     connection.mark_idle()  // A shutdown doesn't wait for a connection that is between requests.
-    line = connection.read_line(max_line_size)
+    line = connection.read_line(max_size)
 
     // The client may be speaking another protocol, so its later lines mustn't run as requests.
     request = protocol.parse(line) else return connection.send("ERR bad-request\n")
@@ -58,6 +62,12 @@ fn respond(caller: Caller, request: Request) -> Text {
       database.change(rules.no_caller(), (state, _) => state.report(caller.name, round, cents))
       "OK"
     }
+    :subscribe(name, shops) => "OK {subscribing.subscribe(caller.name, name, shops)}"
+    :unsubscribe(name) => {
+      database.change(rules.no_caller(), (state, _) => state.unsubscribe(caller.name, name))
+      "OK"
+    }
+    :list => "OK {database.state().subscription_names(caller.name).join(" ")}".trim_end()
   }
 }
 

@@ -1,6 +1,7 @@
-// Names, prices and round numbers. Each one's range is part of its type, so it's checked once,
-// where it's read from a request or from the disk.
+// The values that requests and saved rows are made of. A range that's part of a type is checked
+// once, where the value is read from a request or from the disk.
 
+pub const max_shops = 10_000
 pub const max_name_size = 32
 pub const max_cents = 1_000_000_000_000
 
@@ -12,6 +13,6 @@ fn is_name(text: Str) -> Bool {
   1 <= text.size <= max_name_size and text.bytes.all(c => c is 'a'..='z' | '0'..='9' | '-' | '_')
 }
 
-// Shops are numbered from 0.
+// Shops are numbered from 0, in the order that they were enrolled.
 pub type Shop = Size
 pub type Group = List<Shop>

@@ -1,0 +1,74 @@
+fn name_of(text: Str) -> Name { Name.of(text) else panic("a test's names are valid") }
+
+fn shop_names(count: Size) -> List<Name> { List.filled_by(count, i => name_of("shop{i}")) }
+
+fn state_with_shops(count: Size) -> State {
+  var state = State {}
+  state.enroll(shop_names(count))
+  state
+}
+
+fn audit_of(state: State, groups: [Group]) -> Audit {
+  var audit = Audit(state.shop_count())
+  for group in groups { expect audit.admit(group) == :admitted }
+  audit
+}
+
+test "a grant needs an audit of that group and every earlier one" {
+  var state = state_with_shops(4)
+  _ = state.subscribe("ann", "x", [0, 1], audit_of(state, [[0, 1]]))
+
+  audited: List<Group> = each([[0, 1, 2]], [[0, 1]], [[0, 1], [2, 3]], [[2, 3], [0, 1, 2, 3]])
+  expect state.subscribe("bob", "y", [0, 1, 2], audit_of(state, audited)) fails :try_later
+}
+
+test "the quotas are exact, and unsubscribing frees a subscription but not a grant" {
+  var state = state_with_shops(1_002), audit = audit_of(state, [])
+  for i in 0..=500 {
+    pair: Group = [2 * i, 2 * i + 1]
+    expect audit.admit(pair) == :admitted
+    if i == 100 {
+      expect state.subscribe("analyst0", "more", pair, audit) fails :too_many_subscriptions
+      state.unsubscribe("analyst0", "pair0")
+      expect state.subscribe("analyst0", "more", pair, audit) fails :too_many_groups
+    }
+
+    analyst = name_of("analyst{i / 100}")
+    if i == 500 {
+      expect state.subscribe(analyst, "more", pair, audit) fails :too_many_groups
+    } else {
+      expect state.subscribe(analyst, name_of("pair{i}"), pair, audit) == 1
+    }
+
+    // A group that has been granted already takes no more room.
+    if i == 499 {
+      expect state.subscribe("analyst0", "again", pair, audit) == 1
+    }
+  }
+}
+
+test "there's room for 10,000 shops, however often they're enrolled" {
+  var state = state_with_shops(10_000)
+  state.enroll(shop_names(10_000))
+  expect state.enroll(["extra"]) fails TooManyShops {}
+}
+
+// ## The rules, which these tests break on purpose
+
+fn is_allowed(before: State, make_edit: fn(edit State)) -> Bool {
+  var after = copy before, tx = saved_state.fake_tx("", Moment.epoch())
+  make_edit(edit after)
+  saved_state.run_rules(before, after, edit tx)
+  tx.broken_rule is none
+}
+
+test "a grant or a shop's number can be added, but not changed or removed" {
+  var before = state_with_shops(4)
+  _ = before.subscribe("ann", "x", [0, 1], audit_of(before, [[0, 1]]))
+
+  grant = Grant { group: [2, 3], analyst: "ann" }
+  expect is_allowed(before, state => state.grants.put(1, grant))
+  expect not is_allowed(before, state => state.grants.put(0, grant))
+  expect not is_allowed(before, state => state.grants.remove(0))
+  expect not is_allowed(before, state => state.shops.put("shop0", Enrollment { number: 9 }))
+}

@@ -1,0 +1,74 @@
+// Checks a new subscription against all the groups that were ever granted. That can be long work,
+// so it's done on a helper thread and outside the store's change, and reports go on meanwhile.
+import cores
+import semaphore
+import tasks
+import server/rules
+import ./audit { Audit }
+import ./refusal { Refusal }
+import ./state { database }
+import ./values { Group, Name, Round }
+
+// Subscribers take turns, since each new grant makes the other audits in progress useless.
+pub shared port Turn = semaphore.Semaphore
+
+// An audit of the oldest grants. Grants never change, so it can be behind, but never wrong.
+pub shared port Cache = LatestAudit { get, set }
+pub type LatestAudit { audit: Frozen<Audit> }
+
+pub fn new_cache(shop_count: Size) -> LatestAudit {
+  LatestAudit { audit: Frozen.of(Audit(shop_count)) }
+}
+
+fn LatestAudit.get(self) -> Frozen<Audit> { @audit }
+
+fn LatestAudit.set(edit self, take audit: Frozen<Audit>) { @audit = audit }
+
+// Returns the first round that the subscription covers.
+pub fn subscribe(analyst: Name, name: Name, shops: [Name]) -> Round {
+  group = database.state().group_of(shops)
+  semaphore.with_permit(Turn, () => {
+    audit = audit_with(group)
+    first_round =
+      database.change(rules.no_caller(), (state, _) => state.subscribe(analyst, name, group, audit))
+    Cache.set(audit)
+    first_round
+  }) catch tasks.CancelReason(_) {
+    fail Refusal.try_later
+  }
+}
+
+fn audit_with(group: Group) -> Frozen<Audit> {
+  granted = audit_of_grants()
+  if granted.groups.has(group) { return granted }
+
+  (verdict, audit) = cores.compute(() => {
+    var extended: Audit = copy granted
+    verdict = extended.admit(group)
+    (verdict, Frozen.of(extended))
+  }) else fail Refusal.try_later
+
+  match verdict {
+    :admitted => audit
+    :exposes(shop) => fail Refusal.exposes(database.state().shop_name(shop))
+  }
+}
+
+// Brings the cache up to date, which after a start means going through every grant.
+fn audit_of_grants() -> Frozen<Audit> {
+  cached = Cache.get()
+  missing = database.state().granted_groups(skipped: cached.groups.size)
+  if missing.is_empty() { return cached }
+
+  audit = cores.compute(() => {
+    var extended: Audit = copy cached
+    for group in missing {
+      if extended.admit(group) is :exposes(_) { panic("the grants were audited as they were made") }
+    }
+
+    Frozen.of(extended)
+  }) else fail Refusal.try_later
+
+  Cache.set(audit)
+  audit
+}
