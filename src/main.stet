@@ -11,6 +11,7 @@ import server/config
 import server/listener
 import server/rules
 import server/saved_state
+import server/saved_state_disk
 import ./roster { Roster }
 import ./state { database, TooManyShops }
 import ./subscribing
@@ -53,7 +54,10 @@ fn main() {
   system.private_file_modes()  // so that this machine's other users can't read the shops' figures
   options = cli.read<Options>("totals")
   members = roster.load(options.tokens.path())
-  with saved_state.Store = database.open_in(options.data.path()) {
+
+  // All of a round's totals are saved in one change, however many analysts there are.
+  settings = saved_state.Options { max_change_bytes: system.no_limit }
+  with saved_state.Store = saved_state_disk.open_in(database, options.data.path(), settings) {
     database.upkeep().run(() => run_broker(options.listen, members))
   }
 }

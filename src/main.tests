@@ -31,6 +31,13 @@ fn log_in(names: Str) {
   }
 }
 
+// Returns what a connection has been sent since it last looked.
+fn receive(connection: Str) -> Text { write_bytes(connection, "", 1s).bytes().utf8_lossy() }
+
+fn report(round: Int, figures: [(Str, Int)]) {
+  for (shop, cents) in figures { expect send(shop, "REPORT {round} {cents}") == "OK" }
+}
+
 // Cuts the power and starts the broker again. These members then open new connections.
 fn restart(names: Str) {
   power_loss()
@@ -159,6 +166,75 @@ test "when two analysts ask at once for groups that are only safe apart, one get
     requests = [("ann", "SUBSCRIBE x a b"), ("bob", "SUBSCRIBE y a b c")]
     replies = simulate(only: [], () => tasks.map(requests, ((name, line)) => send(name, line)))
     expect replies.sorted() == ["ERR exposes c", "OK 1"]
+  })
+}
+
+// ## Publishing
+
+test "each analyst is sent their own totals, as each round is published" {
+  with_broker(() => {
+    log_in("a b c d ann bob tess")
+    expect send("ann", "SUBSCRIBE west c d") == "OK 1"
+    expect send("ann", "SUBSCRIBE east a b") == "OK 1"
+    expect send("bob", "SUBSCRIBE all a b c d") == "OK 1"
+    report(1, [("a", 9), ("a", 1), ("b", 20), ("c", 300), ("d", 4000)])
+    expect receive("ann") == ""
+
+    expect send("tess", "PUBLISH 1") == "OK"
+    expect receive("ann") == "TOTAL 1 east 21 2\nTOTAL 1 west 4300 2\nEND 1\n"
+    expect receive("bob") == "TOTAL 1 all 4321 4\nEND 1\n"
+    expect receive("a") == "" and receive("tess") == ""
+
+    // Last round's figures don't stand in for the shops that miss this one.
+    expect send("ann", "UNSUBSCRIBE east") == "OK"
+    report(2, [("a", 2), ("b", 30)])
+    expect send("tess", "PUBLISH 2") == "OK"
+    expect receive("ann") == "TOTAL 2 west 0 0\nEND 2\n"
+    expect receive("bob") == "TOTAL 2 all 32 2\nEND 2\n"
+  })
+}
+
+test "when a shop misses a round, the newer of two conflicting groups is withheld for that round" {
+  with_broker(() => {
+    log_in("a b c d ann bob tess")
+    expect send("bob", "SUBSCRIBE all a b c d") == "OK 1"
+    expect send("ann", "SUBSCRIBE east a b") == "OK 1"
+    report(1, [("a", 1), ("b", 20), ("c", 300)])
+    expect send("tess", "PUBLISH 1") == "OK"
+    expect receive("bob") == "TOTAL 1 all 321 3\nEND 1\n"
+    expect receive("ann") == "WITHHELD 1 east\nEND 1\n"
+
+    // A total that nobody is sent can't be combined with anything.
+    expect send("bob", "UNSUBSCRIBE all") == "OK"
+    report(2, [("a", 2), ("b", 30), ("c", 400)])
+    expect send("tess", "PUBLISH 2") == "OK"
+    expect receive("bob") == ""
+    expect receive("ann") == "TOTAL 2 east 32 2\nEND 2\n"
+  })
+}
+
+test "only the team can publish, and each round only once" {
+  with_broker(() => {
+    log_in("a ann tess")
+    for caller in ["a", "ann"] { expect send(caller, "PUBLISH 1") == "ERR forbidden" }
+    expect send("tess", "PUBLISH 2") == "ERR not-open"
+    expect send("tess", "PUBLISH 1") == "OK"
+    expect send("tess", "PUBLISH 1") == "ERR published"
+    expect send("a", "REPORT 1 5") == "ERR closed"
+    expect send("a", "ROUND") == "OK 2 open"
+  })
+}
+
+test "an analyst can listen in silence, on several connections" {
+  with_broker(() => {
+    log_in("ann")
+    expect send("ann", "SUBSCRIBE east a b") == "OK 1"
+    expect send("laptop", "LOGIN {token_of("ann")}") == "OK analyst ann"
+    scenarios.wait(24h, jumps: 10)
+
+    log_in("tess")
+    expect send("tess", "PUBLISH 1") == "OK"
+    for name in ["ann", "laptop"] { expect receive(name) == "TOTAL 1 east 0 0\nEND 1\n" }
   })
 }
 

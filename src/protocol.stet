@@ -1,5 +1,6 @@
-// Parses the lines that clients send. README.md describes the protocol.
+// Parses the lines that clients send, and formats totals. README.md describes the protocol.
 import ./roster { Role }
+import ./state { Bulletin }
 import ./values { Cents, Name, Round }
 
 pub type Request =
@@ -8,10 +9,12 @@ pub type Request =
   | subscribe(name: Name, shops: List<Name>)
   | unsubscribe(name: Name)
   | list
+  | publish(round: Round)
 
 pub table may_send(role: Role, request: Request) -> Bool {
   _        | :round        => true
   :shop    | :report(_, _) => true
+  :team    | :publish(_)   => true
   :analyst | :subscribe(_, _) or :unsubscribe(_) or :list => true
   _        | _             => false
 }
@@ -30,6 +33,7 @@ pub fn parse(line: [u8]) -> Request? {
     ["SUBSCRIBE", name, _, ..] => :subscribe(try Name.of(name), try parse_names(words[2..]))
     ["UNSUBSCRIBE", name] => :unsubscribe(try Name.of(name))
     ["LIST"] => :list
+    ["PUBLISH", round] => :publish(try parse_round(round))
     else => none
   }
 }
@@ -44,3 +48,12 @@ fn parse_names(words: [Str]) -> List<Name>? {
 fn parse_round(word: Str) -> Round? { Round.of(try word.parse_digits(10)) }
 
 fn parse_cents(word: Str) -> Cents? { Cents.of(try word.parse_digits(10)) }
+
+pub fn format_bulletin(round: Round, bulletin: Bulletin) -> Text {
+  lines = bulletin.entries.map(entry => match entry.outcome {
+    :total(cents, shops) => "TOTAL {round} {entry.name} {cents} {shops}\n"
+    :withheld => "WITHHELD {round} {entry.name}\n"
+  })
+
+  lines.join("") + "END {round}\n"
+}

@@ -5,6 +5,7 @@ pub type Refusal =
   | forbidden  // The caller's role may not make this request.
   | not_open   // The round hasn't opened yet.
   | closed     // The round takes no more reports.
+  | published  // The round has been published already.
   | unknown_shop(Name)
   | repeated_shop(Name)
   | exposes(Name)  // This shop's figure could be solved for.
@@ -19,6 +20,7 @@ pub fn Refusal.reply(self) -> Text {
     :forbidden => "ERR forbidden"
     :not_open => "ERR not-open"
     :closed => "ERR closed"
+    :published => "ERR published"
     :unknown_shop(shop) => "ERR unknown-shop {shop}"
     :repeated_shop(shop) => "ERR repeated-shop {shop}"
     :exposes(shop) => "ERR exposes {shop}"

@@ -4,6 +4,7 @@ import server/saved_state
 import server/store
 import ./audit { Audit }
 import ./refusal { Refusal }
+import ./tally { Outcome }
 import ./values { Cents, Group, max_shops, Name, Round, Shop }
 
 // Grants are permanent, so no one analyst may use them all up.
@@ -18,6 +19,10 @@ data Report { cents: Cents }
 data Grant { group: Group, analyst: Name }
 data Subscription { grant: Size, first_round: Round }
 
+// What one analyst was given in one round, with an entry for each of their subscriptions.
+pub data Bulletin { entries: List<Entry> }
+pub data Entry { name: Name, outcome: Outcome }
+
 data ShopIndexes { number: store.Index<Int> }
 
 ShopIndexes is store.Indexes<Name, Enrollment> {
@@ -26,10 +31,13 @@ ShopIndexes is store.Indexes<Name, Enrollment> {
 
 pub type State {
   pub readonly round: Round = 1,  // The first round that hasn't been published.
+  pub readonly is_closed: Bool = false,  // Whether the team has begun to publish it.
   reports: store.Table<Name, Report> = store.Table(),  // Each shop's figure for that round.
   shops: store.Table<Name, Enrollment, store.InMemory, ShopIndexes> = store.Table(),
   grants: store.Table<Int, Grant> = store.Table(),
   subscriptions: store.Table<(Name, Name), Subscription> = store.Table(),  // By analyst and name.
+  // By analyst and round.
+  bulletins: store.Table<(Name, Int), Bulletin, store.OnDisk> = store.Table(),
 }
 
 pub State is store.Tables
@@ -43,6 +51,17 @@ pub State is saved_state.Stored {
 
     grants_stay = after.grants.all_old_rows(before.grants, _ => false)
     tx.guard_rule("a grant is never changed or removed", grants_stay)
+
+    bulletins_stay = after.bulletins.all_old_rows(before.bulletins, _ => false)
+    tx.guard_rule("a released total is never changed or removed", bulletins_stay)
+
+    // Totals from two tallies of one round wouldn't have been audited together.
+    released_at_once = after.bulletins.all_changes(before.bulletins, ((_, round), _, _) => {
+      before.is_closed and round == before.round and after.round == round + 1
+    })
+
+    tx.guard_rule("a round's totals are released at once, as it ends", released_at_once)
+    tx.guard_rule("a round never comes again", after.round >= before.round)
   }
 }
 
@@ -102,8 +121,9 @@ pub fn State.subscribe(edit self, analyst: Name, name: Name, group: Group, audit
 
   // Another grant may have been saved since the audit was made.
   if audit.groups != groups or audit.shop_count != @shop_count() { fail Refusal.try_later }
-  @subscriptions.insert((analyst, name), Subscription { grant, first_round: @round })
-  @round
+  first_round = if @is_closed { @round + 1 } else { @round }
+  @subscriptions.insert((analyst, name), Subscription { grant, first_round })
+  first_round
 }
 
 fn State.check_room_for_grant(self, analyst: Name) {
@@ -125,6 +145,61 @@ pub fn State.subscription_names(self, analyst: Name) -> List<Name> {
 // A second report for the same round replaces the first.
 pub fn State.report(edit self, shop: Name, round: Round, cents: Cents) {
   if round > @round { fail Refusal.not_open }
-  if round < @round { fail Refusal.closed }
+  if round < @round or @is_closed { fail Refusal.closed }
   @reports.put(shop, Report { cents })
+}
+
+// What a round's tally needs. `grants` are those that have a subscriber, oldest first, and `groups`
+// are their groups.
+pub type Sheet {
+  round: Round,
+  grants: List<Size>,
+  pub readonly groups: List<Group>,
+  pub readonly figures: List<Cents?>,
+}
+
+// Stops the round from taking reports and new subscriptions. It may be closed already.
+pub fn State.close(edit self, round: Round) -> Sheet {
+  if round > @round { fail Refusal.not_open }
+  if round < @round { fail Refusal.published }
+  @is_closed = true
+
+  var figures = List<Cents?>.filled(@shop_count(), none)
+  for row in @reports.all() {
+    shop = @shops.get(row.key()) else panic("only an enrolled shop can sign in and report")
+    figures[shop.number] = row.value().cents
+  }
+
+  due = @subscriptions.all().values().filter(it => it.first_round <= round)
+  grants = Set.of(due.map(it => it.grant)).keys().sorted()
+  groups = grants.map(number => @grants.get(number)?.group else panic("a grant is never removed"))
+  Sheet { round, grants, groups, figures }
+}
+
+// Saves the outcomes of the sheet's groups for their subscribers, and opens the next round. Anyone
+// who has unsubscribed since the round closed is left out, which can only release less.
+pub fn State.publish(edit self, sheet: Sheet, outcomes: [Outcome]) {
+  require outcomes.size == sheet.grants.size
+
+  if sheet.round != @round { fail Refusal.published }
+  var bulletins = Map<Name, List<Entry>>()
+  for row in @subscriptions.all() {
+    (analyst, name) = row.key()
+    subscription = row.value()
+    if subscription.first_round > @round { continue }
+    at = sheet.grants.find(subscription.grant) else panic("it was due when the round closed")
+    bulletins.get_or_insert(analyst, []).push(Entry { name, outcome: outcomes[at] })
+  }
+
+  for analyst, entries in bulletins { @bulletins.insert((analyst, @round), Bulletin { entries }) }
+
+  @reports.clear()
+  @round += 1
+  @is_closed = false
+}
+
+pub fn State.first_bulletin_from(self, analyst: Name, round: Round) -> (Round, Bulletin)? {
+  var later = @bulletins.all().under(analyst).from((analyst, round))
+  row = try later.next()
+  (row.key().1, row.value())
 }

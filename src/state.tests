@@ -53,6 +53,25 @@ test "there's room for 10,000 shops, however often they're enrolled" {
   expect state.enroll(["extra"]) fails TooManyShops {}
 }
 
+test "a closed round takes no reports or subscribers, but lets one leave" {
+  var state = state_with_shops(4)
+  audit = audit_of(state, [[0, 1]])
+  for name in ["stays", "leaves"] { _ = state.subscribe("ann", name_of(name), [0, 1], audit) }
+  state.report("shop1", 1, 20)
+
+  sheet = state.close(1)
+  expect state.report("shop0", 1, 5) fails :closed
+  expect state.subscribe("ann", "late", [2, 3], audit_of(state, [[0, 1], [2, 3]])) == 2
+  state.unsubscribe("ann", "leaves")
+  expect sheet.groups == [[0, 1]] and sheet.figures == [none, 20, none, none]
+  expect state.close(1) == sheet
+
+  state.publish(sheet, [:withheld])
+  expect state.first_bulletin_from("ann", 1)
+    == (1, Bulletin { entries: [Entry { name: "stays", outcome: :withheld }] })
+  expect state.publish(sheet, [:withheld]) fails :published
+}
+
 // ## The rules, which these tests break on purpose
 
 fn is_allowed(before: State, make_edit: fn(edit State)) -> Bool {
@@ -71,4 +90,20 @@ test "a grant or a shop's number can be added, but not changed or removed" {
   expect not is_allowed(before, state => state.grants.put(0, grant))
   expect not is_allowed(before, state => state.grants.remove(0))
   expect not is_allowed(before, state => state.shops.put("shop0", Enrollment { number: 9 }))
+}
+
+test "totals can only be added as their round ends, and then stay as they are" {
+  bulletin = Bulletin { entries: [Entry { name: "x", outcome: :withheld }] }
+  var before = State { round: 2, is_closed: true }
+  before.bulletins.put(("ann", 1), Bulletin { entries: [] })
+
+  (analyst, round, next_round, is_expected) =
+    each(("ann", 2, 3, true), ("ann", 2, 2, false), ("ann", 1, 3, false), ("bob", 1, 3, false))
+  expect is_expected == is_allowed(before, state => {
+    state.bulletins.put((name_of(analyst), round), bulletin)
+    state.round = next_round
+  })
+
+  expect not is_allowed(before, state => state.bulletins.remove(("ann", 1)))
+  expect not is_allowed(before, state => { state.round = 1 })
 }

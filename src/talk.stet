@@ -3,7 +3,9 @@ import error
 import net
 import server/listener
 import server/rules
+import ./feed { Feed }
 import ./protocol { Request }
+import ./publishing
 import ./refusal { Refusal }
 import ./roster { Caller, Roster }
 import ./state { database }
@@ -23,9 +25,9 @@ pub fn handle_connection(edit connection: listener.Connection, roster: Roster) {
   login = connection.read_line(max_line_size)
   token = protocol.parse_login(login) else return connection.send("ERR bad-request\n")
   match roster.sign_in(connection.socket, token) {
-    :valid(caller) => {
-      connection.send("OK {caller.role.name} {caller.name}\n")
-      serve(edit connection, caller)
+    :valid(caller) => serve(edit connection, caller) catch error.Error(failure) {
+      Log.line("the store failed: {failure}")
+      connection.send("ERR down\n")
     }
     :invalid => connection.send("ERR bad-token\n")
     :try_later => connection.send("ERR try-later\n")
@@ -33,31 +35,39 @@ pub fn handle_connection(edit connection: listener.Connection, roster: Roster) {
 }
 
 fn serve(edit connection: listener.Connection, caller: Caller) {
-  max_size = if caller.role is :analyst { max_analyst_line_size } else { max_line_size }
+  // The feed starts before the reply, so it has every round that's published after that.
+  var feed = Feed(caller.name)
+  connection.send("OK {caller.role.name} {caller.name}\n")
+
+  // An analyst may only listen. TCP keepalive drops a dead one.
+  if caller.role is :analyst { connection.idle_timeout = forever }
+
   loop {
-    connection.mark_idle()  // A shutdown doesn't wait for a connection that is between requests.
-    line = connection.read_line(max_size)
+    line = next_line(edit connection, caller, edit feed)
 
     // The client may be speaking another protocol, so its later lines mustn't run as requests.
     request = protocol.parse(line) else return connection.send("ERR bad-request\n")
-    reply = respond(caller, request) catch e {
-      match e {
-        Refusal(refusal) => refusal.reply()
-        error.Error(failure) => {
-          Log.line("can't finish a request: {failure}")
-          return connection.send("ERR down\n")
-        }
-      }
-    }
-
+    reply = respond(caller, request) catch Refusal(refusal) { refusal.reply() }
     connection.send("{reply}\n")
   }
+}
+
+fn next_line(edit connection: listener.Connection, caller: Caller, edit feed: Feed) -> List<u8> {
+  if caller.role is :analyst {
+    return feed.stream_until_line(edit connection, max_analyst_line_size)
+  }
+
+  connection.mark_idle()  // A shutdown doesn't wait for a connection that is between requests.
+  connection.read_line(max_line_size)
 }
 
 fn respond(caller: Caller, request: Request) -> Text {
   if not protocol.may_send(caller.role, request) { fail Refusal.forbidden }
   match request {
-    :round => "OK {database.state().round} open"
+    :round => {
+      state = database.state()
+      "OK {state.round} {if state.is_closed { "closed" } else { "open" }}"
+    }
     :report(round, cents) => {
       database.change(rules.no_caller(), (state, _) => state.report(caller.name, round, cents))
       "OK"
@@ -68,6 +78,10 @@ fn respond(caller: Caller, request: Request) -> Text {
       "OK"
     }
     :list => "OK {database.state().subscription_names(caller.name).join(" ")}".trim_end()
+    :publish(round) => {
+      publishing.publish(round)
+      "OK"
+    }
   }
 }
 

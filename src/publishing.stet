@@ -1,0 +1,16 @@
+// Publishes a round in two changes. The first closes it to reports, so that the tally, which can be
+// long work, sees the final figures. The second saves every total at once, and opens the next
+// round. Nothing is sent to an analyst before that, so after a crash it's safe to start again.
+import cores
+import server/rules
+import ./refusal { Refusal }
+import ./state { database }
+import ./tally
+import ./values { Round }
+
+pub fn publish(round: Round) {
+  sheet = database.change(rules.no_caller(), (state, _) => state.close(round))
+  outcomes =
+    cores.compute(() => tally.tally(sheet.groups, sheet.figures)) else fail Refusal.try_later
+  database.change(rules.no_caller(), (state, _) => state.publish(sheet, outcomes))
+}
