@@ -3,6 +3,7 @@
 import server/listener
 import server/store
 import ./protocol
+import ./refusal { Refusal }
 import ./state { database }
 import ./values { Name, Round }
 
@@ -25,6 +26,14 @@ pub fn Feed.stream_until_line(
     connection.mark_idle()
     return connection.read_line_or(max_size, news.key, () => news.is_due()) else continue
   }
+}
+
+// Sends what the analyst was given from this round on. Nothing is tallied again, so a replay can't
+// release anything new.
+pub fn Feed.replay(edit self, edit connection: listener.Connection, from: Round) {
+  if from > database.state().round { fail Refusal.not_open }
+  @next_round = min(@next_round, from)
+  @catch_up(edit connection)
 }
 
 fn Feed.catch_up(edit self, edit connection: listener.Connection) {

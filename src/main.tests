@@ -238,6 +238,42 @@ test "an analyst can listen in silence, on several connections" {
   })
 }
 
+// ## Replaying
+
+test "released totals can be replayed after unsubscribing, and after a power failure" {
+  with_broker(() => {
+    log_in("a b ann tess")
+    expect send("ann", "SUBSCRIBE east a b") == "OK 1"
+    report(1, [("a", 1), ("b", 20)])
+    expect send("tess", "PUBLISH 1") == "OK"
+    report(2, [("a", 2)])
+    expect send("tess", "PUBLISH 2") == "OK"
+    expect receive("ann") == "TOTAL 1 east 21 2\nEND 1\nWITHHELD 2 east\nEND 2\n"
+    expect send("ann", "UNSUBSCRIBE east") == "OK"
+    expect send("tess", "PUBLISH 3") == "OK"
+
+    restart("ann")
+    expect receive("ann") == ""
+    expect send("ann", "REPLAY 1") == "TOTAL 1 east 21 2\nEND 1\nWITHHELD 2 east\nEND 2\nOK"
+    expect send("ann", "REPLAY 2") == "WITHHELD 2 east\nEND 2\nOK"
+    expect send("ann", "REPLAY 4") == "OK"
+    expect send("ann", "REPLAY 5") == "ERR not-open"
+  })
+}
+
+test "a replay has nothing of other analysts', or from before a subscription" {
+  with_broker(() => {
+    log_in("a b ann bob tess")
+    expect send("bob", "SUBSCRIBE east a b") == "OK 1"
+    report(1, [("a", 1), ("b", 20)])
+    expect send("tess", "PUBLISH 1") == "OK"
+
+    expect send("ann", "SUBSCRIBE east a b") == "OK 2"
+    expect send("ann", "REPLAY 1") == "OK"
+    for caller in ["a", "tess"] { expect send(caller, "REPLAY 1") == "ERR forbidden" }
+  })
+}
+
 // ## Stopping
 
 test "a shutdown doesn't wait for an idle client" {

@@ -9,12 +9,14 @@ pub type Request =
   | subscribe(name: Name, shops: List<Name>)
   | unsubscribe(name: Name)
   | list
+  | replay(from: Round)
   | publish(round: Round)
 
 pub table may_send(role: Role, request: Request) -> Bool {
   _        | :round        => true
   :shop    | :report(_, _) => true
   :team    | :publish(_)   => true
+  :analyst | :replay(_)    => true
   :analyst | :subscribe(_, _) or :unsubscribe(_) or :list => true
   _        | _             => false
 }
@@ -33,6 +35,7 @@ pub fn parse(line: [u8]) -> Request? {
     ["SUBSCRIBE", name, _, ..] => :subscribe(try Name.of(name), try parse_names(words[2..]))
     ["UNSUBSCRIBE", name] => :unsubscribe(try Name.of(name))
     ["LIST"] => :list
+    ["REPLAY", round] => :replay(try parse_round(round))
     ["PUBLISH", round] => :publish(try parse_round(round))
     else => none
   }

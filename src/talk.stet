@@ -47,7 +47,10 @@ fn serve(edit connection: listener.Connection, caller: Caller) {
 
     // The client may be speaking another protocol, so its later lines mustn't run as requests.
     request = protocol.parse(line) else return connection.send("ERR bad-request\n")
-    reply = respond(caller, request) catch Refusal(refusal) { refusal.reply() }
+    reply = respond(edit connection, caller, edit feed, request) catch Refusal(refusal) {
+      refusal.reply()
+    }
+
     connection.send("{reply}\n")
   }
 }
@@ -61,7 +64,12 @@ fn next_line(edit connection: listener.Connection, caller: Caller, edit feed: Fe
   connection.read_line(max_line_size)
 }
 
-fn respond(caller: Caller, request: Request) -> Text {
+fn respond(
+  edit connection: listener.Connection,
+  caller: Caller,
+  edit feed: Feed,
+  request: Request,
+) -> Text {
   if not protocol.may_send(caller.role, request) { fail Refusal.forbidden }
   match request {
     :round => {
@@ -78,6 +86,10 @@ fn respond(caller: Caller, request: Request) -> Text {
       "OK"
     }
     :list => "OK {database.state().subscription_names(caller.name).join(" ")}".trim_end()
+    :replay(from) => {
+      feed.replay(edit connection, from)
+      "OK"
+    }
     :publish(round) => {
       publishing.publish(round)
       "OK"
