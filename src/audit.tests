@@ -51,8 +51,8 @@ test "agrees with the model on every four groups of four shops" {
   }
 }
 
-test "agrees with the model on groups of eight shops" (groups: List<u8>) {
-  compare_with_model(8, groups.map(bits => model.shops_in(bits)))
+test "agrees with the model on groups of eight shops" (masks: model.Masks) {
+  compare_with_model(8, masks.map(bits => model.shops_in(bits)))
 }
 
 test "stays exact when its numbers outgrow 128 bits" {

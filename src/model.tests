@@ -36,6 +36,10 @@ fn rank(groups: [List<Size>], shop_count: Size) -> Int {
   found
 }
 
+// Groups of eight shops, as bits. No more than seven can be both safe and independent, so longer
+// lists would only be slower.
+pub type Masks = List<u8> where it.size <= 40
+
 // Returns the shops whose bits are set.
 pub fn shops_in(bits: Int) -> List<Size> {
   var shops = List<Size>()

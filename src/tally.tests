@@ -27,7 +27,7 @@ test "the largest total is exact" {
     == [:total(10_000_000_000_000_000, 10_000)]
 }
 
-test "agrees with the model, whoever is missing" (masks: List<u8>, figures: [Cents?; 8]) {
+test "agrees with the model, whoever is missing" (masks: model.Masks, figures: [Cents?; 8]) {
   groups: List<Group> = masks.map(bits => model.shops_in(bits))
   var known = List<Group>()
   for i, outcome in tally(groups, figures) {
