@@ -164,7 +164,7 @@ test "when two analysts ask at once for groups that are only safe apart, one get
   with_broker(() => {
     log_in("ann bob")
     requests = [("ann", "SUBSCRIBE x a b"), ("bob", "SUBSCRIBE y a b c")]
-    replies = simulate(only: [], () => tasks.map(requests, ((name, line)) => send(name, line)))
+    replies = send_at_once(requests)
     expect replies.sorted() == ["ERR exposes c", "OK 1"]
   })
 }
@@ -271,6 +271,108 @@ test "a replay has nothing of other analysts', or from before a subscription" {
     expect send("ann", "SUBSCRIBE east a b") == "OK 2"
     expect send("ann", "REPLAY 1") == "OK"
     for caller in ["a", "tess"] { expect send(caller, "REPLAY 1") == "ERR forbidden" }
+  })
+}
+
+// ## Races and failures
+
+// Sends each line on its own member's connection, all at once and in every order.
+fn send_at_once(requests: [(Str, Str)]) -> List<Text> {
+  simulate(only: [], () => tasks.map(requests, ((name, line)) => send(name, line)))
+}
+
+// Signs in on a new connection, and returns the reply to one request.
+fn ask_afresh(name: Str, line: Str) -> Text {
+  expect send("afresh", "LOGIN {token_of(name)}").starts_with("OK ")
+  reply = send("afresh", line)
+  scenarios.close("afresh")
+  reply
+}
+
+test "a report that races with publishing is in the total exactly if it was accepted" {
+  with_broker(() => {
+    log_in("a b c ann tess")
+    expect send("ann", "SUBSCRIBE east a b c") == "OK 1"
+    report(1, [("a", 1), ("b", 20)])
+
+    replies = send_at_once([("c", "REPORT 1 300"), ("tess", "PUBLISH 1")])
+    expect replies == ["OK", "OK"] or replies == ["ERR closed", "OK"]
+    total = if replies[0] == "OK" { "321 3" } else { "21 2" }
+    expect receive("ann") == "TOTAL 1 east {total}\nEND 1\n"
+  })
+}
+
+test "a subscription that races with publishing starts from the round that its reply names" {
+  with_broker(() => {
+    log_in("a b c ann bob tess")
+    expect send("bob", "SUBSCRIBE all a b c d") == "OK 1"
+    report(1, [("a", 1), ("b", 20), ("c", 300)])
+
+    replies = send_at_once([("ann", "SUBSCRIBE east a b"), ("tess", "PUBLISH 1")])
+    seen = "{replies[0]}\n{receive("ann")}"
+    expect seen == "OK 2\n" or seen == "OK 1\nWITHHELD 1 east\nEND 1\n"
+    expect receive("bob") == "TOTAL 1 all 321 3\nEND 1\n"
+  })
+}
+
+test "when a round is published twice at once, its totals are sent once" {
+  with_broker(() => {
+    log_in("a b ann tess")
+    expect send("laptop", "LOGIN {token_of("tess")}") == "OK team tess"
+    expect send("ann", "SUBSCRIBE east a b") == "OK 1"
+    report(1, [("a", 1), ("b", 20)])
+
+    replies = send_at_once([("tess", "PUBLISH 1"), ("laptop", "PUBLISH 1")])
+    expect replies.sorted() == ["ERR published", "OK"]
+    expect receive("ann") == "TOTAL 1 east 21 2\nEND 1\n"
+    expect send("a", "ROUND") == "OK 2 open"
+  })
+}
+
+// These run many times, each with a different fault inside `simulate`: a crash, a power loss, a
+// full disk or a failed sync, at each write and sync in turn.
+
+test "whatever fails, a subscription that exists counts against later groups" {
+  with_broker(() => {
+    log_in("ann")
+    reply = simulate(() => send("ann", "SUBSCRIBE north a b c"))
+
+    conflicting = ask_afresh("bob", "SUBSCRIBE small a b")
+    if ask_afresh("ann", "LIST") == "OK north" {
+      expect conflicting == "ERR exposes c"
+    } else {
+      expect conflicting == "OK 1" and reply != "OK 1"
+    }
+  })
+}
+
+test "whatever fails, a round never gets two different totals" {
+  with_broker(() => {
+    log_in("a b ann tess")
+    expect send("ann", "SUBSCRIBE east a b c") == "OK 1"
+    report(1, [("a", 1), ("b", 20)])
+    (reply, seen) = simulate(() => (send("tess", "PUBLISH 1"), receive("ann")))
+
+    // If a total had been sent, a second one with this figure would expose it.
+    is_counted = ask_afresh("c", "REPORT 1 300") == "OK"
+    retry = ask_afresh("tess", "PUBLISH 1")
+    expect retry == "ERR published" or (retry == "OK" and reply != "OK" and seen == "")
+
+    bulletin = "TOTAL 1 east {if is_counted { "321 3" } else { "21 2" }}\nEND 1\n"
+    expect seen == "" or seen == bulletin
+    expect ask_afresh("ann", "REPLAY 1") == "{bulletin}OK"
+  })
+}
+
+test "no shop's figure is logged, even when it can't be saved" {
+  with_broker(() => {
+    log_in("a b")
+    since = checkpoint()
+    expect send("a", "REPORT 1 987654321") == "OK"
+    scenarios.set_disk_fault(:error)
+    expect send("b", "REPORT 1 987654321") == "ERR down"
+    expect since.was_logged("the store failed")
+    expect since.places_reached("987654321").is_empty()
   })
 }
 
