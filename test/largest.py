@@ -1,0 +1,127 @@
+#!/usr/bin/env python3
+"""Runs the built broker at its limits: 10,000 shops, and 500 groups among five analysts.
+
+It starts in an empty folder, with the program's path in PROGRAM and a free port in PORT. With
+--random, each group is a random half of the shops, which makes the elimination's numbers huge.
+"""
+import os
+import random
+import socket
+import subprocess
+import sys
+import time
+from concurrent.futures import ThreadPoolExecutor
+from contextlib import contextmanager
+
+PORT = int(os.environ["PORT"])
+SHOPS = [f"shop-{number:027}" for number in range(10_000)]  # the longest names
+ANALYSTS = [f"analyst{number}" for number in range(5)]
+rng = random.Random(1)
+
+
+class Client:
+    def __init__(self, name):
+        with socket.create_connection(("127.0.0.1", PORT), timeout=600) as connection:
+            self.stream = connection.makefile("rw")
+        assert self.ask(f"LOGIN {name}-0123456789abcdef").endswith(name)
+
+    def read(self):
+        return self.stream.readline().rstrip("\n")
+
+    def ask(self, line):
+        print(line, file=self.stream, flush=True)
+        return self.read()
+
+
+@contextmanager
+def broker():
+    options = ["--listen", f"127.0.0.1:{PORT}", "--tokens", "tokens", "--data", "data"]
+    process = subprocess.Popen([os.environ["PROGRAM"], *options], stdout=subprocess.PIPE)
+    try:
+        assert process.stdout.readline().startswith(b"listening")
+        yield process
+    finally:
+        process.kill()
+        process.wait()
+
+
+@contextmanager
+def timed(step):
+    start = time.monotonic()
+    yield
+    print(f"{step}: {time.monotonic() - start:.1f} s", flush=True)
+
+
+def check(actual, expected):
+    assert actual == expected, f"got {actual!r}, and not {expected!r}"
+
+
+def report(shop, cents):
+    check(Client(shop).ask(f"REPORT 1 {cents}"), "OK")
+
+
+def main():
+    with open("tokens", "w") as tokens:
+        for role, names in [(1, SHOPS), (2, ANALYSTS), (3, ["team"])]:
+            tokens.writelines(f"{name} {role} {name}-0123456789abcdef\n" for name in names)
+
+    # Every 400th shop misses the round.
+    figures = {shop: rng.randint(0, 10**12) for i, shop in enumerate(SHOPS) if i % 400 != 0}
+
+    if "--random" in sys.argv:
+        groups = [rng.sample(SHOPS, 5_000) for _ in range(499)]
+        withheld = set()
+    else:
+        # Towns of 40, and then each town without its first two shops. Where one of those two is
+        # missing, the difference would be the other's figure.
+        towns = [SHOPS[start:start + 40] for start in range(0, 10_000, 40)]
+        groups = towns + [town[2:] for town in towns[:249]]
+        withheld = set(range(250, 499, 10))
+
+    groups.append(SHOPS)  # the longest line
+    expected = {analyst: [] for analyst in ANALYSTS}
+    for i, group in enumerate(groups):
+        present = [figures[shop] for shop in group if shop in figures]
+        total = f"TOTAL 1 g{i:03} {sum(present)} {len(present)}"
+        expected[ANALYSTS[i % 5]].append(f"WITHHELD 1 g{i:03}" if i in withheld else total)
+
+    with broker(), ThreadPoolExecutor(50) as pool:
+        analysts = [Client(name) for name in ANALYSTS]
+        with timed("500 subscriptions"):
+            for i, group in enumerate(groups):
+                check(analysts[i % 5].ask(f"SUBSCRIBE g{i:03} {' '.join(group)}"), "OK 1")
+
+        with timed(f"{len(figures)} reports"):
+            list(pool.map(report, figures.keys(), figures.values()))
+
+        with timed("publishing"):
+            publishing = pool.submit(Client("team").ask, "PUBLISH 1")
+            bystander = Client(SHOPS[0])
+            while not publishing.done():
+                start = time.monotonic()
+                assert bystander.ask("ROUND") in ["OK 1 open", "OK 1 closed", "OK 2 open"]
+                assert time.monotonic() - start < 10, "the tally held up another client"
+                time.sleep(0.05)
+
+            check(publishing.result(), "OK")
+
+        for name, analyst in zip(ANALYSTS, analysts):
+            check([analyst.read() for _ in range(101)], expected[name] + ["END 1"])
+
+        check(analysts[0].ask("UNSUBSCRIBE g000"), "OK")
+
+    # The first broker was killed.
+    with broker() as process:
+        analyst = Client(ANALYSTS[0])
+        replayed = [analyst.ask("REPLAY 1")] + [analyst.read() for _ in range(101)]
+        check(replayed, expected[ANALYSTS[0]] + ["END 1", "OK"])
+
+        with timed("the first subscription after a restart"):
+            reply = analyst.ask(f"SUBSCRIBE again {' '.join(groups[0][1:])}")
+            check(reply, f"ERR exposes {groups[0][0]}")
+
+        process.terminate()
+        check(process.wait(20), 0)
+
+
+main()
