@@ -1,6 +1,8 @@
 // These tests run the real main on a simulated network, disk and clock.
+import random
 import tasks
 import server/scenarios { checkpoint, power_loss, send_sigterm, start, write_bytes }
+import ./model
 
 with scenarios
 
@@ -36,6 +38,19 @@ fn receive(connection: Str) -> Text { write_bytes(connection, "", 1s).bytes().ut
 
 fn report(round: Int, figures: [(Str, Int)]) {
   for (shop, cents) in figures { expect send(shop, "REPORT {round} {cents}") == "OK" }
+}
+
+// Signs in on a new connection, and returns the reply to one request.
+fn ask_afresh(name: Str, line: Str) -> Text {
+  expect send("afresh", "LOGIN {token_of(name)}").starts_with("OK ")
+  reply = send("afresh", line)
+  scenarios.close("afresh")
+  reply
+}
+
+// Sends each line on its own member's connection, all at once and in every order.
+fn send_at_once(requests: [(Str, Str)]) -> List<Text> {
+  simulate(only: [], () => tasks.map(requests, ((name, line)) => send(name, line)))
 }
 
 // Cuts the power and starts the broker again. These members then open new connections.
@@ -274,20 +289,124 @@ test "a replay has nothing of other analysts', or from before a subscription" {
   })
 }
 
+// ## The whole broker, against a model
+
+const shop_names: List<Text> = ["a", "b", "c", "d", "e", "f"]
+
+type Analyst = ann | bob
+type Label = x | y | z
+type Mask = Int where 1 <= it < 64
+
+type Step =
+  | subscribe(Analyst, Label, Mask)
+  | unsubscribe(Analyst, Label)
+  | publish([u32?; 6])
+  | restart
+
+type Steps = List<Step> where it.size <= 16
+
+// What the broker should know. `held` is the group of each subscription.
+type Model {
+  round: Int = 1,
+  granted: List<List<Size>> = [],
+  held: Map<(Analyst, Label), List<Size>> = Map(),
+}
+
+fn Model.subscribe(edit self, analyst: Analyst, label: Label, group: List<Size>) -> Text {
+  var granted = copy @granted
+  granted.push_unique(group)
+  if model.exposed_shops(granted, 6).first() is some(shop) {
+    return "ERR exposes {shop_names[shop]}"
+  }
+
+  if @held.has((analyst, label)) { return "ERR name-taken" }
+  @granted = granted
+  @held[(analyst, label)] = group
+  "OK {@round}"
+}
+
+fn Model.bulletin(self, analyst: Analyst, figures: [u32?]) -> Text {
+  var known = List<List<Size>>(), lines = List<(Text, Text)>()
+  for group in @granted.filter(group => @held.values().has(group)) {
+    present = group.filter(shop => figures[shop] is not none)
+    known.push(present)
+    is_safe = model.exposed_shops(known, 6).is_empty()
+    if not is_safe { _ = known.pop() }
+
+    sum = present.sum(shop => Int(figures[shop] else 0))
+    for label in Label.all.filter(label => @held.get((analyst, label)) == group) {
+      what = "{@round} {label.name}"
+      line = if is_safe { "TOTAL {what} {sum} {present.size}\n" } else { "WITHHELD {what}\n" }
+      lines.push((label.name, line))
+    }
+  }
+
+  if lines.is_empty() { return "" }
+  lines.sorted().map(((_, line)) => line).join("") + "END {@round}\n"
+}
+
+fn compare_with_model(steps: [Step]) {
+  with_broker(() => {
+    var expected = Model {}
+    log_in("ann bob")
+    for step in steps {
+      match step {
+        :subscribe(analyst, label, mask) => {
+          group = model.shops_in(mask)
+          line = "SUBSCRIBE {label.name} {group.map(shop => shop_names[shop]).join(" ")}"
+          expect send(analyst.name, line) == expected.subscribe(analyst, label, group)
+        }
+        :unsubscribe(analyst, label) => {
+          was_held = expected.held.swap_remove((analyst, label)) is not none
+          expect send(analyst.name, "UNSUBSCRIBE {label.name}")
+            == if was_held { "OK" } else { "ERR not-subscribed" }
+        }
+        :publish(figures) => {
+          for shop, figure in figures {
+            cents = figure else continue
+            expect ask_afresh(shop_names[shop], "REPORT {expected.round} {cents}") == "OK"
+          }
+
+          expect ask_afresh("tess", "PUBLISH {expected.round}") == "OK"
+          for analyst in Analyst.all {
+            expect receive(analyst.name) == expected.bulletin(analyst, figures)
+          }
+
+          expected.round += 1
+        }
+        :restart => restart("ann bob")
+      }
+    }
+  })
+}
+
+test "every reply and every total is the model's" (steps: Steps) {
+  set_time_limit(120s)
+  compare_with_model(steps)
+}
+
+// Generated steps seldom pile up enough overlapping groups for a missing shop to matter.
+test "agrees with the model on many subscriptions, when a quarter of the shops miss each round" {
+  set_time_limit(120s)
+  var rng = random.new(each(0..8)), steps = List<Step>()
+  for _ in 0..15 {
+    mask: Mask = 1 + rng.below(63)
+    steps.push(:subscribe(Analyst.all[rng.below(2)], Label.all[rng.below(3)], mask))
+  }
+
+  for _ in 0..6 {
+    var figures: [u32?; 6] = [none; 6]
+    for edit figure in figures {
+      if rng.below(4) != 0 { figure = u32(rng.below(10_000)) }
+    }
+
+    steps.push(:publish(figures))
+  }
+
+  compare_with_model(steps)
+}
+
 // ## Races and failures
-
-// Sends each line on its own member's connection, all at once and in every order.
-fn send_at_once(requests: [(Str, Str)]) -> List<Text> {
-  simulate(only: [], () => tasks.map(requests, ((name, line)) => send(name, line)))
-}
-
-// Signs in on a new connection, and returns the reply to one request.
-fn ask_afresh(name: Str, line: Str) -> Text {
-  expect send("afresh", "LOGIN {token_of(name)}").starts_with("OK ")
-  reply = send("afresh", line)
-  scenarios.close("afresh")
-  reply
-}
 
 test "a report that races with publishing is in the total exactly if it was accepted" {
   with_broker(() => {
