@@ -85,6 +85,15 @@ test "nothing runs before a good token, or after a line that isn't a request" {
   })
 }
 
+test "a member can have two tokens, as while one is being replaced" {
+  with_broker(() => {
+    scenarios.write_file("tokens", "{everyone()}a 1 another-0123456789abcdef\n")
+    start([])
+    log_in("a")
+    expect send("till", "LOGIN another-0123456789abcdef") == "OK shop a"
+  })
+}
+
 test "the broker doesn't start with a bad name, an unknown role or two roles for one name" {
   line = each("Big/Shop 1", "g 4", "a 2")
   tokens = "{everyone()}{line} another-0123456789abcdef\n"
@@ -445,6 +454,16 @@ test "when a round is published twice at once, its totals are sent once" {
     expect replies.sorted() == ["ERR published", "OK"]
     expect receive("ann") == "TOTAL 1 east 21 2\nEND 1\n"
     expect send("a", "ROUND") == "OK 2 open"
+  })
+}
+
+test "an earlier reply isn't held back while a slow request runs" {
+  with_broker(() => {
+    (name, request) = each(("ann", "SUBSCRIBE east a b"), ("tess", "PUBLISH 1"))
+    log_in(name)
+    scenarios.set_disk_fault(:slow(2s))
+    expect write_bytes(name, "ROUND\n{request}\n", 1s).bytes() == "OK 1 open\n"
+    scenarios.set_disk_fault(:ok)
   })
 }
 

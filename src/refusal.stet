@@ -1,4 +1,5 @@
-// Why a request was refused. A refused request changes nothing.
+// Why a request was refused. A refused request changes nothing, except that a PUBLISH that gets
+// `try_later` has closed its round.
 import ./values { Name }
 
 pub type Refusal =

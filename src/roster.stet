@@ -20,8 +20,9 @@ pub fn load(file: Path) -> Roster {
   for role in Role.all {
     for name in tokens.names_with(role.number) {
       // A token only gives its owner's name, so a second role would apply to all their tokens.
-      if roles.has(name) { fail config.exit_error(2, "{name} has more than one role") }
-      roles[name] = role
+      if roles.get_or_insert(name, role) != role {
+        fail config.exit_error(2, "{name} has more than one role")
+      }
     }
   }
 

@@ -71,6 +71,10 @@ fn respond(
   request: Request,
 ) -> Text {
   if not protocol.may_send(caller.role, request) { fail Refusal.forbidden }
+
+  // These can take long, so earlier replies mustn't be held back for them.
+  if request is :subscribe(_, _) | :publish(_) { connection.flush() }
+
   match request {
     :round => {
       state = database.state()
