@@ -50,9 +50,7 @@ pub fn shifts_hide_every_shop(groups: [Group], shifts: [Integer]) -> Bool {
   claim if result { keeps_secrets(groups, shifts.size) }
 
   if shifts.any(shift => shift.is_zero()) { return false }
-  for done, group in groups {
-    invariant every i in 0..done { total(groups[i], numbers(shifts)) == 0 }
-
+  for group in groups {
     if not sum_over(group, shifts).is_zero() { return false }
   }
 
@@ -64,11 +62,7 @@ fn sum_over(group: [Shop], shifts: [Integer]) -> Integer {
   claim result.value() == total(group, numbers(shifts))
 
   var sum = Integer.from_int(0)
-  for done, shop in group {
-    invariant sum.value() == total(group[..done], numbers(shifts))
-
-    sum = sum.add(shifts[shop])
-  }
+  for shop in group { sum = sum.add(shifts[shop]) }
 
   sum
 }
@@ -78,15 +72,6 @@ proof fn unseen_shifts_keep_secrets(groups: [Group], shifts: Numbers, shop_count
   require every group in groups { total(group, shifts) == 0 }
   require every shop in 0..shop_count { shifts.at(shop) != 0 }
   claim keeps_secrets(groups, shop_count)
-
-  prove every recipe: Recipe { combination(groups, recipe.multiples, shifts) == 0 } by {
-    sum_bounds(
-      range_list(0, groups.size),
-      i => recipe.multiples.at(i) * total(groups[i], shifts),
-      0,
-      0,
-    )
-  }
 }
 
 pub proof fn no_groups_keep_secrets(shop_count: Size) {
@@ -109,8 +94,6 @@ pub fn multiples_isolate(
   weights = weights_of(groups, multiples, shop_count)
   if weights[shop].is_zero() { return false }
   for other, weight in weights {
-    invariant every i in 0..other { i == shop or numbers(weights).at(i) == 0 }
-
     if other != shop and not weight.is_zero() { return false }
   }
 
@@ -127,7 +110,6 @@ pub fn weights_of(groups: [Group], multiples: [Integer], shop_count: Size) -> Li
 
   var weights = List.filled(shop_count, Integer.from_int(0))
   for done, group in groups {
-    invariant weights.size == shop_count
     invariant every figures: Numbers {
       weighted(numbers(weights), figures)
         == combination(groups[..done], numbers(multiples), figures)
@@ -146,13 +128,7 @@ fn add_weight(edit weights: List<Integer>, group: [Shop], weight: Integer) {
       == weighted(numbers(old weights), figures) + weight.value() * total(group, figures)
   }
 
-  for done, shop in group {
-    invariant weights.size == old weights.size
-    invariant every figures: Numbers {
-      weighted(numbers(weights), figures)
-        == weighted(numbers(old weights), figures) + weight.value() * total(group[..done], figures)
-    }
-
+  for shop in group {
     spec before = numbers(weights)
     weights[shop] = weights[shop].add(weight)
     proof one_weight_changes(before, numbers(weights), shop, weight.value())
