@@ -1,5 +1,7 @@
 // The saved data, and the changes that can be made to it. A change runs on a draft, which is
-// discarded if the change is refused.
+// discarded if the change is refused. state_rules.stet has the rules that every change keeps.
+part state_rules
+
 import server/saved_state
 import server/store
 import ./audit { Audit }
@@ -44,27 +46,6 @@ pub State is store.Tables
 
 pub const database = saved_state.Database<State>.new()
 
-pub State is saved_state.Stored {
-  // This runs after every change, and nothing is saved if a rule is broken.
-  fn rules(before: State, after: State, edit tx: saved_state.Tx) {
-    tx.guard_rule("a shop keeps its number", after.shops.all_old_rows(before.shops, _ => false))
-
-    grants_stay = after.grants.all_old_rows(before.grants, _ => false)
-    tx.guard_rule("a grant is never changed or removed", grants_stay)
-
-    bulletins_stay = after.bulletins.all_old_rows(before.bulletins, _ => false)
-    tx.guard_rule("a released total is never changed or removed", bulletins_stay)
-
-    // Totals from two tallies of one round wouldn't have been audited together.
-    released_at_once = after.bulletins.all_changes(before.bulletins, ((_, round), _, _) => {
-      before.is_closed and round == before.round and after.round == round + 1
-    })
-
-    tx.guard_rule("a round's totals are released at once, as it ends", released_at_once)
-    tx.guard_rule("a round never comes again", after.round >= before.round)
-  }
-}
-
 // ## Shops
 
 pub data TooManyShops {}
@@ -72,6 +53,11 @@ pub data TooManyShops {}
 // Numbers the shops that are new. One that has left keeps its number, since grants still name it.
 pub fn State.enroll(edit self, names: [Name]) {
   for name in names {
+    invariant @shops.has_same_origin(old @shops)
+    invariant every other: Name {
+      (old @shops).row(other) is none or @shops.row(other) == (old @shops).row(other)
+    }
+
     if @shops.has(name) { continue }
     if @shops.size() >= max_shops { fail TooManyShops {} }
     @shops.insert(name, Enrollment { number: @shops.size() })
@@ -182,6 +168,7 @@ pub fn State.publish(edit self, sheet: Sheet, outcomes: [Outcome]) {
   require outcomes.size == sheet.grants.size
 
   if sheet.round != @round { fail Refusal.published }
+  if not @is_closed { panic("a sheet's round stays closed until it's published") }
   var bulletins = Map<Name, List<Entry>>()
   for row in @subscriptions.all() {
     (analyst, name) = row.key()
@@ -191,7 +178,15 @@ pub fn State.publish(edit self, sheet: Sheet, outcomes: [Outcome]) {
     bulletins.get_or_insert(analyst, []).push(Entry { name, outcome: outcomes[at] })
   }
 
-  for analyst, entries in bulletins { @bulletins.insert((analyst, @round), Bulletin { entries }) }
+  for analyst, entries in bulletins {
+    invariant @bulletins.has_same_origin(old @bulletins)
+    invariant every key: (Name, Int) {
+      identical(@bulletins.row(key), (old @bulletins).row(key))
+        or (key.1 == @round and (old @bulletins).row(key) is none)
+    }
+
+    @bulletins.insert((analyst, @round), Bulletin { entries })
+  }
 
   @reports.clear()
   @round += 1

@@ -107,3 +107,50 @@ test "totals can only be added as their round ends, and then stay as they are" {
   expect not is_allowed(before, state => state.bulletins.remove(("ann", 1)))
   expect not is_allowed(before, state => { state.round = 1 })
 }
+
+test "a round has to close before it ends, and can't reopen or be skipped" {
+  (was_closed, round, is_closed, is_expected) = each(
+    (false, 2, true, true),
+    (true, 2, true, true),
+    (true, 3, false, true),
+    (true, 2, false, false),
+    (false, 3, false, false),
+    (true, 4, false, false),
+  )
+  expect is_expected == is_allowed(State { round: 2, is_closed: was_closed }, state => {
+    state.round = round
+    state.is_closed = is_closed
+  })
+}
+
+test "a figure can only be given or replaced while its round is open, and goes when it ends" {
+  var before = state_with_shops(2)
+  before.report("shop0", 1, 5)
+  before.is_closed = each(false, true)
+
+  for shop in shop_names(2) {
+    is_put = is_allowed(before, state => state.reports.put(shop, Report { cents: 7 }))
+    expect is_put == not before.is_closed
+  }
+
+  expect not is_allowed(before, state => state.reports.remove("shop0"))
+  expect not is_allowed(before, state => { state.round = 2 })
+  expect before.is_closed == is_allowed(before, state => {
+    state.reports.clear()
+    state.round = 2
+  })
+}
+
+test "a subscription can't join a round that has closed, or skip one that's open" {
+  var before = state_with_shops(2)
+  _ = before.subscribe("ann", "x", [0, 1], audit_of(before, [[0, 1]]))
+  before.is_closed = each(false, true)
+
+  first_round: Round = each(1, 2, 3)
+  is_put = is_allowed(before, state => {
+    state.subscriptions.put(("bob", "x"), Subscription { grant: 0, first_round })
+  })
+
+  expect is_put == (first_round == if before.is_closed { 2 } else { 1 })
+  expect is_allowed(before, state => state.subscriptions.remove(("ann", "x")))
+}
