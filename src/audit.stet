@@ -1,7 +1,7 @@
 // A growing list of groups whose totals can all be released together.
 import random
 import ./elimination { Elimination }
-import ./secrecy { is_exposed, keeps_secrets }
+import ./secrecy { hides_every_shop, is_exposed }
 import ./values { Group, Shop }
 
 // One draw nearly always settles it. This only keeps a bug from looping forever.
@@ -12,15 +12,15 @@ pub type Audit {
   pub readonly groups: List<Group> = [],
   elimination: Elimination = Elimination(),
 }
-  // **Secrecy.** No shop's figure can be solved for from these groups' totals.
-  claim keeps_secrets(@groups, @shop_count)
+  // **Secrecy.** Any shop's figure could be different, and these groups' totals the same.
+  claim hides_every_shop(@groups)
 
 pub type Verdict = admitted | exposes(Shop)
 
 pub fn Audit.new(shop_count: Size) -> Audit {
   claim result.shop_count == shop_count and result.groups.is_empty()
 
-  proof secrecy.no_groups_keep_secrets(shop_count)
+  proof secrecy.no_groups_hide_every_shop()
   Audit { shop_count }
 }
 
@@ -45,7 +45,7 @@ pub fn Audit.admit(edit self, group: Group) -> Verdict {
 fn find_exposed(groups: [Group], shop_count: Size, elimination: Elimination) -> Shop? {
   claim match result {
     some(shop) => shop < shop_count and is_exposed(shop, groups)
-    none => keeps_secrets(groups, shop_count)
+    none => hides_every_shop(groups)
   }
 
   // The draws needn't be secret. They can't change the answer, only how soon it's found.

@@ -31,8 +31,9 @@ pub spec fn is_exposed(shop: Int, groups: [Group]) -> Bool {
   any recipe: Recipe { solves_for(shop, groups, recipe) }
 }
 
-pub spec fn keeps_secrets(groups: [Group], shop_count: Int) -> Bool {
-  every shop in 0..shop_count { not is_exposed(shop, groups) }
+// This covers every shop, even one that's enrolled later.
+pub spec fn keeps_secrets(groups: [Group]) -> Bool {
+  every shop: Shop { not is_exposed(shop, groups) }
 }
 
 spec fn numbers(integers: [Integer]) -> Numbers {
@@ -44,22 +45,40 @@ spec fn numbers(integers: [Integer]) -> Numbers {
 
 // ## Evidence that no shop is exposed
 
+// Adding these shifts to the figures would change no group's total. So someone who only sees the
+// totals can't tell the true figures from the shifted ones.
+pub spec fn are_unseen(shifts: Numbers, groups: [Group]) -> Bool {
+  every group in groups { total(group, shifts) == 0 }
+}
+
+pub spec fn is_hidden(shop: Int, groups: [Group]) -> Bool {
+  any shifts: Numbers { shifts.at(shop) != 0 and are_unseen(shifts, groups) }
+}
+
+pub spec fn hides_every_shop(groups: [Group]) -> Bool {
+  every shop: Shop { is_hidden(shop, groups) }
+}
+
 // Checks that adding `shifts` to the figures would change every shop's, and no group's total.
-// Someone who only sees the totals then can't tell the true figures from the shifted ones.
 pub fn shifts_hide_every_shop(groups: [Group], shifts: [Integer]) -> Bool {
-  claim if result { keeps_secrets(groups, shifts.size) }
+  claim if result { hides_every_shop(groups) }
 
   if shifts.any(shift => shift.is_zero()) { return false }
   for group in groups {
     if not sum_over(group, shifts).is_zero() { return false }
   }
 
-  proof unseen_shifts_keep_secrets(groups, numbers(shifts), shifts.size)
+  prove are_unseen(numbers(shifts), groups)
+  prove every shop: Shop { is_hidden(shop, groups) } by {
+    if shop >= shifts.size { outsider_is_hidden(shop, groups) }
+  }
+
   true
 }
 
 fn sum_over(group: [Shop], shifts: [Integer]) -> Integer {
   claim result.value() == total(group, numbers(shifts))
+  claim every shop in group { shop < shifts.size }
 
   var sum = Integer.from_int(0)
   for shop in group { sum = sum.add(shifts[shop]) }
@@ -67,17 +86,42 @@ fn sum_over(group: [Shop], shifts: [Integer]) -> Integer {
   sum
 }
 
-// Every combination of the shifts' totals is 0, so it can't be a multiple of any shop's shift.
-proof fn unseen_shifts_keep_secrets(groups: [Group], shifts: Numbers, shop_count: Int) {
-  require every group in groups { total(group, shifts) == 0 }
-  require every shop in 0..shop_count { shifts.at(shop) != 0 }
-  claim keeps_secrets(groups, shop_count)
+pub proof fn outsider_is_hidden(shop: Shop, groups: [Group]) {
+  require every group in groups { not group.has(shop) }
+  claim is_hidden(shop, groups)
+
+  shifts = Numbers { values: range_list(0, shop + 1).map(i => if i == shop { 1 } else { 0 }) }
+  prove every group in groups { total(group, shifts) == 0 } by {
+    sum_bounds(group, other => shifts.at(other), 0, 0)
+  }
+
+  prove shifts.at(shop) != 0 and are_unseen(shifts, groups)
 }
 
-pub proof fn no_groups_keep_secrets(shop_count: Size) {
-  claim keeps_secrets([], shop_count)
+pub proof fn no_groups_hide_every_shop() {
+  claim hides_every_shop([])
 
-  unseen_shifts_keep_secrets([], Numbers { values: range_list(1, shop_count + 1) }, shop_count)
+  prove every shop: Shop { is_hidden(shop, []) } by { outsider_is_hidden(shop, []) }
+}
+
+// Analysts may pool any of the groups, in any order and with repeats.
+pub proof fn any_pool_keeps_secrets(groups: [Group], pool: [Group]) {
+  require hides_every_shop(groups), every group in pool { groups.has(group) }
+  claim keeps_secrets(pool)
+
+  prove every shop: Shop { not is_exposed(shop, pool) } by {
+    prove every shifts: Numbers {
+      if shifts.at(shop) != 0 and are_unseen(shifts, groups) { not is_exposed(shop, pool) }
+    } by {
+      unseen_shift_keeps_secret(shop, pool, shifts)
+    }
+  }
+}
+
+// Every combination of the shifts' totals is 0, so it can't be a multiple of the shop's shift.
+proof fn unseen_shift_keeps_secret(shop: Int, groups: [Group], shifts: Numbers) {
+  require shifts.at(shop) != 0, are_unseen(shifts, groups)
+  claim not is_exposed(shop, groups)
 }
 
 // ## Evidence that a shop is exposed

@@ -6,6 +6,7 @@ import server/saved_state
 import server/store
 import ./audit { Audit }
 import ./refusal { Refusal }
+import ./secrecy { keeps_secrets }
 import ./tally { Outcome }
 import ./values { Cents, Group, max_shops, Name, Round, Shop }
 
@@ -92,12 +93,14 @@ pub fn State.granted_groups(self, skipped: Size = 0) -> List<Group> {
 // Returns the first round that the subscription covers. `audit` has to hold every granted group,
 // and then `group` if that's new. This is the only way to make a grant.
 pub fn State.subscribe(edit self, analyst: Name, name: Name, group: Group, audit: Audit) -> Round {
+  claim if succeeds { keeps_secrets(@granted()) }
+
   if @subscriptions.has((analyst, name)) { fail Refusal.name_taken }
   if @subscriptions.count_under(analyst) >= max_subscriptions_per_analyst {
     fail Refusal.too_many_subscriptions
   }
 
-  var groups = @granted_groups()
+  var groups = @grants.all().values().map(grant => grant.group)
   grant = groups.find(group) else groups.size
   if grant == groups.size {
     @check_room_for_grant(analyst)
@@ -107,6 +110,7 @@ pub fn State.subscribe(edit self, analyst: Name, name: Name, group: Group, audit
 
   // Another grant may have been saved since the audit was made.
   if audit.groups != groups or audit.shop_count != @shop_count() { fail Refusal.try_later }
+  proof secrecy.any_pool_keeps_secrets(audit.groups, @granted())
   first_round = if @is_closed { @round + 1 } else { @round }
   @subscriptions.insert((analyst, name), Subscription { grant, first_round })
   first_round

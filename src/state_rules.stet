@@ -55,5 +55,14 @@ pub State is saved_state.Stored {
     starts_empty = is_same_round or reports.size() == 0
     kept_empty = tx.keeps_rule("no figure carries into the next round", starts_empty)
     proved require kept_empty
+
+    // The rest are only proved, since checking them would take an audit at each change.
+    if not tx.skips_proof {
+      // **Secrecy of the grants.** Together, they expose no shop.
+      proved require identical(grants, before.grants) or keeps_secrets(after.granted())
+    }
   }
 }
+
+// Every group that was ever granted to anyone.
+spec fn State.granted(self) -> [Group] { @grants.entries().map(((_, grant)) => grant.group) }

@@ -1,7 +1,7 @@
 // Works out a round's totals. Groups that were safe together may not be once some shops are
 // missing, so they're audited again as they really are.
 import ./audit { Audit }
-import ./secrecy { is_exposed, keeps_secrets }
+import ./secrecy { hides_every_shop, is_exposed, keeps_secrets }
 import ./values { Cents, Group, Shop }
 
 // `shops` is how many of the group's shops reported.
@@ -37,7 +37,8 @@ pub fn tally(groups: [Group], figures: [Cents?]) -> List<Outcome> {
   claim result.size == groups.size
 
   // **Secrecy.** No shop's figure can be solved for from the totals that are released.
-  claim keeps_secrets(released(groups, figures, result), figures.size)
+  claim hides_every_shop(released(groups, figures, result))
+  claim keeps_secrets(released(groups, figures, result))
 
   claim every i, outcome in result { is_right(outcome, groups, figures, result[..i]) }
 
@@ -55,6 +56,7 @@ pub fn tally(groups: [Group], figures: [Cents?]) -> List<Outcome> {
     })
   }
 
+  proof secrecy.any_pool_keeps_secrets(audit.groups, audit.groups)
   outcomes
 }
 
