@@ -12,11 +12,15 @@ import server/listener
 import server/rules
 import server/saved_state
 import server/saved_state_disk
+import ./reports
 import ./roster { Roster }
 import ./state { database, TooManyShops }
 import ./subscribing
 import ./talk
 import ./values { max_shops }
+
+// Figures are only ever read to tally a round that has closed.
+claim never uses reports.tally_reports except [state.Sheet.tally]
 
 data Options is cli.Cli {
   listen: net.Address,  // where clients connect

@@ -5,12 +5,10 @@ import cores
 import server/rules
 import ./refusal { Refusal }
 import ./state { database }
-import ./tally
 import ./values { Round }
 
 pub fn publish(round: Round) {
   sheet = database.change(rules.no_caller(), (state, _) => state.close(round))
-  outcomes =
-    cores.compute(() => tally.tally(sheet.groups, sheet.figures)) else fail Refusal.try_later
-  database.change(rules.no_caller(), (state, _) => state.publish(sheet, outcomes))
+  tallied = cores.compute(() => sheet.tally()) else fail Refusal.try_later
+  database.change(rules.no_caller(), (state, _) => state.publish(tallied))
 }

@@ -6,6 +6,7 @@ import server/saved_state
 import server/store
 import ./audit { Audit }
 import ./refusal { Refusal }
+import ./reports { figures_in, is_tally_of, Report, tally_reports }
 import ./secrecy { keeps_secrets }
 import ./tally { Outcome }
 import ./values { Cents, Group, max_shops, Name, Round, Shop }
@@ -16,7 +17,6 @@ const max_grants_per_analyst = 100
 const max_subscriptions_per_analyst = 100
 
 data Enrollment { number: Shop }
-data Report { cents: Cents }
 
 // Grants are numbered from 0, oldest first. `analyst` is the first who asked for the group.
 data Grant { group: Group, analyst: Name }

@@ -63,13 +63,13 @@ test "a closed round takes no reports or subscribers, but lets one leave" {
   expect state.report("shop0", 1, 5) fails :closed
   expect state.subscribe("ann", "late", [2, 3], audit_of(state, [[0, 1], [2, 3]])) == 2
   state.unsubscribe("ann", "leaves")
-  expect sheet.groups == [[0, 1]] and sheet.figures == [none, 20, none, none]
+  expect sheet.groups == [[0, 1]] and sheet.reports == [none, Report(20), none, none]
   expect state.close(1) == sheet
 
-  state.publish(sheet, [:withheld])
+  state.publish(sheet.tally())
   expect state.first_bulletin_from("ann", 1)
     == (1, Bulletin { entries: [Entry { name: "stays", outcome: :withheld }] })
-  expect state.publish(sheet, [:withheld]) fails :published
+  expect state.publish(sheet.tally()) fails :published
 }
 
 // ## The rules, which these tests break on purpose
@@ -129,7 +129,7 @@ test "a figure can only be given or replaced while its round is open, and goes w
   before.is_closed = each(false, true)
 
   for shop in shop_names(2) {
-    is_put = is_allowed(before, state => state.reports.put(shop, Report { cents: 7 }))
+    is_put = is_allowed(before, state => state.reports.put(shop, Report(7)))
     expect is_put == not before.is_closed
   }
 

@@ -5,16 +5,19 @@ part of state
 pub fn State.report(edit self, shop: Name, round: Round, cents: Cents) {
   if round > @round { fail Refusal.not_open }
   if round < @round or @is_closed { fail Refusal.closed }
-  @reports.put(shop, Report { cents })
+  @reports.put(shop, Report(cents))
 }
 
 // What a round's tally needs. `grants` are those that have a subscriber, oldest first, and `groups`
 // are their groups.
-pub type Sheet {
-  round: Round,
-  grants: List<Size>,
-  pub readonly groups: List<Group>,
-  pub readonly figures: List<Cents?>,
+pub type Sheet { round: Round, grants: List<Size>, groups: List<Group>, reports: List<Report?> }
+
+// Only this module can see the outcomes, so nobody is sent one before it's saved.
+pub type TalliedSheet { sheet: Sheet, outcomes: List<Outcome> }
+  claim is_tally_of(@outcomes, @sheet.groups, figures_in(@sheet.reports))
+
+pub fn Sheet.tally(self) -> TalliedSheet {
+  TalliedSheet { sheet: self, outcomes: tally_reports(@groups, @reports) }
 }
 
 // Stops the round from taking reports and new subscriptions. It may be closed already.
@@ -23,23 +26,22 @@ pub fn State.close(edit self, round: Round) -> Sheet {
   if round < @round { fail Refusal.published }
   @is_closed = true
 
-  var figures = List<Cents?>.filled(@shop_count(), none)
+  var reports = List<Report?>.filled(@shop_count(), none)
   for row in @reports.all() {
     shop = @shops.get(row.key()) else panic("only an enrolled shop can sign in and report")
-    figures[shop.number] = row.value().cents
+    reports[shop.number] = row.value()
   }
 
   due = @subscriptions.all().values().filter(it => it.first_round <= round)
   grants = Set.of(due.map(it => it.grant)).keys().sorted()
   groups = grants.map(number => @grants.get(number)?.group else panic("a grant is never removed"))
-  Sheet { round, grants, groups, figures }
+  Sheet { round, grants, groups, reports }
 }
 
 // Saves the outcomes of the sheet's groups for their subscribers, and opens the next round. Anyone
 // who has unsubscribed since the round closed is left out, which can only release less.
-pub fn State.publish(edit self, sheet: Sheet, outcomes: [Outcome]) {
-  require outcomes.size == sheet.grants.size
-
+pub fn State.publish(edit self, tallied: TalliedSheet) {
+  TalliedSheet { sheet, outcomes } = tallied
   if sheet.round != @round { fail Refusal.published }
   if not @is_closed { panic("a sheet's round stays closed until it's published") }
   var bulletins = Map<Name, List<Entry>>()
