@@ -6,7 +6,7 @@ import server/saved_state
 import server/store
 import ./audit { Audit }
 import ./refusal { Refusal }
-import ./reports { figures_in, is_tally_of, Report, tally_reports }
+import ./reports { figure_in, figures_in, is_tally_of, Report, tally_reports }
 import ./secrecy { keeps_secrets }
 import ./tally { Outcome }
 import ./values { Cents, Group, max_shops, Name, Round, Shop }
@@ -68,14 +68,27 @@ pub fn State.enroll(edit self, names: [Name]) {
 pub fn State.shop_count(self) -> Size { @shops.size() }
 
 pub fn State.shop_name(self, shop: Shop) -> Name {
+  claim every name: Name { (@shops.row(name)?.number == shop) == (name == result) }
+
   (name, _) = @shops.find(it => it.number, shop) else panic("every number is an enrolled shop's")
   name
 }
 
 // The group is in order, so the same shops always make the same group.
 pub fn State.group_of(self, names: [Name]) -> Group {
+  // It has just the shops that were named, and counts each of them once.
+  claim if succeeds {
+    result.all_distinct(shop => shop) and every shop: Shop {
+      result.has(shop) == any name in names { @shops.row(name)?.number == shop }
+    }
+  }
+
   var shops = Set<Shop>()
-  for name in names {
+  for done, name in names {
+    invariant every shop: Shop {
+      shops.has(shop) == any named in names[..done] { @shops.row(named)?.number == shop }
+    }
+
     enrollment = @shops.get(name) else fail Refusal.unknown_shop(name)
     if not shops.add(enrollment.number) { fail Refusal.repeated_shop(name) }
   }
@@ -93,16 +106,20 @@ pub fn State.granted_groups(self, skipped: Size = 0) -> List<Group> {
 // Returns the first round that the subscription covers. `audit` has to hold every granted group,
 // and then `group` if that's new. This is the only way to make a grant.
 pub fn State.subscribe(edit self, analyst: Name, name: Name, group: Group, audit: Audit) -> Round {
-  claim if succeeds { keeps_secrets(@granted()) }
+  claim if succeeds {
+    keeps_secrets(@granted()) and @subscribed_group(analyst, name) == group
+  }
 
   if @subscriptions.has((analyst, name)) { fail Refusal.name_taken }
   if @subscriptions.count_under(analyst) >= max_subscriptions_per_analyst {
     fail Refusal.too_many_subscriptions
   }
 
+  numbers = @grants.all().keys()
   var groups = @grants.all().values().map(grant => grant.group)
-  grant = groups.find(group) else groups.size
-  if grant == groups.size {
+  at = groups.find(group)
+  grant = if at is some(i) { numbers[i] } else { groups.size }
+  if at is none {
     @check_room_for_grant(analyst)
     @grants.insert(grant, Grant { group, analyst })
     groups.push(group)
@@ -114,6 +131,11 @@ pub fn State.subscribe(edit self, analyst: Name, name: Name, group: Group, audit
   first_round = if @is_closed { @round + 1 } else { @round }
   @subscriptions.insert((analyst, name), Subscription { grant, first_round })
   first_round
+}
+
+spec fn State.subscribed_group(self, analyst: Name, name: Name) -> Group? {
+  subscription = try @subscriptions.row((analyst, name))
+  @grants.row(subscription.grant)?.group
 }
 
 fn State.check_room_for_grant(self, analyst: Name) {

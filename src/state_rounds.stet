@@ -3,9 +3,32 @@ part of state
 
 // A second report for the same round replaces the first.
 pub fn State.report(edit self, shop: Name, round: Round, cents: Cents) {
+  require @shops.has(shop)
+  claim succeeds == (round == @round and not @is_closed)
+  claim if succeeds { figure_in(@reports.row(shop)) == cents }
+  claim every other: Name {
+    other == shop or @reports.row(other) == (old @reports).row(other)
+  }
+
   if round > @round { fail Refusal.not_open }
   if round < @round or @is_closed { fail Refusal.closed }
   @reports.put(shop, Report(cents))
+}
+
+// What each shop has reported for this round, by the shop's number.
+spec fn State.figures(self) -> [Cents?] {
+  range_list(0, @shops.count_in(:all)).map(shop => @figure_from(shop))
+}
+
+spec fn State.figure_from(self, shop: Int) -> Cents? {
+  (name, _) = try @shops.entries().first_where(((_, it)) => it.number == shop)
+  figure_in(@reports.row(name))
+}
+
+fn State.reports_by_shop(self) -> List<Report?> {
+  claim figures_in(result) == @figures()
+
+  List.filled_by(@shop_count(), shop => @reports.get(@shop_name(shop)))
 }
 
 // What a round's tally needs. `grants` are those that have a subscriber, oldest first, and `groups`
@@ -22,20 +45,51 @@ pub fn Sheet.tally(self) -> TalliedSheet {
 
 // Stops the round from taking reports and new subscriptions. It may be closed already.
 pub fn State.close(edit self, round: Round) -> Sheet {
+  claim succeeds == (round == @round)
+  claim if succeeds {
+    @is_closed and result.round == round and @agrees_with(result)
+  }
+
+  // It has every grant that's due a total and no other, so none is withheld for an unused one.
+  claim if succeeds {
+    result.grants.is_sorted() and every grant: Size { result.grants.has(grant) == @is_due(grant) }
+  }
+
   if round > @round { fail Refusal.not_open }
   if round < @round { fail Refusal.published }
   @is_closed = true
 
-  var reports = List<Report?>.filled(@shop_count(), none)
-  for row in @reports.all() {
-    shop = @shops.get(row.key()) else panic("only an enrolled shop can sign in and report")
-    reports[shop.number] = row.value()
+  grants = @due_grants()
+  groups = grants.map(number => @grants.get(number)?.group else panic("a grant is never removed"))
+  Sheet { round, grants, groups, reports: @reports_by_shop() }
+}
+
+fn State.due_grants(self) -> List<Size> {
+  claim result.is_sorted() and every grant: Size { result.has(grant) == @is_due(grant) }
+
+  var grants = Set<Size>()
+  for done, subscription in @subscriptions.all().values() {
+    invariant every grant: Size {
+      grants.has(grant) == any (_, it) in @subscriptions.entries()[..done] {
+        it.grant == grant and it.first_round <= @round
+      }
+    }
+
+    if subscription.first_round <= @round { _ = grants.add(subscription.grant) }
   }
 
-  due = @subscriptions.all().values().filter(it => it.first_round <= round)
-  grants = Set.of(due.map(it => it.grant)).keys().sorted()
-  groups = grants.map(number => @grants.get(number)?.group else panic("a grant is never removed"))
-  Sheet { round, grants, groups, reports }
+  grants.keys().sorted()
+}
+
+spec fn State.is_due(self, grant: Size) -> Bool {
+  any (_, it) in @subscriptions.entries() { it.grant == grant and it.first_round <= @round }
+}
+
+// The sheet has this round's figures, and the group that each of its grants is really for.
+spec fn State.agrees_with(self, sheet: Sheet) -> Bool {
+  figures_in(sheet.reports) == @figures()
+    and sheet.groups.size == sheet.grants.size
+    and every i, grant in sheet.grants { @grants.row(grant)?.group == sheet.groups[i] }
 }
 
 // Saves the outcomes of the sheet's groups for their subscribers, and opens the next round. Anyone
