@@ -8,7 +8,7 @@ import ./audit { Audit }
 import ./refusal { Refusal }
 import ./reports { figure_in, figures_in, is_tally_of, Report, tally_reports }
 import ./secrecy { keeps_secrets }
-import ./tally { Outcome }
+import ./tally { figure_of, Outcome, released, reporters }
 import ./values { Cents, Group, max_shops, Name, Round, Shop }
 
 // Grants are permanent, so no one analyst may use them all up.

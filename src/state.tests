@@ -1,3 +1,6 @@
+import sim
+import tasks
+
 fn name_of(text: Str) -> Name { Name.of(text) else panic("a test's names are valid") }
 
 fn shop_names(count: Size) -> List<Name> { List.filled_by(count, i => name_of("shop{i}")) }
@@ -70,6 +73,20 @@ test "a closed round takes no reports or subscribers, but lets one leave" {
   expect state.first_bulletin_from("ann", 1)
     == (1, Bulletin { entries: [Entry { name: "stays", outcome: :withheld }] })
   expect state.publish(sheet.tally()) fails :published
+}
+
+test "a tally of other figures, or of other groups, isn't published" {
+  var state = state_with_shops(4)
+  _ = state.subscribe("ann", "x", [0, 1], audit_of(state, [[0, 1]]))
+  for shop in shop_names(4) { state.report(shop, 1, 20) }
+
+  var sheet = state.close(1)
+  if each(false, true) { sheet.reports[0] = Report(21) } else { sheet.groups[0] = [2, 3] }
+  sim.allow_panics(1)
+  expect tasks.isolated(() => {
+    var draft = copy state
+    draft.publish(sheet.tally())
+  }) fails tasks.StopReport { .. }
 }
 
 // ## The rules, which these tests break on purpose

@@ -60,8 +60,14 @@ pub fn State.close(edit self, round: Round) -> Sheet {
   @is_closed = true
 
   grants = @due_grants()
-  groups = grants.map(number => @grants.get(number)?.group else panic("a grant is never removed"))
-  Sheet { round, grants, groups, reports: @reports_by_shop() }
+  Sheet { round, grants, groups: @groups_of(grants), reports: @reports_by_shop() }
+}
+
+fn State.groups_of(self, grants: [Size]) -> List<Group> {
+  claim result.size == grants.size
+  claim every i, grant in grants { @grants.row(grant)?.group == result[i] }
+
+  grants.map(number => @grants.get(number)?.group else panic("a grant is never removed"))
 }
 
 fn State.due_grants(self) -> List<Size> {
@@ -95,31 +101,136 @@ spec fn State.agrees_with(self, sheet: Sheet) -> Bool {
 // Saves the outcomes of the sheet's groups for their subscribers, and opens the next round. Anyone
 // who has unsubscribed since the round closed is left out, which can only release less.
 pub fn State.publish(edit self, tallied: TalliedSheet) {
-  TalliedSheet { sheet, outcomes } = tallied
-  if sheet.round != @round { fail Refusal.published }
-  if not @is_closed { panic("a sheet's round stays closed until it's published") }
-  var bulletins = Map<Name, List<Entry>>()
-  for row in @subscriptions.all() {
-    (analyst, name) = row.key()
-    subscription = row.value()
-    if subscription.first_round > @round { continue }
-    at = sheet.grants.find(subscription.grant) else panic("it was due when the round closed")
-    bulletins.get_or_insert(analyst, []).push(Entry { name, outcome: outcomes[at] })
-  }
+  claim succeeds == (tallied.sheet.round == old @round)
+  claim if succeeds { @round == old @round + 1 and not @is_closed }
+  claim if succeeds { totals_are_exact(old self, self) }
+  claim if succeeds { totals_keep_secrets(old self, self) }
+  claim if succeeds { nobody_is_left_out(old self, self) }
 
-  for analyst, entries in bulletins {
-    invariant @bulletins.has_same_origin(old @bulletins)
-    invariant every key: (Name, Int) {
-      identical(@bulletins.row(key), (old @bulletins).row(key))
-        or (key.1 == @round and (old @bulletins).row(key) is none)
+  // Each subscription gets the outcome of its own grant, so nothing is withheld but by the tally.
+  claim if succeeds {
+    every key: (Name, Int) {
+      every entry in new_entries(old self, self, key) {
+        (old self).is_entry_of(tallied, key.0, entry)
+      }
     }
-
-    @bulletins.insert((analyst, @round), Bulletin { entries })
   }
 
+  if tallied.sheet.round != @round { fail Refusal.published }
+  if not @is_closed or not @is_current(tallied.sheet) { panic("a closed round doesn't change") }
+  bulletins = @entries_by_analyst(tallied)
+  add_bulletins(edit @bulletins, @round, bulletins)
   @reports.clear()
   @round += 1
   @is_closed = false
+
+  prove every key: (Name, Int) {
+    every entry in new_entries(old self, self, key) {
+      (old self).is_entry_of(tallied, key.0, entry)
+    }
+  }
+
+  proof tallied_totals_are_exact(old self, self, tallied)
+  proof tallied_totals_keep_secrets(old self, self, tallied)
+}
+
+// The sheet was made by an earlier change, which a proof of this one can't see.
+fn State.is_current(self, sheet: Sheet) -> Bool {
+  claim if result { @agrees_with(sheet) }
+
+  sheet.reports == @reports_by_shop() and sheet.groups == @groups_of(sheet.grants)
+}
+
+fn State.entries_by_analyst(self, tallied: TalliedSheet) -> Map<Name, List<Entry>> {
+  claim every analyst, entries in result {
+    every entry in entries { @is_entry_of(tallied, analyst, entry) }
+  }
+
+  claim every ((analyst, name), subscription) in @subscriptions.entries() {
+    subscription.first_round > @round or has_entry(result.get(analyst) else [], name)
+  }
+
+  var bulletins = Map<Name, List<Entry>>()
+  for done, ((analyst, name), subscription) in @subscriptions.all().to_list() {
+    invariant every owner, entries in bulletins {
+      every entry in entries { @is_entry_of(tallied, owner, entry) }
+    }
+
+    invariant every (key, it) in @subscriptions.entries()[..done] {
+      it.first_round > @round or has_entry(bulletins.get(key.0) else [], key.1)
+    }
+
+    if subscription.first_round > @round { continue }
+    at = tallied.sheet.grants.find(subscription.grant)
+      else panic("it was due when the round closed")
+    bulletins.get_or_insert(analyst, []).push(Entry { name, outcome: tallied.outcomes[at] })
+  }
+
+  bulletins
+}
+
+// The entry is for one of the analyst's subscriptions that's due, and has its grant's outcome.
+spec fn State.is_entry_of(self, tallied: TalliedSheet, analyst: Name, entry: Entry) -> Bool {
+  subscription = @subscriptions.row((analyst, entry.name)) else return false
+  at = tallied.sheet.grants.find(subscription.grant) else return false
+  subscription.first_round <= @round and tallied.outcomes.get(at) == entry.outcome
+}
+
+fn add_bulletins(
+  edit saved: store.Table<(Name, Int), Bulletin, store.OnDisk>,
+  round: Round,
+  bulletins: Map<Name, List<Entry>>,
+) {
+  claim saved.has_same_origin(old saved)
+  claim every key: (Name, Int) {
+    if key.1 == round and bulletins.get(key.0) is some(entries) {
+      (old saved).row(key) is none and saved.row(key)?.entries == entries
+    } else {
+      identical(saved.row(key), (old saved).row(key))
+    }
+  }
+
+  for analyst, entries in bulletins {
+    invariant saved.has_same_origin(old saved)
+    invariant every key: (Name, Int) {
+      if key.1 == round and not _rest.has(key.0) and bulletins.get(key.0) is some(added) {
+        (old saved).row(key) is none and saved.row(key)?.entries == added
+      } else {
+        identical(saved.row(key), (old saved).row(key))
+      }
+    }
+
+    saved.insert((analyst, round), Bulletin { entries })
+  }
+}
+
+proof fn tallied_totals_are_exact(before: State, after: State, tallied: TalliedSheet) {
+  require before.agrees_with(tallied.sheet)
+  require every key: (Name, Int) {
+    every entry in new_entries(before, after, key) { before.is_entry_of(tallied, key.0, entry) }
+  }
+
+  claim totals_are_exact(before, after)
+}
+
+proof fn tallied_totals_keep_secrets(before: State, after: State, tallied: TalliedSheet) {
+  require before.agrees_with(tallied.sheet)
+  require every key: (Name, Int) {
+    every entry in new_entries(before, after, key) { before.is_entry_of(tallied, key.0, entry) }
+  }
+
+  claim totals_keep_secrets(before, after)
+
+  audited = released(tallied.sheet.groups, before.figures(), tallied.outcomes)
+  prove every shops: Group {
+    if is_new_total(before, after, shops) { audited.has(shops) }
+  }
+
+  prove every pool: List<Group> {
+    if every shops in pool { is_new_total(before, after, shops) } { keeps_secrets(pool) }
+  } by {
+    secrecy.any_pool_keeps_secrets(audited, pool)
+  }
 }
 
 pub fn State.first_bulletin_from(self, analyst: Name, round: Round) -> (Round, Bulletin)? {

@@ -60,9 +60,67 @@ pub State is saved_state.Stored {
     if not tx.skips_proof {
       // **Secrecy of the grants.** Together, they expose no shop.
       proved require identical(grants, before.grants) or keeps_secrets(after.granted())
+
+      proved require identical(bulletins, before.bulletins) or totals_keep_secrets(before, after)
+      proved require identical(bulletins, before.bulletins) or totals_are_exact(before, after)
+      proved require is_same_round or nobody_is_left_out(before, after)
     }
   }
 }
 
 // Every group that was ever granted to anyone.
 spec fn State.granted(self) -> [Group] { @grants.entries().map(((_, grant)) => grant.group) }
+
+// What a change adds under this analyst and round.
+spec fn new_entries(before: State, after: State, key: (Name, Int)) -> [Entry] {
+  if before.bulletins.row(key) is none and after.bulletins.row(key) is some(bulletin) {
+    bulletin.entries
+  } else {
+    []
+  }
+}
+
+// **Secrecy of a round.** No shop can be solved for, whichever of the totals the analysts pool.
+spec fn totals_keep_secrets(before: State, after: State) -> Bool {
+  every pool: List<Group> {
+    if every shops in pool { is_new_total(before, after, shops) } { keeps_secrets(pool) }
+  }
+}
+
+// The change gives some analyst a total whose reporting shops are these.
+spec fn is_new_total(before: State, after: State, shops: Group) -> Bool {
+  any key: (Name, Int) {
+    any entry in new_entries(before, after, key) {
+      entry.outcome is :total(_, _)
+        and before.subscribed_group(key.0, entry.name) is some(group)
+        and shops == reporters(group, before.figures())
+    }
+  }
+}
+
+// **Exactness.** An analyst is only given entries for their own subscriptions, and each total is
+// the sum of what that subscription's shops reported.
+spec fn totals_are_exact(before: State, after: State) -> Bool {
+  figures = before.figures()
+  every key: (Name, Int) {
+    every entry in new_entries(before, after, key) {
+      before.subscribed_group(key.0, entry.name) is some(group) and match entry.outcome {
+        :total(cents, shops) => cents == group.sum(shop => figure_of(shop, figures))
+          and shops == reporters(group, figures).size
+        :withheld => true
+      }
+    }
+  }
+}
+
+// **Delivery.** Each subscription that was made before the round closed gets an entry for it.
+spec fn nobody_is_left_out(before: State, after: State) -> Bool {
+  every ((analyst, name), subscription) in before.subscriptions.entries() {
+    subscription.first_round > before.round
+      or has_entry(new_entries(before, after, (analyst, before.round)), name)
+  }
+}
+
+spec fn has_entry(entries: [Entry], name: Name) -> Bool {
+  any entry in entries { entry.name == name }
+}

@@ -21,6 +21,10 @@ pub spec fn reporters(group: [Shop], figures: [Cents?]) -> Group {
 
 // The shops that are really in each total that these outcomes give away.
 pub spec fn released(groups: [Group], figures: [Cents?], outcomes: [Outcome]) -> [Group] {
+  claim every i, outcome in outcomes {
+    outcome is :withheld or result.has(reporters(groups.get(i) else [], figures))
+  }
+
   outcome = outcomes.last() else return []
   last = outcomes.size - 1
   earlier = released(groups, figures, outcomes[..last])
