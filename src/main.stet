@@ -12,6 +12,7 @@ import server/listener
 import server/rules
 import server/saved_state
 import server/saved_state_disk
+import ./publishing
 import ./reports
 import ./roster { Roster }
 import ./state { database, TooManyShops }
@@ -21,6 +22,16 @@ import ./values { max_shops }
 
 // Figures are only ever read to tally a round that has closed.
 claim never uses reports.tally_reports except [state.Sheet.tally]
+
+// These have no other callers, so the claims in talk.stet about who may do what cover them all.
+claim never uses state.State.report except [talk.respond]
+claim never uses state.State.subscribe except [talk.respond]
+claim never uses state.State.unsubscribe except [talk.respond]
+claim never uses state.State.subscription_names except [talk.respond]
+claim never uses publishing.publish except [talk.respond]
+claim never uses state.State.close except [publishing.publish]
+claim never uses state.State.publish except [publishing.publish]
+claim never uses state.State.first_bulletin_from except [talk.serve]
 
 data Options is cli.Cli {
   listen: net.Address,  // where clients connect

@@ -234,6 +234,8 @@ proof fn tallied_totals_keep_secrets(before: State, after: State, tallied: Talli
 }
 
 pub fn State.first_bulletin_from(self, analyst: Name, round: Round) -> (Round, Bulletin)? {
+  claim if result is some((found, bulletin)) { @bulletins.row((analyst, found)) == bulletin }
+
   var later = @bulletins.all().under(analyst).from((analyst, round))
   row = try later.next()
   (row.key().1, row.value())

@@ -6,7 +6,7 @@ import tasks
 import server/rules
 import ./audit { Audit }
 import ./refusal { Refusal }
-import ./state { database }
+import ./state { database, State }
 import ./values { Group, Name, Round }
 
 // Subscribers take turns, since each new grant makes the other audits in progress useless.
@@ -26,6 +26,11 @@ fn LatestAudit.set(edit self, take audit: Frozen<Audit>) { @audit = audit }
 
 // Returns the first round that the subscription covers.
 pub fn subscribe(analyst: Name, name: Name, shops: [Name]) -> Round {
+  // What's saved is the subscription that was asked for.
+  claim before State.subscribe(_, owner, label, audited, _) {
+    owner == analyst and label == name and State.group_of(names: shops) returned audited
+  }
+
   group = database.state().group_of(shops)
   semaphore.with_permit(Turn, () => {
     audit = audit_with(group)

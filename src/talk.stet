@@ -8,7 +8,7 @@ import ./protocol { Request }
 import ./publishing
 import ./refusal { Refusal }
 import ./roster { Caller, Roster }
-import ./state { database }
+import ./state { database, State }
 import ./subscribing
 import ./values { max_name_size, max_shops }
 
@@ -35,6 +35,11 @@ pub fn handle_connection(edit connection: listener.Connection, roster: Roster) {
 }
 
 fn serve(edit connection: listener.Connection, caller: Caller) {
+  // Only an analyst is sent totals, and only their own.
+  claim before State.first_bulletin_from(_, analyst, _) {
+    caller.role is :analyst and analyst == caller.name
+  }
+
   // The feed starts before the reply, so it has every round that's published after that.
   var feed = Feed(caller.name)
   connection.send("OK {caller.role.name} {caller.name}\n")
@@ -70,6 +75,26 @@ fn respond(
   edit feed: Feed,
   request: Request,
 ) -> Text {
+  // A figure is only stored for the shop that sent it, and just as it was sent.
+  claim before State.report(_, shop, round, cents) {
+    caller.role is :shop and shop == caller.name and request == :report(round, cents)
+  }
+
+  claim before publishing.publish(round) { caller.role is :team and request == :publish(round) }
+
+  // An analyst only acts on, and is only sent, what's under their own name.
+  claim before State.subscribe(_, analyst, _, _, _) {
+    caller.role is :analyst and analyst == caller.name
+  }
+
+  claim before State.unsubscribe(_, analyst, _) {
+    caller.role is :analyst and analyst == caller.name
+  }
+
+  claim before State.subscription_names(_, analyst) {
+    caller.role is :analyst and analyst == caller.name
+  }
+
   if not protocol.may_send(caller.role, request) { fail Refusal.forbidden }
 
   // These can take long, so earlier replies mustn't be held back for them.
