@@ -1,10 +1,11 @@
 // The saved data, and the changes that can be made to it. A change runs on a draft, which is
 // discarded if the change is refused. state_rules.stet has the rules that every change keeps.
-part state_rounds, state_rules
+part state_privacy, state_rounds, state_rules
 
 import server/saved_state
 import server/store
 import ./audit { Audit }
+import ./protocol { Request }
 import ./refusal { Refusal }
 import ./reports { figure_in, figures_in, is_tally_of, Report, tally_reports }
 import ./secrecy { keeps_secrets }

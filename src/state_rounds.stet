@@ -101,7 +101,7 @@ spec fn State.agrees_with(self, sheet: Sheet) -> Bool {
 // Saves the outcomes of the sheet's groups for their subscribers, and opens the next round. Anyone
 // who has unsubscribed since the round closed is left out, which can only release less.
 pub fn State.publish(edit self, tallied: TalliedSheet) {
-  claim succeeds == (tallied.sheet.round == old @round)
+  claim if tallied.sheet.round == old @round { succeeds } else { fails :published }
   claim if succeeds { @round == old @round + 1 and not @is_closed }
   claim if succeeds { totals_are_exact(old self, self) }
   claim if succeeds { totals_keep_secrets(old self, self) }

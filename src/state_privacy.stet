@@ -1,0 +1,81 @@
+// Proves that the figures make no difference to what the saved data answers. Nothing calls this.
+//
+// Code outside reports.stet can't read a figure, but it could still compare two reports, as in a
+// refusal that said "that's the same as last time". This rules that out.
+part of state
+
+// Whoever asks, and whatever they ask, two states that only differ in their reports give the same
+// answer or the same refusal. Afterward, they still only differ in their reports. That leaves the
+// totals that publishing saves, and `figures_only_change_the_sums` is about those.
+pub fn figures_change_no_answer(
+  edit one: State,
+  edit other: State,
+  caller: Name,
+  request: Request,
+  group: Group,
+  audit: Audit,
+) -> ProofOnly<Bool> fails nothing {
+  proved require differ_only_in_reports(one, other)
+  claim result
+
+  is_same = match request {
+    :round => one.round == other.round and one.is_closed == other.is_closed
+    :report(round, cents) =>
+      agree(edit one, edit other, (edit it) => it.report(caller, round, cents))
+    :subscribe(name, shops) => agree(edit one, edit other, (edit it) => it.group_of(shops))
+      and subscribing_agrees(edit one, edit other, caller, name, group, audit)
+    :unsubscribe(name) => agree(edit one, edit other, (edit it) => it.unsubscribe(caller, name))
+    :list => one.subscription_names(caller) == other.subscription_names(caller)
+    :replay(from) =>
+      one.first_bulletin_from(caller, from) == other.first_bulletin_from(caller, from)
+    :publish(round) => closing_agrees(edit one, edit other, round)
+  }
+
+  proof_only(is_same and differ_only_in_reports(one, other))
+}
+
+// The same for what a subscription's audit is given, and for the shop that its refusal names.
+pub proof fn figures_change_no_audit(one: State, other: State, skipped: Size, shop: Shop) {
+  require differ_only_in_reports(one, other)
+  claim one.shop_count() == other.shop_count() and one.shop_name(shop) == other.shop_name(shop)
+  claim one.granted_groups(skipped) == other.granted_groups(skipped)
+}
+
+spec fn differ_only_in_reports(one: State, other: State) -> Bool {
+  identical(other, State { ..one, reports: other.reports })
+}
+
+fn subscribing_agrees(
+  edit one: State,
+  edit other: State,
+  analyst: Name,
+  name: Name,
+  group: Group,
+  audit: Audit,
+) -> Bool {
+  proved require differ_only_in_reports(one, other)
+  claim result and differ_only_in_reports(one, other)
+
+  agree(edit one, edit other, (edit it) => it.subscribe(analyst, name, group, audit))
+}
+
+fn closing_agrees(edit one: State, edit other: State, round: Round) -> Bool {
+  proved require differ_only_in_reports(one, other)
+  claim result and differ_only_in_reports(one, other)
+
+  agree(edit one, edit other, (edit it) => it.close(round).groups)
+}
+
+type Answer<T> = given(T) | refused(Refusal)
+
+fn agree<T: Equal>(
+  edit one: State,
+  edit other: State,
+  ask: fn(edit State) -> T fails Refusal,
+) -> Bool {
+  answer(edit one, ask) == answer(edit other, ask)
+}
+
+fn answer<T>(edit state: State, ask: fn(edit State) -> T fails Refusal) -> Answer<T> {
+  :given(ask(edit state) catch refusal { return :refused(refusal) })
+}
