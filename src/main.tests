@@ -2,6 +2,7 @@
 import random
 import tasks
 import server/scenarios { checkpoint, power_loss, send_sigterm, start, write_bytes }
+import ./broker_model { Broker, Request }
 import ./model
 
 with scenarios
@@ -10,11 +11,15 @@ const arguments = "--listen 127.0.0.1:8090 --tokens tokens --data data"
 
 fn token_of(name: Str) -> Text { "{name}-0123456789abcdef" }
 
-// The shops are a to f, the analysts are ann and bob, and tess is on the team.
-fn everyone() -> Text {
-  shops = "a b c d e f".words().map(shop => "{shop} 1 {token_of(shop)}\n").join("")
-  shops + "ann 2 {token_of("ann")}\nbob 2 {token_of("bob")}\ntess 3 {token_of("tess")}\n"
+// The analysts are ann and bob, and tess is on the team.
+fn tokens_with(shops: [Text]) -> Text {
+  shops.map(shop => "{shop} 1 {token_of(shop)}\n").join("")
+    + "ann 2 {token_of("ann")}\nbob 2 {token_of("bob")}\ntess 3 {token_of("tess")}\n"
 }
+
+const first_shops: List<Text> = ["a", "b", "c", "d", "e", "f"]
+
+fn everyone() -> Text { tokens_with(first_shops) }
 
 fn with_broker(scenario: fn()) {
   tokens = everyone()
@@ -59,6 +64,17 @@ fn restart(names: Str) {
   for name in names.words() { scenarios.close(name) }
   start([])
   log_in(names)
+}
+
+// Cuts the power between a PUBLISH's two changes, which leaves the round closed.
+fn crash_while_publishing(round: Int) {
+  is_closed = ask_afresh("tess", "ROUND") == "OK {round} closed"
+  expect send("afresh", "LOGIN {token_of("tess")}") == "OK team tess"
+  scenarios.set_disk_fault(:slow(2s))
+  expect write_bytes("afresh", "PUBLISH {round}\n", if is_closed { 1s } else { 3s }).bytes() == ""
+  power_loss()
+  scenarios.set_disk_fault(:ok)
+  scenarios.close("afresh")
 }
 
 // ## Signing in
@@ -300,93 +316,114 @@ test "a replay has nothing of other analysts', or from before a subscription" {
 
 // ## The whole broker, against a model
 
-const shop_names: List<Text> = ["a", "b", "c", "d", "e", "f"]
+// g and h aren't in the tokens file at first.
+const shop_names: List<Text> = ["a", "b", "c", "d", "e", "f", "g", "h"]
 
 type Analyst = ann | bob
+type Member = a | g | ann | bob | tess
 type Label = x | y | z
-type Mask = Int where 1 <= it < 64
+type Mask = Int where 1 <= it < 256
+type ShopNumber = Int where 0 <= it < 8
+type RoundsAhead = Int where -2 <= it <= 1
+type Verb = round | report | subscribe | unsubscribe | list | replay | publish
 
 type Step =
-  | subscribe(Analyst, Label, Mask)
+  | subscribe(Analyst, Label, Mask)  // Shops that have never joined are left out.
+  | try_shops([ShopNumber; 3])       // They may be unknown, or repeated.
   | unsubscribe(Analyst, Label)
-  | publish([u32?; 6])
-  | restart
+  | report(ShopNumber, u32)
+  | publish([u32?; 8])                      // These figures are reported first.
+  | try_request(Member, Verb, RoundsAhead)  // It may be for the wrong role or the wrong round.
+  | restart(shops: Mask)
+  | crash_while_publishing
 
 type Steps = List<Step> where it.size <= 16
 
-// What the broker should know. `held` is the group of each subscription.
-type Model {
-  round: Int = 1,
-  granted: List<List<Size>> = [],
-  held: Map<(Analyst, Label), List<Size>> = Map(),
-}
+fn names_in(mask: Mask) -> List<Text> { model.shops_in(mask).map(shop => shop_names[shop]) }
 
-fn Model.subscribe(edit self, analyst: Analyst, label: Label, group: List<Size>) -> Text {
-  var granted = copy @granted
-  granted.push_unique(group)
-  if model.exposed_shops(granted, 6).first() is some(shop) {
-    return "ERR exposes {shop_names[shop]}"
+// Sends one request to both brokers, and compares its reply and the totals that it sets off.
+fn compare(edit expected: Broker, caller: Text, request: Request) {
+  round = expected.round
+  reply = if caller == "ann" or caller == "bob" {
+    send(caller, request.line())
+  } else {
+    ask_afresh(caller, request.line())
   }
 
-  if @held.has((analyst, label)) { return "ERR name-taken" }
-  @granted = granted
-  @held[(analyst, label)] = group
-  "OK {@round}"
-}
-
-fn Model.bulletin(self, analyst: Analyst, figures: [u32?]) -> Text {
-  var known = List<List<Size>>(), lines = List<(Text, Text)>()
-  for group in @granted.filter(group => @held.values().has(group)) {
-    present = group.filter(shop => figures[shop] is not none)
-    known.push(present)
-    is_safe = model.exposed_shops(known, 6).is_empty()
-    if not is_safe { _ = known.pop() }
-
-    sum = present.sum(shop => Int(figures[shop] else 0))
-    for label in Label.all.filter(label => @held.get((analyst, label)) == group) {
-      what = "{@round} {label.name}"
-      line = if is_safe { "TOTAL {what} {sum} {present.size}\n" } else { "WITHHELD {what}\n" }
-      lines.push((label.name, line))
-    }
+  expect reply == expected.reply(caller, request)
+  if request is not :publish(_) { return }
+  for analyst in Analyst.all {
+    expect receive(analyst.name) == expected.sent_from(analyst.name, round)
   }
-
-  if lines.is_empty() { return "" }
-  lines.sorted().map(((_, line)) => line).join("") + "END {@round}\n"
 }
 
 fn compare_with_model(steps: [Step]) {
   with_broker(() => {
-    var expected = Model {}
+    var expected = Broker(), shops = copy first_shops
+    expected.start_with(shops)
     log_in("ann bob")
     for step in steps {
+      round = expected.round
       match step {
         :subscribe(analyst, label, mask) => {
-          group = model.shops_in(mask)
-          line = "SUBSCRIBE {label.name} {group.map(shop => shop_names[shop]).join(" ")}"
-          expect send(analyst.name, line) == expected.subscribe(analyst, label, group)
+          group = names_in(mask).filter(shop => expected.enrolled.has(shop))
+          if not group.is_empty() {
+            compare(edit expected, analyst.name, :subscribe(label.name, group))
+          }
         }
-        :unsubscribe(analyst, label) => {
-          was_held = expected.held.swap_remove((analyst, label)) is not none
-          expect send(analyst.name, "UNSUBSCRIBE {label.name}")
-            == if was_held { "OK" } else { "ERR not-subscribed" }
+        :try_shops(numbers) =>
+          compare(edit expected, "bob", :subscribe("z", numbers.map(shop => shop_names[shop])))
+        :unsubscribe(analyst, label) =>
+          compare(edit expected, analyst.name, :unsubscribe(label.name))
+        :report(shop, cents) => if shops.has(shop_names[shop]) {
+          compare(edit expected, shop_names[shop], :report(round, cents))
         }
         :publish(figures) => {
-          for shop, figure in figures {
-            cents = figure else continue
-            expect ask_afresh(shop_names[shop], "REPORT {expected.round} {cents}") == "OK"
+          for shop in shops {
+            cents = figures[shop_names.find(shop) else never] else continue
+            compare(edit expected, shop, :report(round, cents))
           }
 
-          expect ask_afresh("tess", "PUBLISH {expected.round}") == "OK"
-          for analyst in Analyst.all {
-            expect receive(analyst.name) == expected.bulletin(analyst, figures)
-          }
-
-          expected.round += 1
+          compare(edit expected, "tess", :publish(round))
         }
-        :restart => restart("ann bob")
+        :try_request(member, verb, ahead) => if member is (:a | :g) and not shops.has(member.name) {
+          expect send("afresh", "LOGIN {token_of(member.name)}") == "ERR bad-token"
+          scenarios.close("afresh")
+        } else {
+          compare(edit expected, member.name, sample_request(verb, max(round + ahead, 1)))
+        }
+        :restart(mask) => {
+          shops = names_in(mask)
+          scenarios.write_file("tokens", tokens_with(shops))
+          restart("ann bob")
+          expected.start_with(shops)
+        }
+        :crash_while_publishing => {
+          crash_while_publishing(round)
+          restart("ann bob")
+          expected.crash_while_publishing()
+        }
       }
     }
+
+    compare(edit expected, "tess", :round)
+    for analyst in Analyst.all {
+      compare(edit expected, analyst.name, :list)
+      compare(edit expected, analyst.name, :replay(1))
+    }
   })
+}
+
+fn sample_request(verb: Verb, round: Int) -> Request {
+  match verb {
+    :round => :round
+    :report => :report(round, 77)
+    :subscribe => :subscribe("x", ["b", "a"])
+    :unsubscribe => :unsubscribe("x")
+    :list => :list
+    :replay => :replay(round)
+    :publish => :publish(round)
+  }
 }
 
 test "every reply and every total is the model's" (steps: Steps) {
@@ -398,21 +435,54 @@ test "every reply and every total is the model's" (steps: Steps) {
 test "agrees with the model on many subscriptions, when a quarter of the shops miss each round" {
   set_time_limit(120s)
   var rng = random.new(each(0..8)), steps = List<Step>()
-  for _ in 0..15 {
-    mask: Mask = 1 + rng.below(63)
-    steps.push(:subscribe(Analyst.all[rng.below(2)], Label.all[rng.below(3)], mask))
-  }
+  for _ in 0..15 { steps.push(random_subscription(edit rng, 63)) }
+  for _ in 0..6 { steps.push(:publish(random_figures(edit rng))) }
 
-  for _ in 0..6 {
-    var figures: [u32?; 6] = [none; 6]
-    for edit figure in figures {
-      if rng.below(4) != 0 { figure = u32(rng.below(10_000)) }
-    }
+  compare_with_model(steps)
+}
 
-    steps.push(:publish(figures))
+test "agrees with the model when shops come and go, and crashes leave rounds closed" {
+  set_time_limit(120s)
+  var rng = random.new(each(0..8)), steps = List<Step>()
+  for _ in 0..3 {
+    for _ in 0..4 { steps.push(random_subscription(edit rng, 255)) }
+    for shop, figure in random_figures(edit rng) { steps.push(:report(shop, figure else continue)) }
+
+    // About a quarter of the shops are left out, even if they've reported.
+    steps.push(:restart((1 + rng.below(255)) | rng.below(256)))
+    if rng.below(3) != 0 { steps.push(:crash_while_publishing) }
+    steps.push(:unsubscribe(Analyst.all[rng.below(2)], Label.all[rng.below(3)]))
+    steps.push(random_subscription(edit rng, 255))
+    steps.push(:publish(random_figures(edit rng)))
   }
 
   compare_with_model(steps)
+}
+
+test "agrees with the model on every request from every role, in an open round and a closed one" {
+  set_time_limit(120s)
+  var steps: List<Step> = [:subscribe(:ann, :x, 0b1111), :publish([1; 8]), :report(1, 20)]
+  if each(false, true) { steps.push(:crash_while_publishing) }
+
+  ahead: RoundsAhead = each(-1, 0, 1)
+  for member in Member.all {
+    for verb in Verb.all { steps.push(:try_request(member, verb, ahead)) }
+  }
+
+  compare_with_model(steps)
+}
+
+fn random_subscription(edit rng: random.Rng, max_mask: Mask) -> Step {
+  :subscribe(Analyst.all[rng.below(2)], Label.all[rng.below(3)], 1 + rng.below(max_mask))
+}
+
+fn random_figures(edit rng: random.Rng) -> [u32?; 8] {
+  var figures: [u32?; 8] = [none; 8]
+  for edit figure in figures {
+    if rng.below(4) != 0 { figure = u32(rng.below(10_000)) }
+  }
+
+  figures
 }
 
 // ## Races and failures

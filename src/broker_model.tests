@@ -1,0 +1,141 @@
+// A slow, plain broker, written from README.md and NOTES.md. It shares no code with the real one.
+import ./model
+
+pub type Request =
+  | round
+  | report(round: Int, cents: Int)
+  | subscribe(label: Text, shops: List<Text>)
+  | unsubscribe(label: Text)
+  | list
+  | replay(from: Int)
+  | publish(round: Int)
+
+pub fn Request.line(self) -> Text {
+  match self {
+    :round => "ROUND"
+    :report(round, cents) => "REPORT {round} {cents}"
+    :subscribe(label, shops) => "SUBSCRIBE {label} {shops.join(" ")}"
+    :unsubscribe(label) => "UNSUBSCRIBE {label}"
+    :list => "LIST"
+    :replay(from) => "REPLAY {from}"
+    :publish(round) => "PUBLISH {round}"
+  }
+}
+
+data Subscription { analyst: Text, label: Text, group: List<Size>, first_round: Int }
+
+// A group has its shops' positions in `enrolled`. `sent` is by analyst and round.
+pub type Broker {
+  pub readonly round: Int = 1,
+  is_closed: Bool = false,
+  pub readonly enrolled: List<Text> = [],
+  figures: Map<Text, Int> = Map(),
+  granted: List<List<Size>> = [],
+  held: List<Subscription> = [],
+  sent: Map<(Text, Int), Text> = Map(),
+}
+
+pub fn Broker.new() -> Broker { Broker {} }
+
+pub fn Broker.start_with(edit self, shops: [Text]) {
+  for shop in shops.sorted() { @enrolled.push_unique(shop) }
+}
+
+pub fn Broker.crash_while_publishing(edit self) { @is_closed = true }
+
+// The analysts are ann and bob, tess is on the team, and anyone else is a shop.
+pub fn Broker.reply(edit self, caller: Text, request: Request) -> Text {
+  is_analyst = caller == "ann" or caller == "bob"
+  match request {
+    :round => if @is_closed { "OK {@round} closed" } else { "OK {@round} open" }
+    :report(round, cents) if @enrolled.has(caller) => @report(caller, round, cents)
+    :subscribe(label, shops) if is_analyst => @subscribe(caller, label, shops)
+    :unsubscribe(label) if is_analyst => @unsubscribe(caller, label)
+    :list if is_analyst => "OK" + @held_by(caller).map(it => " {it.label}").join("")
+    :replay(from) if is_analyst => if from > @round {
+      "ERR not-open"
+    } else {
+      @sent_from(caller, from) + "OK"
+    }
+    :publish(round) if caller == "tess" => @publish(round)
+    else => "ERR forbidden"
+  }
+}
+
+// Returns the lines that the analyst was sent for this round and the later ones.
+pub fn Broker.sent_from(self, analyst: Text, from: Int) -> Text {
+  var lines = ""
+  for round in from..@round { lines.add(@sent.get((analyst, round)) else "") }
+
+  lines
+}
+
+fn Broker.held_by(self, analyst: Text) -> List<Subscription> {
+  @held.filter(it => it.analyst == analyst).sorted_by(it => it.label[..])
+}
+
+fn Broker.report(edit self, shop: Text, round: Int, cents: Int) -> Text {
+  if round > @round { return "ERR not-open" }
+  if round < @round or @is_closed { return "ERR closed" }
+  @figures[shop] = cents
+  "OK"
+}
+
+fn Broker.subscribe(edit self, analyst: Text, label: Text, shops: [Text]) -> Text {
+  var group = List<Size>()
+  for shop in shops {
+    number = @enrolled.find(shop) else return "ERR unknown-shop {shop}"
+    if group.has(number) { return "ERR repeated-shop {shop}" }
+    group.push(number)
+  }
+
+  group.sort()
+  var granted = copy @granted
+  granted.push_unique(group)
+  if model.exposed_shops(granted, @enrolled.size).first() is some(shop) {
+    return "ERR exposes {@enrolled[shop]}"
+  }
+
+  if @held_by(analyst).any(it => it.label == label) { return "ERR name-taken" }
+  first_round = if @is_closed { @round + 1 } else { @round }
+  @granted = granted
+  @held.push(Subscription { analyst, label, group, first_round })
+  "OK {first_round}"
+}
+
+fn Broker.unsubscribe(edit self, analyst: Text, label: Text) -> Text {
+  at = @held.find_where(it => it.analyst == analyst and it.label == label)
+  _ = @held.remove(at else return "ERR not-subscribed")
+  "OK"
+}
+
+fn Broker.publish(edit self, round: Int) -> Text {
+  if round > @round { return "ERR not-open" }
+  if round < @round { return "ERR published" }
+
+  var known = List<List<Size>>(), totals = Map<List<Size>, Text>()
+  for group in @granted {
+    if not @held.any(it => it.group == group and it.first_round <= round) { continue }
+    present = group.filter(shop => @figures.has(@enrolled[shop]))
+    known.push(present)
+    if model.exposed_shops(known, @enrolled.size).is_empty() {
+      totals[group] = "{present.sum(shop => @figures[@enrolled[shop]])} {present.size}"
+    } else {
+      _ = known.pop()
+    }
+  }
+
+  for analyst in ["ann", "bob"] {
+    lines = @held_by(analyst).filter(it => it.first_round <= round).map(it => {
+      total = totals.get(it.group) else return "WITHHELD {round} {it.label}\n"
+      "TOTAL {round} {it.label} {total}\n"
+    })
+
+    if not lines.is_empty() { @sent[(analyst, round)] = lines.join("") + "END {round}\n" }
+  }
+
+  @figures.clear()
+  @round += 1
+  @is_closed = false
+  "OK"
+}
