@@ -485,6 +485,74 @@ fn random_figures(edit rng: random.Rng) -> [u32?; 8] {
   figures
 }
 
+// ## Two worlds, whose figures differ and whose totals don't
+
+// Has every member try every request at each stage of a round, and returns all that they're sent.
+// Shops a to e report `drafts` and then `figures`, and f misses the round.
+fn all_that_is_sent(drafts: [Int], figures: [Int]) -> List<Text> {
+  members = "a b c d e f ann bob tess"
+  var sent = List<Text>()
+  with_broker(() => {
+    log_in(members)
+    expect send("ann", "SUBSCRIBE west a b") == "OK 1"
+    expect send("bob", "SUBSCRIBE all a b c d e f") == "OK 1"
+    expect send("bob", "SUBSCRIBE east c d") == "OK 1"
+    for reported in [drafts, figures] {
+      for i, cents in reported { sent.push(send(first_shops[i], "REPORT 1 {cents}")) }
+    }
+
+    sent.append(try_everything(members, round: 1))
+    crash_while_publishing(1)
+    restart(members)
+    sent.push(send("a", "REPORT 1 100"))
+    sent.append(try_everything(members, round: 1))
+    sent.push(send("tess", "PUBLISH 1\nPUBLISH 1"))
+    sent.push(send("a", "REPORT 1 100"))
+    sent.append(try_everything(members, round: 2))
+    sent.push(send("tess", "PUBLISH 2"))
+    sent.append(try_everything(members, round: 3))
+  })
+
+  sent
+}
+
+// None of these requests changes a figure or ends the round.
+fn try_everything(members: Str, round: Int) -> List<Text> {
+  requests = [
+    "ROUND",
+    "REPORT {round + 1} 100",
+    "SUBSCRIBE alone a",
+    "SUBSCRIBE west a b",
+    "SUBSCRIBE spare a b",
+    "SUBSCRIBE wrong a a",
+    "SUBSCRIBE wrong a z",
+    "LIST",
+    "UNSUBSCRIBE spare",
+    "UNSUBSCRIBE a",
+    "REPLAY 1",
+    "PUBLISH {round + 1}",
+  ]
+
+  replies = members.words().map(member => send(member, requests.join("\n")))
+  expect replies.all(lines => lines.lines().size >= requests.size)
+  replies
+}
+
+test "nobody is sent anything that depends on the figures, except the totals that are released" {
+  set_time_limit(120s)
+  sent = all_that_is_sent([100, 200, 300, 400, 500], [100, 200, 300, 400, 500])
+  expect sent.any(it => it.contains("TOTAL 1 west 300 2\n"))
+  expect sent.any(it => it.contains("TOTAL 1 all 1500 5\nWITHHELD 1 east\n"))
+
+  // Every figure differs, and so does the total that's withheld.
+  (drafts, figures) = each(
+    ([1, 2, 3, 4, 5], [101, 199, 302, 403, 495]),
+    ([1_000_000_000_000; 5], [0, 300, 0, 0, 1200]),
+    ([0; 5], [150, 150, 600, 600, 0]),
+  )
+  expect all_that_is_sent(drafts, figures) == sent
+}
+
 // ## Races and failures
 
 test "a report that races with publishing is in the total exactly if it was accepted" {
