@@ -1,11 +1,11 @@
 // A growing list of groups whose totals can all be released together.
 import random
 import ./elimination { Elimination }
-import ./secrecy { hides_every_shop, is_exposed }
+import ./secrecy { hides_every_shop, is_exposed, is_hidden }
 import ./values { Group, Shop }
 
-// One draw nearly always settles it. This only keeps a bug from looping forever.
-const max_draws = 1_000
+// A random shift is at most this, so the sum of one for every shop fits an Int.
+const max_shift = 1 << 48
 
 pub type Audit {
   pub readonly shop_count: Size,
@@ -36,30 +36,58 @@ pub fn Audit.admit(edit self, group: Group) -> Verdict {
   var groups = copy @groups
   groups.push(group)
   elimination = @elimination.extended(groups, @shop_count)
-  if find_exposed(groups, @shop_count, elimination) is some(shop) { return :exposes(shop) }
+  if find_exposed(groups, elimination, draw_shifts(@shop_count)) is some(shop) {
+    return :exposes(shop)
+  }
+
   @groups = groups
   @elimination = elimination
   :admitted
 }
 
-fn find_exposed(groups: [Group], shop_count: Size, elimination: Elimination) -> Shop? {
+// These needn't be secret. They can't change a verdict, only how soon it's found.
+fn draw_shifts(shop_count: Size) -> List<Int> {
+  claim result.size == shop_count
+
+  var rng = random.new(0)
+  List.filled_by(shop_count, _ => 1 + rng.below(max_shift))
+}
+
+// `drawn` has a shift for each shop. Once they're balanced so as to change no total, every shop
+// that still moves is safe. That's nearly always all the safe ones, and the rest are settled
+// singly.
+fn find_exposed(groups: [Group], elimination: Elimination, drawn: [Int]) -> Shop? {
   claim match result {
-    some(shop) => shop < shop_count and is_exposed(shop, groups)
+    some(shop) => shop < drawn.size and is_exposed(shop, groups)
     none => hides_every_shop(groups)
   }
 
-  // The draws needn't be secret. They can't change the answer, only how soon it's found.
-  var rng = random.new(0)
-  for _ in 0..max_draws {
-    shifts = elimination.draw_shifts(groups, shop_count, edit rng)
-    if shifts.find_where(shift => shift.is_zero()) is some(shop) {
-      multiples = elimination.multiples_for(shop, groups.size)
-      if secrecy.multiples_isolate(shop, groups, multiples, shop_count) { return shop }
-    } else {
-      if secrecy.shifts_hide_every_shop(groups, shifts) { return none }
-      panic("the elimination's shifts changed a total")
-    }
+  shifts = elimination.balanced(groups, drawn)
+  confirm(shifts.size == drawn.size and secrecy.shifts_change_no_total(groups, shifts))
+  for shop, shift in shifts {
+    invariant every earlier in 0..shop { is_hidden(earlier, groups) }
+
+    if shift.is_zero() and exposes(shop, groups, elimination, drawn.size) { return shop }
   }
 
-  panic("the elimination found no evidence either way")
+  none
+}
+
+fn exposes(shop: Shop, groups: [Group], elimination: Elimination, shop_count: Size) -> Bool {
+  claim if result { is_exposed(shop, groups) } else { is_hidden(shop, groups) }
+
+  match elimination.evidence_on(shop, groups, shop_count) {
+    :isolated_by(multiples) => {
+      confirm(secrecy.multiples_isolate(shop, groups, multiples, shop_count))
+      true
+    }
+    :moved_by(shifts) => {
+      confirm(not shifts[shop].is_zero() and secrecy.shifts_change_no_total(groups, shifts))
+      false
+    }
+  }
+}
+
+fn confirm(is_right: Bool) {
+  if not is_right { panic("the elimination's evidence was wrong") }
 }

@@ -55,6 +55,28 @@ test "agrees with the model on groups of eight shops" (masks: model.Masks) {
   compare_with_model(8, masks.map(bits => model.shops_in(bits)))
 }
 
+// The draw is fixed, so an analyst could choose groups that make it cancel.
+test "agrees with the model however unlucky the draw is" (masks: model.Masks, bits: u8) {
+  drawn = List.filled_by(8, shop => (Int(bits) >> shop) & 1)
+  var audit = Audit(8)
+  for mask in masks {
+    groups = audit.groups + [model.shops_in(mask)]
+    exposed = find_exposed(groups, audit.elimination.extended(groups, 8), drawn)
+    expect exposed == model.exposed_shops(groups, 8).first()
+    _ = audit.admit(model.shops_in(mask))
+  }
+}
+
+test "a shop that the draw doesn't move isn't taken for exposed, or for safe" {
+  chain: List<Group> = [[0, 1], [1, 2]]
+  var audit = Audit(4)
+  for group in chain { expect audit.admit(group) == :admitted }
+  expect find_exposed(chain, audit.elimination, [0, 0, 0, 0]) is none
+
+  with_last = chain + [[3]]
+  expect find_exposed(with_last, audit.elimination.extended(with_last, 4), [0, 0, 0, 0]) == 3
+}
+
 test "stays exact when its numbers outgrow 128 bits" {
   // With random groups, nothing is exposed until there are as many groups as shops.
   var rng = random.new(7), audit = Audit(100)
@@ -67,6 +89,6 @@ test "stays exact when its numbers outgrow 128 bits" {
     expect audit.admit(group) == if count < 100 { :admitted } else { :exposes(0) }
   }
 
-  shifts = audit.elimination.draw_shifts(audit.groups, 100, edit rng)
+  shifts = audit.elimination.balanced(audit.groups, draw_shifts(100))
   expect shifts.all(shift => shift.magnitude.bit_length() > 128)
 }

@@ -6,12 +6,8 @@
 // A reduced row has a number for every shop, and there are far more shops than groups. So a row is
 // kept as the multiples of the groups that make it, and its numbers are worked out when needed.
 import big { Integer }
-import random
 import ./secrecy
 import ./values { Group, Shop }
-
-// A random shift is at most this, so the sum of one for every shop fits an Int.
-const max_shift = 1 << 48
 
 // Combining the groups with `multiples` counts `pivot` `scale` times, and no other row's pivot.
 // Later groups, which have no multiple here, aren't needed for that.
@@ -61,33 +57,48 @@ fn Elimination.remainder_of_last(self, groups: [Group]) -> List<Integer> {
   remainder
 }
 
-// Returns a random way to shift the figures that changes no total. An exposed shop's shift is
-// always 0, and any other shop's is 0 at most once in 2^48 draws.
-pub fn Elimination.draw_shifts(
-  self,
-  groups: [Group],
-  shop_count: Size,
-  edit rng: random.Rng,
-) -> List<Integer> {
-  // The shops that aren't pivots move freely, and the pivots make up for them.
-  var free = List.filled_by(shop_count, _ => 1 + rng.below(max_shift))
-  for row in @rows { free[row.pivot] = 0 }
-
-  drifts = groups.map(group => group.sum(shop => free[shop]))
-  var shifts = free.map(shift => @scale.mul_int(shift))
+// Returns shifts that change no total. The shops that aren't pivots move by `scale` times `wanted`,
+// and the pivots make up for them.
+pub fn Elimination.balanced(self, groups: [Group], wanted: [Int]) -> List<Integer> {
+  drifts = groups.map(group => group.sum(shop => wanted[shop]))
+  var shifts = wanted.map(shift => @scale.mul_int(shift))
   for row in @rows {
-    for i, multiple in row.multiples {
-      shifts[row.pivot] = shifts[row.pivot].sub(multiple.mul_int(drifts[i]))
-    }
+    shifts[row.pivot] = shifts[row.pivot].sub(row.combine(drifts))
   }
 
   shifts
 }
 
-// Returns the only multiples that need be tried to isolate this pivot.
-pub fn Elimination.multiples_for(self, pivot: Shop, group_count: Size) -> List<Integer> {
-  row = @rows.first_where(row => row.pivot == pivot) else panic("only a pivot's shift can be 0")
-  List.filled_by(group_count, i => row.multiple(i))
+// Either multiples of the totals that give a shop's figure, or shifts that move it and no total.
+pub type Evidence = isolated_by(List<Integer>) | moved_by(List<Integer>)
+
+pub fn Elimination.evidence_on(self, shop: Shop, groups: [Group], shop_count: Size) -> Evidence {
+  row = @rows.first_where(row => row.pivot == shop)
+    else return :moved_by(@balanced(groups, shift_of_one(shop, shop_count)))
+
+  // A pivot has to make up for any other shop that its row counts.
+  multiples = List.filled_by(groups.size, i => row.multiple(i))
+  for other, weight in secrecy.weights_of(groups, multiples, shop_count) {
+    if other != shop and not weight.is_zero() {
+      return :moved_by(@balanced(groups, shift_of_one(other, shop_count)))
+    }
+  }
+
+  :isolated_by(multiples)
+}
+
+fn shift_of_one(moved: Shop, shop_count: Size) -> List<Int> {
+  List.filled_by(shop_count, shop => if shop == moved { 1 } else { 0 })
+}
+
+// Combines these totals, one for each group, with the row's multiples.
+fn Row.combine(self, totals: [Int]) -> Integer {
+  var sum = Integer.from_int(0)
+  for i, multiple in @multiples {
+    if totals[i] != 0 { sum = sum.add(multiple.mul_int(totals[i])) }
+  }
+
+  sum
 }
 
 fn Row.multiple(self, group: Int) -> Integer { @multiples.get(group) else Integer.from_int(0) }

@@ -36,7 +36,7 @@ pub spec fn keeps_secrets(groups: [Group]) -> Bool {
   every shop: Shop { not is_exposed(shop, groups) }
 }
 
-spec fn numbers(integers: [Integer]) -> Numbers {
+pub spec fn numbers(integers: [Integer]) -> Numbers {
   claim result.values.size == integers.size
   claim every i in 0..integers.size { result.at(i) == integers[i].value() }
 
@@ -59,17 +59,17 @@ pub spec fn hides_every_shop(groups: [Group]) -> Bool {
   every shop: Shop { is_hidden(shop, groups) }
 }
 
-// Checks that adding `shifts` to the figures would change every shop's, and no group's total.
-pub fn shifts_hide_every_shop(groups: [Group], shifts: [Integer]) -> Bool {
-  claim if result { hides_every_shop(groups) }
+pub fn shifts_change_no_total(groups: [Group], shifts: [Integer]) -> Bool {
+  claim result == are_unseen(numbers(shifts), groups)
+  claim if result {
+    every shop: Shop { shop < shifts.size or is_hidden(shop, groups) }
+  }
 
-  if shifts.any(shift => shift.is_zero()) { return false }
   for group in groups {
     if not sum_over(group, shifts).is_zero() { return false }
   }
 
-  prove are_unseen(numbers(shifts), groups)
-  prove every shop: Shop { is_hidden(shop, groups) } by {
+  prove every shop: Shop { shop < shifts.size or is_hidden(shop, groups) } by {
     if shop >= shifts.size { outsider_is_hidden(shop, groups) }
   }
 
@@ -86,7 +86,7 @@ fn sum_over(group: [Shop], shifts: [Integer]) -> Integer {
   sum
 }
 
-pub proof fn outsider_is_hidden(shop: Shop, groups: [Group]) {
+proof fn outsider_is_hidden(shop: Shop, groups: [Group]) {
   require every group in groups { not group.has(shop) }
   claim is_hidden(shop, groups)
 

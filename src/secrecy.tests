@@ -3,11 +3,11 @@ fn integers(values: [Int]) -> List<Integer> { values.map(value => Integer.from_i
 const chain: List<Group> = [[0, 1], [1, 2]]
 const triangle: List<Group> = [[0, 1], [1, 2], [0, 2]]
 
-test "shifts have to move every shop, and no total" {
-  expect shifts_hide_every_shop(chain, integers([5, -5, 5, 9]))
-  expect not shifts_hide_every_shop(chain, integers([5, -5, 5, 0]))
-  expect not shifts_hide_every_shop(chain, integers([5, -5, 4, 9]))
-  expect not shifts_hide_every_shop(triangle, integers([5, -5, 5, 9]))
+test "shifts mustn't change any total" {
+  expect shifts_change_no_total(chain, integers([5, -5, 5, 9]))
+  expect shifts_change_no_total(chain, integers([5, -5, 5, 0]))
+  expect not shifts_change_no_total(chain, integers([5, -5, 4, 9]))
+  expect not shifts_change_no_total(triangle, integers([5, -5, 5, 9]))
 }
 
 test "multiples have to cancel every shop but the one" {
