@@ -20,41 +20,69 @@ pub fn Elimination.new() -> Elimination { Elimination {} }
 
 // Returns the elimination of `groups`, given this one of all but the last of them.
 pub fn Elimination.extended(self, groups: [Group], shop_count: Size) -> Elimination {
-  remainder = @remainder_of_last(groups)
+  remainder = @remainder_of_last(groups, shop_count)
   weights = secrecy.weights_of(groups, remainder, shop_count)
 
   // If nothing remains, the earlier totals already give the new one.
   pivot = weights.find_where(weight => not weight.is_zero()) else return self
-  scale = weights[pivot]
-  holders = indexes_of_groups_with(pivot, groups)
-  var rows = @rows.map(row => {
-    var overlap = Integer.from_int(0)
-    for i in holders { overlap = overlap.add(row.multiple(i)) }
+  added = Row { pivot, multiples: remainder }
 
-    if overlap.is_zero() and scale == @scale { return row }
-    multiples = List.filled_by(groups.size, i => {
-      divide_exactly(row.multiple(i).mul(scale).sub(remainder[i].mul(overlap)), @scale)
-    })
-
-    Row { pivot: row.pivot, multiples }
-  })
-
-  rows.push(Row { pivot, multiples: remainder })
-  Elimination { rows, scale }
+  // Dividing by the old scale keeps the numbers small. It always comes out even, by Bareiss's
+  // theorem, but that isn't proved here, so only the speed depends on it.
+  @with_row(groups, added, weights[pivot], divisor: @scale)
+    else @with_row(groups, added, weights[pivot], divisor: Integer.from_int(1))
+    else panic("1 divides everything")
 }
 
 // Returns the multiples that cancel every pivot out of the last group.
-fn Elimination.remainder_of_last(self, groups: [Group]) -> List<Integer> {
+fn Elimination.remainder_of_last(self, groups: [Group], shop_count: Size) -> List<Integer> {
   last = groups.size - 1
-  members = Set.of(groups[last])
+  var counts = List.filled(shop_count, 0)
+  for shop in groups[last] { counts[shop] += 1 }
+
   var remainder = List.filled(groups.size, Integer.from_int(0))
   remainder[last] = @scale
   for row in @rows {
-    if not members.has(row.pivot) { continue }
-    for i, multiple in row.multiples { remainder[i] = remainder[i].sub(multiple) }
+    if counts[row.pivot] != 0 { row.subtract_from(edit remainder, counts[row.pivot]) }
   }
 
   remainder
+}
+
+fn Row.subtract_from(self, edit multiples: List<Integer>, times: Int) {
+  for i, multiple in @multiples { multiples[i] = multiples[i].sub(multiple.mul_int(times)) }
+}
+
+// Adds a row that counts its pivot `weight` times, and cancels that pivot out of the other rows.
+// Every number is then divided by `divisor`, and this returns none if one doesn't come out even.
+fn Elimination.with_row(
+  self,
+  groups: [Group],
+  added: Row,
+  weight: Integer,
+  divisor: Integer,
+) -> Elimination? {
+  counts = groups.map(group => group.count(shop => shop == added.pivot))
+  var rows = List<Row>()
+  for row in @rows {
+    rows.push(try row.mixed(weight, added, row.combine(counts), divisor))
+  }
+
+  rows.push(try added.mixed(@scale, added, Integer.from_int(0), divisor))
+  Elimination { rows, scale: try divide_exactly(weight.mul(@scale), divisor) }
+}
+
+// Returns (`times` * this row - `other_times` * `other`) / `divisor`.
+fn Row.mixed(self, times: Integer, other: Row, other_times: Integer, divisor: Integer) -> Row? {
+  if other_times.is_zero() and times.compare(divisor) == 0 { return self }
+  var multiples = List<Integer>()
+  for i, others in other.multiples {
+    multiples.push(
+      try divide_exactly(@multiple(i).mul(times).sub(others.mul(other_times)), divisor)
+    )
+  }
+
+  Row { pivot: @pivot, multiples }
 }
 
 // Returns shifts that change no total. The shops that aren't pivots move by `scale` times `wanted`,
@@ -103,17 +131,7 @@ fn Row.combine(self, totals: [Int]) -> Integer {
 
 fn Row.multiple(self, group: Int) -> Integer { @multiples.get(group) else Integer.from_int(0) }
 
-fn indexes_of_groups_with(shop: Shop, groups: [Group]) -> List<Int> {
-  var indexes = List<Int>()
-  for i, group in groups {
-    if group.has(shop) { indexes.push(i) }
-  }
-
-  indexes
-}
-
-fn divide_exactly(dividend: Integer, divisor: Integer) -> Integer {
-  division = dividend.div_rem_truncated(divisor) else panic("a scale is never 0")
-  if not division.remainder.is_zero() { panic("the last scale divides every new multiple") }
-  division.quotient
+fn divide_exactly(dividend: Integer, divisor: Integer) -> Integer? {
+  division = try dividend.div_rem_truncated(divisor)
+  if division.remainder.is_zero() { division.quotient } else { none }
 }
