@@ -14,6 +14,7 @@ pub type Audit {
 }
   // **Secrecy.** Any shop's figure could be different, and these groups' totals the same.
   claim hides_every_shop(@groups)
+  claim @elimination.is_of(@groups)
 
 pub type Verdict = admitted | exposes(Shop)
 
@@ -57,6 +58,7 @@ fn draw_shifts(shop_count: Size) -> List<Int> {
 // that still moves is safe. That's nearly always all the safe ones, and the rest are settled
 // singly.
 fn find_exposed(groups: [Group], elimination: Elimination, drawn: [Int]) -> Shop? {
+  proved require elimination.is_of(groups)
   claim match result {
     some(shop) => shop < drawn.size and is_exposed(shop, groups)
     none => hides_every_shop(groups)
@@ -74,6 +76,7 @@ fn find_exposed(groups: [Group], elimination: Elimination, drawn: [Int]) -> Shop
 }
 
 fn exposes(shop: Shop, groups: [Group], elimination: Elimination, shop_count: Size) -> Bool {
+  proved require elimination.is_of(groups), shop < shop_count
   claim if result { is_exposed(shop, groups) } else { is_hidden(shop, groups) }
 
   match elimination.evidence_on(shop, groups, shop_count) {
@@ -88,6 +91,9 @@ fn exposes(shop: Shop, groups: [Group], elimination: Elimination, shop_count: Si
   }
 }
 
+// The evidence is proved to pass. It's checked anyway, so that secrecy doesn't rest on that proof.
 fn confirm(is_right: Bool) {
+  proved require is_right
+
   if not is_right { panic("the elimination's evidence was wrong") }
 }

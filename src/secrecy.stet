@@ -5,16 +5,32 @@
 import big { Integer }
 import ./values { Group, Shop }
 
-// Whole numbers of any size, such as a figure for each shop. Any beyond the list's end are 0.
-pub spec data Numbers { values: List<Int> }
+// Whole numbers of any size, such as a figure for each shop. Any beyond the list's end are `rest`.
+pub spec data Numbers { values: List<Int>, rest: Int = 0 }
 
-pub spec fn Numbers.at(self, index: Int) -> Int { @values.get(index) else 0 }
+pub spec fn Numbers.at(self, index: Int) -> Int { @values.get(index) else @rest }
 
 pub spec fn total(group: [Shop], figures: Numbers) -> Int { group.sum(shop => figures.at(shop)) }
 
 // What you get by multiplying each group's total by its multiple, and adding them up.
 pub spec fn combination(groups: [Group], multiples: Numbers, figures: Numbers) -> Int {
   range_list(0, groups.size).sum(i => multiples.at(i) * total(groups[i], figures))
+}
+
+// Figures that are 1 for this shop, and 0 for the rest.
+pub spec fn only(shop: Shop) -> Numbers {
+  opaque
+
+  claim every other: Shop {
+    result.at(other) == if other == shop { 1 } else { 0 }
+  }
+
+  Numbers { values: range_list(0, shop + 1).map(i => if i == shop { 1 } else { 0 }) }
+}
+
+// How many times a shop's figure is counted when the totals are combined.
+pub spec fn weight_in(groups: [Group], multiples: Numbers, shop: Shop) -> Int {
+  combination(groups, multiples, only(shop))
 }
 
 // A way to combine totals, and divide the answer. That covers fractional multiples too.
@@ -69,10 +85,7 @@ pub fn shifts_change_no_total(groups: [Group], shifts: [Integer]) -> Bool {
     if not sum_over(group, shifts).is_zero() { return false }
   }
 
-  prove every shop: Shop { shop < shifts.size or is_hidden(shop, groups) } by {
-    if shop >= shifts.size { outsider_is_hidden(shop, groups) }
-  }
-
+  proof outsiders_are_hidden(groups, shifts.size)
   true
 }
 
@@ -86,22 +99,26 @@ fn sum_over(group: [Shop], shifts: [Integer]) -> Integer {
   sum
 }
 
-proof fn outsider_is_hidden(shop: Shop, groups: [Group]) {
-  require every group in groups { not group.has(shop) }
-  claim is_hidden(shop, groups)
-
-  shifts = Numbers { values: range_list(0, shop + 1).map(i => if i == shop { 1 } else { 0 }) }
-  prove every group in groups { total(group, shifts) == 0 } by {
-    sum_bounds(group, other => shifts.at(other), 0, 0)
+proof fn outsiders_are_hidden(groups: [Group], shop_count: Size) {
+  require every group in groups {
+    every shop in group { shop < shop_count }
   }
 
-  prove shifts.at(shop) != 0 and are_unseen(shifts, groups)
+  claim every shop: Shop { shop < shop_count or is_hidden(shop, groups) }
+
+  shifts = Numbers { values: range_list(0, shop_count).map(_ => 0), rest: 1 }
+  prove every group in groups { total(group, shifts) == 0 } by {
+    sum_bounds(group, shop => shifts.at(shop), 0, 0)
+  }
+
+  prove are_unseen(shifts, groups)
+  prove every shop: Shop { shop < shop_count or shifts.at(shop) != 0 }
 }
 
 pub proof fn no_groups_hide_every_shop() {
   claim hides_every_shop([])
 
-  prove every shop: Shop { is_hidden(shop, []) } by { outsider_is_hidden(shop, []) }
+  outsiders_are_hidden([], 0)
 }
 
 // Analysts may pool any of the groups, in any order and with repeats.
@@ -126,13 +143,20 @@ proof fn unseen_shift_keeps_secret(shop: Int, groups: [Group], shifts: Numbers) 
 
 // ## Evidence that a shop is exposed
 
-// Checks that combining the totals with these multiples cancels every figure but this shop's.
+// Combining the totals with these multiples cancels every figure but this shop's.
+pub spec fn isolates(shop: Shop, groups: [Group], multiples: Numbers, shop_count: Size) -> Bool {
+  every other in 0..shop_count {
+    (weight_in(groups, multiples, other) != 0) == (other == shop)
+  }
+}
+
 pub fn multiples_isolate(
   shop: Shop,
   groups: [Group],
   multiples: [Integer],
   shop_count: Size,
 ) -> Bool {
+  claim result == isolates(shop, groups, numbers(multiples), shop_count)
   claim if result { is_exposed(shop, groups) }
 
   weights = weights_of(groups, multiples, shop_count)
@@ -148,6 +172,10 @@ pub fn multiples_isolate(
 // Returns how many times each shop's figure is counted when the totals are combined.
 pub fn weights_of(groups: [Group], multiples: [Integer], shop_count: Size) -> List<Integer> {
   claim result.size == shop_count
+  claim every shop in 0..shop_count {
+    result[shop].value() == weight_in(groups, numbers(multiples), shop)
+  }
+
   claim every figures: Numbers {
     weighted(numbers(result), figures) == combination(groups, numbers(multiples), figures)
   }
@@ -160,6 +188,12 @@ pub fn weights_of(groups: [Group], multiples: [Integer], shop_count: Size) -> Li
     }
 
     if not multiples[done].is_zero() { add_weight(edit weights, group, multiples[done]) }
+  }
+
+  prove every shop in 0..shop_count {
+    weighted(numbers(weights), only(shop)) == weights[shop].value()
+  } by {
+    weighted_only(numbers(weights), shop)
   }
 
   weights
@@ -179,8 +213,20 @@ fn add_weight(edit weights: List<Integer>, group: [Shop], weight: Integer) {
   }
 }
 
-spec fn weighted(weights: Numbers, figures: Numbers) -> Int {
+pub spec fn weighted(weights: Numbers, figures: Numbers) -> Int {
   range_list(0, weights.values.size).sum(shop => weights.at(shop) * figures.at(shop))
+}
+
+proof fn weighted_only(weights: Numbers, shop: Shop) {
+  require shop < weights.values.size
+  claim weighted(weights, only(shop)) == weights.at(shop)
+
+  sum_differs_at(
+    range_list(0, weights.values.size),
+    shop,
+    i => weights.at(i) * only(shop).at(i),
+    _ => 0,
+  )
 }
 
 proof fn one_weight_changes(before: Numbers, after: Numbers, shop: Int, added: Int) {

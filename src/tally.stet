@@ -39,6 +39,7 @@ pub spec fn released(groups: [Group], figures: [Cents?], outcomes: [Outcome]) ->
 // the round. Where groups conflict, the earlier one gets its total.
 pub fn tally(groups: [Group], figures: [Cents?]) -> List<Outcome> {
   claim result.size == groups.size
+  claim terminates
 
   // **Secrecy.** No shop's figure can be solved for from the totals that are released.
   claim hides_every_shop(released(groups, figures, result))
