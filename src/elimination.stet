@@ -263,7 +263,7 @@ fn Row.combine(self, totals: [Int]) -> Integer {
   for i, multiple in @multiples {
     invariant sum.value() == @dot(totals, i)
 
-    if totals[i] != 0 { sum = sum.add(multiple.mul_int(totals[i])) }
+    if totals[i] != 0 and not multiple.is_zero() { sum = sum.add(multiple.mul_int(totals[i])) }
   }
 
   sum
