@@ -200,6 +200,23 @@ test "a subscription needs an analyst, known shops and a free name" {
   })
 }
 
+test "an analyst who reaches a quota is told which" {
+  set_time_limit(120s)
+  with_broker(() => {
+    scenarios.write_file("tokens", tokens_with(List.filled_by(202, i => "s{i}")))
+    start([])
+    log_in("ann")
+    for i in 0..100 {
+      expect send("ann", "SUBSCRIBE p{i} s{2 * i} s{2 * i + 1}") == "OK 1"
+    }
+
+    expect send("ann", "SUBSCRIBE again s0 s1") == "ERR too-many-subscriptions"
+    expect send("ann", "UNSUBSCRIBE p0") == "OK"
+    expect send("ann", "SUBSCRIBE more s200 s201") == "ERR too-many-groups"
+    expect send("ann", "SUBSCRIBE again s0 s1") == "OK 1"
+  })
+}
+
 test "when two analysts ask at once for groups that are only safe apart, one gets theirs" {
   with_broker(() => {
     log_in("ann bob")
@@ -578,6 +595,24 @@ test "a subscription that races with publishing starts from the round that its r
     seen = "{replies[0]}\n{receive("ann")}"
     expect seen == "OK 2\n" or seen == "OK 1\nWITHHELD 1 east\nEND 1\n"
     expect receive("bob") == "TOTAL 1 all 321 3\nEND 1\n"
+  })
+}
+
+test "unsubscribing as a round is published never lets out two totals that conflict" {
+  with_broker(() => {
+    log_in("a b c ann bob tess")
+    expect send("bob", "SUBSCRIBE all a b c d") == "OK 1"
+    expect send("ann", "SUBSCRIBE east a b") == "OK 1"
+    report(1, [("a", 1), ("b", 20), ("c", 300)])
+
+    replies = send_at_once([("bob", "UNSUBSCRIBE all"), ("tess", "PUBLISH 1")])
+    expect replies[0].lines().has("OK") and replies[1] == "OK"
+
+    // Bob leaves before the round closes, while it's closed, or after it's published.
+    seen = (ask_afresh("bob", "REPLAY 1"), receive("ann"))
+    expect seen == ("OK", "TOTAL 1 east 21 2\nEND 1\n")
+      or seen == ("OK", "WITHHELD 1 east\nEND 1\n")
+      or seen == ("TOTAL 1 all 321 3\nEND 1\nOK", "WITHHELD 1 east\nEND 1\n")
   })
 }
 
