@@ -22,6 +22,7 @@ import ./values { max_shops }
 
 // Figures are only ever read to tally a round that has closed.
 claim never uses reports.tally_reports except [state.Sheet.tally]
+claim never uses state.Sheet.tally except [publishing.publish]
 
 // These have no other callers, so the claims in talk.stet about who may do what cover them all.
 claim never uses state.State.report except [talk.respond]
