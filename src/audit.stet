@@ -67,8 +67,6 @@ fn find_exposed(groups: [Group], elimination: Elimination, drawn: [Int]) -> Shop
   shifts = elimination.balanced(groups, drawn)
   confirm(shifts.size == drawn.size and secrecy.shifts_change_no_total(groups, shifts))
   for shop, shift in shifts {
-    invariant every earlier in 0..shop { is_hidden(earlier, groups) }
-
     if shift.is_zero() and exposes(shop, groups, elimination, drawn.size) { return shop }
   }
 

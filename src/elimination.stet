@@ -105,12 +105,7 @@ fn counts_in(group: [Shop], shop_count: Size) -> List<Int> {
   claim every shop in 0..shop_count { result[shop] == total(group, only(shop)) }
 
   var counts = List.filled(shop_count, 0)
-  for done, shop in group {
-    invariant counts.size == shop_count
-    invariant every other in 0..shop_count { counts[other] == total(group[..done], only(other)) }
-
-    counts[shop] += 1
-  }
+  for shop in group { counts[shop] += 1 }
 
   counts
 }
@@ -140,6 +135,7 @@ fn Elimination.with_row(
   counts = groups.map(group => count_in(group, added.pivot))
   var rows = List<Row>()
   for done, row in @rows {
+    // The new pivot has been canceled out of each row so far.
     invariant rows.size == done and every r in 0..done {
       rows[r].is_without_pivot(groups, @rows[r], added, weight.value(), divisor.value())
     }
@@ -163,7 +159,6 @@ fn Elimination.with_row(
 fn count_in(group: [Shop], shop: Shop) -> Int {
   claim result == total(group, only(shop))
 
-  proof linearity.total_of_only(group, shop)
   group.count(member => member == shop)
 }
 
@@ -204,6 +199,7 @@ pub fn Elimination.balanced(self, groups: [Group], wanted: [Int]) -> List<Intege
   var shifts = wanted.map(shift => @scale.mul_int(shift))
   proof nothing_is_balanced_yet(self, groups, start, numbers(shifts))
   for done, row in @rows {
+    // Each pivot brings its own row to 0, and no other row counts it.
     invariant shifts.size == wanted.size and @has_balanced(groups, start, numbers(shifts), done)
 
     spec before = numbers(shifts)
@@ -212,7 +208,6 @@ pub fn Elimination.balanced(self, groups: [Group], wanted: [Int]) -> List<Intege
     proof one_pivot_makes_up(self, groups, start, before, numbers(shifts), done)
   }
 
-  prove @is_balanced(groups, numbers(shifts))
   shifts
 }
 

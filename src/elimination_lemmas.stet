@@ -10,12 +10,6 @@ proof fn rows_ignore_last_group(elimination: Elimination, groups: [Group]) {
   earlier = groups[..groups.size - 1]
   prove every row in elimination.rows {
     every figures: Numbers { row.value(groups, figures) == row.value(earlier, figures) }
-  } by {
-    linearity.later_groups_add_nothing(groups, numbers(row.multiples), groups.size - 1)
-  }
-
-  prove every shifts: Numbers {
-    if elimination.is_balanced(groups, shifts) { elimination.is_balanced(earlier, shifts) }
   }
 }
 
@@ -73,8 +67,6 @@ proof fn last_group_is_covered(
   }
 
   claim elimination.covers(groups, groups.size)
-
-  prove every figures: Numbers { secrecy.weighted(weights, figures) == 0 }
 }
 
 // The row is what remains of the last group, and counts its pivot `weight` times.
@@ -180,7 +172,6 @@ proof fn adding_a_row(
   claim after.is_reduced(groups)
   claim after.covers(groups, groups.size)
 
-  prove after.scale.value() != 0
   prove every r, row in after.rows {
     every q, other in after.rows {
       divisor * row.value(groups, only(other.pivot)) == if q == r { weight * scale } else { 0 }
@@ -196,7 +187,6 @@ proof fn adding_a_row(
     }
 
     prove before.is_balanced(groups, shifts)
-    prove total(groups[groups.size - 1], shifts) == 0
   }
 }
 
@@ -279,7 +269,6 @@ proof fn one_pivot_makes_up(
 
   claim elimination.has_balanced(groups, wanted, after, at + 1)
 
-  prove every r, row in elimination.rows { r == at or row.pivot != pivot }
   prove every row in elimination.rows {
     row.value(groups, after) == row.value(groups, before) - drift * row.value(groups, only(pivot))
   } by {

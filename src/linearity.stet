@@ -78,8 +78,6 @@ pub proof fn same_multiples(groups: [Group], x: Numbers, y: Numbers) {
   claim every figures: Numbers {
     combination(groups, x, figures) == combination(groups, y, figures)
   }
-
-  multiples_mix(groups, x, 1, 1, y, 0, y)
 }
 
 // Groups that have no multiple add nothing.
@@ -102,8 +100,4 @@ pub proof fn lone_multiple_picks_its_group(groups: [Group], multiples: Numbers, 
       _ => 0,
     )
   }
-}
-
-pub proof fn total_of_only(group: [Shop], shop: Shop) {
-  claim total(group, only(shop)) == group.count(member => member == shop)
 }

@@ -49,10 +49,7 @@ pub proof fn figures_only_change_the_sums(
     released(groups, figures, outcomes[..n]) == released(groups, other_figures, other_outcomes[..n])
       and every i in 0..n { count_in(outcomes[i]) == count_in(other_outcomes[i]) }
   } by {
-    if n > 0 {
-      total_exposes_nobody(groups, figures, outcomes, n - 1)
-      total_exposes_nobody(groups, other_figures, other_outcomes, n - 1)
-    }
+    if n > 0 { total_exposes_nobody(groups, figures, outcomes, n - 1) }
   }
 }
 

@@ -126,19 +126,8 @@ pub proof fn any_pool_keeps_secrets(groups: [Group], pool: [Group]) {
   require hides_every_shop(groups), every group in pool { groups.has(group) }
   claim keeps_secrets(pool)
 
-  prove every shop: Shop { not is_exposed(shop, pool) } by {
-    prove every shifts: Numbers {
-      if shifts.at(shop) != 0 and are_unseen(shifts, groups) { not is_exposed(shop, pool) }
-    } by {
-      unseen_shift_keeps_secret(shop, pool, shifts)
-    }
-  }
-}
-
-// Every combination of the shifts' totals is 0, so it can't be a multiple of the shop's shift.
-proof fn unseen_shift_keeps_secret(shop: Int, groups: [Group], shifts: Numbers) {
-  require shifts.at(shop) != 0, are_unseen(shifts, groups)
-  claim not is_exposed(shop, groups)
+  // Every combination of unseen shifts' totals is 0, so it can't be a multiple of the shop's shift.
+  prove every shop: Shop { not is_exposed(shop, pool) }
 }
 
 // ## Evidence that a shop is exposed

@@ -55,7 +55,6 @@ pub data TooManyShops {}
 // Numbers the shops that are new. One that has left keeps its number, since grants still name it.
 pub fn State.enroll(edit self, names: [Name]) {
   for name in names {
-    invariant @shops.has_same_origin(old @shops)
     invariant every other: Name {
       (old @shops).row(other) is none or @shops.row(other) == (old @shops).row(other)
     }

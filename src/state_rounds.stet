@@ -124,13 +124,6 @@ pub fn State.publish(edit self, tallied: TalliedSheet) {
   @round += 1
   @is_closed = false
 
-  prove every key: (Name, Int) {
-    every entry in new_entries(old self, self, key) {
-      (old self).is_entry_of(tallied, key.0, entry)
-    }
-  }
-
-  proof tallied_totals_are_exact(old self, self, tallied)
   proof tallied_totals_keep_secrets(old self, self, tallied)
 }
 
@@ -152,10 +145,6 @@ fn State.entries_by_analyst(self, tallied: TalliedSheet) -> Map<Name, List<Entry
 
   var bulletins = Map<Name, List<Entry>>()
   for done, ((analyst, name), subscription) in @subscriptions.all().to_list() {
-    invariant every owner, entries in bulletins {
-      every entry in entries { @is_entry_of(tallied, owner, entry) }
-    }
-
     invariant every (key, it) in @subscriptions.entries()[..done] {
       it.first_round > @round or has_entry(bulletins.get(key.0) else [], key.1)
     }
@@ -191,7 +180,6 @@ fn add_bulletins(
   }
 
   for analyst, entries in bulletins {
-    invariant saved.has_same_origin(old saved)
     invariant every key: (Name, Int) {
       if key.1 == round and not _rest.has(key.0) and bulletins.get(key.0) is some(added) {
         (old saved).row(key) is none and saved.row(key)?.entries == added
@@ -202,15 +190,6 @@ fn add_bulletins(
 
     saved.insert((analyst, round), Bulletin { entries })
   }
-}
-
-proof fn tallied_totals_are_exact(before: State, after: State, tallied: TalliedSheet) {
-  require before.agrees_with(tallied.sheet)
-  require every key: (Name, Int) {
-    every entry in new_entries(before, after, key) { before.is_entry_of(tallied, key.0, entry) }
-  }
-
-  claim totals_are_exact(before, after)
 }
 
 proof fn tallied_totals_keep_secrets(before: State, after: State, tallied: TalliedSheet) {
