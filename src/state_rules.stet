@@ -56,11 +56,9 @@ pub State is saved_state.Stored {
     kept_empty = tx.keeps_rule("no figure carries into the next round", starts_empty)
     proved require kept_empty
 
-    // The rest are only proved, since checking them would take an audit at each change.
+    // These are proved, but never run, since checking secrecy would take an audit at each change.
     if not tx.skips_proof {
-      // **Secrecy of the grants.** Together, they expose no shop.
       proved require identical(grants, before.grants) or keeps_secrets(after.granted())
-
       proved require identical(bulletins, before.bulletins) or totals_keep_secrets(before, after)
       proved require identical(bulletins, before.bulletins) or totals_are_exact(before, after)
       proved require is_same_round or nobody_is_left_out(before, after)

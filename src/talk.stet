@@ -82,6 +82,8 @@ fn respond(
 
   claim before publishing.publish(round) { caller.role is :team and request == :publish(round) }
 
+  claim before subscribing.subscribe(_, name, shops) { request == :subscribe(name, shops) }
+
   // An analyst only acts on, and is only sent, what's under their own name.
   claim before State.subscribe(_, analyst, _, _, _) {
     caller.role is :analyst and analyst == caller.name
