@@ -12,16 +12,19 @@
 4. Every total is the exact sum of the figures that its shops reported for that round.
 5. A group is only refused as exposing a shop, and a total only withheld, if it really would expose one. The figures themselves never decide it.
 6. Only my shop can report its figure, only the team can publish, and an analyst is only sent their own subscriptions' totals.
+7. Nothing that anyone is sent depends on my figure, except the totals that are released.
+8. Once a round has closed its figures are final, and none carries into the next round.
 
 ## Other rules
 - Where totals conflict in a round, the group that was granted first gets its total. A group keeps that place if it's dropped and subscribed to again.
 - A group that has no subscriber gets no total, so it doesn't cause another to be withheld. It still counts against new groups.
+- If a group's last subscriber leaves while the round is closed, they get no total, but the group can still cause another to be withheld in that round.
 - A group in which no shop reported has a total of 0, from 0 shops.
-- A shop's second report for a round replaces its first. Figures never carry over, and are removed when their round is published. The store erases them from its files within a day.
+- A shop's second report for a round replaces its first. Figures are removed when their round is published. The store erases them from its files within a day.
 - A round stays open until the team publishes it. If `PUBLISH` is cut short, the round may stay closed, with nothing released, until it's sent again.
 - A subscription never gets totals for a round that had closed before it was made.
 - An analyst with no subscription in a round is sent nothing for it, not even `END`.
 - If a group would expose several shops, the refusal names the one that was enrolled first. That can tell an analyst something about the others' groups.
 - The tokens file is read at startup. A member may have several tokens, but only one role.
-- A shop that's removed from that file misses every later round, and still counts toward the 10,000. A removed analyst's subscriptions go on being tallied, and pass to whoever gets that name.
+- A shop that's removed from that file misses every later round, and still counts toward the 10,000. A figure that it has already reported is still used. A removed analyst's subscriptions go on being tallied, and pass to whoever gets that name.
 - A shop or a team member is disconnected after a minute of silence. An analyst isn't.

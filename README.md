@@ -60,18 +60,53 @@ Any request may also get `ERR forbidden` or `ERR try-later`. The connection clos
 
 There's room for 10,000 shops, figures from 0 to 10^12 cents, and 500 different groups in all. Each analyst can bring in 100 of those, and hold 100 subscriptions.
 
-At those limits, a round takes about 2 seconds to publish if the groups are like regions. If each is a random half of the shops, it takes 3 minutes and 400 MB, and a new group takes a second. The first `SUBSCRIBE` after a start takes as long as publishing does. Other clients are served meanwhile, though subscribers take turns.
+At those limits, a round takes a second or two to publish if the groups are like regions. If each is a random half of the shops, it takes 3 minutes and 400 MB, and a new group takes a second. The first `SUBSCRIBE` after a start takes as long as publishing does. Other clients are served meanwhile, though subscribers take turns.
 
 ## What's proved
 
-These are about `Audit.admit` and `tally`, for the groups and figures that they're given. "Solved for" means by any whole or fractional multiples of the totals, and src/secrecy.stet defines it.
+"Solved for" means by any whole or fractional multiples of the totals, and src/secrecy.stet defines it. The proofs take the store and Stet's other libraries to work as documented. They say nothing of a request that panics, which saves no part of the change that it was making.
 
-- A total that `tally` releases is the exact sum of the group's reporting shops, and has their exact count.
-- No shop can be solved for from the groups in an audit, or from the totals that one tally releases.
-- A group is refused, or its total withheld, only if a shop could be solved for with it and those accepted before it.
+**Of every change to the saved data,** including any that's added later (src/state_rules.stet):
 
-The last two are **checked on every call**. The elimination proposes evidence, and a proved check accepts it or ends the request with nothing granted or released. That the elimination always finds evidence is only tested.
+1. No shop can be solved for from all the groups that were ever granted.
+2. No shop can be solved for from the totals that are saved for a round, even if all the analysts pool them.
+3. Each saved total is for one of that analyst's own subscriptions. It's the exact sum of what that subscription's shops reported, and has their exact count.
+4. When a round ends, each subscription that covers it has a total or is marked as withheld.
+5. Grants, released totals and shops' numbers are never changed or removed.
+6. A round is closed and then published, and never reopens. Its totals are all saved at once.
+7. A closed round's figures stay as they are, and it gets no new subscribers. No figure carries into the next round.
 
-Other rules are checked as each change is saved. A grant needs an audit of all the grants. Grants and released totals are never changed or removed, and a round's totals are all saved at once.
+Rules 5 to 7 are also checked as each change is saved. Rules 1 to 4 aren't, so they say nothing of data that some other program wrote.
 
-The rest is only tested. That includes signing in and roles, giving the tally the right groups and figures, sending each total to the right analyst, and races, crashes and disk faults. The audit, the tally and the whole broker are compared with a plain model. test/largest.py runs the built broker at its limits, and slow/random_groups.sh does so with random groups.
+**Of the audit and the tally:**
+
+- A total is withheld only if a shop could be solved for from it and the released totals of older groups. Only groups that had a subscriber when the round closed are counted. That grants are numbered oldest first is only tested.
+- The audit refuses a group only if a shop could be solved for from it and the groups before it. That a `SUBSCRIBE` audits it against the right grants before refusing is only tested.
+- A tally always ends, and the elimination's evidence always passes its check, which still runs. That its indexes are in range and its sums fit 64 bits is checked at run time, and tested at the limits.
+
+**Of who may do what** (src/talk.stet):
+
+- A `REPORT` is only stored for the shop that sent it, with the figure that it sent, and only the team can publish.
+- Only an analyst can subscribe, unsubscribe, list or be sent totals, and only under their own name. A subscription has just the shops that were named.
+
+These start from the signed-in caller and the parsed request, and end where a reply is put into words.
+
+**Of what can depend on a figure:**
+
+- Only a round's tally can read a figure. Code that would put one in a reply or a log doesn't compile, unless it's in src/reports.stet or src/tally.stet, or is handling that shop's own `REPORT`.
+- Whatever the figures are, the saved data gives each request the same answer or the same refusal (src/state_privacy.stet). That covers the methods of `State` that it lists, so add any new one there.
+- If the same shops report, their figures never change which totals are withheld, or the counts.
+
+None of that covers how long a reply takes.
+
+## What's checked at run time
+
+Publishing takes two changes, with the tally between them. The second checks that the tally had the round's present figures and groups, and otherwise saves nothing. `SUBSCRIBE` likewise checks that its audit has every grant. Both proofs of secrecy rest on those checks, and that they pass for a valid request is only tested.
+
+## What's only tested
+
+Signing in, parsing requests, wording replies and totals, streaming and replaying every round in order, the quotas, and races, crashes and disk faults.
+
+- The whole broker is compared with a plain model on every kind of request, from every role, while shops join and leave and crashes leave rounds closed. The audit and the tally are compared with one too.
+- Two runs with different figures and the same totals have to send every member the same bytes.
+- test/largest.py runs the built broker at its limits, and slow/random_groups.sh does so with random groups.
