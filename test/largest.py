@@ -1,48 +1,19 @@
 #!/usr/bin/env python3
 """Runs the built broker at its limits: 10,000 shops, and 500 groups among five analysts.
 
-It starts in an empty folder, with the program's path in PROGRAM and a free port in PORT. With
---random, each group is a random half of the shops, which makes the elimination's numbers huge.
+With --random, each group is a random half of the shops, which makes the elimination's numbers huge.
 """
-import os
 import random
-import socket
-import subprocess
 import sys
 import time
 from concurrent.futures import ThreadPoolExecutor
 from contextlib import contextmanager
 
-PORT = int(os.environ["PORT"])
+from harness import Client, broker, check, write_tokens
+
 SHOPS = [f"shop-{number:027}" for number in range(10_000)]  # the longest names
 ANALYSTS = [f"analyst{number}" for number in range(5)]
 rng = random.Random(1)
-
-
-class Client:
-    def __init__(self, name):
-        with socket.create_connection(("127.0.0.1", PORT), timeout=600) as connection:
-            self.stream = connection.makefile("rw")
-        assert self.ask(f"LOGIN {name}-0123456789abcdef").endswith(name)
-
-    def read(self):
-        return self.stream.readline().rstrip("\n")
-
-    def ask(self, line):
-        print(line, file=self.stream, flush=True)
-        return self.read()
-
-
-@contextmanager
-def broker():
-    options = ["--listen", f"127.0.0.1:{PORT}", "--tokens", "tokens", "--data", "data"]
-    process = subprocess.Popen([os.environ["PROGRAM"], *options], stdout=subprocess.PIPE)
-    try:
-        assert process.stdout.readline().startswith(b"listening")
-        yield process
-    finally:
-        process.kill()
-        process.wait()
 
 
 @contextmanager
@@ -52,18 +23,12 @@ def timed(step):
     print(f"{step}: {time.monotonic() - start:.1f} s", flush=True)
 
 
-def check(actual, expected):
-    assert actual == expected, f"got {actual!r}, and not {expected!r}"
-
-
 def report(shop, cents):
     check(Client(shop).ask(f"REPORT 1 {cents}"), "OK")
 
 
 def main():
-    with open("tokens", "w") as tokens:
-        for role, names in [(1, SHOPS), (2, ANALYSTS), (3, ["team"])]:
-            tokens.writelines(f"{name} {role} {name}-0123456789abcdef\n" for name in names)
+    write_tokens(SHOPS, ANALYSTS)
 
     # Every 400th shop misses the round.
     figures = {shop: rng.randint(0, 10**12) for i, shop in enumerate(SHOPS) if i % 400 != 0}

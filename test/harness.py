@@ -1,0 +1,47 @@
+"""Starts the built broker and talks to it, for the scripts in this folder.
+
+A script starts in an empty folder, with the program's path in PROGRAM and a free port in PORT.
+"""
+import os
+import socket
+import subprocess
+from contextlib import contextmanager
+
+PORT = int(os.environ["PORT"])
+
+
+def write_tokens(shops, analysts):
+    """The team's one member is called `team`."""
+    with open("tokens", "w") as tokens:
+        for role, names in [(1, shops), (2, analysts), (3, ["team"])]:
+            tokens.writelines(f"{name} {role} {name}-0123456789abcdef\n" for name in names)
+
+
+class Client:
+    def __init__(self, name):
+        with socket.create_connection(("127.0.0.1", PORT), timeout=600) as connection:
+            self.stream = connection.makefile("rw")
+        assert self.ask(f"LOGIN {name}-0123456789abcdef").endswith(name)
+
+    def read(self):
+        return self.stream.readline().rstrip("\n")
+
+    def ask(self, line):
+        print(line, file=self.stream, flush=True)
+        return self.read()
+
+
+@contextmanager
+def broker():
+    options = ["--listen", f"127.0.0.1:{PORT}", "--tokens", "tokens", "--data", "data"]
+    process = subprocess.Popen([os.environ["PROGRAM"], *options], stdout=subprocess.PIPE)
+    try:
+        assert process.stdout.readline().startswith(b"listening")
+        yield process
+    finally:
+        process.kill()
+        process.wait()
+
+
+def check(actual, expected):
+    assert actual == expected, f"got {actual!r}, and not {expected!r}"
