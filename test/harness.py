@@ -26,8 +26,11 @@ class Client:
     def read(self):
         return self.stream.readline().rstrip("\n")
 
-    def ask(self, line):
+    def send(self, line):
         print(line, file=self.stream, flush=True)
+
+    def ask(self, line):
+        self.send(line)
         return self.read()
 
 
