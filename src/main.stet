@@ -12,6 +12,7 @@ import server/listener
 import server/rules
 import server/saved_state
 import server/saved_state_disk
+import ./audit
 import ./publishing
 import ./reports
 import ./roster { Roster }
@@ -33,6 +34,9 @@ claim never uses publishing.publish except [talk.respond]
 claim never uses state.State.close except [publishing.publish]
 claim never uses state.State.publish except [publishing.publish]
 claim never uses state.State.first_bulletin_from except [talk.serve]
+
+// Long work takes turns, so repeating a request can't multiply the memory or threads in use.
+claim before audit.Audit.admit(_, _) inside semaphore.with_permit { true }
 
 data Options is cli.Cli {
   listen: net.Address,  // where clients connect
