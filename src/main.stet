@@ -52,7 +52,7 @@ fn run_broker(address: net.Address, members: Roster) {
 
   cache = subscribing.new_cache(database.state().shop_count())
   with subscribing.Turn = semaphore.Semaphore.new(1), subscribing.Cache = cache {
-    run_listener(address, members)
+    with publishing.Turn = semaphore.Semaphore.new(1) { run_listener(address, members) }
   }
 }
 
