@@ -598,7 +598,7 @@ test "a subscription that races with publishing starts from the round that its r
   })
 }
 
-test "unsubscribing as a round is published never lets out two totals that conflict" {
+test "unsubscribing as a round is published lets out exactly one of two totals that conflict" {
   with_broker(() => {
     log_in("a b c ann bob tess")
     expect send("bob", "SUBSCRIBE all a b c d") == "OK 1"
@@ -608,11 +608,30 @@ test "unsubscribing as a round is published never lets out two totals that confl
     replies = send_at_once([("bob", "UNSUBSCRIBE all"), ("tess", "PUBLISH 1")])
     expect replies[0].lines().has("OK") and replies[1] == "OK"
 
-    // Bob leaves before the round closes, while it's closed, or after it's published.
+    // It's as if Bob left either before the PUBLISH or after it.
     seen = (ask_afresh("bob", "REPLAY 1"), receive("ann"))
     expect seen == ("OK", "TOTAL 1 east 21 2\nEND 1\n")
-      or seen == ("OK", "WITHHELD 1 east\nEND 1\n")
       or seen == ("TOTAL 1 all 321 3\nEND 1\nOK", "WITHHELD 1 east\nEND 1\n")
+  })
+}
+
+test "a total isn't withheld for the sake of one that nobody is given" {
+  with_broker(() => {
+    log_in("a b c ann bob tess")
+    expect send("bob", "SUBSCRIBE all a b c d") == "OK 1"
+    expect send("ann", "SUBSCRIBE east a b") == "OK 1"
+    report(1, [("a", 1), ("b", 20), ("c", 300)])
+
+    // Bob asks to leave after the round has closed, and before its totals are saved.
+    scenarios.set_disk_fault(:slow(2s))
+    expect write_bytes("tess", "PUBLISH 1\n", 1s).bytes() == ""
+    expect write_bytes("bob", "UNSUBSCRIBE all\n", 500ms).bytes() == ""
+    scenarios.set_disk_fault(:ok)
+    scenarios.wait(10s)
+
+    expect receive("tess") == "OK\n"
+    expect receive("ann") == "WITHHELD 1 east\nEND 1\n"
+    expect receive("bob") == "TOTAL 1 all 321 3\nEND 1\nOK\n"
   })
 }
 
