@@ -61,6 +61,7 @@ pub State is saved_state.Stored {
       proved require identical(grants, before.grants) or keeps_secrets(after.granted())
       proved require identical(bulletins, before.bulletins) or totals_keep_secrets(before, after)
       proved require identical(bulletins, before.bulletins) or totals_are_exact(before, after)
+      proved require identical(bulletins, before.bulletins) or withholding_is_needed(before, after)
       proved require is_same_round or nobody_is_left_out(before, after)
     }
   }
@@ -108,6 +109,25 @@ spec fn totals_are_exact(before: State, after: State) -> Bool {
         :withheld => true
       }
     }
+  }
+}
+
+// **No needless withholding.** A total is only withheld if it would expose a shop, together with
+// totals that some analyst is really given.
+spec fn withholding_is_needed(before: State, after: State) -> Bool {
+  every key: (Name, Int) {
+    every entry in new_entries(before, after, key) {
+      entry.outcome is :total(_, _)
+        or (before.subscribed_group(key.0, entry.name) is some(group)
+          and would_expose(before, after, reporters(group, before.figures())))
+    }
+  }
+}
+
+spec fn would_expose(before: State, after: State, withheld: Group) -> Bool {
+  any pool: List<Group> {
+    not keeps_secrets(pool + [withheld])
+      and every shops in pool { is_new_total(before, after, shops) }
   }
 }
 
