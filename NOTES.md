@@ -18,7 +18,7 @@
 ## Other rules
 - Where totals conflict in a round, the group that was granted first gets its total. A group keeps that place if it's dropped and subscribed to again.
 - A group that has no subscriber gets no total, so it doesn't cause another to be withheld. It still counts against new groups.
-- If a group's last subscriber leaves while the round is closed, they get no total, but the group can still cause another to be withheld in that round.
+- While a round is being tallied, an `UNSUBSCRIBE` or another `PUBLISH` waits for it. So an analyst who leaves then is still sent that round's total, before the `OK`.
 - A group in which no shop reported has a total of 0, from 0 shops.
 - A shop's second report for a round replaces its first. Figures are removed when their round is published. The store erases them from its files within a day.
 - A round stays open until the team publishes it. If `PUBLISH` is cut short, the round may stay closed, with nothing released, until it's sent again.

@@ -71,7 +71,7 @@ At those limits, a round takes a second or two to publish if the groups are like
 1. No shop can be solved for from all the groups that were ever granted.
 2. No shop can be solved for from the totals that are saved for a round, even if all the analysts pool them.
 3. Each saved total is for one of that analyst's own subscriptions. It's the exact sum of what that subscription's shops reported, and has their exact count.
-4. When a round ends, each subscription that covers it has a total or is marked as withheld.
+4. When a round ends, each subscription that covers it has a total or is marked as withheld. It's only withheld if a shop could be solved for from it and the totals that are saved for that round.
 5. Grants, released totals and shops' numbers are never changed or removed.
 6. A round is closed and then published, and never reopens. Its totals are all saved at once.
 7. A closed round's figures stay as they are, and it gets no new subscribers. No figure carries into the next round.
@@ -101,7 +101,7 @@ None of that covers how long a reply takes.
 
 ## What's checked at run time
 
-Publishing takes two changes, with the tally between them. The second checks that the tally had the round's present figures and groups, and otherwise saves nothing. `SUBSCRIBE` likewise checks that its audit has every grant. Both proofs of secrecy rest on those checks, and that they pass for a valid request is only tested.
+Publishing takes two changes, with the tally between them. The second checks that the tally had the round's present figures and subscribed groups, and otherwise saves nothing. `SUBSCRIBE` likewise checks that its audit has every grant. Rules 1 to 4 rest on those checks, and that they pass for a valid request is only tested.
 
 ## What's only tested
 

@@ -36,7 +36,8 @@ pub fn Feed.replay(edit self, edit connection: listener.Connection, from: Round)
   @catch_up(edit connection)
 }
 
-fn Feed.catch_up(edit self, edit connection: listener.Connection) {
+// Sends the rounds that have been published since the last one that was sent.
+pub fn Feed.catch_up(edit self, edit connection: listener.Connection) {
   while @next_round < database.state().round {
     (open_round, found) = store.read_state(
       database.state(),

@@ -38,6 +38,9 @@ claim never uses state.State.first_bulletin_from except [talk.serve]
 // Long work takes turns, so repeating a request can't multiply the memory or threads in use.
 claim before audit.Audit.admit(_, _) inside semaphore.with_permit { true }
 
+// Nobody leaves during a tally, which may be withholding another total for the sake of theirs.
+claim before state.State.unsubscribe(_, _, _) inside publishing.in_turn { true }
+
 data Options is cli.Cli {
   listen: net.Address,  // where clients connect
   tokens: cli.File,     // lines of NAME ROLE TOKEN, where 1 is a shop, 2 an analyst and 3 the team

@@ -651,8 +651,10 @@ test "when a round is published twice at once, its totals are sent once" {
 
 test "an earlier reply isn't held back while a slow request runs" {
   with_broker(() => {
-    (name, request) = each(("ann", "SUBSCRIBE east a b"), ("tess", "PUBLISH 1"))
-    log_in(name)
+    (name, request) =
+      each(("ann", "SUBSCRIBE east a b"), ("ann", "UNSUBSCRIBE west"), ("tess", "PUBLISH 1"))
+    log_in("ann tess")
+    expect send("ann", "SUBSCRIBE west c d") == "OK 1"
     scenarios.set_disk_fault(:slow(2s))
     expect write_bytes(name, "ROUND\n{request}\n", 1s).bytes() == "OK 1 open\n"
     scenarios.set_disk_fault(:ok)

@@ -2,6 +2,7 @@
 // long work, sees the final figures. The second saves every total at once, and opens the next
 // round. Nothing is sent to an analyst before that, so after a crash it's safe to start again.
 import cores
+import error
 import semaphore
 import tasks
 import server/rules
@@ -9,15 +10,19 @@ import ./refusal { Refusal }
 import ./state { database }
 import ./values { Round }
 
-// A PUBLISH that's sent again waits for the first, and then has nothing left to tally.
+// Held from a round's closing until its totals are saved.
 pub shared port Turn = semaphore.Semaphore
 
+// A PUBLISH that's sent again waits for the first, and then has nothing left to tally.
 pub fn publish(round: Round) {
-  semaphore.with_permit(Turn, () => {
+  in_turn(() => {
     sheet = database.change(rules.no_caller(), (state, _) => state.close(round))
     tallied = cores.compute(() => sheet.tally()) else fail Refusal.try_later
     database.change(rules.no_caller(), (state, _) => state.publish(tallied))
-  }) catch tasks.CancelReason(_) {
-    fail Refusal.try_later
-  }
+  })
+}
+
+// Runs `work` once no round is being published, and lets none be until it's done.
+pub fn in_turn(work: fn() fails Refusal | error.Error) {
+  semaphore.with_permit(Turn, () => work()) catch tasks.CancelReason(_) { fail Refusal.try_later }
 }

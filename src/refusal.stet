@@ -1,5 +1,5 @@
 // Why a request was refused. A refused request changes nothing, except that a PUBLISH that gets
-// `try_later` has closed its round.
+// `try_later` may have closed its round.
 import ./values { Name }
 
 pub type Refusal =

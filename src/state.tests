@@ -75,13 +75,18 @@ test "a closed round takes no reports or subscribers, but lets one leave" {
   expect state.publish(sheet.tally()) fails :published
 }
 
-test "a tally of other figures, or of other groups, isn't published" {
+test "a tally of other figures, of other groups or of a dropped group isn't published" {
   var state = state_with_shops(4)
   _ = state.subscribe("ann", "x", [0, 1], audit_of(state, [[0, 1]]))
   for shop in shop_names(4) { state.report(shop, 1, 20) }
 
   var sheet = state.close(1)
-  if each(false, true) { sheet.reports[0] = Report(21) } else { sheet.groups[0] = [2, 3] }
+  match each(0..3) {
+    0 => sheet.reports[0] = Report(21)
+    1 => sheet.groups[0] = [2, 3]
+    else => state.unsubscribe("ann", "x")
+  }
+
   sim.allow_panics(1)
   expect tasks.isolated(() => {
     var draft = copy state

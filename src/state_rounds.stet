@@ -72,6 +72,7 @@ fn State.groups_of(self, grants: [Size]) -> List<Group> {
 
 fn State.due_grants(self) -> List<Size> {
   claim result.is_sorted() and every grant: Size { result.has(grant) == @is_due(grant) }
+  claim result.all_distinct(grant => grant)
 
   var grants = Set<Size>()
   for done, subscription in @subscriptions.all().values() {
@@ -98,14 +99,15 @@ spec fn State.agrees_with(self, sheet: Sheet) -> Bool {
     and every i, grant in sheet.grants { @grants.row(grant)?.group == sheet.groups[i] }
 }
 
-// Saves the outcomes of the sheet's groups for their subscribers, and opens the next round. Anyone
-// who has unsubscribed since the round closed is left out, which can only release less.
+// Saves the outcomes of the sheet's groups for their subscribers, and opens the next round. Each
+// group still has to have a subscriber.
 pub fn State.publish(edit self, tallied: TalliedSheet) {
   claim if tallied.sheet.round == old @round { succeeds } else { fails :published }
   claim if succeeds { @round == old @round + 1 and not @is_closed }
   claim if succeeds { totals_are_exact(old self, self) }
   claim if succeeds { totals_keep_secrets(old self, self) }
   claim if succeeds { nobody_is_left_out(old self, self) }
+  claim if succeeds { withholding_is_needed(old self, self) }
 
   // Each subscription gets the outcome of its own grant, so nothing is withheld but by the tally.
   claim if succeeds {
@@ -125,13 +127,20 @@ pub fn State.publish(edit self, tallied: TalliedSheet) {
   @is_closed = false
 
   proof tallied_totals_keep_secrets(old self, self, tallied)
+  proof tallied_withholding_is_needed(old self, self, tallied)
 }
 
 // The sheet was made by an earlier change, which a proof of this one can't see.
 fn State.is_current(self, sheet: Sheet) -> Bool {
-  claim if result { @agrees_with(sheet) }
+  claim if result { @agrees_with(sheet) and @has_only_due_grants(sheet) }
 
-  sheet.reports == @reports_by_shop() and sheet.groups == @groups_of(sheet.grants)
+  sheet.grants == @due_grants()
+    and sheet.groups == @groups_of(sheet.grants)
+    and sheet.reports == @reports_by_shop()
+}
+
+spec fn State.has_only_due_grants(self, sheet: Sheet) -> Bool {
+  sheet.grants.all_distinct(grant => grant) and every grant in sheet.grants { @is_due(grant) }
 }
 
 fn State.entries_by_analyst(self, tallied: TalliedSheet) -> Map<Name, List<Entry>> {
@@ -209,6 +218,38 @@ proof fn tallied_totals_keep_secrets(before: State, after: State, tallied: Talli
     if every shops in pool { is_new_total(before, after, shops) } { keeps_secrets(pool) }
   } by {
     secrecy.any_pool_keeps_secrets(audited, pool)
+  }
+}
+
+proof fn tallied_withholding_is_needed(before: State, after: State, tallied: TalliedSheet) {
+  require before.agrees_with(tallied.sheet), before.has_only_due_grants(tallied.sheet)
+  require nobody_is_left_out(before, after)
+  require every key: (Name, Int) {
+    every entry in new_entries(before, after, key) { before.is_entry_of(tallied, key.0, entry) }
+  }
+
+  claim withholding_is_needed(before, after)
+
+  groups = tallied.sheet.groups
+  figures = before.figures()
+
+  // Each total that the tally released has a subscriber, who is given it.
+  prove every at, outcome in tallied.outcomes {
+    outcome is :withheld or is_new_total(before, after, reporters(groups[at], figures))
+  }
+
+  prove every n in 0..=groups.size {
+    every shops in released(groups, figures, tallied.outcomes[..n]) {
+      is_new_total(before, after, shops)
+    }
+  }
+
+  prove every at, outcome in tallied.outcomes {
+    outcome is :total(_, _) or would_expose(before, after, reporters(groups[at], figures))
+  } by {
+    pool = released(groups, figures, tallied.outcomes[..at])
+    prove every shops in pool { is_new_total(before, after, shops) }
+    prove outcome is :total(_, _) or not keeps_secrets(pool + [reporters(groups[at], figures)])
   }
 }
 

@@ -100,7 +100,7 @@ fn respond(
   if not protocol.may_send(caller.role, request) { fail Refusal.forbidden }
 
   // These can take long, so earlier replies mustn't be held back for them.
-  if request is :subscribe(_, _) | :publish(_) { connection.flush() }
+  if request is :subscribe(_, _) | :unsubscribe(_) | :publish(_) { connection.flush() }
 
   match request {
     :round => {
@@ -113,7 +113,11 @@ fn respond(
     }
     :subscribe(name, shops) => "OK {subscribing.subscribe(caller.name, name, shops)}"
     :unsubscribe(name) => {
-      database.change(rules.no_caller(), (state, _) => state.unsubscribe(caller.name, name))
+      publishing.in_turn(() => {
+        database.change(rules.no_caller(), (state, _) => state.unsubscribe(caller.name, name))
+      })
+
+      feed.catch_up(edit connection)  // The subscription's last total comes before the reply.
       "OK"
     }
     :list => "OK {database.state().subscription_names(caller.name).join(" ")}".trim_end()

@@ -21,6 +21,7 @@ pub spec fn reporters(group: [Shop], figures: [Cents?]) -> Group {
 
 // The shops that are really in each total that these outcomes give away.
 pub spec fn released(groups: [Group], figures: [Cents?], outcomes: [Outcome]) -> [Group] {
+  claim result.size <= outcomes.size
   claim every i, outcome in outcomes {
     outcome is :withheld or result.has(reporters(groups.get(i) else [], figures))
   }
