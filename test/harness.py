@@ -17,11 +17,18 @@ def write_tokens(shops, analysts):
             tokens.writelines(f"{name} {role} {name}-0123456789abcdef\n" for name in names)
 
 
+class TurnedAway(Exception):
+    pass
+
+
 class Client:
     def __init__(self, name):
         with socket.create_connection(("127.0.0.1", PORT), timeout=600) as connection:
             self.stream = connection.makefile("rw")
-        assert self.ask(f"LOGIN {name}-0123456789abcdef").endswith(name)
+        reply = self.ask(f"LOGIN {name}-0123456789abcdef")
+        if reply == "ERR try-later":
+            raise TurnedAway(name)
+        assert reply.endswith(name), reply
 
     def read(self):
         return self.stream.readline().rstrip("\n")
