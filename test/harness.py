@@ -10,10 +10,9 @@ from contextlib import contextmanager
 PORT = int(os.environ["PORT"])
 
 
-def write_tokens(shops, analysts):
-    """The team's one member is called `team`."""
+def write_tokens(shops, analysts, team=("team",)):
     with open("tokens", "w") as tokens:
-        for role, names in [(1, shops), (2, analysts), (3, ["team"])]:
+        for role, names in [(1, shops), (2, analysts), (3, team)]:
             tokens.writelines(f"{name} {role} {name}-0123456789abcdef\n" for name in names)
 
 
