@@ -110,6 +110,24 @@ test "a member can have two tokens, as while one is being replaced" {
   })
 }
 
+test "a member can have 20 connections, and one that ends makes room for another" {
+  with_broker(() => {
+    (name, role) = each(("a", "shop"), ("ann", "analyst"), ("tess", "team"))
+    login = "LOGIN {token_of(name)}"
+    for i in 0..20 { expect send("desk{i}", login) == "OK {role} {name}" }
+    reply = write_bytes("extra", "{login}\nROUND\n", 1s)
+    expect reply.bytes() == "ERR try-later\n" and reply.is_closed()
+    log_in("b bob")
+
+    // One hangs up, and the broker ends two others.
+    scenarios.close("desk0")
+    expect send("desk1", "HELLO") == "ERR bad-request"
+    expect send("desk2", "x".repeat(400_000)) == "ERR too-long"
+    for i in 0..3 { expect send("new{i}", login) == "OK {role} {name}" }
+    expect send("another", login) == "ERR try-later"
+  })
+}
+
 test "the broker doesn't start with a bad name, an unknown role or two roles for one name" {
   line = each("Big/Shop 1", "g 4", "a 2")
   tokens = "{everyone()}{line} another-0123456789abcdef\n"

@@ -3,6 +3,7 @@ import error
 import net
 import server/listener
 import server/rules
+import server/slots
 import ./feed { Feed }
 import ./protocol { Request }
 import ./publishing
@@ -15,6 +16,9 @@ import ./values { max_name_size, max_shops }
 const max_line_size = 256
 const max_analyst_line_size = max_line_size + max_shops * (max_name_size + 1)  // to name every shop
 
+// All members share the listener's room, so no one of them may take it all.
+const connections_per_member = slots.Limit { name: "connections", max_per_key: 20 }
+
 pub const options: listener.Options = listener.Options {
   request_read_timeout: 30s,
   shutdown_timeout: 4s,
@@ -25,13 +29,18 @@ pub fn handle_connection(edit connection: listener.Connection, roster: Roster) {
   login = connection.read_line(max_line_size)
   token = protocol.parse_login(login) else return connection.send("ERR bad-request\n")
   match roster.sign_in(connection.socket, token) {
-    :valid(caller) => serve(edit connection, caller) catch error.Error(failure) {
+    :valid(caller) => serve_if_room(edit connection, caller) catch error.Error(failure) {
       Log.line("the store failed: {failure}")
       connection.send("ERR down\n")
     }
     :invalid => connection.send("ERR bad-token\n")
     :try_later => connection.send("ERR try-later\n")
   }
+}
+
+fn serve_if_room(edit connection: listener.Connection, caller: Caller) {
+  served = slots.try_run(connections_per_member, caller.name, () => serve(edit connection, caller))
+  if served is none { connection.send("ERR try-later\n") }
 }
 
 fn serve(edit connection: listener.Connection, caller: Caller) {
