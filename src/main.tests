@@ -679,6 +679,21 @@ test "an earlier reply isn't held back while a slow request runs" {
   })
 }
 
+test "an analyst who subscribes on many connections at once doesn't keep another waiting" {
+  with_broker(() => {
+    log_in("bob")
+    for i in 0..20 {
+      expect send("desk{i}", "LOGIN {token_of("ann")}") == "OK analyst ann"
+    }
+
+    // Each turn now takes 2 s, as a large audit would. Bob waits for one of Ann's, and his own.
+    scenarios.set_disk_fault(:slow(2s))
+    for i in 0..20 { _ = write_bytes("desk{i}", "SUBSCRIBE x{i} a b\n", 10ms) }
+    expect write_bytes("bob", "SUBSCRIBE y c d\n", 5s).bytes() == "OK 1\n"
+    scenarios.set_disk_fault(:ok)
+  })
+}
+
 // These run many times, each with a different fault inside `simulate`: a crash, a power loss, a
 // full disk or a failed sync, at each write and sync in turn.
 
