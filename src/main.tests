@@ -694,6 +694,41 @@ test "an analyst who subscribes on many connections at once doesn't keep another
   })
 }
 
+test "whatever an analyst asks on all their connections, anyone else waits for just one of them" {
+  set_time_limit(120s)
+  flood = each(Verb.all)
+  (name, request) = each(
+    ("a", "REPORT 1 5"),
+    ("bob", "SUBSCRIBE y c d"),
+    ("bob", "UNSUBSCRIBE x"),
+    ("tess", "PUBLISH 1"),
+  )
+  with_broker(() => {
+    log_in("a bob tess")
+    expect send("bob", "SUBSCRIBE x a b") == "OK 1"
+    for i in 0..20 {
+      expect send("desk{i}", "LOGIN {token_of("ann")}") == "OK analyst ann"
+      expect send("desk{i}", "SUBSCRIBE held{i} a b") == "OK 1"
+    }
+
+    scenarios.set_disk_fault(:slow(2s))
+    for i in 0..20 {
+      line = match flood {
+        :subscribe => "SUBSCRIBE new{i} a b"
+        :unsubscribe => "UNSUBSCRIBE held{i}"
+        else => sample_request(flood, 1).line()
+      }
+
+      _ = write_bytes("desk{i}", "{line}\n", 10ms)
+    }
+
+    // Each change may wait for the save before it, and then takes 2 s. PUBLISH makes two.
+    patience = if name == "tess" { 9s } else { 5s }
+    expect write_bytes(name, "{request}\n", patience).bytes().starts_with("OK")
+    scenarios.set_disk_fault(:ok)
+  })
+}
+
 // These run many times, each with a different fault inside `simulate`: a crash, a power loss, a
 // full disk or a failed sync, at each write and sync in turn.
 
