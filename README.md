@@ -60,7 +60,7 @@ Any request may also get `ERR forbidden` or `ERR try-later`. The connection clos
 
 There's room for 10,000 shops, figures from 0 to 10^12 cents, and 500 different groups in all. Each analyst can bring in 100 of those, and hold 100 subscriptions. A member can have 20 connections at once, and a `LOGIN` beyond that gets `ERR try-later`.
 
-At those limits, a round takes a second or two to publish if the groups are like regions. If each is a random half of the shops, it takes 3 minutes and 400 MB, and a new group takes a second. The first `SUBSCRIBE` after a start takes as long as publishing does. Other clients are served meanwhile, though subscribers take turns.
+At those limits, a round takes a second or two to publish if the groups are like regions. If each is a random half of the shops, it takes 3 minutes and 400 MB, and a new group takes a second. The first `SUBSCRIBE` after a start takes as long as publishing does. Other clients are served meanwhile, though analysts take turns to subscribe, and an `UNSUBSCRIBE` waits for a round that's being published.
 
 ## What's proved
 

@@ -120,11 +120,14 @@ fn respond(
       database.change(rules.no_caller(), (state, _) => state.report(caller.name, round, cents))
       "OK"
     }
-    :subscribe(name, shops) => "OK {subscribing.subscribe(caller.name, name, shops)}"
+    :subscribe(name, shops) => {
+      first_round = one_at_a_time(caller, () => subscribing.subscribe(caller.name, name, shops))
+      "OK {first_round}"
+    }
     :unsubscribe(name) => {
-      publishing.in_turn(() => {
+      one_at_a_time(caller, () => publishing.in_turn(() => {
         database.change(rules.no_caller(), (state, _) => state.unsubscribe(caller.name, name))
-      })
+      }))
 
       feed.catch_up(edit connection)  // The subscription's last total comes before the reply.
       "OK"
@@ -139,6 +142,11 @@ fn respond(
       "OK"
     }
   }
+}
+
+// Lets an analyst stand in line for one turn at a time, however many connections they have.
+fn one_at_a_time<T: Owned>(caller: Caller, work: fn() -> T fails Refusal | error.Error) -> T {
+  slots.run_when_free(caller.name, () => 1, forever, () => work()) else fail Refusal.try_later
 }
 
 pub fn send_goodbye(socket: net.Conn, reason: listener.EndReason) {
