@@ -77,6 +77,29 @@ test "a shop that the draw doesn't move isn't taken for exposed, or for safe" {
   expect find_exposed(with_last, audit.elimination.extended(with_last, 4), [0, 0, 0, 0]) == 3
 }
 
+// The shifts that the audit drew for its newest group.
+fn Audit.drawn(self) -> List<Int> { draw_shifts(@shop_count) }
+
+// Admits groups in which shops 8 to 17 each have to make up the difference between these two sets
+// of shops. Returns how many shops are then left in doubt, each of which costs a whole check.
+fn doubts_from(edit audit: Audit, one: Group, other: Group) -> Int {
+  shared: Group = [18]
+  expect audit.admit(shared + one) == :admitted
+  for shop in 8..18 {
+    own: Group = [shop]
+    expect audit.admit(own + shared + other) == :admitted
+  }
+
+  audit.elimination.balanced(audit.groups, audit.drawn()).count(shift => shift.is_zero())
+}
+
+test "groups that were picked to cancel the draw from seed 0 leave no shop in doubt" {
+  var audit = Audit(10_000)
+  one: Group = [1440, 1575, 6004, 7309, 7499, 9331, 9681, 9851]
+  other: Group = [322, 1502, 2273, 3608, 5376, 6932, 8052, 9248]
+  expect doubts_from(edit audit, one, other) == 0
+}
+
 test "stays exact when its numbers outgrow 128 bits" {
   // With random groups, nothing is exposed until there are as many groups as shops.
   var rng = random.new(7), audit = Audit(100)
