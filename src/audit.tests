@@ -100,6 +100,39 @@ test "groups that were picked to cancel the draw from seed 0 leave no shop in do
   expect doubts_from(edit audit, one, other) == 0
 }
 
+// The shifts of `added`, less those of `subtracted`, come to `amount`.
+data Difference { amount: Int, added: Group, subtracted: Group }
+
+// Finds two sets of shops, from 20 up, whose shifts have the same sum. Subtracting each number from
+// the next larger one makes them far smaller, so a few passes of that reach 0.
+fn canceling_sets(drawn: [Int]) -> (Group, Group) {
+  var left = List<Difference>()
+  for shop in 20..drawn.size {
+    left.push(Difference { amount: drawn[shop], added: [shop], subtracted: [] })
+  }
+
+  loop {
+    left.sort_by(it => it.amount)
+    if left[0].amount == 0 { return (left[0].added, left[0].subtracted) }
+    left = List.filled_by(left.size / 2, i => {
+      (low, high) = (left[2 * i], left[2 * i + 1])
+      Difference {
+        amount: high.amount - low.amount,
+        added: high.added + low.subtracted,
+        subtracted: high.subtracted + low.added,
+      }
+    })
+  }
+}
+
+test "knowing the draw so far doesn't let an analyst pick groups that leave a shop in doubt" {
+  var rng = random.new(each(0..8)), audit = Audit(10_000)
+  for _ in 0..rng.below(4) { _ = audit.admit(model.shops_in(rng.below(256))) }
+
+  (one, other) = canceling_sets(audit.drawn())
+  expect doubts_from(edit audit, one, other) == 0
+}
+
 test "stays exact when its numbers outgrow 128 bits" {
   // With random groups, nothing is exposed until there are as many groups as shops.
   var rng = random.new(7), audit = Audit(100)
