@@ -1,5 +1,6 @@
 // A growing list of groups whose totals can all be released together.
 import random
+import sha256
 import ./elimination { Elimination }
 import ./secrecy { hides_every_shop, is_exposed, is_hidden }
 import ./values { Group, Shop }
@@ -11,6 +12,7 @@ pub type Audit {
   pub readonly shop_count: Size,
   pub readonly groups: List<Group> = [],
   elimination: Elimination = Elimination(),
+  seed: u64 = 0,  // A hash of the groups.
 }
   // **Secrecy.** Any shop's figure could be different, and these groups' totals the same.
   claim hides_every_shop(@groups)
@@ -37,20 +39,31 @@ pub fn Audit.admit(edit self, group: Group) -> Verdict {
   var groups = copy @groups
   groups.push(group)
   elimination = @elimination.extended(groups, @shop_count)
-  if find_exposed(groups, elimination, draw_shifts(@shop_count)) is some(shop) {
+  seed = next_seed(@seed, group)
+  if find_exposed(groups, elimination, draw_shifts(seed, @shop_count)) is some(shop) {
     return :exposes(shop)
   }
 
   @groups = groups
   @elimination = elimination
+  @seed = seed
   :admitted
 }
 
+// The draw depends on every group, so an analyst can't pick groups that make it cancel.
+fn next_seed(seed: u64, group: Group) -> u64 {
+  var bytes = List<u8>()
+  bytes.put_le64(seed)
+  for shop in group { bytes.put_le64(u64(shop)) }
+
+  sha256.sha256(bytes).load_le64(0)
+}
+
 // These needn't be secret. They can't change a verdict, only how soon it's found.
-fn draw_shifts(shop_count: Size) -> List<Int> {
+fn draw_shifts(seed: u64, shop_count: Size) -> List<Int> {
   claim result.size == shop_count
 
-  var rng = random.new(0)
+  var rng = random.new(seed)
   List.filled_by(shop_count, _ => 1 + rng.below(max_shift))
 }
 

@@ -55,7 +55,6 @@ test "agrees with the model on groups of eight shops" (masks: model.Masks) {
   compare_with_model(8, masks.map(bits => model.shops_in(bits)))
 }
 
-// The draw is fixed, so an analyst could choose groups that make it cancel.
 test "agrees with the model however unlucky the draw is" (masks: model.Masks, bits: u8) {
   drawn = List.filled_by(8, shop => (Int(bits) >> shop) & 1)
   var audit = Audit(8)
@@ -78,7 +77,7 @@ test "a shop that the draw doesn't move isn't taken for exposed, or for safe" {
 }
 
 // The shifts that the audit drew for its newest group.
-fn Audit.drawn(self) -> List<Int> { draw_shifts(@shop_count) }
+fn Audit.drawn(self) -> List<Int> { draw_shifts(@seed, @shop_count) }
 
 // Admits groups in which shops 8 to 17 each have to make up the difference between these two sets
 // of shops. Returns how many shops are then left in doubt, each of which costs a whole check.
@@ -145,6 +144,6 @@ test "stays exact when its numbers outgrow 128 bits" {
     expect audit.admit(group) == if count < 100 { :admitted } else { :exposes(0) }
   }
 
-  shifts = audit.elimination.balanced(audit.groups, draw_shifts(100))
+  shifts = audit.elimination.balanced(audit.groups, audit.drawn())
   expect shifts.all(shift => shift.magnitude.bit_length() > 128)
 }
