@@ -87,13 +87,13 @@ Rules 5 to 7 are also checked as each change is saved. Rules 1 to 4 aren't, so t
 **Of who may do what** (src/talk.stet):
 
 - A `REPORT` is only stored for the shop that sent it, with the figure that it sent, and only the team can publish.
-- Only an analyst can subscribe, unsubscribe, list or be sent totals, and only under their own name. A subscription has just the shops that were named.
+- Only an analyst can subscribe, unsubscribe, list or be sent totals, and only under their own name. A subscription has just the shops that were named. Subscribing or unsubscribing changes no other subscription, and `LIST` has exactly the analyst's own.
 
 These start from the signed-in caller and the parsed request, and end where a reply is put into words.
 
 **Of what can depend on a figure:**
 
-- Only a round's tally can read a figure. Code that would put one in a reply or a log doesn't compile, unless it's in src/reports.stet or src/tally.stet, or is handling that shop's own `REPORT`.
+- Only a round's tally can read a figure. Code that would put one in a reply or a log doesn't compile, unless it's in src/reports.stet, src/tally.stet or `Sheet.tally`, or is handling that shop's own `REPORT`. Only `State.report` can make a report, so other code can't test a guess at a figure. It can still see whether two reports are equal.
 - Whatever the figures are, the saved data gives each request the same answer or the same refusal (src/state_privacy.stet). That covers the methods of `State` that it lists, so add any new one there.
 - If the same shops report, their figures never change which totals are withheld, or the counts.
 

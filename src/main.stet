@@ -25,6 +25,9 @@ import ./values { max_shops }
 claim never uses reports.tally_reports except [state.Sheet.tally]
 claim never uses state.Sheet.tally except [publishing.publish]
 
+// Nor can code make up a report, to compare it with a shop's and so guess the figure.
+claim never uses reports.Report.new except [state.State.report]
+
 // These have no other callers, so the claims in talk.stet about who may do what cover them all.
 claim never uses state.State.report except [talk.respond]
 claim never uses state.State.subscribe except [talk.respond]

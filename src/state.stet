@@ -110,6 +110,8 @@ pub fn State.subscribe(edit self, analyst: Name, name: Name, group: Group, audit
     keeps_secrets(@granted()) and @subscribed_group(analyst, name) == group
   }
 
+  claim @has_other_subscriptions_of(old self, (analyst, name))
+
   if @subscriptions.has((analyst, name)) { fail Refusal.name_taken }
   if @subscriptions.count_under(analyst) >= max_subscriptions_per_analyst {
     fail Refusal.too_many_subscriptions
@@ -138,16 +140,31 @@ spec fn State.subscribed_group(self, analyst: Name, name: Name) -> Group? {
   @grants.row(subscription.grant)?.group
 }
 
+// Every subscription but this one is as it was.
+spec fn State.has_other_subscriptions_of(self, before: State, changed: (Name, Name)) -> Bool {
+  every key: (Name, Name) {
+    key == changed or @subscriptions.row(key) == before.subscriptions.row(key)
+  }
+}
+
 fn State.check_room_for_grant(self, analyst: Name) {
   own = @grants.all().values().count(grant => grant.analyst == analyst)
   if own >= max_grants_per_analyst or @grants.size() >= max_grants { fail Refusal.too_many_groups }
 }
 
 pub fn State.unsubscribe(edit self, analyst: Name, name: Name) {
+  claim succeeds == ((old @subscriptions).row((analyst, name)) is not none)
+  claim @subscriptions.row((analyst, name)) is none
+  claim @has_other_subscriptions_of(old self, (analyst, name))
+
   if not @subscriptions.has((analyst, name)) { fail Refusal.not_subscribed }
   @subscriptions.remove((analyst, name))
 }
 
 pub fn State.subscription_names(self, analyst: Name) -> List<Name> {
+  claim every name: Name {
+    result.has(name) == (@subscriptions.row((analyst, name)) is not none)
+  }
+
   @subscriptions.all().under(analyst).keys().map(((_, name)) => name)
 }

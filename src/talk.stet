@@ -98,8 +98,8 @@ fn respond(
     caller.role is :analyst and analyst == caller.name
   }
 
-  claim before State.unsubscribe(_, analyst, _) {
-    caller.role is :analyst and analyst == caller.name
+  claim before State.unsubscribe(_, analyst, name) {
+    caller.role is :analyst and analyst == caller.name and request == :unsubscribe(name)
   }
 
   claim before State.subscription_names(_, analyst) {
