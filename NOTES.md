@@ -1,9 +1,11 @@
 # Notes
 
 ## Open questions
-1. **Is a figure secret from one round to the next?** SPEC.md promises secrecy for "the totals released in a round", so each round's figures count as new unknowns. But if a shop misses a round, and nobody else in its group changes their price, the difference between the two rounds' totals is that shop's earlier figure. Stopping that would take withholding more totals, or adding noise, and the spec asks for neither.
+1. **Is a figure secret from one round to the next?** SPEC.md promises secrecy for "the totals released in a round", so each round's figures count as new unknowns. But if a shop misses a round, and nobody else in its group changes their price, the difference between the two rounds' totals is that shop's earlier figure: `TOTAL 2 x 663 3` and then `TOTAL 3 x 448 2` give away 215. Stopping that would take withholding more totals, or adding noise, and the spec asks for neither.
 2. **Is an estimate a leak?** Only solving exactly is ruled out. A total of 0 shows that each of its shops reported 0, and a shop that learns the total of itself and one other shop learns the other's figure.
-3. **Should a grant ever expire?** Here it never does, even if the group was dropped before its first total. Prices change slowly, so forgetting a group would let an analyst swap it for one that has a shop fewer. The cost is that an early group blocks later ones for good.
+3. **Should a grant ever expire?** Here it never does, even if the group was dropped before its first total. Prices change slowly, so forgetting a group would let an analyst swap it for one that has a shop fewer. The cost is that an early group blocks later ones for good, and once a new shop opens, no granted group can be extended by just that shop.
+4. **Should a removed analyst's subscriptions end?** Here they don't, so a slip in the tokens file loses nothing. But they go on being tallied, and can cause another analyst's total to be withheld in every round that a shop misses. To end them today, give that name a new token, sign in and unsubscribe. The alternative is to end them at startup.
+5. **Are 500 groups enough for the broker's whole life?** SPEC.md gives no limit, and since grants never expire, five analysts can use them all up for good. The limit is there because a tally of 500 random groups already takes minutes.
 
 ## Rules that must always hold
 1. Nobody can work out my shop's figure by adding and subtracting multiples of a round's totals, whichever shops miss the round, and even if all the analysts pool what they were sent.
@@ -25,6 +27,6 @@
 - A subscription never gets totals for a round that had closed before it was made.
 - An analyst with no subscription in a round is sent nothing for it, not even `END`.
 - If a group would expose several shops, the refusal names the one that was enrolled first. That can tell an analyst something about the others' groups.
-- The tokens file is read at startup. A member may have several tokens, but only one role.
+- The tokens file is read at startup. A member may have several tokens, but only one role. A token of over 250 bytes is loaded, but is too long to sign in with.
 - A shop that's removed from that file misses every later round, and still counts toward the 10,000. A figure that it has already reported is still used. A removed analyst's subscriptions go on being tallied, and pass to whoever gets that name.
-- A shop or a team member is disconnected after a minute of silence. An analyst isn't.
+- A shop or a team member is disconnected after a minute of silence. An analyst isn't, so a connection that died without closing counts toward their 20 for two or three minutes.

@@ -19,6 +19,8 @@ Each line of the tokens file has a name, a role (1 for a shop, 2 for an analyst,
     END
     tmp/main --listen 127.0.0.1:7000 --tokens tmp/tokens --data data
 
+After the first start, set `DATA_THERE=1`. Otherwise a mistyped or unmounted `--data` starts an empty broker, which knows nothing of the groups that were granted.
+
 Then connect once for each member, with a tool such as `nc 127.0.0.1 7000`. Here dale misses the round, so the two totals would differ by just cedar's figure.
 
     ann>   LOGIN ann-demo-token-0005             OK analyst ann
@@ -82,6 +84,7 @@ Rules 5 to 7 are also checked as each change is saved. Rules 1 to 4 aren't, so t
 
 - A total is withheld only if a shop could be solved for from it and the released totals of older groups. Only groups that had a subscriber when the round closed are counted. That grants are numbered oldest first is only tested.
 - The audit refuses a group only if a shop could be solved for from it and the groups before it. That a `SUBSCRIBE` audits it against the right grants before refusing is only tested.
+- Every audit and tally runs while it holds a turn. That a repeated `PUBLISH` therefore costs no second tally is only tested.
 - A tally always ends, and the elimination's evidence always passes its check, which still runs. That its indexes are in range and its sums fit 64 bits is checked at run time, and tested at the limits.
 
 **Of who may do what** (src/talk.stet):
@@ -105,8 +108,9 @@ Publishing takes two changes, with the tally between them. The second checks tha
 
 ## What's only tested
 
-Signing in, parsing requests, wording replies and totals, streaming and replaying every round in order, the quotas, and races, crashes and disk faults.
+Signing in, parsing requests, wording replies and totals, streaming and replaying every round in order, the quotas, fair turns among analysts, and races, crashes and disk faults.
 
 - The whole broker is compared with a plain model on every kind of request, from every role, while shops join and leave and crashes leave rounds closed. The audit and the tally are compared with one too.
 - Two runs with different figures and the same totals have to send every member the same bytes.
 - test/largest.py runs the built broker at its limits, and slow/random_groups.sh does so with random groups.
+- test/crowding.py has one member take every connection that they can, and test/repeats.py sends a `PUBLISH` eight times at once.
