@@ -182,9 +182,7 @@ proof fn adding_a_row(
     if after.is_balanced(groups, shifts) { are_unseen(shifts, groups) }
   } by {
     prove added.value(groups, shifts) == 0
-    prove every r, row in before.rows { weight * row.value(groups, shifts) == 0 } by {
-      prove after.rows[r].value(groups, shifts) == 0
-    }
+    prove every r, row in before.rows { weight * row.value(groups, shifts) == 0 }
 
     prove before.is_balanced(groups, shifts)
   }
