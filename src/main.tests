@@ -349,6 +349,95 @@ test "a replay has nothing of other analysts', or from before a subscription" {
   })
 }
 
+// ## Analysts who leave
+
+fn without_bob(tokens: Str) -> Text { tokens.replace("bob 2 {token_of("bob")}\n", "") }
+
+// Shop d misses the round, so the totals of "all" and "east" would differ by just c's figure.
+fn report_without_d(round: Int) { report(round, [("a", 1), ("b", 20), ("c", 300)]) }
+
+// Starts from the end of a round in which Bob's older grant cost Ann her total.
+fn with_bob_ahead_of_ann(scenario: fn()) {
+  with_broker(() => {
+    log_in("a b c ann bob tess")
+    expect send("bob", "SUBSCRIBE all a b c d") == "OK 1"
+    expect send("ann", "SUBSCRIBE east a b") == "OK 1"
+    report_without_d(1)
+    expect send("tess", "PUBLISH 1") == "OK"
+    expect receive("bob") == "TOTAL 1 all 321 3\nEND 1\n"
+    expect receive("ann") == "WITHHELD 1 east\nEND 1\n"
+    scenario()
+  })
+}
+
+// Restarts with another tokens file, and returns what's logged about subscriptions.
+fn restart_with(tokens: Str, names: Str) -> List<Text> {
+  since = checkpoint()
+  scenarios.write_file("tokens", tokens)
+  restart(names)
+  since.log_lines().filter(line => line.contains("subscription"))
+}
+
+test "an analyst who is removed loses their subscriptions, but not their grants or their totals" {
+  with_bob_ahead_of_ann(() => {
+    logged = restart_with(without_bob(everyone()), "a b c ann tess")
+    report_without_d(2)
+    expect send("tess", "PUBLISH 2") == "OK"
+    expect receive("ann") == "TOTAL 2 east 21 2\nEND 2\n"
+    expect send("ann", "SUBSCRIBE most b c d") == "ERR exposes a"
+    expect logged == ["ended 1 subscription of bob, who isn't listed as an analyst"]
+
+    expect restart_with(everyone(), "a b c ann bob tess").is_empty()
+    expect send("bob", "LIST") == "OK"
+    expect send("bob", "REPLAY 1") == "TOTAL 1 all 321 3\nEND 1\nOK"
+
+    // His grant is still the older.
+    expect send("bob", "SUBSCRIBE all a b c d") == "OK 3"
+    report_without_d(3)
+    expect send("tess", "PUBLISH 3") == "OK"
+    expect receive("bob") == "TOTAL 3 all 321 3\nEND 3\n"
+    expect receive("ann") == "WITHHELD 3 east\nEND 3\n"
+  })
+}
+
+test "an analyst who gets another role has no part in a round that a crash left closed" {
+  with_bob_ahead_of_ann(() => {
+    report_without_d(2)
+    crash_while_publishing(2)
+    logged = restart_with(everyone().replace("bob 2 ", "bob {each(3, 1)} "), "ann tess")
+    expect send("ann", "ROUND") == "OK 2 closed"
+    expect send("tess", "PUBLISH 2") == "OK"
+    expect receive("ann") == "TOTAL 2 east 21 2\nEND 2\n"
+    expect logged == ["ended 1 subscription of bob, who isn't listed as an analyst"]
+
+    expect restart_with(everyone(), "bob").is_empty()
+    expect send("bob", "REPLAY 2") == "OK"
+  })
+}
+
+test "an analyst who only has a new token keeps their subscriptions" {
+  with_bob_ahead_of_ann(() => {
+    tokens = everyone().replace(token_of("bob"), token_of("another"))
+    expect restart_with(tokens, "").is_empty()
+    expect ask_afresh("another", "LIST") == "OK all"
+  })
+}
+
+test "a start that's refused for its tokens file, or for too many shops, ends no subscription" {
+  set_time_limit(120s)
+  shops: List<Text> = each(["Big/Shop"], List.filled_by(9_995, i => "s{i}"))
+  with_bob_ahead_of_ann(() => {
+    send_sigterm()
+    scenarios.write_file("tokens", without_bob(tokens_with(first_shops + shops)))
+    refused = scenarios.run_command(arguments)
+    expect refused.exit_code == 2 and not refused.stderr.contains("subscription")
+
+    scenarios.write_file("tokens", everyone())
+    start([])
+    expect ask_afresh("bob", "LIST") == "OK all"
+  })
+}
+
 // ## The whole broker, against a model
 
 // g and h aren't in the tokens file at first.
