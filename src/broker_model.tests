@@ -22,10 +22,16 @@ pub fn Request.line(self) -> Text {
   }
 }
 
+// Who the tokens file lists.
+pub data Members { shops: List<Text>, analysts: List<Text>, team: List<Text> }
+
+pub fn Members.has(self, name: Text) -> Bool { (@shops + @analysts + @team).has(name) }
+
 data Subscription { analyst: Text, label: Text, group: List<Size>, first_round: Int }
 
 // A group has its shops' positions in `enrolled`. `sent` is by analyst and round.
 pub type Broker {
+  pub readonly members: Members = Members { shops: [], analysts: [], team: [] },
   pub readonly round: Int = 1,
   is_closed: Bool = false,
   pub readonly enrolled: List<Text> = [],
@@ -37,18 +43,32 @@ pub type Broker {
 
 pub fn Broker.new() -> Broker { Broker {} }
 
-pub fn Broker.start_with(edit self, shops: [Text]) {
-  for shop in shops.sorted() { @enrolled.push_unique(shop) }
+// Returns what's logged about subscriptions.
+pub fn Broker.start_with(edit self, members: Members) -> List<Text> {
+  @members = members
+  for shop in members.shops.sorted() { @enrolled.push_unique(shop) }
+
+  var logged = List<Text>()
+  for name in ["ann", "bob"] {
+    ended = @held_by(name)
+    if members.analysts.has(name) or ended.is_empty() { continue }
+    for subscription in ended { _ = @unsubscribe(name, subscription.label) }
+
+    noun = if ended.size == 1 { "subscription" } else { "subscriptions" }
+    logged.push("ended {ended.size} {noun} of {name}, who isn't listed as an analyst")
+  }
+
+  logged
 }
 
 pub fn Broker.crash_while_publishing(edit self) { @is_closed = true }
 
-// The analysts are ann and bob, tess is on the team, and anyone else is a shop.
+// Only ann and bob are ever analysts.
 pub fn Broker.reply(edit self, caller: Text, request: Request) -> Text {
-  is_analyst = caller == "ann" or caller == "bob"
+  is_analyst = @members.analysts.has(caller)
   match request {
     :round => if @is_closed { "OK {@round} closed" } else { "OK {@round} open" }
-    :report(round, cents) if @enrolled.has(caller) => @report(caller, round, cents)
+    :report(round, cents) if @members.shops.has(caller) => @report(caller, round, cents)
     :subscribe(label, shops) if is_analyst => @subscribe(caller, label, shops)
     :unsubscribe(label) if is_analyst => @unsubscribe(caller, label)
     :list if is_analyst => "OK" + @held_by(caller).map(it => " {it.label}").join("")
@@ -57,7 +77,7 @@ pub fn Broker.reply(edit self, caller: Text, request: Request) -> Text {
     } else {
       @sent_from(caller, from) + "OK"
     }
-    :publish(round) if caller == "tess" => @publish(round)
+    :publish(round) if @members.team.has(caller) => @publish(round)
     else => "ERR forbidden"
   }
 }

@@ -2,7 +2,7 @@
 import random
 import tasks
 import server/scenarios { checkpoint, power_loss, send_sigterm, start, write_bytes }
-import ./broker_model { Broker, Request }
+import ./broker_model { Broker, Members, Request }
 import ./model
 
 with scenarios
@@ -11,11 +11,17 @@ const arguments = "--listen 127.0.0.1:8090 --tokens tokens --data data"
 
 fn token_of(name: Str) -> Text { "{name}-0123456789abcdef" }
 
-// The analysts are ann and bob, and tess is on the team.
-fn tokens_with(shops: [Text]) -> Text {
-  shops.map(shop => "{shop} 1 {token_of(shop)}\n").join("")
-    + "ann 2 {token_of("ann")}\nbob 2 {token_of("bob")}\ntess 3 {token_of("tess")}\n"
+fn tokens_of(members: Members) -> Text {
+  members.shops.map(name => "{name} 1 {token_of(name)}\n").join("")
+    + members.analysts.map(name => "{name} 2 {token_of(name)}\n").join("")
+    + members.team.map(name => "{name} 3 {token_of(name)}\n").join("")
 }
+
+fn members_with(shops: [Text]) -> Members {
+  Members { shops, analysts: ["ann", "bob"], team: ["tess"] }
+}
+
+fn tokens_with(shops: [Text]) -> Text { tokens_of(members_with(shops)) }
 
 const first_shops: List<Text> = ["a", "b", "c", "d", "e", "f"]
 
@@ -445,6 +451,7 @@ const shop_names: List<Text> = ["a", "b", "c", "d", "e", "f", "g", "h"]
 
 type Analyst = ann | bob
 type Member = a | g | ann | bob | tess
+type Listing = analyst | shop | team | removed
 type Label = x | y | z
 type Mask = Int where 1 <= it < 256
 type ShopNumber = Int where 0 <= it < 8
@@ -459,6 +466,7 @@ type Step =
   | publish([u32?; 8])                      // These figures are reported first.
   | try_request(Member, Verb, RoundsAhead)  // It may be for the wrong role or the wrong round.
   | restart(shops: Mask)
+  | restart_with(Analyst, Listing)
   | crash_while_publishing
 
 type Steps = List<Step> where it.size <= 16
@@ -467,8 +475,13 @@ fn names_in(mask: Mask) -> List<Text> { model.shops_in(mask).map(shop => shop_na
 
 // Sends one request to both brokers, and compares its reply and the totals that it sets off.
 fn compare(edit expected: Broker, caller: Text, request: Request) {
+  if not expected.members.has(caller) {
+    expect send("afresh", "LOGIN {token_of(caller)}") == "ERR bad-token"
+    return scenarios.close("afresh")
+  }
+
   round = expected.round
-  reply = if caller == "ann" or caller == "bob" {
+  reply = if expected.members.analysts.has(caller) {
     send(caller, request.line())
   } else {
     ask_afresh(caller, request.line())
@@ -476,18 +489,42 @@ fn compare(edit expected: Broker, caller: Text, request: Request) {
 
   expect reply == expected.reply(caller, request)
   if request is not :publish(_) { return }
-  for analyst in Analyst.all {
-    expect receive(analyst.name) == expected.sent_from(analyst.name, round)
+  for analyst in expected.members.analysts {
+    expect receive(analyst) == expected.sent_from(analyst, round)
   }
+}
+
+// Restarts both brokers, and compares what they log about subscriptions.
+fn compare_restart(edit expected: Broker, members: Members) {
+  logged = restart_with(tokens_of(members), members.analysts.join(" "))
+  expect logged == expected.start_with(members)
+}
+
+fn relisted(members: Members, name: Text, listing: Listing) -> Members {
+  var changed = Members {
+    shops: members.shops.filter(it => it != name),
+    analysts: members.analysts.filter(it => it != name),
+    team: members.team.filter(it => it != name),
+  }
+
+  match listing {
+    :analyst => changed.analysts.push(name)
+    :shop => changed.shops.push(name)
+    :team => changed.team.push(name)
+    :removed => {}
+  }
+
+  changed
 }
 
 fn compare_with_model(steps: [Step]) {
   with_broker(() => {
-    var expected = Broker(), shops = copy first_shops
-    expected.start_with(shops)
+    var expected = Broker()
+    _ = expected.start_with(members_with(first_shops))
     log_in("ann bob")
     for step in steps {
       round = expected.round
+      members = expected.members
       match step {
         :subscribe(analyst, label, mask) => {
           group = names_in(mask).filter(shop => expected.enrolled.has(shop))
@@ -499,35 +536,37 @@ fn compare_with_model(steps: [Step]) {
           compare(edit expected, "bob", :subscribe("z", numbers.map(shop => shop_names[shop])))
         :unsubscribe(analyst, label) =>
           compare(edit expected, analyst.name, :unsubscribe(label.name))
-        :report(shop, cents) => if shops.has(shop_names[shop]) {
-          compare(edit expected, shop_names[shop], :report(round, cents))
-        }
+        :report(shop, cents) => compare(edit expected, shop_names[shop], :report(round, cents))
         :publish(figures) => {
-          for shop in shops {
-            cents = figures[shop_names.find(shop) else never] else continue
-            compare(edit expected, shop, :report(round, cents))
+          for i, shop in shop_names {
+            cents = figures[i] else continue
+            if members.has(shop) { compare(edit expected, shop, :report(round, cents)) }
           }
 
           compare(edit expected, "tess", :publish(round))
         }
-        :try_request(member, verb, ahead) => if member is (:a | :g) and not shops.has(member.name) {
-          expect send("afresh", "LOGIN {token_of(member.name)}") == "ERR bad-token"
-          scenarios.close("afresh")
-        } else {
+        :try_request(member, verb, ahead) =>
           compare(edit expected, member.name, sample_request(verb, max(round + ahead, 1)))
-        }
         :restart(mask) => {
-          shops = names_in(mask)
-          scenarios.write_file("tokens", tokens_with(shops))
-          restart("ann bob")
-          expected.start_with(shops)
+          former_analysts = members.shops.filter(shop => not shop_names.has(shop))
+          compare_restart(edit expected, Members {
+            ..members,
+            shops: names_in(mask) + former_analysts,
+          })
         }
+        :restart_with(analyst, listing) =>
+          compare_restart(edit expected, relisted(members, analyst.name, listing))
         :crash_while_publishing => {
           crash_while_publishing(round)
-          restart("ann bob")
           expected.crash_while_publishing()
+          compare_restart(edit expected, members)
         }
       }
+    }
+
+    // Whoever has left comes back, to show what was kept for them.
+    if expected.members.analysts.size < 2 {
+      compare_restart(edit expected, members_with(first_shops))
     }
 
     compare(edit expected, "tess", :round)
@@ -578,6 +617,25 @@ test "agrees with the model when shops come and go, and crashes leave rounds clo
     steps.push(:unsubscribe(Analyst.all[rng.below(2)], Label.all[rng.below(3)]))
     steps.push(random_subscription(edit rng, 255))
     steps.push(:publish(random_figures(edit rng)))
+  }
+
+  compare_with_model(steps)
+}
+
+test "agrees with the model when analysts leave, get other roles and come back" {
+  set_time_limit(120s)
+  var rng = random.new(each(0..8)), steps = List<Step>()
+  for _ in 0..3 {
+    for _ in 0..5 { steps.push(random_subscription(edit rng, 63)) }
+    for shop, figure in random_figures(edit rng) { steps.push(:report(shop, figure else continue)) }
+
+    if rng.below(2) == 0 { steps.push(:crash_while_publishing) }
+    for analyst in Analyst.all {
+      steps.push(:restart_with(analyst, Listing.all[rng.below(4)]))
+    }
+
+    steps.push(:publish([none; 8]))
+    for analyst in Analyst.all { steps.push(:restart_with(analyst, :analyst)) }
   }
 
   compare_with_model(steps)
