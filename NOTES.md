@@ -4,18 +4,18 @@
 1. **Is a figure secret from one round to the next?** SPEC.md promises secrecy for "the totals released in a round", so each round's figures count as new unknowns. But if a shop misses a round, and nobody else in its group changes their price, the difference between the two rounds' totals is that shop's earlier figure: `TOTAL 2 x 663 3` and then `TOTAL 3 x 448 2` give away 215. Stopping that would take withholding more totals, or adding noise, and the spec asks for neither.
 2. **Is an estimate a leak?** Only solving exactly is ruled out. A total of 0 shows that each of its shops reported 0, and a shop that learns the total of itself and one other shop learns the other's figure.
 3. **Should a grant ever expire?** Here it never does, even if the group was dropped before its first total. Prices change slowly, so forgetting a group would let an analyst swap it for one that has a shop fewer. The cost is that an early group blocks later ones for good, and once a new shop opens, no granted group can be extended by just that shop.
-4. **Should a removed analyst's subscriptions end?** Here they don't, so a slip in the tokens file loses nothing. But they go on being tallied, and can cause another analyst's total to be withheld in every round that a shop misses. To end them today, give that name a new token, sign in and unsubscribe. The alternative is to end them at startup.
-5. **Are 500 groups enough for the broker's whole life?** SPEC.md gives no limit, and since grants never expire, five analysts can use them all up for good. The limit is there because a tally of 500 random groups already takes minutes.
+4. **Are 500 groups enough for the broker's whole life?** SPEC.md gives no limit, and since grants never expire, five analysts can use them all up for good. The limit is there because a tally of 500 random groups already takes minutes.
 
 ## Rules that must always hold
 1. Nobody can work out my shop's figure by adding and subtracting multiples of a round's totals, whichever shops miss the round, and even if all the analysts pool what they were sent.
 2. A group isn't granted if it would expose a shop together with the groups that were ever granted to anyone.
-3. Unsubscribing, or a restart, never erases a grant or a total that was released.
+3. Unsubscribing, removing an analyst or a restart never erases a grant or a total that was released.
 4. Every total is the exact sum of the figures that its shops reported for that round.
 5. A group is only refused as exposing a shop, and a total only withheld, if it really would expose one. The figures themselves never decide it.
 6. Only my shop can report its figure, only the team can publish, and an analyst is only sent their own subscriptions' totals.
 7. Nothing that anyone is sent depends on my figure, except the totals that are released.
 8. Once a round has closed its figures are final, and none carries into the next round.
+9. Once the broker has started, only those whom the tokens file lists as analysts have subscriptions, and none of them has lost one.
 
 ## Other rules
 - Where totals conflict in a round, the group that was granted first gets its total. A group keeps that place if it's dropped and subscribed to again.
@@ -28,5 +28,7 @@
 - An analyst with no subscription in a round is sent nothing for it, not even `END`.
 - If a group would expose several shops, the refusal names the one that was enrolled first. That can tell an analyst something about the others' groups.
 - The tokens file is read at startup. A member may have several tokens, but only one role. A token of over 250 bytes is loaded, but is too long to sign in with.
-- A shop that's removed from that file misses every later round, and still counts toward the 10,000. A figure that it has already reported is still used. A removed analyst's subscriptions go on being tallied, and pass to whoever gets that name.
+- A shop that's removed from that file misses every later round, and still counts toward the 10,000. A figure that it has already reported is still used.
+- A removed analyst's grants and released totals belong to the name, so they pass to whoever is next listed as an analyst under it.
+- Subscriptions are ended before the broker listens, so a start that then finds its port taken has still ended them. They're logged once that's saved, so a crash or a disk fault at that moment can lose the lines.
 - A shop or a team member is disconnected after a minute of silence. An analyst isn't, so a connection that died without closing counts toward their 20 for two or three minutes.

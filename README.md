@@ -21,7 +21,9 @@ Each line of the tokens file has a name, a role (1 for a shop, 2 for an analyst,
 
 After the first start, set `DATA_THERE=1`. Otherwise a mistyped or unmounted `--data` starts an empty broker, which knows nothing of the groups that were granted.
 
-Then connect once for each member, with a tool such as `nc 127.0.0.1 7000`. Here dale misses the round, so the two totals would differ by just cedar's figure.
+To remove an analyst, take them out of the tokens file and restart. Before it serves anyone, the broker ends every subscription of each name that isn't listed as an analyst, and logs a line such as `ended 2 subscriptions of bob, who isn't listed as an analyst`. It's as if they had unsubscribed, even for a round that an unfinished `PUBLISH` left closed. Their grants stay, and so do their released totals, which they can replay if they come back. Their subscriptions don't come back. An analyst who only has a new token keeps everything, and a start that's refused for its tokens file, or for too many shops, ends nothing.
+
+To try it, connect once for each member, with a tool such as `nc 127.0.0.1 7000`. Here dale misses the round, so the two totals would differ by just cedar's figure.
 
     ann>   LOGIN ann-demo-token-0005             OK analyst ann
     ann>   SUBSCRIBE all ash birch cedar dale    OK 1

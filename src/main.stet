@@ -50,12 +50,26 @@ data Options is cli.Cli {
   data: cli.File,       // the folder for the broker's data
 }
 
-fn run_broker(address: net.Address, members: Roster) {
-  shops = members.shops()
-  database.change(rules.no_caller(), (state, _) => state.enroll(shops)) catch TooManyShops(_) {
+// Brings the saved data into line with the tokens file. It's one change, so a start that's refused
+// ends no subscription.
+fn apply_roster(members: Roster) {
+  shops = members.names_with(:shop)
+  analysts = Set.of(members.names_with(:analyst))
+  ended = database.change(rules.no_caller(), (state, _) => {
+    state.enroll(shops)
+    state.end_subscriptions_except(analysts)
+  }) catch TooManyShops(_) {
     fail config.exit_error(2, "there's only room for {max_shops} shops, including former ones")
   }
 
+  for name, count in ended {
+    noun = if count == 1 { "subscription" } else { "subscriptions" }
+    Log.line("ended {count} {noun} of {name}, who isn't listed as an analyst")
+  }
+}
+
+fn run_broker(address: net.Address, members: Roster) {
+  apply_roster(members)
   cache = subscribing.new_cache(database.state().shop_count())
   with subscribing.Turn = semaphore.Semaphore.new(1), subscribing.Cache = cache {
     with publishing.Turn = semaphore.Semaphore.new(1) { run_listener(address, members) }

@@ -911,6 +911,17 @@ test "whatever fails, a round never gets two different totals" {
   })
 }
 
+test "whatever fails in a start, nobody is served until a former analyst's subscriptions have ended" {
+  with_bob_ahead_of_ann(() => {
+    report_without_d(2)
+    scenarios.write_file("tokens", without_bob(everyone()))
+    simulate(() => start([]))
+
+    expect ask_afresh("tess", "PUBLISH 2") == "OK"
+    expect ask_afresh("ann", "REPLAY 2") == "TOTAL 2 east 21 2\nEND 2\nOK"
+  })
+}
+
 test "no shop's figure is logged, even when it can't be saved" {
   with_broker(() => {
     log_in("a b")

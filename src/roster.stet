@@ -34,8 +34,8 @@ pub fn load(file: Path) -> Roster {
   Roster { tokens, roles }
 }
 
-pub fn Roster.shops(self) -> List<Name> {
-  @tokens.names_with(Role.shop.number).sorted().map(checked_name)
+pub fn Roster.names_with(self, role: Role) -> List<Name> {
+  @tokens.names_with(role.number).sorted().map(checked_name)
 }
 
 pub fn Roster.sign_in(self, socket: net.Conn, token: Str) -> auth_throttle.Outcome<Caller> {

@@ -161,6 +161,25 @@ pub fn State.unsubscribe(edit self, analyst: Name, name: Name) {
   @subscriptions.remove((analyst, name))
 }
 
+// Ends the subscriptions of every name but these, and returns how many each such name had.
+pub fn State.end_subscriptions_except(edit self, analysts: Set<Name>) -> Map<Name, Int> {
+  claim every key: (Name, Name) {
+    @subscriptions.row(key)
+      == if analysts.has(key.0) { (old @subscriptions).row(key) } else { none }
+  }
+
+  claim identical(self, State { ..old self, subscriptions: @subscriptions })
+
+  var ended = Map<Name, Int>()
+  for key in @subscriptions.all().keys() {
+    if analysts.has(key.0) { continue }
+    @subscriptions.remove(key)
+    ended.increment(key.0)
+  }
+
+  ended
+}
+
 pub fn State.subscription_names(self, analyst: Name) -> List<Name> {
   claim every name: Name {
     result.has(name) == (@subscriptions.row((analyst, name)) is not none)

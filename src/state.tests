@@ -50,6 +50,19 @@ test "the quotas are exact, and unsubscribing frees a subscription but not a gra
   }
 }
 
+test "the grants of an analyst who has left still count toward their quota" {
+  var state = state_with_shops(202), audit = audit_of(state, [])
+  for i in 0..100 {
+    expect audit.admit([2 * i, 2 * i + 1]) == :admitted
+    _ = state.subscribe("bob", name_of("pair{i}"), [2 * i, 2 * i + 1], audit)
+  }
+
+  expect state.end_subscriptions_except(Set()).get("bob") == 100
+  expect state.subscribe("bob", "again", [0, 1], audit) == 1
+  expect audit.admit([200, 201]) == :admitted
+  expect state.subscribe("bob", "more", [200, 201], audit) fails :too_many_groups
+}
+
 test "there's room for 10,000 shops, however often they're enrolled" {
   var state = state_with_shops(10_000)
   state.enroll(shop_names(10_000))
