@@ -96,6 +96,10 @@ Rules 5 to 7 are also checked as each change is saved. Rules 1 to 4 aren't, so t
 
 These start from the signed-in caller and the parsed request, and end where a reply is put into words.
 
+**Of a start** (src/main.stet):
+
+- Nobody is served until the subscriptions of every name but the roster's analysts have ended. Ending them changes nothing else, so the analysts keep all of theirs. Reading the roster from the tokens file, the log's lines, and that a refused start ends nothing are only tested.
+
 **Of what can depend on a figure:**
 
 - Only a round's tally can read a figure. Code that would put one in a reply or a log doesn't compile, unless it's in src/reports.stet, src/tally.stet or `Sheet.tally`, or is handling that shop's own `REPORT`. Only `State.report` can make a report, so other code can't test a guess at a figure. It can still see whether two reports are equal.
@@ -112,7 +116,7 @@ Publishing takes two changes, with the tally between them. The second checks tha
 
 Signing in, parsing requests, wording replies and totals, streaming and replaying every round in order, the quotas, fair turns among analysts, and races, crashes and disk faults.
 
-- The whole broker is compared with a plain model on every kind of request, from every role, while shops join and leave and crashes leave rounds closed. The audit and the tally are compared with one too.
+- The whole broker is compared with a plain model on every kind of request, from every role, while shops and analysts join and leave, and crashes leave rounds closed. The audit and the tally are compared with one too.
 - Two runs with different figures and the same totals have to send every member the same bytes.
 - test/largest.py runs the built broker at its limits, and slow/random_groups.sh does so with random groups.
 - test/crowding.py has one member take every connection that they can, and test/repeats.py sends a `PUBLISH` eight times at once.

@@ -19,7 +19,7 @@ import ./roster { Roster }
 import ./state { database, TooManyShops }
 import ./subscribing
 import ./talk
-import ./values { max_shops }
+import ./values { max_shops, Name }
 
 // Figures are only ever read to tally a round that has closed.
 claim never uses reports.tally_reports except [state.Sheet.tally]
@@ -44,6 +44,9 @@ claim before audit.Audit.admit(_, _) inside semaphore.with_permit { true }
 // Nobody leaves during a tally, which may be withholding another total for the sake of theirs.
 claim before state.State.unsubscribe(_, _, _) inside publishing.in_turn { true }
 
+// Only a start ends subscriptions that their analyst didn't ask to end.
+claim never uses state.State.end_subscriptions_except except [apply_roster]
+
 data Options is cli.Cli {
   listen: net.Address,  // where clients connect
   tokens: cli.File,     // lines of NAME ROLE TOKEN, where 1 is a shop, 2 an analyst and 3 the team
@@ -53,6 +56,13 @@ data Options is cli.Cli {
 // Brings the saved data into line with the tokens file. It's one change, so a start that's refused
 // ends no subscription.
 fn apply_roster(members: Roster) {
+  claim if succeeds { state.State.end_subscriptions_except returned _ }
+  claim before state.State.end_subscriptions_except(_, kept) {
+    any Roster.names_with(_, role) returned names {
+      role is :analyst and every name: Name { kept.has(name) == names.has(name) }
+    }
+  }
+
   shops = members.names_with(:shop)
   analysts = Set.of(members.names_with(:analyst))
   ended = database.change(rules.no_caller(), (state, _) => {
@@ -69,6 +79,9 @@ fn apply_roster(members: Roster) {
 }
 
 fn run_broker(address: net.Address, members: Roster) {
+  // Nobody is served until former analysts' subscriptions have ended.
+  claim before run_listener(_, _) { apply_roster returned _ }
+
   apply_roster(members)
   cache = subscribing.new_cache(database.state().shop_count())
   with subscribing.Turn = semaphore.Semaphore.new(1), subscribing.Cache = cache {
