@@ -669,12 +669,41 @@ fn random_figures(edit rng: random.Rng) -> [u32?; 8] {
 
 // ## Two worlds, whose figures differ and whose totals don't
 
-// Has every member try every request at each stage of a round, and returns all that they're sent.
-// Shops a to e report `drafts` and then `figures`, and f misses the round.
+// Runs a new broker, and returns all that it logs or prints from its start to its shutdown.
+fn all_that_is_logged(scenario: fn()) -> List<Text> {
+  var logged = List<Text>()
+  tokens = everyone()
+  scenarios.run(main, autostart: false, files: [("tokens", tokens)], () => {
+    since = checkpoint()
+    start(arguments.words().map(word => Text(word)))
+    scenario()
+    send_sigterm()
+    logged = since.log_lines() + [since.output()]
+  })
+
+  logged
+}
+
+fn log_of_a_round(a: Int, b: Int) -> List<Text> {
+  all_that_is_logged(() => {
+    log_in("a b ann tess")
+    expect send("ann", "SUBSCRIBE east a b") == "OK 1"
+    report(1, [("a", a), ("b", b)])
+    expect send("tess", "PUBLISH 1") == "OK"
+    expect receive("ann") == "TOTAL 1 east 500 2\nEND 1\n"
+  })
+}
+
+test "the log is the same whether or not two shops report the same figure" {
+  expect log_of_a_round(250, 250) == log_of_a_round(200, 300)
+}
+
+// Has every member try every request at each stage of a round, and returns all that they're sent,
+// and then the log. Shops a to e report `drafts` and then `figures`, and f misses the round.
 fn all_that_is_sent(drafts: [Int], figures: [Int]) -> List<Text> {
   members = "a b c d e f ann bob tess"
   var sent = List<Text>()
-  with_broker(() => {
+  logged = all_that_is_logged(() => {
     log_in(members)
     expect send("ann", "SUBSCRIBE west a b") == "OK 1"
     expect send("bob", "SUBSCRIBE all a b c d e f") == "OK 1"
@@ -695,7 +724,7 @@ fn all_that_is_sent(drafts: [Int], figures: [Int]) -> List<Text> {
     sent.append(try_everything(members, round: 3))
   })
 
-  sent
+  sent + logged
 }
 
 // None of these requests changes a figure or ends the round.
@@ -720,7 +749,7 @@ fn try_everything(members: Str, round: Int) -> List<Text> {
   replies
 }
 
-test "nobody is sent anything that depends on the figures, except the totals that are released" {
+test "nothing that's sent or logged depends on the figures, except the totals that are released" {
   set_time_limit(120s)
   sent = all_that_is_sent([100, 200, 300, 400, 500], [100, 200, 300, 400, 500])
   expect sent.any(it => it.contains("TOTAL 1 west 300 2\n"))
@@ -733,6 +762,28 @@ test "nobody is sent anything that depends on the figures, except the totals tha
     ([0; 5], [150, 150, 600, 600, 0]),
   )
   expect all_that_is_sent(drafts, figures) == sent
+}
+
+// Shop a has reported 250, and reports again while the disk is failing.
+fn all_that_a_fault_shows(fault: scenarios.DiskFault, cents: Int) -> List<Text> {
+  var reply = ""
+  logged = all_that_is_logged(() => {
+    log_in("a")
+    report(1, [("a", 250)])
+    scenarios.set_disk_fault(fault)
+    reply = send("a", "REPORT 1 {cents}")
+    scenarios.kill()
+    scenarios.set_disk_fault(:ok)
+    start([])
+  })
+
+  logged + [reply]
+}
+
+test "what a failing disk puts in the log doesn't depend on the figure that was being saved" {
+  fault: scenarios.DiskFault = each(:error, :full)
+  shown = all_that_a_fault_shows(fault, 251)
+  expect all_that_a_fault_shows(fault, each(250, 0, 1_000_000_000_000)) == shown
 }
 
 // ## Races and failures
