@@ -102,8 +102,8 @@ These start from the signed-in caller and the parsed request, and end where a re
 
 **Of what can depend on a figure:**
 
-- Only a round's tally can read a figure. Code that would put one in a reply or a log doesn't compile, unless it's in src/reports.stet, src/tally.stet or `Sheet.tally`, or is handling that shop's own `REPORT`. Only `State.report` can make a report, so other code can't test a guess at a figure. It can still see whether two reports are equal.
-- Whatever the figures are, the saved data gives each request the same answer or the same refusal (src/state_privacy.stet). That covers the methods of `State` that it lists, so add any new one there.
+- Once a figure is stored, code outside src/reports.stet and src/tally.stet that would read it, print it or compare it with another doesn't compile. That covers code that's added later, with no list to keep. There are three exceptions: publishing gets the tally's totals, `State.is_current` learns whether the tally had the round's present figures, and `State.rules` learns whether a change altered one. The code that handles a `REPORT` also sees that request's own figure.
+- Whatever the figures are, and whichever shops have reported, the saved data gives today's requests the same answers or the same refusals (src/state_privacy.stet), apart from the totals.
 - If the same shops report, their figures never change which totals are withheld, or the counts.
 
 None of that covers how long a reply takes.
@@ -117,6 +117,6 @@ Publishing takes two changes, with the tally between them. The second checks tha
 Signing in, parsing requests, wording replies and totals, streaming and replaying every round in order, the quotas, fair turns among analysts, and races, crashes and disk faults.
 
 - The whole broker is compared with a plain model on every kind of request, from every role, while shops and analysts join and leave, and crashes leave rounds closed. The audit and the tally are compared with one too.
-- Two runs with different figures and the same totals have to send every member the same bytes.
+- Two runs with different figures and the same totals have to send every member the same bytes, and log the same lines.
 - test/largest.py runs the built broker at its limits, and slow/random_groups.sh does so with random groups.
 - test/crowding.py has one member take every connection that they can, and test/repeats.py sends a `PUBLISH` eight times at once.

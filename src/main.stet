@@ -25,8 +25,13 @@ import ./values { max_shops, Name }
 claim never uses reports.tally_reports except [state.Sheet.tally]
 claim never uses state.Sheet.tally except [publishing.publish]
 
-// Nor can code make up a report, to compare it with a shop's and so guess the figure.
-claim never uses reports.Report.new except [state.State.report]
+// They're only compared to check that a closed round's figures have held still.
+claim never uses reports.have_same_figures except [state.State.is_current]
+claim never uses state.State.is_current except [state.State.publish]
+claim never uses reports.Reports.have_stayed except [state.State.rules]
+
+// Nor can code make up a report, to have it tallied with a shop's and so find the figure.
+claim never uses reports.Reports.put except [state.State.report]
 
 // These have no other callers, so the claims in talk.stet about who may do what cover them all.
 claim never uses state.State.report except [talk.respond]

@@ -1,21 +1,65 @@
-// A shop's figure, once it has been reported. Other modules can store a report and pass it on, but
-// can't read or print its figure. So a reply can't name one, and a tally is the only way out.
+// The shops' figures, once they've been reported. Other modules can store them and pass them on,
+// but can't read, print or compare one. Each pub function here whose answer depends on a figure has
+// a claim in main.stet that says who may call it.
 import server/store
 import ./secrecy { hides_every_shop, keeps_secrets }
 import ./tally { is_right, Outcome, released, reporters }
-import ./values { Cents, Group }
+import ./values { Cents, Group, Name }
 
-pub type Report { cents: Cents }
+// A seal has no `==`, so neither has a report, or anything that holds one.
+sealed Hidden
 
-pub Report is store.Row
+pub type Report { cents: Hidden<Cents> }
 
-pub fn Report.new(cents: Cents) -> Report {
-  claim figure_in(result) == cents
+fn Report.figure(self) -> Cents { reveal @cents }
 
-  Report { cents }
+// The store can't save a seal, and has to compare rows, so a row never leaves this module.
+type SavedReport { cents: Cents }
+
+pub SavedReport is store.Row
+
+// Each shop's figure for one round.
+pub type Reports { reports: store.Table<Name, SavedReport> = store.Table() }
+
+pub Reports is store.Tables
+
+pub fn Reports.new() -> Reports { Reports {} }
+
+pub spec fn Reports.figure_from(self, shop: Name) -> Cents? { @reports.row(shop)?.cents }
+
+pub fn Reports.get(self, shop: Name) -> Report? {
+  claim figure_in(result) == @figure_from(shop)
+
+  saved = try @reports.get(shop)
+  Report { cents: Hidden(saved.cents) }
 }
 
-pub spec fn figure_in(report: Report?) -> Cents? { report?.cents }
+pub fn Reports.put(edit self, shop: Name, cents: Cents) {
+  @reports.put(shop, SavedReport { cents })
+}
+
+pub fn Reports.clear(edit self) { @reports.clear() }
+
+pub fn Reports.is_empty(self) -> Bool { @reports.size() == 0 }
+
+// Whether no figure has been removed since `before`, nor added or replaced if they were final.
+pub inline fn Reports.have_stayed(self, before: Reports, were_final: Bool) -> Bool {
+  @reports.all_changes(before.reports, (_, _, report) => not were_final and report is not none)
+}
+
+pub fn have_same_figures(reports: [Report?], others: [Report?]) -> Bool {
+  claim result == (figures_in(reports) == figures_in(others))
+
+  revealed(reports) == revealed(others)
+}
+
+fn revealed(reports: [Report?]) -> List<Cents?> {
+  claim result == figures_in(reports)
+
+  reports.map(report => report?.figure())
+}
+
+pub spec fn figure_in(report: Report?) -> Cents? { report?.figure() }
 
 pub spec fn figures_in(reports: [Report?]) -> [Cents?] { reports.map(report => figure_in(report)) }
 
@@ -23,7 +67,7 @@ pub spec fn figures_in(reports: [Report?]) -> [Cents?] { reports.map(report => f
 pub fn tally_reports(groups: [Group], reports: [Report?]) -> List<Outcome> {
   claim is_tally_of(result, groups, figures_in(reports))
 
-  tally.tally(groups, reports.map(report => report?.cents))
+  tally.tally(groups, revealed(reports))
 }
 
 pub spec fn is_tally_of(outcomes: [Outcome], groups: [Group], figures: [Cents?]) -> Bool {

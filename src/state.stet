@@ -7,7 +7,7 @@ import server/store
 import ./audit { Audit }
 import ./protocol { Request }
 import ./refusal { Refusal }
-import ./reports { figure_in, figures_in, is_tally_of, Report, tally_reports }
+import ./reports { figures_in, have_same_figures, is_tally_of, Report, Reports, tally_reports }
 import ./secrecy { keeps_secrets }
 import ./tally { figure_of, Outcome, released, reporters }
 import ./values { Cents, Group, max_shops, Name, Round, Shop }
@@ -34,9 +34,9 @@ ShopIndexes is store.Indexes<Name, Enrollment> {
 }
 
 pub type State {
-  pub readonly round: Round = 1,  // The first round that hasn't been published.
+  pub readonly round: Round = 1,         // The first round that hasn't been published.
   pub readonly is_closed: Bool = false,  // Whether the team has begun to publish it.
-  reports: store.Table<Name, Report> = store.Table(),  // Each shop's figure for that round.
+  reports: Reports = Reports(),          // Each shop's figure for that round.
   shops: store.Table<Name, Enrollment, store.InMemory, ShopIndexes> = store.Table(),
   grants: store.Table<Int, Grant> = store.Table(),
   subscriptions: store.Table<(Name, Name), Subscription> = store.Table(),  // By analyst and name.
@@ -44,7 +44,7 @@ pub type State {
   bulletins: store.Table<(Name, Int), Bulletin, store.OnDisk> = store.Table(),
 }
 
-pub State is store.Tables
+pub State is store.Tables { reports as store.flat }
 
 pub const database = saved_state.Database<State>.new()
 

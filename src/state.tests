@@ -11,6 +11,12 @@ fn state_with_shops(count: Size) -> State {
   state
 }
 
+fn report_of(cents: Cents) -> Report? {
+  var reports = Reports()
+  reports.put("shop0", cents)
+  reports.get("shop0")
+}
+
 fn audit_of(state: State, groups: [Group]) -> Audit {
   var audit = Audit(state.shop_count())
   for group in groups { expect audit.admit(group) == :admitted }
@@ -79,8 +85,10 @@ test "a closed round takes no reports or subscribers, but lets one leave" {
   expect state.report("shop0", 1, 5) fails :closed
   expect state.subscribe("ann", "late", [2, 3], audit_of(state, [[0, 1], [2, 3]])) == 2
   state.unsubscribe("ann", "leaves")
-  expect sheet.groups == [[0, 1]] and sheet.reports == [none, Report(20), none, none]
-  expect state.close(1) == sheet
+  for closed in [sheet, state.close(1)] {
+    expect closed.round == 1 and closed.grants == [0] and closed.groups == [[0, 1]]
+    expect have_same_figures(closed.reports, [none, report_of(20), none, none])
+  }
 
   state.publish(sheet.tally())
   expect state.first_bulletin_from("ann", 1)
@@ -95,7 +103,7 @@ test "a tally of other figures, of other groups or of a dropped group isn't publ
 
   var sheet = state.close(1)
   match each(0..3) {
-    0 => sheet.reports[0] = Report(21)
+    0 => sheet.reports[0] = report_of(21)
     1 => sheet.groups[0] = [2, 3]
     else => state.unsubscribe("ann", "x")
   }
@@ -164,11 +172,11 @@ test "a figure can only be given or replaced while its round is open, and goes w
   before.is_closed = each(false, true)
 
   for shop in shop_names(2) {
-    is_put = is_allowed(before, state => state.reports.put(shop, Report(7)))
+    is_put = is_allowed(before, state => state.reports.put(shop, 7))
     expect is_put == not before.is_closed
   }
 
-  expect not is_allowed(before, state => state.reports.remove("shop0"))
+  expect not is_allowed(before, state => state.reports.clear())
   expect not is_allowed(before, state => { state.round = 2 })
   expect before.is_closed == is_allowed(before, state => {
     state.reports.clear()

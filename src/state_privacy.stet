@@ -1,7 +1,7 @@
 // Proves that the figures make no difference to what the saved data answers. Nothing calls this.
 //
-// Code outside reports.stet can't read a figure, but it could still compare two reports, as in a
-// refusal that said "that's the same as last time". This rules that out.
+// No method of State can read or compare a figure, whether or not it's listed here (reports.stet).
+// For those that are, this adds that it doesn't matter which shops have reported either.
 part of state
 
 // Whoever asks, and whatever they ask, two states that only differ in their reports give the same

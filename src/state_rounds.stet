@@ -5,14 +5,14 @@ part of state
 pub fn State.report(edit self, shop: Name, round: Round, cents: Cents) {
   require @shops.has(shop)
   claim succeeds == (round == @round and not @is_closed)
-  claim if succeeds { figure_in(@reports.row(shop)) == cents }
+  claim if succeeds { @reports.figure_from(shop) == cents }
   claim every other: Name {
-    other == shop or @reports.row(other) == (old @reports).row(other)
+    other == shop or @reports.figure_from(other) == (old @reports).figure_from(other)
   }
 
   if round > @round { fail Refusal.not_open }
   if round < @round or @is_closed { fail Refusal.closed }
-  @reports.put(shop, Report(cents))
+  @reports.put(shop, cents)
 }
 
 // What each shop has reported for this round, by the shop's number.
@@ -22,7 +22,7 @@ spec fn State.figures(self) -> [Cents?] {
 
 spec fn State.figure_from(self, shop: Int) -> Cents? {
   (name, _) = try @shops.entries().first_where(((_, it)) => it.number == shop)
-  figure_in(@reports.row(name))
+  @reports.figure_from(name)
 }
 
 fn State.reports_by_shop(self) -> List<Report?> {
@@ -136,7 +136,7 @@ fn State.is_current(self, sheet: Sheet) -> Bool {
 
   sheet.grants == @due_grants()
     and sheet.groups == @groups_of(sheet.grants)
-    and sheet.reports == @reports_by_shop()
+    and have_same_figures(sheet.reports, @reports_by_shop())
 }
 
 spec fn State.has_only_due_grants(self, sheet: Sheet) -> Bool {

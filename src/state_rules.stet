@@ -35,10 +35,8 @@ pub State is saved_state.Stored {
     proved require kept_order
 
     // A tally runs between two changes, so what it was given has to hold still meanwhile.
-    figures_stay = not is_same_round or reports.all_changes(before.reports, (_, _, report) => {
-      not before.is_closed and report is not none
-    })
-
+    figures_stay =
+      not is_same_round or reports.have_stayed(before.reports, were_final: before.is_closed)
     kept_figures =
       tx.keeps_rule("a figure stays for its round, and is final once that closes", figures_stay)
     proved require kept_figures
@@ -52,7 +50,7 @@ pub State is saved_state.Stored {
       tx.keeps_rule("a subscription starts with the first round that's open", start_later)
     proved require kept_start
 
-    starts_empty = is_same_round or reports.size() == 0
+    starts_empty = is_same_round or reports.is_empty()
     kept_empty = tx.keeps_rule("no figure carries into the next round", starts_empty)
     proved require kept_empty
 
