@@ -786,6 +786,26 @@ test "what a failing disk puts in the log doesn't depend on the figure that was 
   expect all_that_a_fault_shows(fault, each(250, 0, 1_000_000_000_000)) == shown
 }
 
+fn log_after_a_torn_write(cents: Int) -> List<Text> {
+  all_that_is_logged(() => {
+    log_in("a")
+    report(1, [("a", cents)])
+    scenarios.kill()
+
+    // The journal is padded with zeros, and this is the start of its next line.
+    journal = scenarios.read_file_bytes("data/state.1") else never
+    end = journal.find_last_where(byte => byte != 0) else never
+    scenarios.write_file("data/state.1", concat([journal[..end + 1], "\n12345"]))
+    start([])
+  })
+}
+
+test "what's logged about a write that a crash cut short doesn't depend on the figures" {
+  logged = log_after_a_torn_write(0)
+  expect logged.any(line => line.contains("state.torn"))
+  expect log_after_a_torn_write(1_000_000_000_000) == logged
+}
+
 // ## Races and failures
 
 test "a report that races with publishing is in the total exactly if it was accepted" {
