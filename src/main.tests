@@ -83,6 +83,15 @@ fn crash_while_publishing(round: Int) {
   scenarios.close("afresh")
 }
 
+// Leaves the start of a line at the end of the store's journal, which is padded with zeros.
+fn restart_after_a_torn_write() {
+  scenarios.kill()
+  journal = scenarios.read_file_bytes("data/state.1") else never
+  end = journal.find_last_where(byte => byte != 0) else never
+  scenarios.write_file("data/state.1", concat([journal[..end + 1], "\n12345"]))
+  start([])
+}
+
 // ## Signing in
 
 test "a token says who is calling" {
@@ -790,13 +799,7 @@ fn log_after_a_torn_write(cents: Int) -> List<Text> {
   all_that_is_logged(() => {
     log_in("a")
     report(1, [("a", cents)])
-    scenarios.kill()
-
-    // The journal is padded with zeros, and this is the start of its next line.
-    journal = scenarios.read_file_bytes("data/state.1") else never
-    end = journal.find_last_where(byte => byte != 0) else never
-    scenarios.write_file("data/state.1", concat([journal[..end + 1], "\n12345"]))
-    start([])
+    restart_after_a_torn_write()
   })
 }
 
@@ -990,6 +993,23 @@ test "whatever fails in a start, nobody is served until a former analyst's subsc
 
     expect ask_afresh("tess", "PUBLISH 2") == "OK"
     expect ask_afresh("ann", "REPLAY 2") == "TOTAL 2 east 21 2\nEND 2\nOK"
+  })
+}
+
+// A size, an offset or a checksum from the store's files would depend on the figures in them.
+test "whatever fails while figures are saved, published and erased, no number is logged" {
+  with_broker(() => {
+    since = checkpoint()
+    expect ask_afresh("ann", "SUBSCRIBE east a b") == "OK 1"
+    expect ask_afresh("a", "REPORT 1 1") == "OK"
+    restart_after_a_torn_write()
+
+    log_in("b tess")
+    _ = simulate(() => (send("b", "REPORT 1 20"), send("tess", "PUBLISH 1")))
+    scenarios.wait(24h, jumps: 10)
+    start([])
+    expect since.log_lines().filter(line => line.words().any(word => word.to_int() is not none))
+      == []
   })
 }
 
