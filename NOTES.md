@@ -16,6 +16,7 @@
 7. Nothing that anyone is sent depends on my figure, except the totals that are released.
 8. Once a round has closed its figures are final, and none carries into the next round.
 9. Once the broker has started, only those whom the tokens file lists as analysts have subscriptions, and none of them has lost one.
+10. The log says nothing that depends on my shop's figure.
 
 ## Other rules
 - Where totals conflict in a round, the group that was granted first gets its total. A group keeps that place if it's dropped and subscribed to again.
@@ -31,4 +32,5 @@
 - A shop that's removed from that file misses every later round, and still counts toward the 10,000. A figure that it has already reported is still used.
 - A removed analyst's grants and released totals belong to the name, so they pass to whoever is next listed as an analyst under it.
 - Subscriptions are ended before the broker listens, so a start that then finds its port taken has still ended them. They're logged once that's saved, so a crash or a disk fault at that moment can lose the lines.
+- Where the store would log a count of bytes, as it does after a crash, the log has `N`, since a larger figure is saved in more bytes.
 - A shop or a team member is disconnected after a minute of silence. An analyst isn't, so a connection that died without closing counts toward their 20 for two or three minutes.

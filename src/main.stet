@@ -13,6 +13,7 @@ import server/rules
 import server/saved_state
 import server/saved_state_disk
 import ./audit
+import ./log
 import ./publishing
 import ./reports
 import ./roster { Roster }
@@ -115,7 +116,9 @@ fn main() {
 
   // All of a round's totals are saved in one change, however many analysts there are.
   settings = saved_state.Options { max_change_bytes: system.no_limit }
-  with saved_state.Store = saved_state_disk.open_in(database, options.data.path(), settings) {
-    database.upkeep().run(() => run_broker(options.listen, members))
+  with Log = log.WithoutSizes {} {
+    with saved_state.Store = saved_state_disk.open_in(database, options.data.path(), settings) {
+      database.upkeep().run(() => run_broker(options.listen, members))
+    }
   }
 }
