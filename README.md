@@ -103,10 +103,11 @@ These start from the signed-in caller and the parsed request, and end where a re
 **Of what can depend on a figure:**
 
 - Once a figure is stored, code outside src/reports.stet and src/tally.stet that would read it, print it or compare it with another doesn't compile. That covers code that's added later, with no list to keep. There are three exceptions: publishing gets the tally's totals, `State.is_current` learns whether the tally had the round's present figures, and `State.rules` learns whether a change altered one. The code that handles a `REPORT` also sees that request's own figure.
+- Of the broker's own code, only src/log.stet can write to the log, and handling a request or publishing can't call it. It has a line for ended subscriptions, and one for a store that has failed. What Stet's libraries log is only tested, and a panic's message isn't covered.
 - Whatever the figures are, and whichever shops have reported, the saved data gives today's requests the same answers or the same refusals (src/state_privacy.stet), apart from the totals.
 - If the same shops report, their figures never change which totals are withheld, or the counts.
 
-None of that covers how long a reply takes.
+None of that covers how long a reply takes, or the data folder, which holds the figures.
 
 ## What's checked at run time
 
@@ -117,6 +118,6 @@ Publishing takes two changes, with the tally between them. The second checks tha
 Signing in, parsing requests, wording replies and totals, streaming and replaying every round in order, the quotas, fair turns among analysts, and races, crashes and disk faults.
 
 - The whole broker is compared with a plain model on every kind of request, from every role, while shops and analysts join and leave, and crashes leave rounds closed. The audit and the tally are compared with one too.
-- Two runs with different figures and the same totals have to send every member the same bytes, and log the same lines.
+- Two runs with different figures and the same totals have to send every member the same bytes, and log the same lines. The logs are also compared after a disk fault and after a torn write.
 - test/largest.py runs the built broker at its limits, and slow/random_groups.sh does so with random groups.
 - test/crowding.py has one member take every connection that they can, and test/repeats.py sends a `PUBLISH` eight times at once.

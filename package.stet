@@ -5,4 +5,7 @@ limits src/main.stet
   may listen on $--listen
   may read $--tokens, $BACKUP_SENT
   may edit $--data
+  only src/log may use Log except LogLine, Console, Stdout
+  only src/log, src/main, src/roster may use LogLine
+  only src/main may use Console, Stdout
   nobody may use saved_state.Tx.skip_proof

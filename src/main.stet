@@ -34,6 +34,10 @@ claim never uses reports.Reports.have_stayed except [state.State.rules]
 // Nor can code make up a report, to have it tallied with a shop's and so find the figure.
 claim never uses reports.Reports.put except [state.State.report]
 
+// The code that handles a request sees its figure, or a tally's totals, so it logs nothing.
+claim never uses log.subscriptions_ended except [apply_roster]
+claim never uses log.store_failed except [talk.handle_connection]
+
 // These have no other callers, so the claims in talk.stet about who may do what cover them all.
 claim never uses state.State.report except [talk.respond]
 claim never uses state.State.subscribe except [talk.respond]
@@ -78,10 +82,7 @@ fn apply_roster(members: Roster) {
     fail config.exit_error(2, "there's only room for {max_shops} shops, including former ones")
   }
 
-  for name, count in ended {
-    noun = if count == 1 { "subscription" } else { "subscriptions" }
-    Log.line("ended {count} {noun} of {name}, who isn't listed as an analyst")
-  }
+  for name, count in ended { log.subscriptions_ended(name, count) }
 }
 
 fn run_broker(address: net.Address, members: Roster) {

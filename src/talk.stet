@@ -5,6 +5,7 @@ import server/listener
 import server/rules
 import server/slots
 import ./feed { Feed }
+import ./log
 import ./protocol { Request }
 import ./publishing
 import ./refusal { Refusal }
@@ -30,7 +31,7 @@ pub fn handle_connection(edit connection: listener.Connection, roster: Roster) {
   token = protocol.parse_login(login) else return connection.send("ERR bad-request\n")
   match roster.sign_in(connection.socket, token) {
     :valid(caller) => serve_if_room(edit connection, caller) catch error.Error(failure) {
-      Log.line("the store failed: {failure}")
+      log.store_failed(failure)
       connection.send("ERR down\n")
     }
     :invalid => connection.send("ERR bad-token\n")
