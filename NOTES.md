@@ -1,10 +1,7 @@
 # Notes
 
 ## Open questions
-1. **Is a figure secret from one round to the next?** SPEC.md promises secrecy for "the totals released in a round", so each round's figures count as new unknowns. But if a shop misses a round, and nobody else in its group changes their price, the difference between the two rounds' totals is that shop's earlier figure: `TOTAL 2 x 663 3` and then `TOTAL 3 x 448 2` give away 215. Stopping that would take withholding more totals, or adding noise, and the spec asks for neither.
-2. **Is an estimate a leak?** Only solving exactly is ruled out. A total of 0 shows that each of its shops reported 0, and a shop that learns the total of itself and one other shop learns the other's figure.
-3. **Should a grant ever expire?** Here it never does, even if the group was dropped before its first total. Prices change slowly, so forgetting a group would let an analyst swap it for one that has a shop fewer. The cost is that an early group blocks later ones for good, and once a new shop opens, no granted group can be extended by just that shop.
-4. **Are 500 groups enough for the broker's whole life?** SPEC.md gives no limit, and since grants never expire, five analysts can use them all up for good. The limit is there because a tally of 500 random groups already takes minutes.
+None.
 
 ## Rules that must always hold
 1. Nobody can work out my shop's figure by adding and subtracting multiples of a round's totals, whichever shops miss the round, and even if all the analysts pool what they were sent.

@@ -2,7 +2,17 @@
 
 A broker that streams price totals over chosen groups of shops, and refuses any subscription that could be combined with others to expose one shop.
 
-Shops report a figure each round, and analysts subscribe to groups. Each new group is checked by exact elimination against every group that was ever granted. When the team publishes a round, the groups are checked again without the shops that missed it, and a total that has become unsafe is withheld. The promise is about one round at a time: NOTES.md begins with what that leaves open.
+Shops report a figure each round, and analysts subscribe to groups. Each new group is checked by exact elimination against every group that was ever granted. When the team publishes a round, the groups are checked again without the shops that missed it, and a total that has become unsafe is withheld.
+
+## What you can promise a shop
+
+Nobody can solve for its figure by adding and subtracting multiples of one round's totals, even if all the analysts pool them. That promise has these limits:
+
+1. **It's for one round's totals at a time.** Someone who assumes that prices didn't move can guess a figure from two rounds. If a group's total is 663, and then 448 when one shop misses a round, they'll guess that it had reported 215.
+2. **Only solving exactly is ruled out, and estimates aren't.** A shop that learns the total of itself and one other learns the other's figure. A total of 0 shows that each of its shops reported 0.
+3. **Grants never expire,** even if the group was dropped before its first total. So an early group blocks later ones for good, and when a new shop opens, no granted group can be extended by just that shop.
+4. **A removed analyst's subscriptions end at the next start.** Their grants still count against new groups, keep their place and count toward the limits. Totals that were already released stay.
+5. **There's room for 500 groups in the broker's whole life.** Five analysts can use them all up for good.
 
 ## Running it
 
