@@ -41,9 +41,10 @@ class Client:
 
 
 @contextmanager
-def broker():
+def broker(log=None):
     options = ["--listen", f"127.0.0.1:{PORT}", "--tokens", "tokens", "--data", "data"]
-    process = subprocess.Popen([os.environ["PROGRAM"], *options], stdout=subprocess.PIPE)
+    command = [os.environ["PROGRAM"], *options]
+    process = subprocess.Popen(command, stdout=subprocess.PIPE, stderr=log)
     try:
         assert process.stdout.readline().startswith(b"listening")
         yield process

@@ -88,5 +88,16 @@ def main():
         process.terminate()
         check(process.wait(20), 0)
 
+    # All but the first analyst leave.
+    write_tokens(SHOPS, ANALYSTS[:1])
+    with open("log", "w") as log, timed("a start that ends 400 subscriptions"), broker(log):
+        check(len(Client(ANALYSTS[0]).ask("LIST").split()), 1 + 99)
+
+    with open("log") as log:
+        check([line for line in log.read().splitlines() if "subscription" in line], [
+            f"ended 100 subscriptions of {name}, who isn't listed as an analyst"
+            for name in ANALYSTS[1:]
+        ])
+
 
 main()
