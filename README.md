@@ -117,7 +117,7 @@ These start from the signed-in caller and the parsed request, and end where a re
 - Whatever the figures are, and whichever shops have reported, the saved data gives today's requests the same answers or the same refusals (src/state_privacy.stet), apart from the totals.
 - If the same shops report, their figures never change which totals are withheld, or the counts.
 
-None of that covers how long a reply takes, or the data folder, which holds the figures.
+None of that covers how long a reply takes, or the data folder, which holds the figures. A larger figure takes a few more bytes there, so it can slightly change when a disk fills up or where a crash cuts a write. The sizes that the store would log are left out, which goes by their wording.
 
 ## What's checked at run time
 

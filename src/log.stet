@@ -11,7 +11,7 @@ pub fn subscriptions_ended(name: Name, count: Int) {
 
 pub fn store_failed(failure: error.Error) { Log.line("the store failed: {failure}") }
 
-// Passes each line on without any count of bytes. The store gives its journal's size when it
+// Passes each line on with N in place of any size. The store logs its journal's size, as when it
 // recovers from a crash, and a larger figure is saved in more bytes.
 pub data WithoutSizes {}
 
@@ -19,10 +19,21 @@ pub WithoutSizes is Log {
   forward is_enabled
 
   fn line(self, line: LogLine) {
-    if not line.contains(" byte") { return Log.line(line) }
-    words = line.words().map(word => if word.to_int() is none { word } else { "N" })
-    Log.line("{words.join(" ")}")
+    // Whether the store says this at all depends on the size.
+    if line.starts_with("journal: the log is ") { return }
+
+    words = line.words().list()
+    hidden =
+      List.filled_by(words.size, i => if starts_with_size(words[i..]) { "N" } else { words[i] })
+    if hidden == words { Log.line(line) } else { Log.line("{hidden.join(" ")}") }
   }
 
   fn record(self, record: system.LogRecord) { @line("{record}") }
+}
+
+// Whether the first word is a number with a unit after it, as in "12 MB" or "12 valid bytes".
+fn starts_with_size(words: [Str]) -> Bool {
+  words[0].to_float() is not none and words.first_items(3).any(word => {
+    word.starts_with("byte") or word.trim_chars(ascii_set(",.")).ends_with("B")
+  })
 }

@@ -5,10 +5,10 @@ fn passed_on(line: LogLine) -> List<Text> {
 }
 
 test "a size is left out of a line, whatever its unit" {
-  unit = each("byte", "bytes", "valid bytes", "KB", "MB,", "GB.", "MiB")
-  var line: LogLine = "state.1 has 12"
-  for word in unit.words() { line.add(" {word}") }
-  expect passed_on(line).map(it => it.replace(`"`, "")) == ["state.1 has N {unit}"]
+  expect passed_on("state.1 has 1 byte, 12 bytes or 12 valid bytes")
+    == ["state.1 has N byte, N bytes or N valid bytes"]
+  expect passed_on("state.1 has 12 KB or 1.5 MB, 12 MiB or 12 GB.")
+    == ["state.1 has N KB or N MB, N MiB or N GB."]
 }
 
 // The store only says this once its journal is large, so even an N would tell something.
