@@ -113,7 +113,7 @@ These start from the signed-in caller and the parsed request, and end where a re
 **Of what can depend on a figure:**
 
 - Once a figure is stored, code outside src/reports.stet and src/tally.stet that would read it, print it or compare it with another doesn't compile. That covers code that's added later, with no list to keep. There are three exceptions: publishing gets the tally's totals, `State.is_current` learns whether the tally had the round's present figures, and `State.rules` learns whether a change altered one. The code that handles a `REPORT` also sees that request's own figure.
-- Of the broker's own code, only src/log.stet can write to the log, and handling a request or publishing can't call it. It has a line for ended subscriptions, and one for a store that has failed. What Stet's libraries log is only tested, and a panic's message isn't covered.
+- Apart from the messages of a start, the broker's own code only logs through src/log.stet, which has a line for ended subscriptions and one for a store that has failed. Code that handles a request or publishes can't call either, or print. It can still fail or panic, which is logged. That those lines, and the ones that Stet's libraries log, don't depend on a figure is only tested.
 - Whatever the figures are, and whichever shops have reported, the saved data gives today's requests the same answers or the same refusals (src/state_privacy.stet), apart from the totals.
 - If the same shops report, their figures never change which totals are withheld, or the counts.
 

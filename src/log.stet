@@ -1,5 +1,5 @@
 // What the broker logs, none of which may depend on a shop's figure. package.stet lets no other
-// module write to the log, and main.stet says who may call these.
+// module write to the log, and claims in main.stet and talk.stet say who may call these.
 import error
 import system
 import ./values { Name }

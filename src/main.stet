@@ -34,7 +34,7 @@ claim never uses reports.Reports.have_stayed except [state.State.rules]
 // Nor can code make up a report, to have it tallied with a shop's and so find the figure.
 claim never uses reports.Reports.put except [state.State.report]
 
-// The code that handles a request sees its figure, or a tally's totals, so it logs nothing.
+// Each of the broker's own lines is logged from one place.
 claim never uses log.subscriptions_ended except [apply_roster]
 claim never uses log.store_failed except [talk.handle_connection]
 

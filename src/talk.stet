@@ -45,6 +45,9 @@ fn serve_if_room(edit connection: listener.Connection, caller: Caller) {
 }
 
 fn serve(edit connection: listener.Connection, caller: Caller) {
+  // A request's code sees its figure, or a tally's totals, so it logs nothing.
+  claim never uses log.store_failed
+
   // Only an analyst is sent totals, and only their own.
   claim before State.first_bulletin_from(_, analyst, _) {
     caller.role is :analyst and analyst == caller.name
