@@ -29,5 +29,5 @@ None.
 - A shop that's removed from that file misses every later round, and still counts toward the 10,000. A figure that it has already reported is still used.
 - A removed analyst's grants and released totals belong to the name, so they pass to whoever is next listed as an analyst under it.
 - Subscriptions are ended before the broker listens, so a start that then finds its port taken has still ended them. They're logged once that's saved, so a crash or a disk fault at that moment can lose the lines.
-- A larger figure is saved in more bytes. So where the store would log a size, as it does after a crash, the log has `N`, and its line about a large journal is left out.
+- A larger figure is saved in more bytes. So where the store would log a size, as it does after a crash, the log has `N`, and its lines that only say that it's large are left out.
 - A shop or a team member is disconnected after a minute of silence. An analyst isn't, so a connection that died without closing counts toward their 20 for two or three minutes.

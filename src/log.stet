@@ -19,8 +19,8 @@ pub WithoutSizes is Log {
   forward is_enabled
 
   fn line(self, line: LogLine) {
-    // Whether the store says this at all depends on the size.
-    if line.starts_with("journal: the log is ") { return }
+    // Whether the store says these at all depends on the size.
+    if line.starts_with("journal: the log is ") or line.starts_with("store: it's large") { return }
 
     words = line.words().list()
     hidden =

@@ -11,8 +11,9 @@ test "a size is left out of a line, whatever its unit" {
     == ["state.1 has N KB or N MB, N MiB or N GB."]
 }
 
-// The store only says this once its journal is large, so even an N would tell something.
-test "the line that only gives the journal's size is dropped" {
+// The store only says these once it's large, so even an N would tell something.
+test "the lines that only say that the store is large are dropped" {
+  expect passed_on("store: it's large, so it will be compacted later instead of at startup") == []
   expect passed_on("journal: the log is 1 MB, and was 1 MB after its last rewrite") == []
 }
 
