@@ -4,29 +4,34 @@
 None.
 
 ## Rules that must always hold
-1. Nobody can work out my shop's figure by adding and subtracting multiples of a round's totals, whichever shops miss the round, and even if all the analysts pool what they were sent.
+1. Nobody can work out my shop's figure for any round by adding and subtracting multiples of all the sums ever released, plain or matched, whichever shops miss a round, and even if all the analysts, past and present, pool what they were sent.
 2. A group isn't granted if it would expose a shop together with the groups that were ever granted to anyone.
 3. Unsubscribing, removing an analyst or a restart never erases a grant or a total that was released.
 4. Every total is the exact sum of the figures that its shops reported for that round.
 5. A group is only refused as exposing a shop, and a total only withheld, if it really would expose one. The figures themselves never decide it.
 6. Only my shop can report its figure, only the team can publish, and an analyst is only sent their own subscriptions' totals.
-7. Nothing that anyone is sent depends on my figure, except the totals that are released.
-8. Once a round has closed its figures are final, and none carries into the next round.
+7. Nothing that anyone is sent depends on my figure, except the sums that are released.
+8. Once a round has closed its figures are final, and none stands in for a missing report. They're kept until the next round is published, and no longer.
 9. Once the broker has started, only those whom the tokens file lists as analysts have subscriptions, and none of them has lost one.
 10. The log says nothing that depends on my shop's figure.
+11. A matched line's two sums are exact, and are over the very same shops, each of which reported in both rounds.
+12. A panel is only cut, or its line withheld, if each earlier try really would expose a shop. Who reported decides it, and the figures never do.
+13. A matched line never causes a plain total to be withheld.
 
 ## Other rules
-- Where totals conflict in a round, the group that was granted first gets its total. A group keeps that place if it's dropped and subscribed to again.
+- Where plain totals conflict in a round, the group that was granted first gets its total, and likewise among matched lines. A group keeps that place if it's dropped and subscribed to again, in either way.
 - A group that has no subscriber gets no total, so it doesn't cause another to be withheld. It still counts against new groups.
 - While a round is being tallied, an `UNSUBSCRIBE` or another `PUBLISH` waits for it. So an analyst who leaves then is still sent that round's total, before the `OK`.
 - A group in which no shop reported has a total of 0, from 0 shops.
-- A shop's second report for a round replaces its first. Figures are removed when their round is published. The store erases them from its files within a day.
+- A panel of one shop is withheld. It's never cut to none.
+- Shops that are new at the same start are enrolled in the order of their names, and not of the tokens file's lines. So that's the order that decides which are cut from a panel.
+- A shop's second report for a round replaces its first. Figures are removed when the round after theirs is published, whether or not anyone has a matched subscription. The store erases them from its files within a day.
 - A round stays open until the team publishes it. If `PUBLISH` is cut short, the round may stay closed, with nothing released, until it's sent again.
 - A subscription never gets totals for a round that had closed before it was made.
 - An analyst with no subscription in a round is sent nothing for it, not even `END`.
 - If a group would expose several shops, the refusal names the one that was enrolled first. That can tell an analyst something about the others' groups.
 - The tokens file is read at startup. A member may have several tokens, but only one role. A token of over 250 bytes is loaded, but is too long to sign in with.
-- A shop that's removed from that file misses every later round, and still counts toward the 10,000. A figure that it has already reported is still used.
+- A shop that's removed from that file misses every later round, and still counts toward the 10,000. A figure that it has already reported is still used, and is kept as long as any other.
 - A removed analyst's grants and released totals belong to the name, so they pass to whoever is next listed as an analyst under it.
 - Subscriptions are ended before the broker listens, so a start that then finds its port taken has still ended them. They're logged once that's saved, so a crash or a disk fault at that moment can lose the lines.
 - A larger figure is saved in more bytes. So where the store would log a size, as it does after a crash, the log has `N`, and its lines that only say that it's large are left out.
