@@ -33,6 +33,7 @@ claim never uses reports.Reports.have_stayed except [state.State.rules]
 
 // Nor can code make up a report, to have it tallied with a shop's and so find the figure.
 claim never uses reports.Reports.put except [state.State.report]
+claim never uses reports.Reports.replace_with except [state.State.publish]
 
 // Each of the broker's own lines is logged from one place.
 claim never uses log.subscriptions_ended except [apply_roster]

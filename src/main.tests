@@ -328,6 +328,19 @@ test "an analyst can listen in silence, on several connections" {
   })
 }
 
+test "a figure is erased from the disk within a day of the next round's being published" {
+  with_broker(() => {
+    cents = 0x4B_43_49_55_51  // It's saved as the bytes of "QUICK".
+    expect ask_afresh("a", "REPORT 1 {cents}") == "OK"
+    for round in 1..=2 {
+      expect ask_afresh("tess", "PUBLISH {round}") == "OK"
+      if each(false, true) { expect ask_afresh("a", "REPORT {round + 1} 5") == "OK" }
+      scenarios.wait(24h, jumps: 10)
+      expect (scenarios.count_files_containing("QUICK") > 0) == (round == 1)
+    }
+  })
+}
+
 // ## Replaying
 
 test "released totals can be replayed after unsubscribing, and after a power failure" {

@@ -40,6 +40,18 @@ pub fn Reports.put(edit self, shop: Name, cents: Cents) {
 
 pub fn Reports.clear(edit self) { @reports.clear() }
 
+// Removes these figures, and keeps a copy of the other round's in their place.
+pub fn Reports.replace_with(edit self, other: Reports) {
+  claim @has_figures_of(other)
+
+  @reports.clear()
+  for (shop, report) in other.reports.all().to_list() { @reports.put(shop, report) }
+}
+
+pub spec fn Reports.has_figures_of(self, other: Reports) -> Bool {
+  every shop: Name { @figure_from(shop) == other.figure_from(shop) }
+}
+
 pub fn Reports.is_empty(self) -> Bool { @reports.size() == 0 }
 
 // Whether no figure has been removed since `before`, nor added or replaced if they were final.

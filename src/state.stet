@@ -37,6 +37,7 @@ pub type State {
   pub readonly round: Round = 1,         // The first round that hasn't been published.
   pub readonly is_closed: Bool = false,  // Whether the team has begun to publish it.
   reports: Reports = Reports(),          // Each shop's figure for that round.
+  earlier_reports: Reports = Reports(),  // The same for the round before.
   shops: store.Table<Name, Enrollment, store.InMemory, ShopIndexes> = store.Table(),
   grants: store.Table<Int, Grant> = store.Table(),
   subscriptions: store.Table<(Name, Name), Subscription> = store.Table(),  // By analyst and name.

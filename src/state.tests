@@ -115,6 +115,25 @@ test "a tally of other figures, of other groups or of a dropped group isn't publ
   }) fails tasks.StopReport { .. }
 }
 
+test "a round's figures are kept until the next round is published, and no longer" {
+  var state = state_with_shops(2)
+  state.report("shop0", 1, 5)
+  state.report("shop1", 1, 60)
+  state.publish(state.close(1).tally())
+  state.report("shop1", 2, 70)
+  expect have_same_figures(state.kept_reports(), [report_of(5), report_of(60)])
+
+  state.publish(state.close(2).tally())
+  expect have_same_figures(state.kept_reports(), [none, report_of(70)])
+
+  state.publish(state.close(3).tally())
+  expect state.reports.is_empty() and state.earlier_reports.is_empty()
+}
+
+fn State.kept_reports(self) -> List<Report?> {
+  shop_names(@shop_count()).map(shop => @earlier_reports.get(shop))
+}
+
 // ## The rules, which these tests break on purpose
 
 fn is_allowed(before: State, make_edit: fn(edit State)) -> Bool {
@@ -182,6 +201,19 @@ test "a figure can only be given or replaced while its round is open, and goes w
     state.reports.clear()
     state.round = 2
   })
+}
+
+test "the last round's figures can't be added to, replaced or removed until this one ends" {
+  var before = state_with_shops(2)
+  before.report("shop0", 1, 5)
+  before.publish(before.close(1).tally())
+  before.is_closed = each(false, true)
+
+  for shop in shop_names(2) {
+    expect not is_allowed(before, state => state.earlier_reports.put(shop, 7))
+  }
+
+  expect not is_allowed(before, state => state.earlier_reports.clear())
 }
 
 test "a subscription can't join a round that has closed, or skip one that's open" {

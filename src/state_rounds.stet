@@ -122,6 +122,7 @@ pub fn State.publish(edit self, tallied: TalliedSheet) {
   if not @is_closed or not @is_current(tallied.sheet) { panic("a closed round doesn't change") }
   bulletins = @entries_by_analyst(tallied)
   add_bulletins(edit @bulletins, @round, bulletins)
+  @earlier_reports.replace_with(@reports)
   @reports.clear()
   @round += 1
   @is_closed = false

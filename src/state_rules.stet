@@ -5,7 +5,7 @@ part of state
 pub State is saved_state.Stored {
   // This also runs after every change, and nothing is saved if a rule is broken.
   fn rules(before: State, after: State, edit tx: saved_state.Tx) {
-    State { reports, shops, grants, subscriptions, bulletins, .. } = after
+    State { reports, earlier_reports, shops, grants, subscriptions, bulletins, .. } = after
     is_same_round = after.round == before.round
     is_publishing = before.is_closed and after.round - 1 == before.round
 
@@ -40,6 +40,12 @@ pub State is saved_state.Stored {
     kept_figures =
       tx.keeps_rule("a figure stays for its round, and is final once that closes", figures_stay)
     proved require kept_figures
+
+    earlier_figures_stay =
+      not is_same_round or earlier_reports.have_stayed(before.earlier_reports, were_final: true)
+    kept_earlier_figures =
+      tx.keeps_rule("a published round's figures stay until the next is", earlier_figures_stay)
+    proved require kept_earlier_figures
 
     first_open_round = if before.is_closed { before.round + 1 } else { before.round }
     start_later = subscriptions.all_changes(before.subscriptions, (_, _, new) => {
