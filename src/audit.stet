@@ -50,6 +50,15 @@ pub fn Audit.admit(edit self, group: Group) -> Verdict {
   :admitted
 }
 
+// Adds groups that have passed an audit together before.
+pub fn Audit.admit_again(edit self, groups: [Group]) {
+  claim @shop_count == old @shop_count and @groups == old @groups + groups
+
+  for group in groups {
+    if @admit(group) is :exposes(_) { panic("these groups were audited before they were saved") }
+  }
+}
+
 // The draw depends on every group, so an analyst can't pick groups that make it cancel.
 fn next_seed(seed: u64, group: Group) -> u64 {
   var bytes = List<u8>()

@@ -12,6 +12,31 @@ pub fn exposed_shops(groups: [List<Size>], shop_count: Size) -> List<Size> {
   exposed
 }
 
+pub fn is_safe(groups: [List<Size>], shop_count: Size) -> Bool {
+  exposed_shops(groups, shop_count).is_empty()
+}
+
+// Returns the shops that a matched line is summed over, given each round's sums so far.
+pub fn first_safe_try(
+  panel: List<Size>,
+  sums: [List<Size>],
+  earlier_sums: [List<Size>],
+  shop_count: Size,
+) -> List<Size>? {
+  var shops = copy panel
+  for _ in 0..3 {
+    if is_safe(sums + [shops], shop_count) and is_safe(earlier_sums + [shops], shop_count) {
+      return shops
+    }
+
+    if shops.size <= 2 { return none }
+    last_enrolled = shops.max()
+    shops.retain(shop => shop != last_enrolled)
+  }
+
+  none
+}
+
 // Schoolbook elimination, whose numbers only stay small for a few shops.
 fn rank(groups: [List<Size>], shop_count: Size) -> Int {
   var rows =

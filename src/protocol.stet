@@ -55,6 +55,8 @@ fn parse_cents(word: Str) -> Cents? { Cents.of(try word.parse_digits(10)) }
 pub fn format_bulletin(round: Round, bulletin: Bulletin) -> Text {
   lines = bulletin.entries.map(entry => match entry.outcome {
     :total(cents, shops) => "TOTAL {round} {entry.name} {cents} {shops}\n"
+    :matched(cents, earlier_cents, shops) =>
+      "MATCHED {round} {entry.name} {cents} {earlier_cents} {shops}\n"
     :withheld => "WITHHELD {round} {entry.name}\n"
   })
 

@@ -110,6 +110,7 @@ spec fn totals_are_exact(before: State, after: State) -> Bool {
       before.subscribed_group(key.0, entry.name) is some(group) and match entry.outcome {
         :total(cents, shops) => cents == group.sum(shop => figure_of(shop, figures))
           and shops == reporters(group, figures).size
+        :matched(_, _, _) => false
         :withheld => true
       }
     }

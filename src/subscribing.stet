@@ -67,10 +67,7 @@ fn audit_of_grants() -> Frozen<Audit> {
 
   audit = cores.compute(() => {
     var extended: Audit = copy cached
-    for group in missing {
-      if extended.admit(group) is :exposes(_) { panic("the grants were audited as they were made") }
-    }
-
+    extended.admit_again(missing)
     Frozen.of(extended)
   }) else fail Refusal.try_later
 

@@ -4,8 +4,11 @@ import ./audit { Audit }
 import ./secrecy { hides_every_shop, is_exposed, keeps_secrets }
 import ./values { Cents, Group, Shop }
 
-// `shops` is how many of the group's shops reported.
-pub type Outcome = total(cents: Int, shops: Size) | withheld
+// `shops` is how many shops are in the sum.
+pub type Outcome =
+  | total(cents: Int, shops: Size)
+  | withheld
+  | matched(cents: Int, earlier_cents: Int, shops: Size)
 
 pub spec fn has_reported(shop: Int, figures: [Cents?]) -> Bool {
   figures.get(shop) is some(some(_))
@@ -83,10 +86,11 @@ pub spec fn is_right(
     :withheld => any shop in 0..figures.size {
       is_exposed(shop, released(groups, figures, earlier) + [reporters(group, figures)])
     }
+    :matched(_, _, _) => false
   }
 }
 
-fn add_up(group: [Shop], figures: [Cents?]) -> Int {
+pub fn add_up(group: [Shop], figures: [Cents?]) -> Int {
   claim result == group.sum(shop => figure_of(shop, figures))
 
   var sum = 0
