@@ -2,6 +2,7 @@
 // but can't read, print or compare one. Each pub function here whose answer depends on a figure has
 // a claim in main.stet that says who may call it.
 import server/store
+import ./audit { Audit }
 import ./secrecy { hides_every_shop, keeps_secrets }
 import ./tally { is_right, Outcome, released, reporters }
 import ./values { Cents, Group, Name }
@@ -76,10 +77,11 @@ pub spec fn figure_in(report: Report?) -> Cents? { report?.figure() }
 pub spec fn figures_in(reports: [Report?]) -> [Cents?] { reports.map(report => figure_in(report)) }
 
 // `reports` has an entry for every shop, which is none if it missed the round.
-pub fn tally_reports(groups: [Group], reports: [Report?]) -> List<Outcome> {
+pub fn tally_reports(groups: [Group], reports: [Report?], edit audit: Audit) -> List<Outcome> {
   claim is_tally_of(result, groups, figures_in(reports))
+  claim audit.groups == released(groups, figures_in(reports), result)
 
-  tally.tally(groups, revealed(reports))
+  tally.tally(groups, revealed(reports), edit audit)
 }
 
 pub spec fn is_tally_of(outcomes: [Outcome], groups: [Group], figures: [Cents?]) -> Bool {

@@ -27,6 +27,9 @@ data Subscription { grant: Size, first_round: Round }
 pub data Bulletin { entries: List<Entry> }
 pub data Entry { name: Name, outcome: Outcome }
 
+// The shops in a sum that was released. Bulletins don't say, and the subscription may have ended.
+data Sum { shops: Group }
+
 data ShopIndexes { number: store.Index<Int> }
 
 ShopIndexes is store.Indexes<Name, Enrollment> {
@@ -34,10 +37,11 @@ ShopIndexes is store.Indexes<Name, Enrollment> {
 }
 
 pub type State {
-  pub readonly round: Round = 1,         // The first round that hasn't been published.
+  pub readonly round: Round = 1,  // The first round that hasn't been published.
   pub readonly is_closed: Bool = false,  // Whether the team has begun to publish it.
-  reports: Reports = Reports(),          // Each shop's figure for that round.
+  reports: Reports = Reports(),  // Each shop's figure for that round.
   earlier_reports: Reports = Reports(),  // The same for the round before.
+  earlier_sums: store.Table<Int, Sum> = store.Table(),  // What's been released of those figures.
   shops: store.Table<Name, Enrollment, store.InMemory, ShopIndexes> = store.Table(),
   grants: store.Table<Int, Grant> = store.Table(),
   subscriptions: store.Table<(Name, Name), Subscription> = store.Table(),  // By analyst and name.

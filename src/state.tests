@@ -134,6 +134,23 @@ fn State.kept_reports(self) -> List<Report?> {
   shop_names(@shop_count()).map(shop => @earlier_reports.get(shop))
 }
 
+test "the shops in the last round's released sums are on record until this round ends" {
+  var state = state_with_shops(5)
+  _ = state.subscribe("ann", "x", [0, 1, 2], audit_of(state, [[0, 1, 2]]))
+  _ = state.subscribe("ann", "withheld", [3, 4], audit_of(state, [[0, 1, 2], [3, 4]]))
+  for shop in ["shop0", "shop2", "shop3"] { state.report(name_of(shop), 1, 20) }
+  state.publish(state.close(1).tally())
+  state.unsubscribe("ann", "x")
+  expect state.earlier_sums.all().values() == [Sum { shops: [0, 2] }]
+
+  expect not is_allowed(state, it => it.earlier_sums.clear())
+  expect not is_allowed(state, it => it.earlier_sums.put(each(0, 1), Sum { shops: [3, 4] }))
+
+  // Nobody reports, so the group that's left has a total of no shops.
+  state.publish(state.close(2).tally())
+  expect state.earlier_sums.all().values() == [Sum { shops: [] }]
+}
+
 // ## The rules, which these tests break on purpose
 
 fn is_allowed(before: State, make_edit: fn(edit State)) -> Bool {

@@ -35,12 +35,15 @@ fn State.reports_by_shop(self) -> List<Report?> {
 // are their groups.
 pub type Sheet { round: Round, grants: List<Size>, groups: List<Group>, reports: List<Report?> }
 
-// Only this module can see the outcomes, so nobody is sent one before it's saved.
-pub type TalliedSheet { sheet: Sheet, outcomes: List<Outcome> }
+// Only this module can see the outcomes, so nobody is sent one before it's saved. `sums` has the
+// shops in each sum that they release of this round's figures.
+pub type TalliedSheet { sheet: Sheet, outcomes: List<Outcome>, sums: List<Group> }
   claim is_tally_of(@outcomes, @sheet.groups, figures_in(@sheet.reports))
 
 pub fn Sheet.tally(self) -> TalliedSheet {
-  TalliedSheet { sheet: self, outcomes: tally_reports(@groups, @reports) }
+  var audit = Audit(@reports.size)
+  outcomes = tally_reports(@groups, @reports, edit audit)
+  TalliedSheet { sheet: self, outcomes, sums: audit.groups }
 }
 
 // Stops the round from taking reports and new subscriptions. It may be closed already.
@@ -123,6 +126,7 @@ pub fn State.publish(edit self, tallied: TalliedSheet) {
   bulletins = @entries_by_analyst(tallied)
   add_bulletins(edit @bulletins, @round, bulletins)
   @earlier_reports.replace_with(@reports)
+  replace_sums(edit @earlier_sums, tallied.sums)
   @reports.clear()
   @round += 1
   @is_closed = false
@@ -200,6 +204,11 @@ fn add_bulletins(
 
     saved.insert((analyst, round), Bulletin { entries })
   }
+}
+
+fn replace_sums(edit saved: store.Table<Int, Sum>, sums: [Group]) {
+  saved.clear()
+  for number, shops in sums { saved.put(number, Sum { shops }) }
 }
 
 proof fn tallied_totals_keep_secrets(before: State, after: State, tallied: TalliedSheet) {

@@ -5,7 +5,8 @@ part of state
 pub State is saved_state.Stored {
   // This also runs after every change, and nothing is saved if a rule is broken.
   fn rules(before: State, after: State, edit tx: saved_state.Tx) {
-    State { reports, earlier_reports, shops, grants, subscriptions, bulletins, .. } = after
+    State { reports, earlier_reports, earlier_sums, shops, grants, subscriptions, bulletins, .. } =
+      after
     is_same_round = after.round == before.round
     is_publishing = before.is_closed and after.round - 1 == before.round
 
@@ -46,6 +47,12 @@ pub State is saved_state.Stored {
     kept_earlier_figures =
       tx.keeps_rule("a published round's figures stay until the next is", earlier_figures_stay)
     proved require kept_earlier_figures
+
+    sums_stay =
+      not is_same_round or earlier_sums.all_changes(before.earlier_sums, (_, _, _) => false)
+    kept_sums =
+      tx.keeps_rule("the record of a round's sums stays as long as its figures", sums_stay)
+    proved require kept_sums
 
     first_open_round = if before.is_closed { before.round + 1 } else { before.round }
     start_later = subscriptions.all_changes(before.subscriptions, (_, _, new) => {

@@ -39,10 +39,12 @@ pub spec fn released(groups: [Group], figures: [Cents?], outcomes: [Outcome]) ->
   }
 }
 
-// Returns each group's outcome. `figures` has an entry for every shop, which is none if it missed
-// the round. Where groups conflict, the earlier one gets its total.
-pub fn tally(groups: [Group], figures: [Cents?]) -> List<Outcome> {
-  claim result.size == groups.size
+// Returns each group's outcome, and leaves the released totals' shops in `audit`, which starts
+// empty. `figures` has an entry for every shop, which is none if it missed the round. Where groups
+// conflict, the earlier one gets its total.
+pub fn tally(groups: [Group], figures: [Cents?], edit audit: Audit) -> List<Outcome> {
+  require audit.groups.is_empty() and audit.shop_count == figures.size
+  claim result.size == groups.size and audit.groups == released(groups, figures, result)
   claim terminates
 
   // **Secrecy.** No shop's figure can be solved for from the totals that are released.
@@ -51,7 +53,7 @@ pub fn tally(groups: [Group], figures: [Cents?]) -> List<Outcome> {
 
   claim every i, outcome in result { is_right(outcome, groups, figures, result[..i]) }
 
-  var audit = Audit(figures.size), outcomes = List<Outcome>()
+  var outcomes = List<Outcome>()
   for done, group in groups {
     invariant outcomes.size == done and audit.shop_count == figures.size
     invariant audit.groups == released(groups, figures, outcomes)
