@@ -24,6 +24,7 @@ import ./values { max_shops, Name }
 
 // Figures are only ever read to tally a round that has closed.
 claim never uses reports.tally_reports except [state.Sheet.tally]
+claim never uses reports.match_reports except [state.Sheet.tally]
 claim never uses state.Sheet.tally except [publishing.publish]
 
 // They're only compared to check that a closed round's figures have held still.

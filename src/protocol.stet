@@ -1,12 +1,12 @@
 // Parses the lines that clients send, and formats totals. README.md describes the protocol.
 import ./roster { Role }
 import ./state { Bulletin }
-import ./values { Cents, Name, Round }
+import ./values { Cents, Kind, Name, Round }
 
 pub type Request =
   | round
   | report(round: Round, cents: Cents)
-  | subscribe(name: Name, shops: List<Name>)
+  | subscribe(kind: Kind, name: Name, shops: List<Name>)
   | unsubscribe(name: Name)
   | list
   | replay(from: Round)
@@ -17,7 +17,7 @@ pub table may_send(role: Role, request: Request) -> Bool {
   :shop    | :report(_, _) => true
   :team    | :publish(_)   => true
   :analyst | :replay(_)    => true
-  :analyst | :subscribe(_, _) or :unsubscribe(_) or :list => true
+  :analyst | :subscribe(_, _, _) or :unsubscribe(_) or :list => true
   _        | _             => false
 }
 
@@ -32,7 +32,8 @@ pub fn parse(line: [u8]) -> Request? {
   match words {
     ["ROUND"] => :round
     ["REPORT", round, cents] => :report(try parse_round(round), try parse_cents(cents))
-    ["SUBSCRIBE", name, _, ..] => :subscribe(try Name.of(name), try parse_names(words[2..]))
+    ["SUBSCRIBE", name, _, ..] => :subscribe(:plain, try Name.of(name), try parse_names(words[2..]))
+    ["MATCH", name, _, ..] => :subscribe(:matched, try Name.of(name), try parse_names(words[2..]))
     ["UNSUBSCRIBE", name] => :unsubscribe(try Name.of(name))
     ["LIST"] => :list
     ["REPLAY", round] => :replay(try parse_round(round))

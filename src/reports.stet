@@ -3,6 +3,7 @@
 // a claim in main.stet that says who may call it.
 import server/store
 import ./audit { Audit }
+import ./matching
 import ./secrecy { hides_every_shop, keeps_secrets }
 import ./tally { is_right, Outcome, released, reporters }
 import ./values { Cents, Group, Name }
@@ -82,6 +83,22 @@ pub fn tally_reports(groups: [Group], reports: [Report?], edit audit: Audit) -> 
   claim audit.groups == released(groups, figures_in(reports), result)
 
   tally.tally(groups, revealed(reports), edit audit)
+}
+
+pub fn match_reports(
+  panels: [Group],
+  reports: [Report?],
+  edit audit: Audit,
+  earlier_reports: [Report?],
+  earlier_sums: [Group],
+) -> List<Outcome> {
+  matching.tally_panels(
+    panels,
+    revealed(reports),
+    edit audit,
+    revealed(earlier_reports),
+    earlier_sums,
+  )
 }
 
 pub spec fn is_tally_of(outcomes: [Outcome], groups: [Group], figures: [Cents?]) -> Bool {

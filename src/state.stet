@@ -1,16 +1,18 @@
 // The saved data, and the changes that can be made to it. A change runs on a draft, which is
 // discarded if the change is refused. state_rules.stet has the rules that every change keeps.
-part state_privacy, state_rounds, state_rules
+part state_matching, state_privacy, state_rounds, state_rules
 
 import server/saved_state
 import server/store
 import ./audit { Audit }
 import ./protocol { Request }
 import ./refusal { Refusal }
-import ./reports { figures_in, have_same_figures, is_tally_of, Report, Reports, tally_reports }
+import ./reports {
+  figures_in, have_same_figures, is_tally_of, match_reports, Report, Reports, tally_reports,
+}
 import ./secrecy { keeps_secrets }
 import ./tally { figure_of, Outcome, released, reporters }
-import ./values { Cents, Group, max_shops, Name, Round, Shop }
+import ./values { Cents, Group, Kind, max_shops, Name, Round, Shop }
 
 // Grants are permanent, so no one analyst may use them all up.
 const max_grants = 500
@@ -21,7 +23,7 @@ data Enrollment { number: Shop }
 
 // Grants are numbered from 0, oldest first. `analyst` is the first who asked for the group.
 data Grant { group: Group, analyst: Name }
-data Subscription { grant: Size, first_round: Round }
+data Subscription { grant: Size, first_round: Round, kind: Kind = :plain }
 
 // What one analyst was given in one round, with an entry for each of their subscriptions.
 pub data Bulletin { entries: List<Entry> }
@@ -110,9 +112,16 @@ pub fn State.granted_groups(self, skipped: Size = 0) -> List<Group> {
 
 // Returns the first round that the subscription covers. `audit` has to hold every granted group,
 // and then `group` if that's new. This is the only way to make a grant.
-pub fn State.subscribe(edit self, analyst: Name, name: Name, group: Group, audit: Audit) -> Round {
+pub fn State.subscribe(
+  edit self,
+  analyst: Name,
+  name: Name,
+  group: Group,
+  audit: Audit,
+  kind: Kind = :plain,
+) -> Round {
   claim if succeeds {
-    keeps_secrets(@granted()) and @subscribed_group(analyst, name) == group
+    keeps_secrets(@granted()) and @subscribed_group(analyst, name, kind) == group
   }
 
   claim @has_other_subscriptions_of(old self, (analyst, name))
@@ -136,13 +145,13 @@ pub fn State.subscribe(edit self, analyst: Name, name: Name, group: Group, audit
   if audit.groups != groups or audit.shop_count != @shop_count() { fail Refusal.try_later }
   proof secrecy.any_pool_keeps_secrets(audit.groups, @granted())
   first_round = if @is_closed { @round + 1 } else { @round }
-  @subscriptions.insert((analyst, name), Subscription { grant, first_round })
+  @subscriptions.insert((analyst, name), Subscription { grant, first_round, kind })
   first_round
 }
 
-spec fn State.subscribed_group(self, analyst: Name, name: Name) -> Group? {
+spec fn State.subscribed_group(self, analyst: Name, name: Name, kind: Kind) -> Group? {
   subscription = try @subscriptions.row((analyst, name))
-  @grants.row(subscription.grant)?.group
+  if subscription.kind == kind { @grants.row(subscription.grant)?.group } else { none }
 }
 
 // Every subscription but this one is as it was.

@@ -99,12 +99,17 @@ test "a closed round takes no reports or subscribers, but lets one leave" {
 test "a tally of other figures, of other groups or of a dropped group isn't published" {
   var state = state_with_shops(4)
   _ = state.subscribe("ann", "x", [0, 1], audit_of(state, [[0, 1]]))
+  _ = state.subscribe("ann", "m", [0, 1], audit_of(state, [[0, 1]]), :matched)
   for shop in shop_names(4) { state.report(shop, 1, 20) }
 
   var sheet = state.close(1)
-  match each(0..3) {
+  match each(0..7) {
     0 => sheet.reports[0] = report_of(21)
     1 => sheet.groups[0] = [2, 3]
+    2 => sheet.matched.earlier_reports[0] = report_of(21)
+    3 => sheet.matched.panels[0] = [0, 1]
+    4 => sheet.matched.earlier_sums.push([2, 3])
+    5 => state.unsubscribe("ann", "m")
     else => state.unsubscribe("ann", "x")
   }
 
@@ -130,9 +135,7 @@ test "a round's figures are kept until the next round is published, and no longe
   expect state.reports.is_empty() and state.earlier_reports.is_empty()
 }
 
-fn State.kept_reports(self) -> List<Report?> {
-  shop_names(@shop_count()).map(shop => @earlier_reports.get(shop))
-}
+fn State.kept_reports(self) -> List<Report?> { @reports_by_shop(@earlier_reports) }
 
 test "the shops in the last round's released sums are on record until this round ends" {
   var state = state_with_shops(5)

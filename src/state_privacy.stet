@@ -22,8 +22,8 @@ pub fn figures_change_no_answer(
     :round => one.round == other.round and one.is_closed == other.is_closed
     :report(round, cents) =>
       agree(edit one, edit other, (edit it) => it.report(caller, round, cents))
-    :subscribe(name, shops) => agree(edit one, edit other, (edit it) => it.group_of(shops))
-      and subscribing_agrees(edit one, edit other, caller, name, group, audit)
+    :subscribe(kind, name, shops) => agree(edit one, edit other, (edit it) => it.group_of(shops))
+      and subscribing_agrees(edit one, edit other, caller, name, group, audit, kind)
     :unsubscribe(name) => agree(edit one, edit other, (edit it) => it.unsubscribe(caller, name))
     :list => one.subscription_names(caller) == other.subscription_names(caller)
     :replay(from) =>
@@ -52,11 +52,12 @@ fn subscribing_agrees(
   name: Name,
   group: Group,
   audit: Audit,
+  kind: Kind,
 ) -> Bool {
   proved require differ_only_in_reports(one, other)
   claim result and differ_only_in_reports(one, other)
 
-  agree(edit one, edit other, (edit it) => it.subscribe(analyst, name, group, audit))
+  agree(edit one, edit other, (edit it) => it.subscribe(analyst, name, group, audit, kind))
 }
 
 fn closing_agrees(edit one: State, edit other: State, round: Round) -> Bool {

@@ -16,34 +16,49 @@ pub fn State.report(edit self, shop: Name, round: Round, cents: Cents) {
 }
 
 // What each shop has reported for this round, by the shop's number.
-spec fn State.figures(self) -> [Cents?] {
-  range_list(0, @shops.count_in(:all)).map(shop => @figure_from(shop))
+spec fn State.figures(self) -> [Cents?] { @figures_by_shop(@reports) }
+
+spec fn State.figures_by_shop(self, round: Reports) -> [Cents?] {
+  range_list(0, @shops.count_in(:all)).map(shop => @figure_from(shop, round))
 }
 
-spec fn State.figure_from(self, shop: Int) -> Cents? {
+spec fn State.figure_from(self, shop: Int, round: Reports) -> Cents? {
   (name, _) = try @shops.entries().first_where(((_, it)) => it.number == shop)
-  @reports.figure_from(name)
+  round.figure_from(name)
 }
 
-fn State.reports_by_shop(self) -> List<Report?> {
-  claim figures_in(result) == @figures()
+fn State.reports_by_shop(self, round: Reports) -> List<Report?> {
+  claim figures_in(result) == @figures_by_shop(round)
 
-  List.filled_by(@shop_count(), shop => @reports.get(@shop_name(shop)))
+  List.filled_by(@shop_count(), shop => round.get(@shop_name(shop)))
 }
 
-// What a round's tally needs. `grants` are those that have a subscriber, oldest first, and `groups`
-// are their groups.
-pub type Sheet { round: Round, grants: List<Size>, groups: List<Group>, reports: List<Report?> }
+// What a round's tally needs. `grants` are those that have a plain subscriber, oldest first, and
+// `groups` are their groups.
+pub type Sheet {
+  round: Round,
+  grants: List<Size>,
+  groups: List<Group>,
+  reports: List<Report?>,
+  matched: MatchedSheet,
+}
 
 // Only this module can see the outcomes, so nobody is sent one before it's saved. `sums` has the
 // shops in each sum that they release of this round's figures.
-pub type TalliedSheet { sheet: Sheet, outcomes: List<Outcome>, sums: List<Group> }
+pub type TalliedSheet {
+  sheet: Sheet,
+  outcomes: List<Outcome>,
+  matched_outcomes: List<Outcome>,
+  sums: List<Group>,
+}
   claim is_tally_of(@outcomes, @sheet.groups, figures_in(@sheet.reports))
 
 pub fn Sheet.tally(self) -> TalliedSheet {
+  MatchedSheet { panels, earlier_reports, earlier_sums, .. } = @matched
   var audit = Audit(@reports.size)
   outcomes = tally_reports(@groups, @reports, edit audit)
-  TalliedSheet { sheet: self, outcomes, sums: audit.groups }
+  matched_outcomes = match_reports(panels, @reports, edit audit, earlier_reports, earlier_sums)
+  TalliedSheet { sheet: self, outcomes, matched_outcomes, sums: audit.groups }
 }
 
 // Stops the round from taking reports and new subscriptions. It may be closed already.
@@ -55,15 +70,22 @@ pub fn State.close(edit self, round: Round) -> Sheet {
 
   // It has every grant that's due a total and no other, so none is withheld for an unused one.
   claim if succeeds {
-    result.grants.is_sorted() and every grant: Size { result.grants.has(grant) == @is_due(grant) }
+    result.grants.is_sorted()
+      and every grant: Size { result.grants.has(grant) == @is_due(grant, :plain) }
   }
 
   if round > @round { fail Refusal.not_open }
   if round < @round { fail Refusal.published }
   @is_closed = true
 
-  grants = @due_grants()
-  Sheet { round, grants, groups: @groups_of(grants), reports: @reports_by_shop() }
+  grants = @due_grants(:plain)
+  Sheet {
+    round,
+    grants,
+    groups: @groups_of(grants),
+    reports: @reports_by_shop(@reports),
+    matched: @matched_sheet(),
+  }
 }
 
 fn State.groups_of(self, grants: [Size]) -> List<Group> {
@@ -73,26 +95,30 @@ fn State.groups_of(self, grants: [Size]) -> List<Group> {
   grants.map(number => @grants.get(number)?.group else panic("a grant is never removed"))
 }
 
-fn State.due_grants(self) -> List<Size> {
-  claim result.is_sorted() and every grant: Size { result.has(grant) == @is_due(grant) }
+fn State.due_grants(self, kind: Kind) -> List<Size> {
+  claim result.is_sorted() and every grant: Size { result.has(grant) == @is_due(grant, kind) }
   claim result.all_distinct(grant => grant)
 
   var grants = Set<Size>()
   for done, subscription in @subscriptions.all().values() {
     invariant every grant: Size {
       grants.has(grant) == any (_, it) in @subscriptions.entries()[..done] {
-        it.grant == grant and it.first_round <= @round
+        it.grant == grant and it.kind == kind and it.first_round <= @round
       }
     }
 
-    if subscription.first_round <= @round { _ = grants.add(subscription.grant) }
+    if subscription.kind == kind and subscription.first_round <= @round {
+      _ = grants.add(subscription.grant)
+    }
   }
 
   grants.keys().sorted()
 }
 
-spec fn State.is_due(self, grant: Size) -> Bool {
-  any (_, it) in @subscriptions.entries() { it.grant == grant and it.first_round <= @round }
+spec fn State.is_due(self, grant: Size, kind: Kind) -> Bool {
+  any (_, it) in @subscriptions.entries() {
+    it.grant == grant and it.kind == kind and it.first_round <= @round
+  }
 }
 
 // The sheet has this round's figures, and the group that each of its grants is really for.
@@ -139,13 +165,19 @@ pub fn State.publish(edit self, tallied: TalliedSheet) {
 fn State.is_current(self, sheet: Sheet) -> Bool {
   claim if result { @agrees_with(sheet) and @has_only_due_grants(sheet) }
 
-  sheet.grants == @due_grants()
+  matched = @matched_sheet()
+  sheet.grants == @due_grants(:plain)
     and sheet.groups == @groups_of(sheet.grants)
-    and have_same_figures(sheet.reports, @reports_by_shop())
+    and have_same_figures(sheet.reports, @reports_by_shop(@reports))
+    and sheet.matched.grants == matched.grants
+    and sheet.matched.panels == matched.panels
+    and sheet.matched.earlier_sums == matched.earlier_sums
+    and have_same_figures(sheet.matched.earlier_reports, matched.earlier_reports)
 }
 
 spec fn State.has_only_due_grants(self, sheet: Sheet) -> Bool {
-  sheet.grants.all_distinct(grant => grant) and every grant in sheet.grants { @is_due(grant) }
+  sheet.grants.all_distinct(grant => grant)
+    and every grant in sheet.grants { @is_due(grant, :plain) }
 }
 
 fn State.entries_by_analyst(self, tallied: TalliedSheet) -> Map<Name, List<Entry>> {
@@ -164,19 +196,24 @@ fn State.entries_by_analyst(self, tallied: TalliedSheet) -> Map<Name, List<Entry
     }
 
     if subscription.first_round > @round { continue }
-    at = tallied.sheet.grants.find(subscription.grant)
-      else panic("it was due when the round closed")
-    bulletins.get_or_insert(analyst, []).push(Entry { name, outcome: tallied.outcomes[at] })
+    outcome = tallied.outcome_for(subscription) else panic("it was due when the round closed")
+    bulletins.get_or_insert(analyst, []).push(Entry { name, outcome })
   }
 
   bulletins
 }
 
+fn TalliedSheet.outcome_for(self, subscription: Subscription) -> Outcome? {
+  match subscription.kind {
+    :plain => @outcomes.get(try @sheet.grants.find(subscription.grant))
+    :matched => @matched_outcomes.get(try @sheet.matched.grants.find(subscription.grant))
+  }
+}
+
 // The entry is for one of the analyst's subscriptions that's due, and has its grant's outcome.
 spec fn State.is_entry_of(self, tallied: TalliedSheet, analyst: Name, entry: Entry) -> Bool {
   subscription = @subscriptions.row((analyst, entry.name)) else return false
-  at = tallied.sheet.grants.find(subscription.grant) else return false
-  subscription.first_round <= @round and tallied.outcomes.get(at) == entry.outcome
+  subscription.first_round <= @round and tallied.outcome_for(subscription) == entry.outcome
 }
 
 fn add_bulletins(

@@ -102,7 +102,7 @@ spec fn is_new_total(before: State, after: State, shops: Group) -> Bool {
   any key: (Name, Int) {
     any entry in new_entries(before, after, key) {
       entry.outcome is :total(_, _)
-        and before.subscribed_group(key.0, entry.name) is some(group)
+        and before.subscribed_group(key.0, entry.name, :plain) is some(group)
         and shops == reporters(group, before.figures())
     }
   }
@@ -114,7 +114,7 @@ spec fn totals_are_exact(before: State, after: State) -> Bool {
   figures = before.figures()
   every key: (Name, Int) {
     every entry in new_entries(before, after, key) {
-      before.subscribed_group(key.0, entry.name) is some(group) and match entry.outcome {
+      before.subscribed_group(key.0, entry.name, :plain) is some(group) and match entry.outcome {
         :total(cents, shops) => cents == group.sum(shop => figure_of(shop, figures))
           and shops == reporters(group, figures).size
         :matched(_, _, _) => false
@@ -130,7 +130,7 @@ spec fn withholding_is_needed(before: State, after: State) -> Bool {
   every key: (Name, Int) {
     every entry in new_entries(before, after, key) {
       entry.outcome is :total(_, _)
-        or (before.subscribed_group(key.0, entry.name) is some(group)
+        or (before.subscribed_group(key.0, entry.name, :plain) is some(group)
           and would_expose(before, after, reporters(group, before.figures())))
     }
   }

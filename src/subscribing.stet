@@ -7,7 +7,7 @@ import server/rules
 import ./audit { Audit }
 import ./refusal { Refusal }
 import ./state { database, State }
-import ./values { Group, Name, Round }
+import ./values { Group, Kind, Name, Round }
 
 // Subscribers take turns, since each new grant makes the other audits in progress useless.
 pub shared port Turn = semaphore.Semaphore
@@ -25,17 +25,22 @@ fn LatestAudit.get(self) -> Frozen<Audit> { @audit }
 fn LatestAudit.set(edit self, take audit: Frozen<Audit>) { @audit = audit }
 
 // Returns the first round that the subscription covers.
-pub fn subscribe(analyst: Name, name: Name, shops: [Name]) -> Round {
+pub fn subscribe(analyst: Name, name: Name, shops: [Name], kind: Kind) -> Round {
   // What's saved is the subscription that was asked for.
-  claim before State.subscribe(_, owner, label, audited, _) {
-    owner == analyst and label == name and State.group_of(names: shops) returned audited
+  claim before State.subscribe(_, owner, label, audited, _, saved_kind) {
+    owner == analyst
+      and label == name
+      and saved_kind == kind
+      and State.group_of(names: shops) returned audited
   }
 
   group = database.state().group_of(shops)
   semaphore.with_permit(Turn, () => {
     audit = audit_with(group)
-    first_round =
-      database.change(rules.no_caller(), (state, _) => state.subscribe(analyst, name, group, audit))
+    first_round = database.change(
+      rules.no_caller(),
+      (state, _) => state.subscribe(analyst, name, group, audit, kind),
+    )
     Cache.set(audit)
     first_round
   }) catch tasks.CancelReason(_) {

@@ -95,10 +95,12 @@ fn respond(
 
   claim before publishing.publish(round) { caller.role is :team and request == :publish(round) }
 
-  claim before subscribing.subscribe(_, name, shops) { request == :subscribe(name, shops) }
+  claim before subscribing.subscribe(_, name, shops, kind) {
+    request == :subscribe(kind, name, shops)
+  }
 
   // An analyst only acts on, and is only sent, what's under their own name.
-  claim before State.subscribe(_, analyst, _, _, _) {
+  claim before State.subscribe(_, analyst, _, _, _, _) {
     caller.role is :analyst and analyst == caller.name
   }
 
@@ -113,7 +115,7 @@ fn respond(
   if not protocol.may_send(caller.role, request) { fail Refusal.forbidden }
 
   // These can take long, so earlier replies mustn't be held back for them.
-  if request is :subscribe(_, _) | :unsubscribe(_) | :publish(_) { connection.flush() }
+  if request is :subscribe(_, _, _) | :unsubscribe(_) | :publish(_) { connection.flush() }
 
   match request {
     :round => {
@@ -124,8 +126,9 @@ fn respond(
       database.change(rules.no_caller(), (state, _) => state.report(caller.name, round, cents))
       "OK"
     }
-    :subscribe(name, shops) => {
-      first_round = one_at_a_time(caller, () => subscribing.subscribe(caller.name, name, shops))
+    :subscribe(kind, name, shops) => {
+      first_round =
+        one_at_a_time(caller, () => subscribing.subscribe(caller.name, name, shops, kind))
       "OK {first_round}"
     }
     :unsubscribe(name) => {

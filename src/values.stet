@@ -16,3 +16,6 @@ fn is_name(text: Str) -> Bool {
 // Shops are numbered from 0, in the order that they were enrolled.
 pub type Shop = Size
 pub type Group = List<Shop>
+
+// A plain subscription is sent a total of each round, and a matched one sums of two rounds.
+pub type Kind = plain | matched
