@@ -5,6 +5,7 @@ pub type Request =
   | round
   | report(round: Int, cents: Int)
   | subscribe(label: Text, shops: List<Text>)
+  | subscribe_matched(label: Text, shops: List<Text>)
   | unsubscribe(label: Text)
   | list
   | replay(from: Int)
@@ -15,6 +16,7 @@ pub fn Request.line(self) -> Text {
     :round => "ROUND"
     :report(round, cents) => "REPORT {round} {cents}"
     :subscribe(label, shops) => "SUBSCRIBE {label} {shops.join(" ")}"
+    :subscribe_matched(label, shops) => "MATCH {label} {shops.join(" ")}"
     :unsubscribe(label) => "UNSUBSCRIBE {label}"
     :list => "LIST"
     :replay(from) => "REPLAY {from}"
@@ -27,7 +29,13 @@ pub data Members { shops: List<Text>, analysts: List<Text>, team: List<Text> }
 
 pub fn Members.has(self, name: Text) -> Bool { (@shops + @analysts + @team).has(name) }
 
-data Subscription { analyst: Text, label: Text, group: List<Size>, first_round: Int }
+data Subscription {
+  analyst: Text,
+  label: Text,
+  group: List<Size>,
+  first_round: Int,
+  is_matched: Bool,
+}
 
 // A group has its shops' positions in `enrolled`. `sent` is by analyst and round.
 pub type Broker {
@@ -36,6 +44,8 @@ pub type Broker {
   is_closed: Bool = false,
   pub readonly enrolled: List<Text> = [],
   figures: Map<Text, Int> = Map(),
+  earlier_figures: Map<Text, Int> = Map(),
+  earlier_known: List<List<Size>> = [],
   granted: List<List<Size>> = [],
   held: List<Subscription> = [],
   sent: Map<(Text, Int), Text> = Map(),
@@ -69,7 +79,8 @@ pub fn Broker.reply(edit self, caller: Text, request: Request) -> Text {
   match request {
     :round => if @is_closed { "OK {@round} closed" } else { "OK {@round} open" }
     :report(round, cents) if @members.shops.has(caller) => @report(caller, round, cents)
-    :subscribe(label, shops) if is_analyst => @subscribe(caller, label, shops)
+    :subscribe(label, shops) if is_analyst => @subscribe(caller, label, shops, false)
+    :subscribe_matched(label, shops) if is_analyst => @subscribe(caller, label, shops, true)
     :unsubscribe(label) if is_analyst => @unsubscribe(caller, label)
     :list if is_analyst => "OK" + @held_by(caller).map(it => " {it.label}").join("")
     :replay(from) if is_analyst => if from > @round {
@@ -101,7 +112,13 @@ fn Broker.report(edit self, shop: Text, round: Int, cents: Int) -> Text {
   "OK"
 }
 
-fn Broker.subscribe(edit self, analyst: Text, label: Text, shops: [Text]) -> Text {
+fn Broker.subscribe(
+  edit self,
+  analyst: Text,
+  label: Text,
+  shops: [Text],
+  is_matched: Bool,
+) -> Text {
   var group = List<Size>()
   for shop in shops {
     number = @enrolled.find(shop) else return "ERR unknown-shop {shop}"
@@ -119,7 +136,7 @@ fn Broker.subscribe(edit self, analyst: Text, label: Text, shops: [Text]) -> Tex
   if @held_by(analyst).any(it => it.label == label) { return "ERR name-taken" }
   first_round = if @is_closed { @round + 1 } else { @round }
   @granted = granted
-  @held.push(Subscription { analyst, label, group, first_round })
+  @held.push(Subscription { analyst, label, group, first_round, is_matched })
   "OK {first_round}"
 }
 
@@ -129,13 +146,17 @@ fn Broker.unsubscribe(edit self, analyst: Text, label: Text) -> Text {
   "OK"
 }
 
+fn Broker.is_wanted(self, group: List<Size>, is_matched: Bool) -> Bool {
+  @held.any(it => it.group == group and it.is_matched == is_matched and it.first_round <= @round)
+}
+
 fn Broker.publish(edit self, round: Int) -> Text {
   if round > @round { return "ERR not-open" }
   if round < @round { return "ERR published" }
 
   var known = List<List<Size>>(), totals = Map<List<Size>, Text>()
   for group in @granted {
-    if not @held.any(it => it.group == group and it.first_round <= round) { continue }
+    if not @is_wanted(group, is_matched: false) { continue }
     present = group.filter(shop => @figures.has(@enrolled[shop]))
     known.push(present)
     if model.exposed_shops(known, @enrolled.size).is_empty() {
@@ -145,15 +166,31 @@ fn Broker.publish(edit self, round: Int) -> Text {
     }
   }
 
+  var matched = Map<List<Size>, Text>()
+  for group in @granted {
+    if not @is_wanted(group, is_matched: true) { continue }
+    panel =
+      group.filter(shop => @figures.has(@enrolled[shop]) and @earlier_figures.has(@enrolled[shop]))
+    used = model.first_safe_try(panel, known, @earlier_known, @enrolled.size) else continue
+    cents = used.sum(shop => @figures[@enrolled[shop]])
+    earlier_cents = used.sum(shop => @earlier_figures[@enrolled[shop]])
+    matched[group] = "{cents} {earlier_cents} {used.size}"
+    known.push(used)
+    @earlier_known.push(used)
+  }
+
   for analyst in ["ann", "bob"] {
     lines = @held_by(analyst).filter(it => it.first_round <= round).map(it => {
-      total = totals.get(it.group) else return "WITHHELD {round} {it.label}\n"
-      "TOTAL {round} {it.label} {total}\n"
+      found = if it.is_matched { matched.get(it.group) } else { totals.get(it.group) }
+      numbers = found else return "WITHHELD {round} {it.label}\n"
+      "{if it.is_matched { "MATCHED" } else { "TOTAL" }} {round} {it.label} {numbers}\n"
     })
 
     if not lines.is_empty() { @sent[(analyst, round)] = lines.join("") + "END {round}\n" }
   }
 
+  @earlier_figures = @figures
+  @earlier_known = known
   @figures.clear()
   @round += 1
   @is_closed = false

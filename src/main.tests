@@ -244,9 +244,15 @@ test "an analyst who reaches a quota is told which" {
     }
 
     expect send("ann", "SUBSCRIBE again s0 s1") == "ERR too-many-subscriptions"
+    expect send("ann", "MATCH again s0 s1") == "ERR too-many-subscriptions"
     expect send("ann", "UNSUBSCRIBE p0") == "OK"
+    expect send("ann", "MATCH more s200 s201") == "ERR too-many-groups"
     expect send("ann", "SUBSCRIBE more s200 s201") == "ERR too-many-groups"
     expect send("ann", "SUBSCRIBE again s0 s1") == "OK 1"
+
+    // A group that's held both ways is one grant.
+    expect send("ann", "UNSUBSCRIBE p1") == "OK"
+    expect send("ann", "MATCH both s0 s1") == "OK 1"
   })
 }
 
@@ -619,11 +625,12 @@ type Label = x | y | z
 type Mask = Int where 1 <= it < 256
 type ShopNumber = Int where 0 <= it < 8
 type RoundsAhead = Int where -2 <= it <= 1
-type Verb = round | report | subscribe | unsubscribe | list | replay | publish
+type Verb = round | report | subscribe | subscribe_matched | unsubscribe | list | replay | publish
 
 type Step =
   | subscribe(Analyst, Label, Mask)  // Shops that have never joined are left out.
-  | try_shops([ShopNumber; 3])       // They may be unknown, or repeated.
+  | subscribe_matched(Analyst, Label, Mask)
+  | try_shops([ShopNumber; 3])  // They may be unknown, or repeated.
   | unsubscribe(Analyst, Label)
   | report(ShopNumber, u32)
   | publish([u32?; 8])                      // These figures are reported first.
@@ -689,11 +696,16 @@ fn compare_with_model(steps: [Step]) {
       round = expected.round
       members = expected.members
       match step {
-        :subscribe(analyst, label, mask) => {
+        :subscribe(analyst, label, mask) | :subscribe_matched(analyst, label, mask) => {
           group = names_in(mask).filter(shop => expected.enrolled.has(shop))
-          if not group.is_empty() {
-            compare(edit expected, analyst.name, :subscribe(label.name, group))
+          if group.is_empty() { continue }
+          request: Request = if step is :subscribe(_, _, _) {
+            :subscribe(label.name, group)
+          } else {
+            :subscribe_matched(label.name, group)
           }
+
+          compare(edit expected, analyst.name, request)
         }
         :try_shops(numbers) =>
           compare(edit expected, "bob", :subscribe("z", numbers.map(shop => shop_names[shop])))
@@ -745,6 +757,7 @@ fn sample_request(verb: Verb, round: Int) -> Request {
     :round => :round
     :report => :report(round, 77)
     :subscribe => :subscribe("x", ["b", "a"])
+    :subscribe_matched => :subscribe_matched("y", ["d", "c"])
     :unsubscribe => :unsubscribe("x")
     :list => :list
     :replay => :replay(round)
@@ -799,6 +812,34 @@ test "agrees with the model when analysts leave, get other roles and come back" 
 
     steps.push(:publish([none; 8]))
     for analyst in Analyst.all { steps.push(:restart_with(analyst, :analyst)) }
+  }
+
+  compare_with_model(steps)
+}
+
+test "agrees with the model on matched lines, while members and subscriptions come and go" {
+  set_time_limit(120s)
+  var rng = random.new(each(0..12)), steps: List<Step> = [:restart(0b1011_1111), :restart(255)]
+  for _ in 0..7 {
+    // Large groups, which still have a panel when some of their shops are missing.
+    for _ in 0..2 {
+      mask = (1 + rng.below(255)) | rng.below(256)
+      steps.push(:subscribe_matched(Analyst.all[rng.below(2)], Label.all[rng.below(3)], mask))
+      if rng.below(2) == 0 { steps.push(:subscribe(:bob, Label.all[rng.below(3)], mask)) }
+    }
+
+    for shop in 0..8 {
+      if rng.below(8) != 0 { steps.push(:report(shop, u32(rng.below(10_000)))) }
+    }
+
+    match rng.below(5) {
+      0 => steps.push(:crash_while_publishing)
+      1 => steps.append([:restart_with(:bob, :removed), :restart_with(:bob, :analyst)])
+      2 => steps.push(:restart(255 - (1 << rng.below(8))))
+      else => steps.push(:unsubscribe(:ann, Label.all[rng.below(3)]))
+    }
+
+    steps.push(:publish([none; 8]))
   }
 
   compare_with_model(steps)
@@ -898,6 +939,8 @@ fn try_everything(members: Str, round: Int) -> List<Text> {
     "SUBSCRIBE alone a",
     "SUBSCRIBE west a b",
     "SUBSCRIBE spare a b",
+    "MATCH alone a",
+    "MATCH pair a b",
     "SUBSCRIBE wrong a a",
     "SUBSCRIBE wrong a z",
     "LIST",
@@ -925,6 +968,37 @@ test "nothing that's sent or logged depends on the figures, except the totals th
     ([0; 5], [150, 150, 600, 600, 0]),
   )
   expect all_that_is_sent(drafts, figures) == sent
+}
+
+// In each round, shop a's figure is up by that round's shift and c's is down by it. No sum that's
+// released has one without the other, but that of the panel which is withheld would.
+fn all_that_matching_shows(shifts: [Int]) -> List<Text> {
+  members = "a c ann bob tess"
+  var sent = List<Text>()
+  logged = all_that_is_logged(() => {
+    log_in(members)
+    expect send("ann", "MATCH all a b c d e f") == "OK 1"
+    for i, shift in shifts {
+      round = i + 1
+      if round == 3 { expect send("ann", "MATCH two a b") == "OK 3" }
+      report_all(round, missing: if round == 3 { "a b c" } else { "a c" })
+      report(round, [("a", 500 + shift), ("c", 500 - shift)])
+      sent.push(send("tess", "PUBLISH {round}"))
+      sent.push(receive("ann"))
+      restart(members)
+    }
+
+    sent.append(try_everything(members, round: 4))
+  })
+
+  sent + logged
+}
+
+test "nothing that's sent or logged depends on the kept figures, except the sums that are released" {
+  set_time_limit(120s)
+  sent = all_that_matching_shows([0, 0, 0])
+  expect sent.has("MATCHED 3 all 163000 109000 4\nWITHHELD 3 two\nEND 3\n")
+  expect all_that_matching_shows(each([1, 2, 3], [500, -500, 7])) == sent
 }
 
 // Shop a has reported 250, and reports again while the disk is failing.
@@ -1028,6 +1102,20 @@ test "a total isn't withheld for the sake of one that nobody is given" {
   })
 }
 
+test "a MATCH that races with publishing and a report looks back from the round that its reply names" {
+  with_broker(() => {
+    log_in("ann")
+    _ = run_round(1)
+    report_all(2, missing: "c")
+
+    log_in("c tess")
+    replies = send_at_once([("ann", "MATCH m a b c"), ("c", "REPORT 2 600"), ("tess", "PUBLISH 2")])
+    sums = if replies[1] == "OK" { "642 321 3" } else { "42 21 2" }
+    seen = "{replies[0]}\n{receive("ann")}"
+    expect seen == "OK 3\n" or seen == "OK 2\nMATCHED 2 m {sums}\nEND 2\n"
+  })
+}
+
 test "when a round is published twice at once, its totals are sent once" {
   with_broker(() => {
     log_in("a b ann tess")
@@ -1090,6 +1178,7 @@ test "whatever an analyst asks on all their connections, anyone else waits for j
     for i in 0..20 {
       line = match flood {
         :subscribe => "SUBSCRIBE new{i} a b"
+        :subscribe_matched => "MATCH new{i} a b"
         :unsubscribe => "UNSUBSCRIBE held{i}"
         else => sample_request(flood, 1).line()
       }
@@ -1136,6 +1225,23 @@ test "whatever fails, a round never gets two different totals" {
     bulletin = "TOTAL 1 east {if is_counted { "321 3" } else { "21 2" }}\nEND 1\n"
     expect seen == "" or seen == bulletin
     expect ask_afresh("ann", "REPLAY 1") == "{bulletin}OK"
+  })
+}
+
+test "whatever fails, the next round is matched with this one's figures and audited against its sums" {
+  with_broker(() => {
+    expect ask_afresh("ann", "MATCH m a b c d e f") == "OK 1"
+    expect ask_afresh("ann", "SUBSCRIBE t a b c d e f") == "OK 1"
+    report_all(1)
+    log_in("tess")
+    reply = simulate(() => send("tess", "PUBLISH 1"))
+    retry = ask_afresh("tess", "PUBLISH 1")
+    expect retry == "ERR published" or (retry == "OK" and reply != "OK")
+
+    report_all(2, missing: "b")
+    expect ask_afresh("tess", "PUBLISH 2") == "OK"
+    expect ask_afresh("ann", "REPLAY 2")
+      == "MATCHED 2 m 8602 4301 3\nTOTAL 2 t 1308602 5\nEND 2\nOK"
   })
 }
 
