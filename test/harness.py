@@ -5,6 +5,7 @@ A script starts in an empty folder, with the program's path in PROGRAM and a fre
 import os
 import socket
 import subprocess
+import time
 from contextlib import contextmanager
 
 PORT = int(os.environ["PORT"])
@@ -21,8 +22,8 @@ class TurnedAway(Exception):
 
 
 class Client:
-    def __init__(self, name):
-        with socket.create_connection(("127.0.0.1", PORT), timeout=600) as connection:
+    def __init__(self, name, timeout=600):
+        with socket.create_connection(("127.0.0.1", PORT), timeout) as connection:
             self.stream = connection.makefile("rw")
         reply = self.ask(f"LOGIN {name}-0123456789abcdef")
         if reply == "ERR try-later":
@@ -51,6 +52,13 @@ def broker(log=None):
     finally:
         process.kill()
         process.wait()
+
+
+@contextmanager
+def timed(step):
+    start = time.monotonic()
+    yield
+    print(f"{step}: {time.monotonic() - start:.1f} s", flush=True)
 
 
 def check(actual, expected):

@@ -7,20 +7,12 @@ import random
 import sys
 import time
 from concurrent.futures import ThreadPoolExecutor
-from contextlib import contextmanager
 
-from harness import Client, broker, check, write_tokens
+from harness import Client, broker, check, timed, write_tokens
 
 SHOPS = [f"shop-{number:027}" for number in range(10_000)]  # the longest names
 ANALYSTS = [f"analyst{number}" for number in range(5)]
 rng = random.Random(1)
-
-
-@contextmanager
-def timed(step):
-    start = time.monotonic()
-    yield
-    print(f"{step}: {time.monotonic() - start:.1f} s", flush=True)
 
 
 def report(shop, cents):

@@ -1,0 +1,94 @@
+#!/usr/bin/env python3
+"""Publishes three rounds at the broker's limits: 10,000 shops, and 500 groups held both ways.
+
+About 5% of the shops miss each round. The third round is the slowest, since it's the first to look
+back on matched lines. With --random N, there are N groups, and each is a random half of the shops.
+"""
+import random
+import resource
+import sys
+from collections import Counter
+from concurrent.futures import ThreadPoolExecutor
+
+from harness import Client, broker, check, timed, write_tokens
+
+SHOPS = [f"shop-{number:027}" for number in range(10_000)]  # the longest names
+ANALYSTS = [f"analyst{number}" for number in range(10)]
+rng = random.Random(1)
+
+
+def choose_groups():
+    if "--random" in sys.argv:
+        return [sorted(rng.sample(SHOPS, 5_000)) for _ in range(int(sys.argv[-1]))]
+
+    # Towns of 40, each town without its first two shops, and then every shop.
+    towns = [SHOPS[start:start + 40] for start in range(0, 10_000, 40)]
+    return towns + [town[2:] for town in towns[:249]] + [SHOPS]
+
+
+def subscribe(groups):
+    analysts = [Client(name) for name in ANALYSTS]
+    for i, group in enumerate(groups):
+        check(analysts[i % 10].ask(f"MATCH m{i} {' '.join(group)}"), "OK 1")
+        check(analysts[i % 10].ask(f"SUBSCRIBE t{i} {' '.join(group)}"), "OK 1")
+
+
+def publish(round, figures):
+    def report(shop):
+        check(Client(shop).ask(f"REPORT {round} {figures[shop]}"), "OK")
+
+    with ThreadPoolExecutor(50) as pool:
+        list(pool.map(report, figures))
+
+    with timed(f"publishing round {round}"):
+        check(Client("team", timeout=None).ask(f"PUBLISH {round}"), "OK")
+
+
+def lines_of(round):
+    for name in ANALYSTS:
+        analyst = Client(name)
+        analyst.send(f"REPLAY {round}")
+        yield from iter(analyst.read, f"END {round}")
+
+
+def check_line(line, groups, figures, earlier):
+    """Checks a line's sums, and returns what kind of line it is."""
+    word, _, name, *numbers = line.split()
+    numbers = [int(number) for number in numbers]
+    present = [shop for shop in groups[int(name[1:])] if shop in figures]
+    if word == "WITHHELD":
+        return f"{'total' if name[0] == 't' else 'panel'} withheld"
+
+    if name[0] == "t":
+        check((word, numbers), ("TOTAL", [sum(figures[shop] for shop in present), len(present)]))
+        return "total"
+
+    panel = [shop for shop in present if shop in earlier]
+    used = panel[:numbers[-1]]
+    sums = [sum(reported[shop] for shop in used) for reported in (figures, earlier)]
+    check((word, numbers), ("MATCHED", sums + [len(used)]))
+    return ["whole panel", "panel less one", "panel less two"][len(panel) - len(used)]
+
+
+def main():
+    write_tokens(SHOPS, ANALYSTS)
+    groups = choose_groups()
+    with broker():
+        subscribe(groups)
+
+    # Each round has a new broker, and the one before it was killed.
+    earlier = {}
+    for round in [1, 2, 3]:
+        figures = {shop: rng.randint(0, 10**12) for shop in SHOPS if rng.random() >= 0.05}
+        with broker():
+            publish(round, figures)
+            kinds = Counter(check_line(line, groups, figures, earlier) for line in lines_of(round))
+
+        megabytes = resource.getrusage(resource.RUSAGE_CHILDREN).ru_maxrss // 1024
+        print(f"{dict(kinds)}, and at most {megabytes} MB", flush=True)
+        check(sum(kinds.values()), 2 * len(groups))
+        assert kinds["panel withheld"] < len(groups) / 20, kinds
+        earlier = figures
+
+
+main()

@@ -1,0 +1,34 @@
+#!/usr/bin/env python3
+"""Checks that the log doesn't show how many shops reported the same figure as in the round before.
+
+The store logs how many rows a change edited, but only if that's more than a scene has time for.
+"""
+import shutil
+from concurrent.futures import ThreadPoolExecutor
+
+from harness import Client, broker, check, write_tokens
+
+SHOPS = [f"shop{number}" for number in range(10_000)]
+
+
+def counts_logged(figures):
+    with open("log", "w") as log, broker(log), ThreadPoolExecutor(50) as pool:
+        for round, cents in enumerate(figures, start=1):
+            replies = pool.map(lambda shop: Client(shop).ask(f"REPORT {round} {cents}"), SHOPS)
+            check(set(replies), {"OK"})
+            check(Client("team").ask(f"PUBLISH {round}"), "OK")
+
+    shutil.rmtree("data")
+    with open("log") as log:
+        return [line for line in log if " rows" in line]
+
+
+def main():
+    write_tokens(SHOPS, [])
+    unchanged = counts_logged([250, 250])
+    print(unchanged)
+    assert unchanged, "the store no longer logs a count of rows"
+    check(counts_logged([250, 251]), unchanged)
+
+
+main()
