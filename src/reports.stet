@@ -4,6 +4,7 @@
 import server/store
 import ./audit { Audit }
 import ./matching
+import ./matching_rules { is_matching_of, used_panels }
 import ./secrecy { hides_every_shop, keeps_secrets }
 import ./tally { is_right, Outcome, released, reporters }
 import ./values { Cents, Group, Name }
@@ -92,6 +93,16 @@ pub fn match_reports(
   earlier_reports: [Report?],
   earlier_sums: [Group],
 ) -> List<Outcome> {
+  claim is_matching_of(
+    result,
+    panels,
+    figures_in(reports),
+    old audit.groups,
+    figures_in(earlier_reports),
+    earlier_sums,
+  )
+  claim audit.groups == old audit.groups + used_panels(panels, result)
+
   matching.tally_panels(
     panels,
     revealed(reports),

@@ -1,10 +1,11 @@
 // The saved data, and the changes that can be made to it. A change runs on a draft, which is
 // discarded if the change is refused. state_rules.stet has the rules that every change keeps.
-part state_matching, state_privacy, state_rounds, state_rules
+part state_lemmas, state_matching, state_privacy, state_rounds, state_rules
 
 import server/saved_state
 import server/store
 import ./audit { Audit }
+import ./matching_rules { is_matching_of, panel_of, shops_used, size_in, used_panels }
 import ./protocol { Request }
 import ./refusal { Refusal }
 import ./reports {
@@ -85,7 +86,7 @@ pub fn State.shop_name(self, shop: Shop) -> Name {
 pub fn State.group_of(self, names: [Name]) -> Group {
   // It has just the shops that were named, and counts each of them once.
   claim if succeeds {
-    result.all_distinct(shop => shop) and every shop: Shop {
+    result.is_sorted() and result.all_distinct(shop => shop) and every shop: Shop {
       result.has(shop) == any name in names { @shops.row(name)?.number == shop }
     }
   }

@@ -52,6 +52,20 @@ pub type TalliedSheet {
   sums: List<Group>,
 }
   claim is_tally_of(@outcomes, @sheet.groups, figures_in(@sheet.reports))
+  claim is_matching_of(
+    @matched_outcomes,
+    @sheet.matched.panels,
+    figures_in(@sheet.reports),
+    @sheet.totals(@outcomes),
+    figures_in(@sheet.matched.earlier_reports),
+    @sheet.matched.earlier_sums,
+  )
+  claim @sums == @sheet.totals(@outcomes) + used_panels(@sheet.matched.panels, @matched_outcomes)
+
+// The shops in each plain total that's released.
+spec fn Sheet.totals(self, outcomes: [Outcome]) -> [Group] {
+  released(@groups, figures_in(@reports), outcomes)
+}
 
 pub fn Sheet.tally(self) -> TalliedSheet {
   MatchedSheet { panels, earlier_reports, earlier_sums, .. } = @matched
@@ -137,6 +151,10 @@ pub fn State.publish(edit self, tallied: TalliedSheet) {
   claim if succeeds { totals_keep_secrets(old self, self) }
   claim if succeeds { nobody_is_left_out(old self, self) }
   claim if succeeds { withholding_is_needed(old self, self) }
+  claim if succeeds { earlier_round_keeps_secrets(old self, self) }
+  claim if succeeds { cutting_is_needed(old self, self) }
+  claim if succeeds { sums_are_recorded(old self, self) }
+  claim if succeeds { @earlier_reports.has_figures_of(old @reports) }
 
   // Each subscription gets the outcome of its own grant, so nothing is withheld but by the tally.
   claim if succeeds {
@@ -157,13 +175,18 @@ pub fn State.publish(edit self, tallied: TalliedSheet) {
   @round += 1
   @is_closed = false
 
-  proof tallied_totals_keep_secrets(old self, self, tallied)
+  prove is_publication(old self, self, tallied)
+  proof tallied_sums_are_exact(old self, self, tallied)
+  proof tallied_sums_are_the_new_ones(old self, self, tallied)
+  proof tallied_sums_keep_secrets(old self, self, tallied)
   proof tallied_withholding_is_needed(old self, self, tallied)
+  proof tallied_cutting_is_needed(old self, self, tallied)
 }
 
 // The sheet was made by an earlier change, which a proof of this one can't see.
 fn State.is_current(self, sheet: Sheet) -> Bool {
   claim if result { @agrees_with(sheet) and @has_only_due_grants(sheet) }
+  claim if result { @agrees_with_matched(sheet.matched) }
 
   matched = @matched_sheet()
   sheet.grants == @due_grants(:plain)
@@ -244,60 +267,17 @@ fn add_bulletins(
 }
 
 fn replace_sums(edit saved: store.Table<Int, Sum>, sums: [Group]) {
+  claim saved.has_same_origin(old saved)
+  claim every shops: Group { is_on_record(saved, shops) == sums.has(shops) }
+
   saved.clear()
-  for number, shops in sums { saved.put(number, Sum { shops }) }
-}
+  for done, shops in sums {
+    invariant every number: Int { saved.row(number)?.shops == sums[..done].get(number) }
 
-proof fn tallied_totals_keep_secrets(before: State, after: State, tallied: TalliedSheet) {
-  require before.agrees_with(tallied.sheet)
-  require every key: (Name, Int) {
-    every entry in new_entries(before, after, key) { before.is_entry_of(tallied, key.0, entry) }
+    saved.put(done, Sum { shops })
   }
 
-  claim totals_keep_secrets(before, after)
-
-  audited = released(tallied.sheet.groups, before.figures(), tallied.outcomes)
-  prove every shops: Group {
-    if is_new_total(before, after, shops) { audited.has(shops) }
-  }
-
-  prove every pool: List<Group> {
-    if every shops in pool { is_new_total(before, after, shops) } { keeps_secrets(pool) }
-  } by {
-    secrecy.any_pool_keeps_secrets(audited, pool)
-  }
-}
-
-proof fn tallied_withholding_is_needed(before: State, after: State, tallied: TalliedSheet) {
-  require before.agrees_with(tallied.sheet), before.has_only_due_grants(tallied.sheet)
-  require nobody_is_left_out(before, after)
-  require every key: (Name, Int) {
-    every entry in new_entries(before, after, key) { before.is_entry_of(tallied, key.0, entry) }
-  }
-
-  claim withholding_is_needed(before, after)
-
-  groups = tallied.sheet.groups
-  figures = before.figures()
-
-  // Each total that the tally released has a subscriber, who is given it.
-  prove every at, outcome in tallied.outcomes {
-    outcome is :withheld or is_new_total(before, after, reporters(groups[at], figures))
-  }
-
-  prove every n in 0..=groups.size {
-    every shops in released(groups, figures, tallied.outcomes[..n]) {
-      is_new_total(before, after, shops)
-    }
-  }
-
-  prove every at, outcome in tallied.outcomes {
-    outcome is :total(_, _) or would_expose(before, after, reporters(groups[at], figures))
-  } by {
-    pool = released(groups, figures, tallied.outcomes[..at])
-    prove every shops in pool { is_new_total(before, after, shops) }
-    prove outcome is :total(_, _) or not keeps_secrets(pool + [reporters(groups[at], figures)])
-  }
+  prove every number, shops in sums { saved.row(number)?.shops == shops }
 }
 
 pub fn State.first_bulletin_from(self, analyst: Name, round: Round) -> (Round, Bulletin)? {

@@ -73,7 +73,12 @@ pub State is saved_state.Stored {
       proved require identical(bulletins, before.bulletins) or totals_keep_secrets(before, after)
       proved require identical(bulletins, before.bulletins) or totals_are_exact(before, after)
       proved require identical(bulletins, before.bulletins) or withholding_is_needed(before, after)
+      proved require identical(bulletins, before.bulletins)
+        or earlier_round_keeps_secrets(before, after)
+      proved require identical(bulletins, before.bulletins) or cutting_is_needed(before, after)
       proved require is_same_round or nobody_is_left_out(before, after)
+      proved require is_same_round or sums_are_recorded(before, after)
+      proved require is_same_round or earlier_reports.has_figures_of(before.reports)
     }
   }
 }
@@ -90,11 +95,58 @@ spec fn new_entries(before: State, after: State, key: (Name, Int)) -> [Entry] {
   }
 }
 
-// **Secrecy of a round.** No shop can be solved for, whichever of the totals the analysts pool.
+// **Secrecy of a round.** No shop can be solved for, whichever of its totals and matched lines the
+// analysts pool.
 spec fn totals_keep_secrets(before: State, after: State) -> Bool {
   every pool: List<Group> {
-    if every shops in pool { is_new_total(before, after, shops) } { keeps_secrets(pool) }
+    if every shops in pool { is_new_sum(before, after, shops) } { keeps_secrets(pool) }
   }
+}
+
+// **Secrecy of the round before.** The same holds when matched lines add to what's been released of
+// it. No later round does.
+spec fn earlier_round_keeps_secrets(before: State, after: State) -> Bool {
+  adds_nothing = every shops: Group { not is_new_panel(before, after, shops) }
+  adds_nothing or every pool: List<Group> {
+    if every shops in pool { is_earlier_sum(before, after, shops) } { keeps_secrets(pool) }
+  }
+}
+
+// What's on record for the next round is just what this one released.
+spec fn sums_are_recorded(before: State, after: State) -> Bool {
+  every shops: Group {
+    is_on_record(after.earlier_sums, shops) == is_new_sum(before, after, shops)
+  }
+}
+
+// The change releases the sum of these shops' figures for this round.
+spec fn is_new_sum(before: State, after: State, shops: Group) -> Bool {
+  is_new_total(before, after, shops) or is_new_panel(before, after, shops)
+}
+
+// The sum of their figures for the round before was released then, or is now.
+spec fn is_earlier_sum(before: State, after: State, shops: Group) -> Bool {
+  is_on_record(before.earlier_sums, shops) or is_new_panel(before, after, shops)
+}
+
+spec fn is_new_panel(before: State, after: State, shops: Group) -> Bool {
+  any grant: Size { is_new_panel_of(before, after, shops, grant) }
+}
+
+// The change gives one of this grant's subscribers a matched line whose shops are these.
+spec fn is_new_panel_of(before: State, after: State, shops: Group, grant: Size) -> Bool {
+  any key: (Name, Int) {
+    any entry in new_entries(before, after, key) {
+      before.matched_grant(key.0, entry.name) == grant
+        and before.panel(grant) is some(panel)
+        and shops_used(entry.outcome, panel) == shops
+    }
+  }
+}
+
+spec fn State.matched_grant(self, analyst: Name, name: Name) -> Size? {
+  subscription = try @subscriptions.row((analyst, name))
+  if subscription.kind is :matched { subscription.grant } else { none }
 }
 
 // The change gives some analyst a total whose reporting shops are these.
@@ -109,27 +161,35 @@ spec fn is_new_total(before: State, after: State, shops: Group) -> Bool {
 }
 
 // **Exactness.** An analyst is only given entries for their own subscriptions, and each total is
-// the sum of what that subscription's shops reported.
+// the sum of what that subscription's shops reported. A matched line's sums are of its panel.
 spec fn totals_are_exact(before: State, after: State) -> Bool {
-  figures = before.figures()
   every key: (Name, Int) {
-    every entry in new_entries(before, after, key) {
-      before.subscribed_group(key.0, entry.name, :plain) is some(group) and match entry.outcome {
-        :total(cents, shops) => cents == group.sum(shop => figure_of(shop, figures))
-          and shops == reporters(group, figures).size
-        :matched(_, _, _) => false
-        :withheld => true
-      }
-    }
+    every entry in new_entries(before, after, key) { before.is_exact(key.0, entry) }
   }
 }
 
-// **No needless withholding.** A total is only withheld if it would expose a shop, together with
-// totals that some analyst is really given.
+spec fn State.is_exact(self, analyst: Name, entry: Entry) -> Bool {
+  figures = @figures()
+  if @matched_grant(analyst, entry.name) is some(grant) {
+    panel = @panel(grant) else return false
+    return matching_rules.is_exact(entry.outcome, panel, figures, @earlier_figures())
+  }
+
+  @subscribed_group(analyst, entry.name, :plain) is some(group) and match entry.outcome {
+    :total(cents, shops) => cents == group.sum(shop => figure_of(shop, figures))
+      and shops == reporters(group, figures).size
+    :matched(_, _, _) => false
+    :withheld => true
+  }
+}
+
+// **No needless withholding.** A plain total is only withheld if it would expose a shop, together
+// with plain totals that some analyst is really given.
 spec fn withholding_is_needed(before: State, after: State) -> Bool {
   every key: (Name, Int) {
     every entry in new_entries(before, after, key) {
       entry.outcome is :total(_, _)
+        or before.matched_grant(key.0, entry.name) is not none
         or (before.subscribed_group(key.0, entry.name, :plain) is some(group)
           and would_expose(before, after, reporters(group, before.figures())))
     }
@@ -140,6 +200,46 @@ spec fn would_expose(before: State, after: State, withheld: Group) -> Bool {
   any pool: List<Group> {
     not keeps_secrets(pool + [withheld])
       and every shops in pool { is_new_total(before, after, shops) }
+  }
+}
+
+// **No needless cutting.** A panel is only cut, or its line withheld, if each earlier try would
+// expose a shop, together with sums that are really released and that come before it.
+spec fn cutting_is_needed(before: State, after: State) -> Bool {
+  every key: (Name, Int) {
+    every entry in new_entries(before, after, key) {
+      if before.matched_grant(key.0, entry.name) is some(grant) {
+        is_cut_as_needed(before, after, grant, entry.outcome)
+      }
+    }
+  }
+}
+
+spec fn is_cut_as_needed(before: State, after: State, grant: Size, outcome: Outcome) -> Bool {
+  panel = before.panel(grant) else return false
+  any pool: Pool {
+    comes_before(before, after, pool, grant)
+      and matching_rules.is_first_safe_try(size_in(outcome), panel, pool.sums, pool.earlier_sums)
+  }
+}
+
+// The shops in some sums of this round's figures, and in some of the round before's.
+spec data Pool { sums: List<Group>, earlier_sums: List<Group> }
+
+// A grant's own line is left out, since a panel that's cut by one would justify itself.
+spec fn comes_before(before: State, after: State, pool: Pool, grant: Size) -> Bool {
+  are_released = every shops in pool.sums {
+    is_new_total(before, after, shops) or is_older_panel(before, after, shops, grant)
+  }
+
+  are_released and every shops in pool.earlier_sums {
+    is_on_record(before.earlier_sums, shops) or is_older_panel(before, after, shops, grant)
+  }
+}
+
+spec fn is_older_panel(before: State, after: State, shops: Group, grant: Size) -> Bool {
+  any older: Size {
+    older < grant and is_new_panel_of(before, after, shops, older)
   }
 }
 

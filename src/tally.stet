@@ -29,6 +29,12 @@ pub spec fn released(groups: [Group], figures: [Cents?], outcomes: [Outcome]) ->
     outcome is :withheld or result.has(reporters(groups.get(i) else [], figures))
   }
 
+  claim every shops in result {
+    any i, outcome in outcomes {
+      outcome is not :withheld and shops == reporters(groups.get(i) else [], figures)
+    }
+  }
+
   outcome = outcomes.last() else return []
   last = outcomes.size - 1
   earlier = released(groups, figures, outcomes[..last])
