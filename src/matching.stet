@@ -35,6 +35,8 @@ pub fn tally_panels(
     invariant outcomes.size == done
     invariant audit.groups == sums + used_panels(panels, outcomes)
     invariant earlier_audit.groups == earlier_sums + used_panels(panels, outcomes)
+
+    // Each line so far is exact, and used the first try that was safe after the older ones.
     invariant every i, outcome in outcomes {
       is_exact(outcome, panels[i], figures, earlier_figures)
     }

@@ -151,24 +151,4 @@ proof fn first_panels_agree(
   if count == 0 { return }
   at = count - 1
   first_panels_agree(panels, sums, earlier_sums, outcomes, others, at)
-  older = used_panels(panels, outcomes[..at])
-  one_try_is_first(
-    size_in(outcomes[at]),
-    size_in(others[at]),
-    panels[at],
-    sums + older,
-    earlier_sums + older,
-  )
-}
-
-proof fn one_try_is_first(
-  one: Size?,
-  other: Size?,
-  panel: [Shop],
-  sums: [Group],
-  earlier_sums: [Group],
-) {
-  require is_first_safe_try(one, panel, sums, earlier_sums)
-  require is_first_safe_try(other, panel, sums, earlier_sums)
-  claim one == other
 }

@@ -150,9 +150,5 @@ proof fn total_exposes_nobody(groups: [Group], figures: [Cents?], outcomes: [Out
     or keeps_secrets(released(groups, figures, outcomes[..at]) + [reporters(groups[at], figures)])
 
   all = released(groups, figures, outcomes)
-  prove every n in 0..=groups.size {
-    every group in released(groups, figures, outcomes[..n]) { all.has(group) }
-  }
-
   secrecy.any_pool_keeps_secrets(all, released(groups, figures, outcomes[..at + 1]))
 }

@@ -97,9 +97,6 @@ proof fn tallied_sums_keep_secrets(before: State, after: State, tallied: Tallied
   tallied_panels_are_the_new_ones(before, after, tallied)
   if sheet.panels.is_empty() { return }
   audited = sheet.earlier_sums + used_panels(sheet.panels, tallied.matched_outcomes)
-  prove every shops: Group {
-    if is_earlier_sum(before, after, shops) { audited.has(shops) }
-  }
 
   prove every pool: List<Group> {
     if every shops in pool { is_earlier_sum(before, after, shops) } { keeps_secrets(pool) }
@@ -155,10 +152,4 @@ proof fn one_cut_is_needed(before: State, after: State, tallied: TalliedSheet, a
   prove every i in 0..at { sheet.grants[i] < grant }
   prove every shops in older { is_older_panel(before, after, shops, grant) }
   prove comes_before(before, after, Pool { sums, earlier_sums }, grant)
-  prove matching_rules.is_first_safe_try(
-    size_in(tallied.matched_outcomes[at]),
-    sheet.panels[at],
-    sums,
-    earlier_sums,
-  )
 }
