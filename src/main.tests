@@ -595,6 +595,48 @@ test "the shop that's cut is the last to be enrolled, whatever its name or place
   })
 }
 
+// Each figure is a different power of two, so a sum's bits show which shops are really in it. This
+// knows nothing of how lines are decided.
+test "whatever is subscribed to and whoever misses, the sums that are sent give away no figure" {
+  set_time_limit(120s)
+  var rng = random.new(each(0..8))
+  with_broker(() => {
+    var reported: List<Int> = [0]
+    for round in 1..=8 {
+      _ = ask_afresh("ann", "UNSUBSCRIBE s{rng.below(6)}")
+      for _ in 0..4 {
+        verb = if rng.below(3) == 0 { "SUBSCRIBE" } else { "MATCH" }
+        shops = names_in((1 + rng.below(63)) | rng.below(64))
+        _ = ask_afresh("ann", "{verb} s{rng.below(6)} {shops.join(" ")}")
+      }
+
+      reported.push(rng.below(64) | rng.below(64) | rng.below(64))
+      for shop in model.shops_in(reported[round]) {
+        expect ask_afresh(first_shops[shop], "REPORT {round} {1 << shop}") == "OK"
+      }
+
+      expect ask_afresh("tess", "PUBLISH {round}") == "OK"
+    }
+
+    var known = List.filled(9, List<List<Size>>())
+    sent = ask_afresh("ann", "REPLAY 1").lines().map(line => Text(line))
+    for line in sent {
+      match line.words().filter_map(word => word.to_int()) {
+        [round, cents, _] => known[round].push(model.shops_in(cents))
+        [round, cents, earlier_cents, _] => {
+          expect earlier_cents == cents and (cents & reported[round] & reported[round - 1]) == cents
+          known[round].push(model.shops_in(cents))
+          known[round - 1].push(model.shops_in(earlier_cents))
+        }
+        else => {}
+      }
+    }
+
+    expect sent.any(line => line.starts_with("MATCHED") and not line.ends_with(" 0"))
+    expect known.all(sums => model.is_safe(sums, 6))
+  })
+}
+
 // This journal was written by the last build that had no MATCH. In it, Ann sent
 // `SUBSCRIBE t a b c d`, every shop reported, and round 1 was published.
 const journal_before_matching: [u8] = embed "before_matching.journal"
