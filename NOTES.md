@@ -1,7 +1,7 @@
 # Notes
 
 ## Open questions
-None.
+1. Is an hour too long for the worst `PUBLISH`? 500 large, unrelated groups that are held both ways would take about that, and 8 GB, and no shop can report meanwhile (README.md has the times). The limits are as they were, since the ticket gives no new one. A lower limit on matched groups, or a faster audit, would bound it.
 
 ## Rules that must always hold
 1. Nobody can work out my shop's figure for any round by adding and subtracting multiples of all the sums ever released, plain or matched, whichever shops miss a round, and even if all the analysts, past and present, pool what they were sent.

@@ -2,17 +2,19 @@
 
 A broker that streams price totals over chosen groups of shops, and refuses any subscription that could be combined with others to expose one shop.
 
-Shops report a figure each round, and analysts subscribe to groups. Each new group is checked by exact elimination against every group that was ever granted. When the team publishes a round, the groups are checked again without the shops that missed it, and a total that has become unsafe is withheld.
+Shops report a figure each round, and analysts subscribe to groups. Each new group is checked by exact elimination against every group that was ever granted. When the team publishes a round, the groups are checked again without the shops that missed it, and a total that has become unsafe is withheld. A matched subscription sums the same shops in two rounds running, so that an index can measure change.
 
 ## What you can promise a shop
 
-Nobody can solve for its figure by adding and subtracting multiples of one round's totals, even if all the analysts pool them. That promise has these limits:
+Nobody can solve for its figure in any round by adding and subtracting multiples of all the sums ever released, plain or matched, even if all the analysts, past and present, pool them. That promise has these limits:
 
-1. **It's for one round's totals at a time.** Someone who assumes that prices didn't move can guess a figure from two rounds. If a group's total is 663, and then 448 when one shop misses a round, they'll guess that it had reported 215.
+1. **It takes each round's figure as a separate unknown.** Someone who assumes that prices didn't move, or all moved alike, can guess a figure from two rounds. If a group's total is 663, and then 448 when one shop misses a round, they'll guess that it had reported 215.
 2. **Only solving exactly is ruled out, and estimates aren't.** A shop that learns the total of itself and one other learns the other's figure. A total of 0 shows that each of its shops reported 0.
 3. **Grants never expire,** even if the group was dropped before its first total. So an early group blocks later ones for good, and when a new shop opens, no granted group can be extended by just that shop.
 4. **A removed analyst's subscriptions end at the next start.** Their grants still count against new groups, keep their place and count toward the limits. Totals that were already released stay.
 5. **There's room for 500 groups in the broker's whole life.** Five analysts can use them all up for good.
+
+A shop's figure is kept until the round after its own is published, whether or not anyone has a matched subscription. It's then removed, and a running broker erases it from its files within a day. Until then it's guarded like the open round's, and never stands in for a missing report.
 
 ## Running it
 
@@ -51,6 +53,23 @@ To try it, connect once for each member, with a tool such as `nc 127.0.0.1 7000`
     ann>                                         WITHHELD 1 north
     ann>                                         END 1
 
+## Chaining an index
+
+Plain totals can't show change, since different shops miss each round. After `MATCH name shop…`, an analyst is sent `MATCHED round name cents earlier-cents shops`. The group's *panel* is its shops that reported in both this round and the one before, and the line has the panel's sum in each, and its size.
+
+Start the index at 100, and multiply it by `cents / earlier-cents` in each round. Take both from the same line, since the last line's `cents` may be of other shops. Here one of six shops misses round 3:
+
+    MATCHED 1 all 0 0 0          100
+    MATCHED 2 all 1224 1200 6    100 × 1224/1200 = 102
+    MATCHED 3 all 808 800 4      102 × 808/800 = 103.02
+    MATCHED 4 all 804 808 4      103.02 × 804/808 = 102.51
+
+An empty panel gives `0 0 0`. Like `WITHHELD`, it has no ratio, and so breaks the chain. Bridge that round with a wider group's ratio, or start again from 100.
+
+A line is a new sum of both rounds' figures, so it's audited against all that's been released of each. Plain totals are decided first, and then matched groups, oldest grant first. If a panel would expose a shop, it's tried without its last-enrolled shop, and then without its last two, but it's never cut below two shops. If no try is safe, the line is withheld. That's why rounds 3 and 4 above have four shops and not five.
+
+Data from before `MATCH` opens as it is, with its subscriptions plain. Every panel is empty in the first round that's then published, and the older broker won't start on the data once this one has used it.
+
 ## The protocol
 
 A request is one line of words, and its reply is `OK …` or `ERR reason`. A change is on disk before its `OK`. A name is 1 to 32 of `a-z`, `0-9`, `-` and `_`.
@@ -61,12 +80,13 @@ A request is one line of words, and its reply is `OK …` or `ERR reason`. A cha
 | Anyone | `ROUND` | `OK round open`, or `closed` while it's being published | |
 | Shop | `REPORT round cents` | `OK` | `not-open`, `closed` |
 | Analyst | `SUBSCRIBE name shop…` | `OK first-round` | `exposes shop`, `unknown-shop shop`, `repeated-shop shop`, `name-taken`, `too-many-groups`, `too-many-subscriptions` |
+| Analyst | `MATCH name shop…` | `OK first-round` | The same. The two kinds share names, grants and limits |
 | Analyst | `UNSUBSCRIBE name` | `OK` | `not-subscribed` |
 | Analyst | `LIST` | `OK name…` | |
 | Analyst | `REPLAY round` | What they were given from that round on, and then `OK` | `not-open` |
 | Team | `PUBLISH round` | `OK`, and the next round opens | `not-open`, `published` |
 
-As a round is published, each of an analyst's connections is sent `TOTAL round name cents reporting-shops` or `WITHHELD round name` for each subscription, and then `END round`. These lines can come before a reply. Subscriptions outlast connections, so use `REPLAY` for the rounds that you missed.
+As a round is published, each of an analyst's connections is sent `TOTAL round name cents reporting-shops`, `MATCHED round name cents earlier-cents shops` or `WITHHELD round name` for each subscription, and then `END round`. These lines can come before a reply. Subscriptions outlast connections, so use `REPLAY` for the rounds that you missed.
 
 Any request may also get `ERR forbidden` or `ERR try-later`. The connection closes after a failed `LOGIN`, `ERR bad-request`, `ERR too-long` and `ERR down`. After `ERR down` or no reply, a change may or may not have been saved, and it's safe to send it again.
 
@@ -74,7 +94,19 @@ Any request may also get `ERR forbidden` or `ERR try-later`. The connection clos
 
 There's room for 10,000 shops, figures from 0 to 10^12 cents, and 500 different groups in all. Each analyst can bring in 100 of those, and hold 100 subscriptions. A member can have 20 connections at once, and a `LOGIN` beyond that gets `ERR try-later`.
 
-At those limits, a round takes a second or two to publish if the groups are like regions. If each is a random half of the shops, it takes 3 minutes and 400 MB, and a new group takes a second. The first `SUBSCRIBE` after a start takes as long as publishing does. Other clients are served meanwhile, though analysts take turns to subscribe, and an `UNSUBSCRIBE` waits for a round that's being published.
+At those limits, a round of plain totals takes a second or two to publish if the groups are like regions. If each is a random half of the shops, it takes 3 minutes and 400 MB, and a new group takes a second. The first `SUBSCRIBE` or `MATCH` after a start takes as long as publishing those does. Other clients are served meanwhile, though analysts take turns to subscribe, and an `UNSUBSCRIBE` waits for a round that's being published.
+
+Matched groups take much longer, since there are two rounds to audit, with up to 1,000 sums of one and 1,500 of the other. These times are for 10,000 shops, with 5% missing, and every group held both ways:
+
+| Groups | Publishing | Memory |
+|-|-|-|
+| 500 that are like regions | 35 s | 200 MB |
+| 100 random halves of the shops | 16 s | 130 MB |
+| 200 random halves | 2 minutes | 640 MB |
+| 300 random halves | 9 minutes | 2 GB |
+| 500 random halves, estimated from those and not run | over an hour | 8 GB |
+
+Large groups are slow even if they're regular: 500 that each had all but 20 shops took over 5 minutes. The next round takes no reports until publishing ends.
 
 ## What's proved
 
@@ -83,26 +115,27 @@ At those limits, a round takes a second or two to publish if the groups are like
 **Of every change to the saved data,** including any that's added later (src/state_rules.stet):
 
 1. No shop can be solved for from all the groups that were ever granted.
-2. No shop can be solved for from the totals that are saved for a round, even if all the analysts pool them.
-3. Each saved total is for one of that analyst's own subscriptions. It's the exact sum of what that subscription's shops reported, and has their exact count.
-4. When a round ends, each subscription that covers it has a total or is marked as withheld. It's only withheld if a shop could be solved for from it and the totals that are saved for that round.
+2. No shop can be solved for from the totals and matched `cents` that are saved for a round, even if all the analysts pool them. Just those sums go on record, and no shop can be solved for from that record together with the next round's `earlier-cents`.
+3. Each saved total is for one of that analyst's own subscriptions. It's the exact sum of what that subscription's shops reported, and has their exact count. A matched line is for one of their own too. Its two sums are exact and of the same shops: its panel, less at most the last two, and never cut below two.
+4. When a round ends, each subscription that covers it has a line, which may say that it's withheld. A plain total is only withheld if a shop could be solved for from it and the plain totals that are saved for that round. A panel is only cut or withheld if each earlier try would expose a shop in one of its rounds, given the record, the plain totals and older grants' matched lines.
 5. Grants, released totals and shops' numbers are never changed or removed.
 6. A round is closed and then published, and never reopens. Its totals are all saved at once.
-7. A closed round's figures stay as they are, and it gets no new subscribers. No figure carries into the next round.
+7. A closed round's figures stay as they are, and it gets no new subscribers. The next round starts with no reports, and the last one's figures and record stay as they are until it ends.
+8. When a round ends, its figures take the place of the round before's, and no others are kept.
 
-Rules 5 to 7 are also checked as each change is saved. Rules 1 to 4 aren't, so they say nothing of data that some other program wrote.
+Rules 5 to 7 are also checked as each change is saved. The others aren't, so they say nothing of data that some other program wrote. Rule 2 covers every sum that a round's figures go into. That sums of other rounds are no help follows from their having none of those figures, and isn't a claim of its own.
 
 **Of the audit and the tally:**
 
-- A total is withheld only if a shop could be solved for from it and the released totals of older groups. Only groups that had a subscriber when the round closed are counted. That grants are numbered oldest first is only tested.
-- The audit refuses a group only if a shop could be solved for from it and the groups before it. That a `SUBSCRIBE` audits it against the right grants before refusing is only tested.
+- A plain total is withheld only if a shop could be solved for from it and the released totals of older groups. Only groups that had a subscriber when the round closed are counted. That grants are numbered oldest first, and that a panel's last shops are the last to be enrolled, are only tested.
+- The audit refuses a group only if a shop could be solved for from it and the groups before it. That a `SUBSCRIBE` or `MATCH` audits it against the right grants before refusing is only tested.
 - Every audit and tally runs while it holds a turn. That a repeated `PUBLISH` therefore costs no second tally is only tested.
 - A tally always ends, and the elimination's evidence always passes its check, which still runs. That its indexes are in range and its sums fit 64 bits is checked at run time, and tested at the limits.
 
 **Of who may do what** (src/talk.stet):
 
 - A `REPORT` is only stored for the shop that sent it, with the figure that it sent, and only the team can publish.
-- Only an analyst can subscribe, unsubscribe, list or be sent totals, and only under their own name. A subscription has just the shops that were named. Subscribing or unsubscribing changes no other subscription, and `LIST` has exactly the analyst's own.
+- Only an analyst can subscribe, unsubscribe, list or be sent totals, and only under their own name. A subscription has just the shops that were named, and is of the kind that was asked for. Subscribing or unsubscribing changes no other subscription, and `LIST` has exactly the analyst's own.
 
 These start from the signed-in caller and the parsed request, and end where a reply is put into words.
 
@@ -112,22 +145,23 @@ These start from the signed-in caller and the parsed request, and end where a re
 
 **Of what can depend on a figure:**
 
-- Once a figure is stored, code outside src/reports.stet and src/tally.stet that would read it, print it or compare it with another doesn't compile. That covers code that's added later, with no list to keep. There are three exceptions: publishing gets the tally's totals, `State.is_current` learns whether the tally had the round's present figures, and `State.rules` learns whether a change altered one. The code that handles a `REPORT` also sees that request's own figure.
+- Once a figure is stored, code outside src/reports.stet, src/tally.stet and src/matching.stet that would read it, print it or compare it with another doesn't compile. That covers code that's added later, with no list to keep. There are three exceptions: publishing gets the tally's sums, `State.is_current` learns whether the tally had both rounds' present figures, and `State.rules` learns whether a change altered one. The code that handles a `REPORT` also sees that request's own figure.
 - Apart from the messages of a start, the broker's own code only logs through src/log.stet, which has a line for ended subscriptions and one for a store that has failed. Code that handles a request or publishes can't call either, or print. It can still fail or panic, which is logged. That those lines, and the ones that Stet's libraries log, don't depend on a figure is only tested.
 - Whatever the figures are, and whichever shops have reported, the saved data gives today's requests the same answers or the same refusals (src/state_privacy.stet), apart from the totals.
-- If the same shops report, their figures never change which totals are withheld, or the counts.
+- If the same shops report, their figures never change which totals are withheld, or the counts. Given the same panels and the same shops in each earlier sum, the same matched lines are cut or withheld.
 
 None of that covers how long a reply takes, or the data folder, which holds the figures. A larger figure takes a few more bytes there, so it can slightly change when a disk fills up or where a crash cuts a write. The sizes that the store would log are left out, which goes by their wording.
 
 ## What's checked at run time
 
-Publishing takes two changes, with the tally between them. The second checks that the tally had the round's present figures and subscribed groups, and otherwise saves nothing. `SUBSCRIBE` likewise checks that its audit has every grant. Rules 1 to 4 rest on those checks, and that they pass for a valid request is only tested.
+Publishing takes two changes, with the tally between them. The second checks that the tally had both rounds' present figures, the record and the subscribed groups, and otherwise saves nothing. The record is audited again before any matched line is added to it. Subscribing likewise checks that its audit has every grant. Rules 1 to 4 rest on those checks, and that they pass for a valid request is only tested.
 
 ## What's only tested
 
-Signing in, parsing requests, wording replies and totals, streaming and replaying every round in order, the quotas, fair turns among analysts, and races, crashes and disk faults.
+Signing in, parsing requests, wording replies and totals, streaming and replaying every round in order, the quotas, fair turns among analysts, erasing figures from the disk, opening older data, and races, crashes and disk faults.
 
-- The whole broker is compared with a plain model on every kind of request, from every role, while shops and analysts join and leave, and crashes leave rounds closed. The audit and the tally are compared with one too.
+- The whole broker is compared with a plain model on every kind of request, from every role, while shops and analysts join and leave, and crashes leave rounds closed. The audit, the tally and the matched lines are compared with one too.
+- With figures whose sums show which shops are in them, nothing that an analyst is sent over eight rounds gives a figure away.
 - Two runs with different figures and the same totals have to send every member the same bytes, and log the same lines. The logs are also compared after a disk fault and after a torn write.
-- test/largest.py runs the built broker at its limits, and slow/random_groups.sh does so with random groups.
+- test/largest.py runs the built broker at its limits, and slow/random_groups.sh does so with random groups. test/largest_matched.py does so with matched groups, and test/unchanged_figures.py checks that the row counts that the store logs don't show whether figures changed.
 - test/crowding.py has one member take every connection that they can, and test/repeats.py sends a `PUBLISH` eight times at once.
