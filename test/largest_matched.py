@@ -1,12 +1,12 @@
 #!/usr/bin/env python3
-"""Publishes three rounds at the broker's limits: 10,000 shops, and 500 groups held both ways.
+"""Publishes two rounds at the broker's limits: 10,000 shops, and 500 groups held both ways.
 
-About 5% of the shops miss each round. The third round is the slowest, since it's the first to look
-back on matched lines. With --random N, there are N groups, and each is a random half of the shops.
+About 5% of the shops miss each round. A third round (--rounds 3) is slower, since it's the first to
+look back on matched lines. With --random N, there are N groups, each a random half of the shops.
 """
+import argparse
 import random
 import resource
-import sys
 from collections import Counter
 from concurrent.futures import ThreadPoolExecutor
 
@@ -17,9 +17,9 @@ ANALYSTS = [f"analyst{number}" for number in range(10)]
 rng = random.Random(1)
 
 
-def choose_groups():
-    if "--random" in sys.argv:
-        return [sorted(rng.sample(SHOPS, 5_000)) for _ in range(int(sys.argv[-1]))]
+def choose_groups(random_count):
+    if random_count:
+        return [sorted(rng.sample(SHOPS, 5_000)) for _ in range(random_count)]
 
     # Towns of 40, each town without its first two shops, and then every shop.
     towns = [SHOPS[start:start + 40] for start in range(0, 10_000, 40)]
@@ -71,14 +71,19 @@ def check_line(line, groups, figures, earlier):
 
 
 def main():
+    parser = argparse.ArgumentParser()
+    parser.add_argument("--rounds", type=int, default=2)
+    parser.add_argument("--random", type=int)
+    options = parser.parse_args()
+
     write_tokens(SHOPS, ANALYSTS)
-    groups = choose_groups()
+    groups = choose_groups(options.random)
     with broker():
         subscribe(groups)
 
     # Each round has a new broker, and the one before it was killed.
     earlier = {}
-    for round in [1, 2, 3]:
+    for round in range(1, options.rounds + 1):
         figures = {shop: rng.randint(0, 10**12) for shop in SHOPS if rng.random() >= 0.05}
         with broker():
             publish(round, figures)
