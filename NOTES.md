@@ -1,10 +1,10 @@
 # Notes
 
 ## Open questions
-1. Is an hour too long for the worst `PUBLISH`? 500 large, unrelated groups that are held both ways would take about that, and 8 GB, and no shop can report meanwhile (README.md has the times). The limits are as they were, since the ticket gives no new one. A lower limit on matched groups, or a faster audit, would bound it.
+1. Is `WITHHELD round name`, and then `OK`, the right answer to a `LATEST` whose total would expose a shop? The ticket gives a total every time, but rule 1 outranks it. Say that d missed the round, and the total of a, b, c and d was released. Then that of a and b would give away c's figure. The sum that's in the way may be a matched line's, so rule 13 can't cover `LATEST`.
 
 ## Rules that must always hold
-1. Nobody can work out my shop's figure for any round by adding and subtracting multiples of all the sums ever released, plain or matched, whichever shops miss a round, and even if all the analysts, past and present, pool what they were sent.
+1. Nobody can work out my shop's figure for any round by adding and subtracting multiples of all the sums ever released, plain, matched or by `LATEST`, whichever shops miss a round, and even if all the analysts, past and present, pool what they were sent.
 2. A group isn't granted if it would expose a shop together with the groups that were ever granted to anyone.
 3. Unsubscribing, removing an analyst or a restart never erases a grant or a total that was released.
 4. Every total is the exact sum of the figures that its shops reported for that round.
@@ -16,18 +16,22 @@
 10. The log says nothing that depends on my shop's figure.
 11. A matched line's two sums are exact, and are over the very same shops, each of which reported in both rounds.
 12. A panel is only cut, or its line withheld, if each earlier try really would expose a shop. Who reported decides it, and the figures never do.
-13. A matched line never causes a plain total to be withheld.
+13. A matched line never causes a plain total to be withheld as a round is published.
+14. A total that `LATEST` gives is the exact sum of what that group's shops reported for the round that it names.
+15. If I send `LATEST` again before the next round is published, I get the same line, even after a restart.
 
 ## Other rules
 - Where plain totals conflict in a round, the group that was granted first gets its total, and likewise among matched lines. A group keeps that place if it's dropped and subscribed to again, in either way.
 - A group that has no subscriber gets no total, so it doesn't cause another to be withheld. It still counts against new groups.
-- While a round is being tallied, an `UNSUBSCRIBE` or another `PUBLISH` waits for it. So an analyst who leaves then is still sent that round's total, before the `OK`.
+- While a round is being tallied, an `UNSUBSCRIBE`, a `LATEST` or another `PUBLISH` waits for it. So an analyst who leaves or asks then is still sent that round's lines, before the reply.
+- Where two `LATEST` totals conflict, the one that's asked for first is given, whichever grant is older.
+- A total that `LATEST` gave counts against the next round's matched lines, so it can have anyone's panel cut or withheld. One that it withheld counts against nothing.
 - A group in which no shop reported has a total of 0, from 0 shops.
 - A panel of one shop is withheld. It's never cut to none.
 - Shops that are new at the same start are enrolled in the order of their names, and not of the tokens file's lines. So that's the order that decides which are cut from a panel.
 - A shop's second report for a round replaces its first. Figures are removed when the round after theirs is published, whether or not anyone has a matched subscription. The store erases them from its files within a day.
 - A round stays open until the team publishes it. If `PUBLISH` is cut short, the round may stay closed, with nothing released, until it's sent again.
-- A subscription never gets totals for a round that had closed before it was made.
+- Except by `LATEST`, a subscription never gets totals for a round that had closed before it was made.
 - An analyst with no subscription in a round is sent nothing for it, not even `END`.
 - If a group would expose several shops, the refusal names the one that was enrolled first. That can tell an analyst something about the others' groups.
 - The tokens file is read at startup. A member may have several tokens, but only one role. A token of over 250 bytes is loaded, but is too long to sign in with.
