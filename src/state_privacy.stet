@@ -41,8 +41,9 @@ pub proof fn figures_change_no_audit(one: State, other: State, skipped: Size, sh
   claim one.granted_groups(skipped) == other.granted_groups(skipped)
 }
 
+// Every saved figure may differ: the open round's, and the kept round's.
 spec fn differ_only_in_reports(one: State, other: State) -> Bool {
-  identical(other, State { ..one, reports: other.reports })
+  identical(other, State { ..one, reports: other.reports, earlier_reports: other.earlier_reports })
 }
 
 fn subscribing_agrees(
