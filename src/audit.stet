@@ -2,7 +2,7 @@
 import random
 import sha256
 import ./elimination { Elimination }
-import ./secrecy { hides_every_shop, is_exposed, is_hidden }
+import ./secrecy { hides_every_shop, is_exposed, is_hidden, keeps_secrets }
 import ./values { Group, Shop }
 
 // A random shift is at most this, so the sum of one for every shop fits an Int.
@@ -48,6 +48,23 @@ pub fn Audit.admit(edit self, group: Group) -> Verdict {
   @elimination = elimination
   @seed = seed
   :admitted
+}
+
+// Whether one more group's total can be released, after those of `groups`.
+pub type Ruling {
+  pub readonly groups: List<Group>,
+  pub readonly group: Group,
+  pub readonly is_safe: Bool,
+}
+  claim if @is_safe {
+    hides_every_shop(@groups + [@group])
+  } else {
+    not keeps_secrets(@groups + [@group])
+  }
+
+pub fn Audit.rule_on(self, group: Group) -> Ruling {
+  var extended = copy self
+  Ruling { groups: @groups, group, is_safe: extended.admit(group) is :admitted }
 }
 
 // Adds groups that have passed an audit together before.

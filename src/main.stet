@@ -22,10 +22,11 @@ import ./subscribing
 import ./talk
 import ./values { max_shops, Name }
 
-// Figures are only ever read to tally a round that has closed.
+// Figures are only ever read to tally a round that has closed, or for a sum that's on record.
 claim never uses reports.tally_reports except [state.Sheet.tally]
 claim never uses reports.match_reports except [state.Sheet.tally]
 claim never uses state.Sheet.tally except [publishing.publish]
+claim never uses reports.add_up_reports except [state.State.release_latest]
 
 // They're only compared to check that a closed round's figures have held still.
 claim never uses reports.have_same_figures except [state.State.is_current]

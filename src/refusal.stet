@@ -12,6 +12,7 @@ pub type Refusal =
   | exposes(Name)  // This shop's figure could be solved for.
   | name_taken
   | not_subscribed
+  | no_figures  // None are kept from the last published round, or none has been published.
   | too_many_subscriptions
   | too_many_groups
   | try_later
@@ -27,6 +28,7 @@ pub fn Refusal.reply(self) -> Text {
     :exposes(shop) => "ERR exposes {shop}"
     :name_taken => "ERR name-taken"
     :not_subscribed => "ERR not-subscribed"
+    :no_figures => "ERR no-figures"
     :too_many_subscriptions => "ERR too-many-subscriptions"
     :too_many_groups => "ERR too-many-groups"
     :try_later => "ERR try-later"

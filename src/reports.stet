@@ -6,8 +6,8 @@ import ./audit { Audit }
 import ./matching
 import ./matching_rules { is_matching_of, used_panels }
 import ./secrecy { hides_every_shop, keeps_secrets }
-import ./tally { is_right, Outcome, released, reporters }
-import ./values { Cents, Group, Name }
+import ./tally { figure_of, is_right, Outcome, released, reporters }
+import ./values { Cents, Group, Name, Shop }
 
 // A seal has no `==`, so neither has a report, or anything that holds one.
 sealed Hidden
@@ -110,6 +110,13 @@ pub fn match_reports(
     revealed(earlier_reports),
     earlier_sums,
   )
+}
+
+// This audits nothing, so its caller has to have.
+pub fn add_up_reports(shops: [Shop], reports: [Report?]) -> Int {
+  claim result == shops.sum(shop => figure_of(shop, figures_in(reports)))
+
+  tally.add_up(shops, revealed(reports))
 }
 
 pub spec fn is_tally_of(outcomes: [Outcome], groups: [Group], figures: [Cents?]) -> Bool {

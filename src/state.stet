@@ -1,15 +1,16 @@
 // The saved data, and the changes that can be made to it. A change runs on a draft, which is
 // discarded if the change is refused. state_rules.stet has the rules that every change keeps.
-part state_lemmas, state_matching, state_privacy, state_rounds, state_rules
+part state_latest, state_lemmas, state_matching, state_privacy, state_rounds, state_rules
 
 import server/saved_state
 import server/store
-import ./audit { Audit }
+import ./audit { Audit, Ruling }
 import ./matching_rules { is_matching_of, panel_of, shops_used, size_in, used_panels }
 import ./protocol { Request }
 import ./refusal { Refusal }
 import ./reports {
-  figures_in, have_same_figures, is_tally_of, match_reports, Report, Reports, tally_reports,
+  add_up_reports, figures_in, have_same_figures, is_tally_of, match_reports, Report, Reports,
+  tally_reports,
 }
 import ./secrecy { keeps_secrets }
 import ./tally { figure_of, Outcome, released, reporters }

@@ -147,11 +147,50 @@ test "the shops in the last round's released sums are on record until this round
   expect state.earlier_sums.all().values() == [Sum { shops: [0, 2] }]
 
   expect not is_allowed(state, it => it.earlier_sums.clear())
-  expect not is_allowed(state, it => it.earlier_sums.put(each(0, 1), Sum { shops: [3, 4] }))
+  expect not is_allowed(state, it => it.earlier_sums.put(0, Sum { shops: [3, 4] }))
+  expect is_allowed(state, it => it.earlier_sums.put(1, Sum { shops: [0, 2, 3, 4] }))
 
   // Nobody reports, so the group that's left has a total of no shops.
   state.publish(state.close(2).tally())
   expect state.earlier_sums.all().values() == [Sum { shops: [] }]
+}
+
+// Shop 3 has missed round 1, so the totals of "all" and "east" would differ by just shop 2's
+// figure.
+fn state_with_late_subscriptions() -> State {
+  var state = state_with_shops(4)
+  for i, cents in [1, 20, 300] { state.report(name_of("shop{i}"), 1, cents) }
+  state.publish(state.close(1).tally())
+  _ = state.subscribe("ann", "all", [0, 1, 2, 3], audit_of(state, [[0, 1, 2, 3]]))
+  _ = state.subscribe("ann", "east", [0, 1], audit_of(state, [[0, 1, 2, 3], [0, 1]]))
+  state
+}
+
+test "the last round's total goes on record once, and one that's withheld doesn't" {
+  var state = state_with_late_subscriptions()
+  for_all = audit_of(state, []).rule_on([0, 1, 2])
+  for_east = audit_of(state, [[0, 1, 2]]).rule_on([0, 1])
+  for _ in 0..2 {
+    expect state.release_latest("ann", "all", for_all)
+      == Latest { round: 1, outcome: :total(321, 3) }
+    expect state.release_latest("ann", "east", for_east) == Latest { round: 1, outcome: :withheld }
+    expect state.recorded_sums() == [[0, 1, 2]]
+  }
+}
+
+test "a sum that isn't on record needs a ruling on those very shops, and on the whole record" {
+  var state = state_with_late_subscriptions()
+  _ = state.release_latest("ann", "all", audit_of(state, []).rule_on([0, 1, 2]))
+  expect state.release_latest("ann", "all", none)?.outcome == :total(321, 3)
+
+  ruling: Ruling? = each(
+    none,
+    audit_of(state, []).rule_on([0, 1]),
+    audit_of(state, [[1, 2, 0]]).rule_on([0, 1]),
+    audit_of(state, [[0, 1, 2]]).rule_on([0, 1, 2]),
+  )
+  expect state.release_latest("ann", "east", ruling) is none
+  expect state.recorded_sums() == [[0, 1, 2]]
 }
 
 // ## The rules, which these tests break on purpose

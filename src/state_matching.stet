@@ -56,7 +56,7 @@ spec fn is_on_record(sums: store.Table<Int, Sum>, shops: Group) -> Bool {
   any number: Int { sums.row(number)?.shops == shops }
 }
 
-fn State.recorded_sums(self) -> List<Group> {
+pub fn State.recorded_sums(self) -> List<Group> {
   claim every shops: Group { result.has(shops) == is_on_record(@earlier_sums, shops) }
 
   @earlier_sums.all().values().map(sum => sum.shops)

@@ -48,8 +48,7 @@ pub State is saved_state.Stored {
       tx.keeps_rule("a published round's figures stay until the next is", earlier_figures_stay)
     proved require kept_earlier_figures
 
-    sums_stay =
-      not is_same_round or earlier_sums.all_changes(before.earlier_sums, (_, _, _) => false)
+    sums_stay = not is_same_round or earlier_sums.all_old_rows(before.earlier_sums, _ => false)
     kept_sums =
       tx.keeps_rule("the record of a round's sums stays as long as its figures", sums_stay)
     proved require kept_sums
