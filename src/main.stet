@@ -13,6 +13,7 @@ import server/rules
 import server/saved_state
 import server/saved_state_disk
 import ./audit
+import ./latest
 import ./log
 import ./publishing
 import ./reports
@@ -46,6 +47,7 @@ claim never uses state.State.report except [talk.respond]
 claim never uses state.State.subscribe except [talk.respond]
 claim never uses state.State.unsubscribe except [talk.respond]
 claim never uses state.State.subscription_names except [talk.respond]
+claim never uses state.State.release_latest except [talk.respond]
 claim never uses publishing.publish except [talk.respond]
 claim never uses state.State.close except [publishing.publish]
 claim never uses state.State.publish except [publishing.publish]
@@ -56,6 +58,9 @@ claim before audit.Audit.admit(_, _) inside semaphore.with_permit { true }
 
 // Nobody leaves during a tally, which may be withholding another total for the sake of theirs.
 claim before state.State.unsubscribe(_, _, _) inside publishing.in_turn { true }
+
+// Nor does the record grow during one, since its matched lines wouldn't be audited against that.
+claim before state.State.release_latest(_, _, _, _) inside publishing.in_turn { true }
 
 // Only a start ends subscriptions that their analyst didn't ask to end.
 claim never uses state.State.end_subscriptions_except except [apply_roster]
@@ -95,7 +100,9 @@ fn run_broker(address: net.Address, members: Roster) {
   apply_roster(members)
   cache = subscribing.new_cache(database.state().shop_count())
   with subscribing.Turn = semaphore.Semaphore.new(1), subscribing.Cache = cache {
-    with publishing.Turn = semaphore.Semaphore.new(1) { run_listener(address, members) }
+    with publishing.Turn = semaphore.Semaphore.new(1), latest.Turn = semaphore.Semaphore.new(1) {
+      run_listener(address, members)
+    }
   }
 }
 

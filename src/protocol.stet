@@ -1,6 +1,7 @@
 // Parses the lines that clients send, and formats totals. README.md describes the protocol.
 import ./roster { Role }
 import ./state { Bulletin }
+import ./tally { Outcome }
 import ./values { Cents, Kind, Name, Round }
 
 pub type Request =
@@ -10,6 +11,7 @@ pub type Request =
   | unsubscribe(name: Name)
   | list
   | replay(from: Round)
+  | latest(name: Name)
   | publish(round: Round)
 
 pub table may_send(role: Role, request: Request) -> Bool {
@@ -17,6 +19,7 @@ pub table may_send(role: Role, request: Request) -> Bool {
   :shop    | :report(_, _) => true
   :team    | :publish(_)   => true
   :analyst | :replay(_)    => true
+  :analyst | :latest(_)    => true
   :analyst | :subscribe(_, _, _) or :unsubscribe(_) or :list => true
   _        | _             => false
 }
@@ -37,6 +40,7 @@ pub fn parse(line: [u8]) -> Request? {
     ["UNSUBSCRIBE", name] => :unsubscribe(try Name.of(name))
     ["LIST"] => :list
     ["REPLAY", round] => :replay(try parse_round(round))
+    ["LATEST", name] => :latest(try Name.of(name))
     ["PUBLISH", round] => :publish(try parse_round(round))
     else => none
   }
@@ -54,12 +58,15 @@ fn parse_round(word: Str) -> Round? { Round.of(try word.parse_digits(10)) }
 fn parse_cents(word: Str) -> Cents? { Cents.of(try word.parse_digits(10)) }
 
 pub fn format_bulletin(round: Round, bulletin: Bulletin) -> Text {
-  lines = bulletin.entries.map(entry => match entry.outcome {
-    :total(cents, shops) => "TOTAL {round} {entry.name} {cents} {shops}\n"
-    :matched(cents, earlier_cents, shops) =>
-      "MATCHED {round} {entry.name} {cents} {earlier_cents} {shops}\n"
-    :withheld => "WITHHELD {round} {entry.name}\n"
-  })
-
+  lines = bulletin.entries.map(entry => format_line(round, entry.name, entry.outcome))
   lines.join("") + "END {round}\n"
+}
+
+pub fn format_line(round: Round, name: Name, outcome: Outcome) -> Text {
+  match outcome {
+    :total(cents, shops) => "TOTAL {round} {name} {cents} {shops}\n"
+    :matched(cents, earlier_cents, shops) =>
+      "MATCHED {round} {name} {cents} {earlier_cents} {shops}\n"
+    :withheld => "WITHHELD {round} {name}\n"
+  }
 }

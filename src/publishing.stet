@@ -23,6 +23,6 @@ pub fn publish(round: Round) {
 }
 
 // Runs `work` once no round is being published, and lets none be until it's done.
-pub fn in_turn(work: fn() fails Refusal | error.Error) {
+pub fn in_turn<T: Owned>(work: fn() -> T fails Refusal | error.Error) -> T {
   semaphore.with_permit(Turn, () => work()) catch tasks.CancelReason(_) { fail Refusal.try_later }
 }

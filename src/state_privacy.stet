@@ -1,12 +1,13 @@
 // Proves that the figures make no difference to what the saved data answers. Nothing calls this.
 //
 // No method of State can read or compare a figure, whether or not it's listed here (reports.stet).
-// For those that are, this adds that it doesn't matter which shops have reported either.
+// For those that are, this adds that it doesn't matter which shops have reported either,
+// except that LATEST goes by which of them reported in the kept round.
 part of state
 
 // Whoever asks, and whatever they ask, two states that only differ in their reports give the same
 // answer or the same refusal. Afterward, they still only differ in their reports. That leaves the
-// totals that publishing saves, and `figures_only_change_the_sums` is about those.
+// cents that LATEST gives, and the totals that publishing saves (`figures_only_change_the_sums`).
 pub fn figures_change_no_answer(
   edit one: State,
   edit other: State,
@@ -14,8 +15,10 @@ pub fn figures_change_no_answer(
   request: Request,
   group: Group,
   audit: Audit,
+  ruling: Ruling?,
 ) -> ProofOnly<Bool> fails nothing {
   proved require differ_only_in_reports(one, other)
+  proved require request is not :latest(_) or have_same_kept_reporters(one, other)
   claim result
 
   is_same = match request {
@@ -28,6 +31,7 @@ pub fn figures_change_no_answer(
     :list => one.subscription_names(caller) == other.subscription_names(caller)
     :replay(from) =>
       one.first_bulletin_from(caller, from) == other.first_bulletin_from(caller, from)
+    :latest(name) => latest_agrees(edit one, edit other, caller, name, ruling)
     :publish(round) => closing_agrees(edit one, edit other, round)
   }
 
@@ -44,6 +48,13 @@ pub proof fn figures_change_no_audit(one: State, other: State, skipped: Size, sh
 // Every saved figure may differ: the open round's, and the kept round's.
 spec fn differ_only_in_reports(one: State, other: State) -> Bool {
   identical(other, State { ..one, reports: other.reports, earlier_reports: other.earlier_reports })
+}
+
+spec fn have_same_kept_reporters(one: State, other: State) -> Bool {
+  every shop: Name {
+    (one.earlier_reports.figure_from(shop) is none)
+      == (other.earlier_reports.figure_from(shop) is none)
+  }
 }
 
 fn subscribing_agrees(
@@ -66,6 +77,33 @@ fn closing_agrees(edit one: State, edit other: State, round: Round) -> Bool {
   claim result and differ_only_in_reports(one, other)
 
   agree(edit one, edit other, (edit it) => it.close(round).groups)
+}
+
+// The same shops are audited, and the line is the same but for its cents.
+fn latest_agrees(
+  edit one: State,
+  edit other: State,
+  analyst: Name,
+  name: Name,
+  ruling: Ruling?,
+) -> Bool {
+  proved require differ_only_in_reports(one, other) and have_same_kept_reporters(one, other)
+  claim result and differ_only_in_reports(one, other)
+
+  agree(edit one, edit other, (edit it) => it.latest_shops(analyst, name))
+    and agree(
+      edit one,
+      edit other,
+      (edit it) => without_cents(it.release_latest(analyst, name, ruling)),
+    )
+}
+
+fn without_cents(line: Latest?) -> Latest? {
+  if line is some(Latest { round, outcome: :total(_, shops) }) {
+    Latest { round, outcome: :total(0, shops) }
+  } else {
+    line
+  }
 }
 
 type Answer<T> = given(T) | refused(Refusal)

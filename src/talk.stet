@@ -5,6 +5,7 @@ import server/listener
 import server/rules
 import server/slots
 import ./feed { Feed }
+import ./latest
 import ./log
 import ./protocol { Request }
 import ./publishing
@@ -112,10 +113,16 @@ fn respond(
     caller.role is :analyst and analyst == caller.name
   }
 
+  claim before State.release_latest(_, analyst, name, _) {
+    caller.role is :analyst and analyst == caller.name and request == :latest(name)
+  }
+
   if not protocol.may_send(caller.role, request) { fail Refusal.forbidden }
 
   // These can take long, so earlier replies mustn't be held back for them.
-  if request is :subscribe(_, _, _) | :unsubscribe(_) | :publish(_) { connection.flush() }
+  if request is :subscribe(_, _, _) | :unsubscribe(_) | :latest(_) | :publish(_) {
+    connection.flush()
+  }
 
   match request {
     :round => {
@@ -143,6 +150,11 @@ fn respond(
     :replay(from) => {
       feed.replay(edit connection, from)
       "OK"
+    }
+    :latest(name) => {
+      found = one_at_a_time(caller, () => latest.look_up(caller.name, name))
+      feed.catch_up(edit connection)  // A round that it waited for comes before the reply.
+      protocol.format_line(found.round, name, found.outcome) + "OK"
     }
     :publish(round) => {
       publishing.publish(round)
