@@ -9,6 +9,7 @@ pub type Request =
   | unsubscribe(label: Text)
   | list
   | replay(from: Int)
+  | latest(label: Text)
   | publish(round: Int)
 
 pub fn Request.line(self) -> Text {
@@ -20,6 +21,7 @@ pub fn Request.line(self) -> Text {
     :unsubscribe(label) => "UNSUBSCRIBE {label}"
     :list => "LIST"
     :replay(from) => "REPLAY {from}"
+    :latest(label) => "LATEST {label}"
     :publish(round) => "PUBLISH {round}"
   }
 }
@@ -88,6 +90,7 @@ pub fn Broker.reply(edit self, caller: Text, request: Request) -> Text {
     } else {
       @sent_from(caller, from) + "OK"
     }
+    :latest(label) if is_analyst => @latest(caller, label)
     :publish(round) if @members.team.has(caller) => @publish(round)
     else => "ERR forbidden"
   }
@@ -144,6 +147,21 @@ fn Broker.unsubscribe(edit self, analyst: Text, label: Text) -> Text {
   at = @held.find_where(it => it.analyst == analyst and it.label == label)
   _ = @held.remove(at else return "ERR not-subscribed")
   "OK"
+}
+
+fn Broker.latest(edit self, analyst: Text, label: Text) -> Text {
+  held = @held_by(analyst)
+  subscription = held.first_where(it => it.label == label) else return "ERR not-subscribed"
+  if @earlier_figures.is_empty() { return "ERR no-figures" }
+
+  present = subscription.group.filter(shop => @earlier_figures.has(@enrolled[shop]))
+  if not model.is_safe(@earlier_known + [present], @enrolled.size) {
+    return "WITHHELD {@round - 1} {label}\nOK"
+  }
+
+  @earlier_known.push(present)
+  cents = present.sum(shop => @earlier_figures[@enrolled[shop]])
+  "TOTAL {@round - 1} {label} {cents} {present.size}\nOK"
 }
 
 fn Broker.is_wanted(self, group: List<Size>, is_matched: Bool) -> Bool {

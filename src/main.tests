@@ -600,14 +600,19 @@ test "the shop that's cut is the last to be enrolled, whatever its name or place
 test "whatever is subscribed to and whoever misses, the sums that are sent give away no figure" {
   set_time_limit(120s)
   var rng = random.new(each(0..8))
+  asks_for_latest = each(false, true)
   with_broker(() => {
-    var reported: List<Int> = [0]
+    var reported: List<Int> = [0], sent = List<Text>()
     for round in 1..=8 {
       _ = ask_afresh("ann", "UNSUBSCRIBE s{rng.below(6)}")
       for _ in 0..4 {
         verb = if rng.below(3) == 0 { "SUBSCRIBE" } else { "MATCH" }
         shops = names_in((1 + rng.below(63)) | rng.below(64))
         _ = ask_afresh("ann", "{verb} s{rng.below(6)} {shops.join(" ")}")
+      }
+
+      if asks_for_latest {
+        for i in 0..6 { sent.push(ask_afresh("ann", "LATEST s{i}")) }
       }
 
       reported.push(rng.below(64) | rng.below(64) | rng.below(64))
@@ -619,7 +624,8 @@ test "whatever is subscribed to and whoever misses, the sums that are sent give 
     }
 
     var known = List.filled(9, List<List<Size>>())
-    sent = ask_afresh("ann", "REPLAY 1").lines().map(line => Text(line))
+    expect sent.any(line => line.starts_with("TOTAL")) == asks_for_latest
+    sent.append(ask_afresh("ann", "REPLAY 1").lines().map(line => Text(line)))
     for line in sent {
       match line.words().filter_map(word => word.to_int()) {
         [round, cents, _] => known[round].push(model.shops_in(cents))
@@ -829,13 +835,24 @@ type Label = x | y | z
 type Mask = Int where 1 <= it < 256
 type ShopNumber = Int where 0 <= it < 8
 type RoundsAhead = Int where -2 <= it <= 1
-type Verb = round | report | subscribe | subscribe_matched | unsubscribe | list | replay | publish
+
+type Verb =
+  | round
+  | report
+  | subscribe
+  | subscribe_matched
+  | unsubscribe
+  | list
+  | replay
+  | latest
+  | publish
 
 type Step =
   | subscribe(Analyst, Label, Mask)  // Shops that have never joined are left out.
   | subscribe_matched(Analyst, Label, Mask)
   | try_shops([ShopNumber; 3])  // They may be unknown, or repeated.
   | unsubscribe(Analyst, Label)
+  | latest(Analyst, Label)
   | report(ShopNumber, u32)
   | publish([u32?; 8])                      // These figures are reported first.
   | try_request(Member, Verb, RoundsAhead)  // It may be for the wrong role or the wrong round.
@@ -915,6 +932,7 @@ fn compare_with_model(steps: [Step]) {
           compare(edit expected, "bob", :subscribe("z", numbers.map(shop => shop_names[shop])))
         :unsubscribe(analyst, label) =>
           compare(edit expected, analyst.name, :unsubscribe(label.name))
+        :latest(analyst, label) => compare(edit expected, analyst.name, :latest(label.name))
         :report(shop, cents) => compare(edit expected, shop_names[shop], :report(round, cents))
         :publish(figures) => {
           for i, shop in shop_names {
@@ -965,6 +983,7 @@ fn sample_request(verb: Verb, round: Int) -> Request {
     :unsubscribe => :unsubscribe("x")
     :list => :list
     :replay => :replay(round)
+    :latest => :latest("x")
     :publish => :publish(round)
   }
 }
@@ -1044,6 +1063,39 @@ test "agrees with the model on matched lines, while members and subscriptions co
     }
 
     steps.push(:publish([none; 8]))
+  }
+
+  compare_with_model(steps)
+}
+
+test "agrees with the model on LATEST, and on the matched lines that come after it" {
+  set_time_limit(120s)
+  var rng = random.new(each(0..8)), steps = List<Step>()
+  for _ in 0..5 {
+    steps.push(:publish(random_figures(edit rng)))
+
+    // Shops may join after the round, and the next one may be left closed.
+    match rng.below(3) {
+      0 => steps.push(:crash_while_publishing)
+      1 => steps.push(:restart(255 - (1 << rng.below(8))))
+      else => {}
+    }
+
+    for _ in 0..6 {
+      analyst = Analyst.all[rng.below(2)]
+      label = Label.all[rng.below(3)]
+      mask = (1 + rng.below(255)) | rng.below(256)
+      if rng.below(3) == 0 { steps.push(:unsubscribe(analyst, label)) }
+      steps.push(
+        if label is :x {
+          :subscribe(analyst, label, mask)
+        } else {
+          :subscribe_matched(analyst, label, mask)
+        }
+      )
+
+      steps.append([:latest(analyst, label), :latest(:ann, Label.all[rng.below(3)])])
+    }
   }
 
   compare_with_model(steps)
@@ -1151,6 +1203,9 @@ fn try_everything(members: Str, round: Int) -> List<Text> {
     "UNSUBSCRIBE spare",
     "UNSUBSCRIBE a",
     "REPLAY 1",
+    "LATEST west",
+    "LATEST east",
+    "LATEST two",
     "PUBLISH {round + 1}",
   ]
 
@@ -1203,6 +1258,33 @@ test "nothing that's sent or logged depends on the kept figures, except the sums
   sent = all_that_matching_shows([0, 0, 0])
   expect sent.has("MATCHED 3 all 163000 109000 4\nWITHHELD 3 two\nEND 3\n")
   expect all_that_matching_shows(each([1, 2, 3], [500, -500, 7])) == sent
+}
+
+// Nothing is released of round 1 but by LATEST. Shop d misses it, and a's and b's shifts cancel.
+fn all_that_latest_shows(shift: Int, e_cents: Int) -> List<Text> {
+  var sent = List<Text>()
+  logged = all_that_is_logged(() => {
+    log_in("a b c e ann tess")
+    report(1, [("a", 500 + shift), ("b", 500 - shift), ("c", 300), ("e", e_cents)])
+    expect send("tess", "PUBLISH 1") == "OK"
+    for (name, shops) in [("all", "a b c d"), ("west", "a b"), ("two", "e f"), ("east", "b c")] {
+      expect send("ann", "SUBSCRIBE {name} {shops}") == "OK 2"
+      sent.push(send("ann", "LATEST {name}"))
+    }
+  })
+
+  sent + logged
+}
+
+test "nothing that LATEST sends or logs depends on the figures, except the sums that it releases" {
+  sent = all_that_latest_shows(0, 7)
+  expect sent[..4] == [
+    "TOTAL 1 all 1300 3\nOK",
+    "WITHHELD 1 west\nOK",
+    "WITHHELD 1 two\nOK",
+    "WITHHELD 1 east\nOK",
+  ]
+  expect all_that_latest_shows(each(1, 500, -500), each(0, 1_000_000_000_000)) == sent
 }
 
 // Shop a has reported 250, and reports again while the disk is failing.
@@ -1320,6 +1402,69 @@ test "a MATCH that races with publishing and a report looks back from the round 
   })
 }
 
+test "when two analysts ask at once for last totals that are only safe apart, one gets theirs" {
+  with_two_late_subscribers(() => {
+    replies = send_at_once([("ann", "LATEST east"), ("bob", "LATEST all")])
+    expect replies == ["TOTAL 1 east 21 2\nOK", "WITHHELD 1 all\nOK"]
+      or replies == ["WITHHELD 1 east\nOK", "TOTAL 1 all 321 3\nOK"]
+    expect [send("ann", "LATEST east"), send("bob", "LATEST all")] == replies
+  })
+}
+
+test "a LATEST that races with publishing either counts against its matched lines or comes after" {
+  with_broker(() => {
+    log_in("bob")
+    _ = run_round(1)
+    expect ask_afresh("ann", "MATCH m a b c d") == "OK 2"
+    expect send("bob", "SUBSCRIBE t a b c d") == "OK 2"
+    report_all(2, missing: "d")
+
+    log_in("tess")
+    replies = send_at_once([("bob", "LATEST t"), ("tess", "PUBLISH 2")])
+    expect replies[1] == "OK"
+    expect ask_afresh("ann", "REPLAY 2")
+      == if replies[0].contains("TOTAL 1 t 4321 4\nOK") {
+        "WITHHELD 2 m\nEND 2\nOK"
+      } else {
+        expect replies[0] == "TOTAL 2 t 642 3\nEND 2\nTOTAL 2 t 642 3\nOK"
+        "MATCHED 2 m 642 321 3\nEND 2\nOK"
+      }
+  })
+}
+
+test "LATEST waits for a round that's being published, and then gives that round's total" {
+  with_broker(() => {
+    log_in("ann")
+    round = each(1, 2)
+    if round == 2 { _ = run_round(1) }
+    expect send("ann", "SUBSCRIBE t a b") == "OK {round}"
+    report_all(round)
+
+    log_in("tess")
+    scenarios.set_disk_fault(:slow(2s))
+    expect write_bytes("tess", "PUBLISH {round}\n", 1s).bytes() == ""
+    expect write_bytes("ann", "ROUND\nLATEST t\n", 500ms).bytes() == "OK {round} open\n"
+    scenarios.set_disk_fault(:ok)
+    scenarios.wait(10s)
+
+    line = "TOTAL {round} t {21 * round} 2\n"
+    expect receive("ann") == "{line}END {round}\n{line}OK\n"
+  })
+}
+
+test "no connection is sent a last total while its sum is still being saved" {
+  with_two_late_subscribers(() => {
+    expect send("laptop", "LOGIN {token_of("ann")}") == "OK analyst ann"
+    scenarios.set_disk_fault(:slow(2s))
+    expect write_bytes("ann", "LATEST east\n", 500ms).bytes() == ""
+    scenarios.close("ann")
+    expect write_bytes("laptop", "LATEST east\n", 500ms).bytes() == ""
+    scenarios.set_disk_fault(:ok)
+    scenarios.wait(10s)
+    expect receive("laptop") == "TOTAL 1 east 21 2\nOK\n"
+  })
+}
+
 test "when a round is published twice at once, its totals are sent once" {
   with_broker(() => {
     log_in("a b ann tess")
@@ -1384,6 +1529,7 @@ test "whatever an analyst asks on all their connections, anyone else waits for j
         :subscribe => "SUBSCRIBE new{i} a b"
         :subscribe_matched => "MATCH new{i} a b"
         :unsubscribe => "UNSUBSCRIBE held{i}"
+        :latest => "LATEST held{i}"
         else => sample_request(flood, 1).line()
       }
 
@@ -1393,6 +1539,27 @@ test "whatever an analyst asks on all their connections, anyone else waits for j
     // Each change may wait for the save before it, and then takes 2 s. PUBLISH makes two.
     patience = if name == "tess" { 9s } else { 5s }
     expect write_bytes(name, "{request}\n", patience).bytes().starts_with("OK")
+    scenarios.set_disk_fault(:ok)
+  })
+}
+
+test "an analyst who has many last totals saved at once doesn't keep another waiting" {
+  (name, request) = each(("bob", "LATEST x"), ("bob", "UNSUBSCRIBE x"), ("tess", "PUBLISH 2"))
+  with_broker(() => {
+    log_in("ann bob tess")
+    _ = run_round(1)
+    expect send("bob", "SUBSCRIBE x a b c d e f") == "OK 2"
+    groups = ["a b", "c d", "e f", "a b c d", "a b e f", "c d e f"]
+    for i, shops in groups {
+      expect send("desk{i}", "LOGIN {token_of("ann")}") == "OK analyst ann"
+      expect send("desk{i}", "SUBSCRIBE held{i} {shops}") == "OK 2"
+    }
+
+    // Each change takes 2 s. PUBLISH makes two, and LATEST may have to wait for two turns.
+    scenarios.set_disk_fault(:slow(2s))
+    for i in 0..groups.size { _ = write_bytes("desk{i}", "LATEST held{i}\n", 10ms) }
+    patience = if request == "UNSUBSCRIBE x" { 5s } else { 7s }
+    expect write_bytes(name, "{request}\n", patience).bytes().ends_with("OK\n")
     scenarios.set_disk_fault(:ok)
   })
 }
@@ -1446,6 +1613,21 @@ test "whatever fails, the next round is matched with this one's figures and audi
     expect ask_afresh("tess", "PUBLISH 2") == "OK"
     expect ask_afresh("ann", "REPLAY 2")
       == "MATCHED 2 m 8602 4301 3\nTOTAL 2 t 1308602 5\nEND 2\nOK"
+  })
+}
+
+test "whatever fails, a last total that was sent counts against later ones" {
+  with_two_late_subscribers(() => {
+    // She asks twice, since a sum that couldn't be saved mustn't then pass for one that's on
+    // record.
+    seen = simulate(
+      () => send("ann", "LATEST east") + send("laptop", "LOGIN {token_of("ann")}\nLATEST east")
+    )
+
+    restart("")
+    later = (ask_afresh("bob", "LATEST all"), ask_afresh("ann", "LATEST east"))
+    expect later == ("WITHHELD 1 all\nOK", "TOTAL 1 east 21 2\nOK")
+      or (later == ("TOTAL 1 all 321 3\nOK", "WITHHELD 1 east\nOK") and not seen.contains("TOTAL"))
   })
 }
 
