@@ -8,4 +8,4 @@ trap 'rm -r "$folder"' EXIT
 cd "$folder"
 export PROGRAM="$1" PORT="$2"
 shift 2
-"$script" --rounds 3 "$@"
+"$script" --rounds 3 --latest "$@"

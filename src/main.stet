@@ -13,6 +13,7 @@ import server/rules
 import server/saved_state
 import server/saved_state_disk
 import ./audit
+import ./audit_cache { AuditCache }
 import ./latest
 import ./log
 import ./publishing
@@ -98,10 +99,10 @@ fn run_broker(address: net.Address, members: Roster) {
   claim before run_listener(_, _) { apply_roster returned _ }
 
   apply_roster(members)
-  cache = subscribing.new_cache(database.state().shop_count())
-  with subscribing.Turn = semaphore.Semaphore.new(1), subscribing.Cache = cache {
-    with publishing.Turn = semaphore.Semaphore.new(1), latest.Turn = semaphore.Semaphore.new(1) {
-      run_listener(address, members)
+  shop_count = database.state().shop_count()
+  with subscribing.Turn = semaphore.Semaphore.new(1), subscribing.Cache = AuditCache(shop_count) {
+    with latest.Turn = semaphore.Semaphore.new(1), latest.Cache = AuditCache(shop_count) {
+      with publishing.Turn = semaphore.Semaphore.new(1) { run_listener(address, members) }
     }
   }
 }

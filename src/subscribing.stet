@@ -5,6 +5,7 @@ import semaphore
 import tasks
 import server/rules
 import ./audit { Audit }
+import ./audit_cache { AuditCache }
 import ./refusal { Refusal }
 import ./state { database, State }
 import ./values { Group, Kind, Name, Round }
@@ -13,16 +14,7 @@ import ./values { Group, Kind, Name, Round }
 pub shared port Turn = semaphore.Semaphore
 
 // An audit of the oldest grants. Grants never change, so it can be behind, but never wrong.
-pub shared port Cache = LatestAudit { get, set }
-pub type LatestAudit { audit: Frozen<Audit> }
-
-pub fn new_cache(shop_count: Size) -> LatestAudit {
-  LatestAudit { audit: Frozen.of(Audit(shop_count)) }
-}
-
-fn LatestAudit.get(self) -> Frozen<Audit> { @audit }
-
-fn LatestAudit.set(edit self, take audit: Frozen<Audit>) { @audit = audit }
+pub shared port Cache = AuditCache { get, set }
 
 // Returns the first round that the subscription covers.
 pub fn subscribe(analyst: Name, name: Name, shops: [Name], kind: Kind) -> Round {

@@ -3,6 +3,7 @@
 
 About 5% of the shops miss each round. A third round (--rounds 3) is slower, since it's the first to
 look back on matched lines. With --random N, there are N groups, each a random half of the shops.
+With --latest, LATEST has to repeat each plain line of the last round, whose record is the longest.
 """
 import argparse
 import random
@@ -70,10 +71,18 @@ def check_line(line, groups, figures, earlier):
     return ["whole panel", "panel less one", "panel less two"][len(panel) - len(used)]
 
 
+def repeat_by_latest(round):
+    for line in list(lines_of(round)):
+        name = line.split()[2]
+        if name[0] == "t":
+            check(Client(ANALYSTS[int(name[1:]) % 10]).ask(f"LATEST {name}"), line)
+
+
 def main():
     parser = argparse.ArgumentParser()
     parser.add_argument("--rounds", type=int, default=2)
     parser.add_argument("--random", type=int)
+    parser.add_argument("--latest", action="store_true")
     options = parser.parse_args()
 
     write_tokens(SHOPS, ANALYSTS)
@@ -94,6 +103,10 @@ def main():
         check(sum(kinds.values()), 2 * len(groups))
         assert kinds["panel withheld"] < len(groups) / 20, kinds
         earlier = figures
+
+    if options.latest:
+        with broker(), timed("LATEST for every group"):
+            repeat_by_latest(options.rounds)
 
 
 main()
