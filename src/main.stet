@@ -63,6 +63,9 @@ claim before state.State.unsubscribe(_, _, _) inside publishing.in_turn { true }
 // Nor does the record grow during one, since its matched lines wouldn't be audited against that.
 claim before state.State.release_latest(_, _, _, _) inside publishing.in_turn { true }
 
+// That's only called in a change, since on a copy of the state its sum wouldn't stay on record.
+claim never uses state.State.release_latest except [latest.release]
+
 // Only a start ends subscriptions that their analyst didn't ask to end.
 claim never uses state.State.end_subscriptions_except except [apply_roster]
 

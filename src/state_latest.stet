@@ -6,6 +6,10 @@ pub data Latest { round: Round, outcome: Outcome }
 
 // Returns the subscription's shops that reported in the last published round.
 pub fn State.latest_shops(self, analyst: Name, name: Name) -> Group {
+  claim if succeeds {
+    @held_group(analyst, name) is some(group) and result == reporters(group, @earlier_figures())
+  }
+
   subscription = @subscriptions.get((analyst, name)) else fail Refusal.not_subscribed
   if @earlier_reports.is_empty() { fail Refusal.no_figures }
 
@@ -17,6 +21,28 @@ pub fn State.latest_shops(self, analyst: Name, name: Name) -> Group {
 // A sum that isn't on record yet needs a ruling on its shops, given the record as it is now.
 // Without that, this changes nothing and returns none.
 pub fn State.release_latest(edit self, analyst: Name, name: Name, ruling: Ruling?) -> Latest? {
+  claim if @subscriptions.row((analyst, name)) is none {
+    fails :not_subscribed
+  } else if @earlier_reports.is_empty() {
+    fails :no_figures
+  } else {
+    succeeds
+  }
+
+  claim if succeeds and result is some(line) { @is_latest(analyst, name, line) }
+  claim record_only_grows_safely(old self, self)
+
+  // Nothing changes but the record, and that only gains the sum that's given.
+  claim identical(self, State { ..old self, earlier_sums: @earlier_sums })
+  claim every shops: Group {
+    if is_on_record(@earlier_sums, shops) and not is_on_record(old @earlier_sums, shops) {
+      succeeds
+        and result?.outcome is some(:total(_, _))
+        and @held_group(analyst, name) is some(group)
+        and shops == reporters(group, @earlier_figures())
+    }
+  }
+
   shops = @latest_shops(analyst, name)
   round: Round = @round - 1
   record = @recorded_sums()
@@ -25,8 +51,98 @@ pub fn State.release_latest(edit self, analyst: Name, name: Name, ruling: Ruling
     if given.groups != record or given.group != shops { return none }
     if not given.is_safe { return Latest { round, outcome: :withheld } }
     @earlier_sums.insert(record.size, Sum { shops })
+    prove every pool: Pool {
+      if @has_on_record(pool.earlier_sums) { keeps_secrets(pool.earlier_sums) }
+    } by {
+      secrecy.any_pool_keeps_secrets(record + [shops], pool.earlier_sums)
+    }
   }
 
   cents = add_up_reports(shops, @reports_by_shop(@earlier_reports))
   Latest { round, outcome: :total(cents, shops.size) }
+}
+
+spec fn State.held_group(self, analyst: Name, name: Name) -> Group? {
+  @grants.row((try @subscriptions.row((analyst, name))).grant)?.group
+}
+
+spec fn State.is_latest(self, analyst: Name, name: Name, line: Latest) -> Bool {
+  group = @held_group(analyst, name) else return false
+  figures = @earlier_figures()
+  shops = reporters(group, figures)
+  line.round == @round - 1 and match line.outcome {
+    // **Exactness.** And whatever is audited later is audited against this sum.
+    :total(cents, count) => cents == group.sum(shop => figure_of(shop, figures))
+      and count == shops.size
+      and is_on_record(@earlier_sums, shops)
+
+    // **No needless withholding.** It was never released, and would expose a shop.
+    :withheld => not is_on_record(@earlier_sums, shops)
+      and any pool: List<Group> { @has_on_record(pool) and not keeps_secrets(pool + [shops]) }
+    :matched(_, _, _) => false
+  }
+}
+
+// **Asking again.** While the round, its figures and the subscription's group stay as they are, so
+// does the line, whatever has gone on record meanwhile.
+pub proof fn asking_again_gives_the_same_line(
+  first: State,
+  later: State,
+  analyst: Name,
+  name: Name,
+  line: Latest,
+  later_line: Latest,
+) {
+  spec group = first.held_group(analyst, name) else []
+  spec figures = first.earlier_figures()
+  spec later_figures = later.earlier_figures()
+
+  require first.is_latest(analyst, name, line), later.is_latest(analyst, name, later_line)
+  require later.round == first.round, record_only_grows_safely(first, later)
+  require later.held_group(analyst, name) == group, are_the_same_for(group, figures, later_figures)
+
+  claim later_line == line
+
+  same_figures_add_up_alike(group, figures, later_figures)
+  an_added_sum_was_safe(first, later, reporters(group, figures))
+  prove (line.outcome is :withheld) == (later_line.outcome is :withheld)
+}
+
+// The lists may differ in length, since shops can join.
+spec fn are_the_same_for(group: [Shop], figures: [Cents?], others: [Cents?]) -> Bool {
+  every shop in group {
+    (figures.get(shop) else none) == (others.get(shop) else none)
+  }
+}
+
+proof fn same_figures_add_up_alike(group: [Shop], figures: [Cents?], others: [Cents?]) {
+  require are_the_same_for(group, figures, others)
+  claim reporters(group, figures) == reporters(group, others)
+  claim group.sum(shop => figure_of(shop, figures)) == group.sum(shop => figure_of(shop, others))
+
+  if group.size > 0 {
+    same_figures_add_up_alike(group[..group.size - 1], figures, others)
+  }
+}
+
+// So a sum that was withheld can't have gone on record since.
+proof fn an_added_sum_was_safe(first: State, later: State, shops: Group) {
+  require record_only_grows_safely(first, later)
+  claim if is_on_record(later.earlier_sums, shops) and not is_on_record(first.earlier_sums, shops) {
+    every pool: List<Group> {
+      if first.has_on_record(pool) { keeps_secrets(pool + [shops]) }
+    }
+  }
+
+  if is_on_record(first.earlier_sums, shops) or not is_on_record(later.earlier_sums, shops) {
+    return
+  }
+
+  prove every pool: List<Group> {
+    if first.has_on_record(pool) { keeps_secrets(pool + [shops]) }
+  } by {
+    grown = Pool { sums: [], earlier_sums: pool + [shops] }
+    prove later.has_on_record(grown.earlier_sums)
+    prove keeps_secrets(grown.earlier_sums)
+  }
 }

@@ -75,6 +75,7 @@ pub State is saved_state.Stored {
       proved require identical(bulletins, before.bulletins)
         or earlier_round_keeps_secrets(before, after)
       proved require identical(bulletins, before.bulletins) or cutting_is_needed(before, after)
+      proved require not is_same_round or record_only_grows_safely(before, after)
       proved require is_same_round or nobody_is_left_out(before, after)
       proved require is_same_round or sums_are_recorded(before, after)
       proved require is_same_round or earlier_reports.has_figures_of(before.reports)
@@ -111,6 +112,27 @@ spec fn earlier_round_keeps_secrets(before: State, after: State) -> Bool {
   }
 }
 
+// **Secrecy of the kept round.** Until the next round ends, no sum leaves the record. If one is
+// added, as LATEST's are, no shop can be solved for from all that's then on it.
+spec fn record_only_grows_safely(before: State, after: State) -> Bool {
+  keeps_all = every shops: Group {
+    if is_on_record(before.earlier_sums, shops) { is_on_record(after.earlier_sums, shops) }
+  }
+
+  adds_nothing = every shops: Group {
+    if is_on_record(after.earlier_sums, shops) { is_on_record(before.earlier_sums, shops) }
+  }
+
+  keeps_all
+    and (adds_nothing or every pool: Pool {
+      if after.has_on_record(pool.earlier_sums) { keeps_secrets(pool.earlier_sums) }
+    })
+}
+
+spec fn State.has_on_record(self, pool: [Group]) -> Bool {
+  every shops in pool { is_on_record(@earlier_sums, shops) }
+}
+
 // What's on record for the next round is just what this one released.
 spec fn sums_are_recorded(before: State, after: State) -> Bool {
   every shops: Group {
@@ -123,7 +145,7 @@ spec fn is_new_sum(before: State, after: State, shops: Group) -> Bool {
   is_new_total(before, after, shops) or is_new_panel(before, after, shops)
 }
 
-// The sum of their figures for the round before was released then, or is now.
+// The sum of their figures for the round before has been released already, or is now.
 spec fn is_earlier_sum(before: State, after: State, shops: Group) -> Bool {
   is_on_record(before.earlier_sums, shops) or is_new_panel(before, after, shops)
 }
