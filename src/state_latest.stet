@@ -105,7 +105,6 @@ pub proof fn asking_again_gives_the_same_line(
 
   same_figures_add_up_alike(group, figures, later_figures)
   an_added_sum_was_safe(first, later, reporters(group, figures))
-  prove (line.outcome is :withheld) == (later_line.outcome is :withheld)
 }
 
 // The lists may differ in length, since shops can join.
