@@ -6,7 +6,7 @@ Shops report a figure each round, and analysts subscribe to groups. Each new gro
 
 ## What you can promise a shop
 
-Nobody can solve for its figure in any round by adding and subtracting multiples of all the sums ever released, plain or matched, even if all the analysts, past and present, pool them. That promise has these limits:
+Nobody can solve for its figure in any round by adding and subtracting multiples of all the sums ever released, plain, matched or by `LATEST`, even if all the analysts, past and present, pool them. That promise has these limits:
 
 1. **It takes each round's figure as a separate unknown.** Someone who assumes that prices didn't move, or all moved alike, can guess a figure from two rounds. If a group's total is 663, and then 448 when one shop misses a round, they'll guess that it had reported 215.
 2. **Only solving exactly is ruled out, and estimates aren't.** A shop that learns the total of itself and one other learns the other's figure. A total of 0 shows that each of its shops reported 0.
@@ -70,6 +70,21 @@ A line is a new sum of both rounds' figures, so it's audited against all that's 
 
 Data from before `MATCH` opens as it is, with its subscriptions plain. Every panel is empty in the first round that's then published, and the older broker won't start on the data once this one has used it.
 
+## The last round's total
+
+A new subscriber needn't wait a round for a first number. `LATEST name` gives the total of one of their subscriptions, plain or matched, for the last published round. It's over the group's shops that reported then, even if the subscription came later. Only the connection that asked is sent it, with no `END`, and `REPLAY` leaves it out.
+
+That total is one more sum of the round's figures, so it's audited against all that's been released of them, and withheld if it would expose a shop. After the demo above:
+
+    ann>   LATEST all                            TOTAL 1 all 663 3
+    ann>                                         OK
+    ann>   LATEST north                          WITHHELD 1 north
+    ann>                                         OK
+
+A total that's given then counts against later `LATEST` requests, and against the next round's matched lines. A group gets the same line until the next round is published, even after a restart.
+
+`LATEST` waits for a `PUBLISH` that's under way. If one was cut short, the last published round is the one before the closed one. The reply is `ERR no-figures` if no round has been published, if no shop at all reported in the last one, or if it was published by a broker from before `MATCH`.
+
 ## The protocol
 
 A request is one line of words, and its reply is `OK …` or `ERR reason`. A change is on disk before its `OK`. A name is 1 to 32 of `a-z`, `0-9`, `-` and `_`.
@@ -84,6 +99,7 @@ A request is one line of words, and its reply is `OK …` or `ERR reason`. A cha
 | Analyst | `UNSUBSCRIBE name` | `OK` | `not-subscribed` |
 | Analyst | `LIST` | `OK name…` | |
 | Analyst | `REPLAY round` | What they were given from that round on, and then `OK` | `not-open` |
+| Analyst | `LATEST name` | A `TOTAL` or `WITHHELD` line for the last published round, and then `OK` | `not-subscribed`, `no-figures` |
 | Team | `PUBLISH round` | `OK`, and the next round opens | `not-open`, `published` |
 
 As a round is published, each of an analyst's connections is sent `TOTAL round name cents reporting-shops`, `MATCHED round name cents earlier-cents shops` or `WITHHELD round name` for each subscription, and then `END round`. These lines can come before a reply. Subscriptions outlast connections, so use `REPLAY` for the rounds that you missed.
@@ -108,6 +124,8 @@ Matched groups take much longer, since there are two rounds to audit, with up to
 
 Large groups are slow even if they're regular: 500 that each had all but 20 shops took over 5 minutes. The next round takes no reports until publishing ends.
 
+`LATEST` takes about 10 ms if its sum has been released already. Otherwise analysts take turns, and the first such request after a start or a new round audits all of the round's released sums again. That takes under a second for 500 groups that are like regions, and under 10 s if they're held both ways. For 500 random halves it takes a minute and 500 MB, and matched lines would add to that. Later ones only audit what's new. Reports and publishing go on meanwhile.
+
 ## What's proved
 
 "Solved for" means by any whole or fractional multiples of the totals, and src/secrecy.stet defines it. The proofs take the store and Stet's other libraries to work as documented. They say nothing of a request that panics, which saves no part of the change that it was making.
@@ -115,15 +133,15 @@ Large groups are slow even if they're regular: 500 that each had all but 20 shop
 **Of every change to the saved data,** including any that's added later (src/state_rules.stet):
 
 1. No shop can be solved for from all the groups that were ever granted.
-2. No shop can be solved for from the totals and matched `cents` that are saved for a round, even if all the analysts pool them. Just those sums go on record, and no shop can be solved for from that record together with the next round's `earlier-cents`.
+2. No shop can be solved for from the totals and matched `cents` that are saved for a round, even if all the analysts pool them. Just those sums go on record, and no shop can be solved for from that record together with the next round's `earlier-cents`. Nor can one from the record, whenever a sum is added to it between rounds.
 3. Each saved total is for one of that analyst's own subscriptions. It's the exact sum of what that subscription's shops reported, and has their exact count. A matched line is for one of their own too. Its two sums are exact and of the same shops: its panel, less at most the last two, and never cut below two.
 4. When a round ends, each subscription that covers it has a line, which may say that it's withheld. A plain total is only withheld if a shop could be solved for from it and the plain totals that are saved for that round. A panel is only cut or withheld if each earlier try would expose a shop in one of its rounds, given the record, the plain totals and older grants' matched lines.
 5. Grants, released totals and shops' numbers are never changed or removed.
 6. A round is closed and then published, and never reopens. Its totals are all saved at once.
-7. A closed round's figures stay as they are, and it gets no new subscribers. The next round starts with no reports, and the last one's figures and record stay as they are until it ends.
+7. A closed round's figures stay as they are, and it gets no new subscribers. The next round starts with no reports, and until it ends, the last one's figures stay as they are and its record is only added to.
 8. When a round ends, its figures take the place of the round before's, and no others are kept.
 
-Rules 5 to 7 are also checked as each change is saved. The others aren't, so they say nothing of data that some other program wrote. Rule 2 covers every sum that a round's figures go into. That sums of other rounds are no help follows from their having none of those figures, and isn't a claim of its own.
+Rules 5 to 7 are also checked as each change is saved. The others aren't, so they say nothing of data that some other program wrote. Rule 2 covers every sum that a round's figures go into, since `LATEST`'s go on record too. That sums of other rounds are no help follows from their having none of those figures, and isn't a claim of its own.
 
 **Of the audit and the tally:**
 
@@ -131,6 +149,13 @@ Rules 5 to 7 are also checked as each change is saved. The others aren't, so the
 - The audit refuses a group only if a shop could be solved for from it and the groups before it. That a `SUBSCRIBE` or `MATCH` audits it against the right grants before refusing is only tested.
 - Every audit and tally runs while it holds a turn. That a repeated `PUBLISH` therefore costs no second tally is only tested.
 - A tally always ends, and the elimination's evidence always passes its check, which still runs. That its indexes are in range and its sums fit 64 bits is checked at run time, and tested at the limits.
+
+**Of `LATEST`** (src/state_latest.stet):
+
+- A total names the last published round. It's the exact sum of the figures that are kept for that subscription's shops, with their exact count, and its sum is on record by the end of that change. Nothing else changes.
+- It's only withheld if its sum isn't on record, and a shop could be solved for from it and those that are.
+- If the round, the subscription's group and its shops' kept figures are the same, so is the line, whatever has gone on record meanwhile. That the line is only sent once the record is on disk, and is the same after a restart, is only tested.
+- It holds publishing's turn while it adds to the record. That it therefore waits for a tally is only tested.
 
 **Of who may do what** (src/talk.stet):
 
@@ -145,24 +170,24 @@ These start from the signed-in caller and the parsed request, and end where a re
 
 **Of what can depend on a figure:**
 
-- Once a figure is stored, code outside src/reports.stet, src/tally.stet and src/matching.stet that would read it, print it or compare it with another doesn't compile. That covers code that's added later, with no list to keep. There are three exceptions: publishing gets the tally's sums, `State.is_current` learns whether the tally had both rounds' present figures, and `State.rules` learns whether a change altered one. The code that handles a `REPORT` also sees that request's own figure.
+- Once a figure is stored, code outside src/reports.stet, src/tally.stet and src/matching.stet that would read it, print it or compare it with another doesn't compile. That covers code that's added later, with no list to keep. There are four exceptions: publishing gets the tally's sums, `State.release_latest` gets a sum that's on record, `State.is_current` learns whether the tally had both rounds' present figures, and `State.rules` learns whether a change altered one. The code that handles a `REPORT` also sees that request's own figure.
 - Apart from the messages of a start, the broker's own code only logs through src/log.stet, which has a line for ended subscriptions and one for a store that has failed. Code that handles a request or publishes can't call either, or print. It can still fail or panic, which is logged. That those lines, and the ones that Stet's libraries log, don't depend on a figure is only tested.
-- Whatever the figures are, and whichever shops have reported, the saved data gives today's requests the same answers or the same refusals (src/state_privacy.stet), apart from the totals.
+- Whatever the figures are, in the open round and the kept one, and whichever shops have reported in either, the saved data gives today's requests the same answers or the same refusals (src/state_privacy.stet), apart from the totals and `LATEST`. If the same shops reported in the kept round, `LATEST` has the same refusal, or the same line but for its cents.
 - If the same shops report, their figures never change which totals are withheld, or the counts. Given the same panels and the same shops in each earlier sum, the same matched lines are cut or withheld.
 
 None of that covers how long a reply takes, or the data folder, which holds the figures. A larger figure takes a few more bytes there, so it can slightly change when a disk fills up or where a crash cuts a write. The sizes that the store would log are left out, which goes by their wording.
 
 ## What's checked at run time
 
-Publishing takes two changes, with the tally between them. The second checks that the tally had both rounds' present figures, the record and the subscribed groups, and otherwise saves nothing. The record is audited again before any matched line is added to it. Subscribing likewise checks that its audit has every grant. Rules 1 to 4 rest on those checks, and that they pass for a valid request is only tested.
+Publishing takes two changes, with the tally between them. The second checks that the tally had both rounds' present figures, the record and the subscribed groups, and otherwise saves nothing. The record is audited again before any matched line is added to it. Subscribing likewise checks that its audit has every grant, and `LATEST` that its audit was of those shops and of the whole record, or else it audits again. Rules 1 to 4 rest on those checks, and that they pass for a valid request is only tested.
 
 ## What's only tested
 
 Signing in, parsing requests, wording replies and totals, streaming and replaying every round in order, the quotas, fair turns among analysts, erasing figures from the disk, opening older data, and races, crashes and disk faults.
 
 - The whole broker is compared with a plain model on every kind of request, from every role, while shops and analysts join and leave, and crashes leave rounds closed. The audit, the tally and the matched lines are compared with one too.
-- With figures whose sums show which shops are in them, nothing that an analyst is sent over eight rounds gives a figure away.
+- With figures whose sums show which shops are in them, nothing that an analyst is sent over eight rounds, with or without `LATEST`, gives a figure away.
 - Two runs with different figures and the same totals have to send every member the same bytes, and log the same lines. The logs are also compared after a disk fault and after a torn write.
-- test/largest.py runs the built broker at its limits, and slow/random_groups.sh does so with random groups. test/largest_matched.py does so with matched groups, and slow/matched_rounds.sh gives the times in the table above.
+- test/largest.py runs the built broker at its limits, and slow/random_groups.sh does so with random groups. test/largest_matched.py does so with matched groups, and slow/matched_rounds.sh gives the times in the table above. test/largest_latest.py does so with `LATEST`.
 - test/unchanged_figures.py checks that the row counts that the store logs don't show whether figures changed.
 - test/crowding.py has one member take every connection that they can, and test/repeats.py sends a `PUBLISH` eight times at once.
