@@ -124,7 +124,7 @@ Matched groups take much longer, since there are two rounds to audit, with up to
 
 Large groups are slow even if they're regular: 500 that each had all but 20 shops took over 5 minutes. The next round takes no reports until publishing ends.
 
-`LATEST` takes about 10 ms if its sum has been released already. Otherwise analysts take turns, and the first such request after a start or a new round audits all of the round's released sums again. That takes under a second for 500 groups that are like regions, and under 10 s if they're held both ways. For 500 random halves it takes a minute and 500 MB, and matched lines would add to that. Later ones only audit what's new. Reports and publishing go on meanwhile.
+`LATEST` takes about 10 ms if its sum has been released already. Otherwise analysts take turns, and the first such request after a start or a new round audits all of the round's released sums again. That takes under a second for 500 groups that are like regions, and up to about 10 s if they're held both ways. For 500 random halves it takes a minute and 500 MB, and matched lines would add to that. Later ones only audit what's new. Reports and publishing go on meanwhile.
 
 ## What's proved
 
