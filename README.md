@@ -13,6 +13,7 @@ Nobody can solve for its figure in any round by adding and subtracting multiples
 3. **Grants never expire,** even if the group was dropped before its first total. So an early group blocks later ones for good, and when a new shop opens, no granted group can be extended by just that shop.
 4. **A removed analyst's subscriptions end at the next start.** Their grants still count against new groups, keep their place and count toward the limits. Totals that were already released stay.
 5. **There's room for 500 groups in the broker's whole life.** Five analysts can use them all up for good.
+6. **It rests on the data folder.** A broker that's restored from a backup forgets what it granted and released after that, so its next totals can expose a shop.
 
 A shop's figure is kept until the round after its own is published, whether or not anyone has a matched subscription. It's then removed, and a running broker erases it from its files within a day. Until then it's guarded like the open round's, and never stands in for a missing report.
 
@@ -128,54 +129,64 @@ Large groups are slow even if they're regular: 500 that each had all but 20 shop
 
 ## What's proved
 
-"Solved for" means by any whole or fractional multiples of the totals, and src/secrecy.stet defines it. The proofs take the store and Stet's other libraries to work as documented. They say nothing of a request that panics, which saves no part of the change that it was making.
+This section uses a few words in a fixed way:
+
+- A shop is *exposed* if its figure can be solved for from whole or fractional multiples of some sums (src/secrecy.stet). An *audit* checks for that.
+- The *tally* works out a round's lines as it's published.
+- The *kept round* is the last one that was published. The *record* lists the shops in each sum that's been released of it.
+
+The proofs share three limits:
+
+- **They only know what's in the data folder,** so they don't cover grants and totals that a restored backup has forgotten.
+- **They start from the signed-in caller and the parsed request, and end with the answer that's worked out.** Passing that answer on and putting it into words are only tested.
+- **They trust the store and Stet's other libraries,** and say nothing of a request that panics, which saves no part of the change that it was making.
 
 **Of every change to the saved data,** including any that's added later (src/state_rules.stet):
 
-1. No shop can be solved for from all the groups that were ever granted.
-2. No shop can be solved for from the totals and matched `cents` that are saved for a round, even if all the analysts pool them. Just those sums go on record, and no shop can be solved for from that record together with the next round's `earlier-cents`. Nor can one from the record, whenever a sum is added to it between rounds.
-3. Each saved total is for one of that analyst's own subscriptions. It's the exact sum of what that subscription's shops reported, and has their exact count. A matched line is for one of their own too. Its two sums are exact and of the same shops: its panel, less at most the last two, and never cut below two.
-4. When a round ends, each subscription that covers it has a line, which may say that it's withheld. A plain total is only withheld if a shop could be solved for from it and the plain totals that are saved for that round. A panel is only cut or withheld if each earlier try would expose a shop in one of its rounds, given the record, the plain totals and older grants' matched lines.
-5. Grants, released totals and shops' numbers are never changed or removed.
+1. All the groups that were ever granted, taken together, expose no shop.
+2. A round's sums expose no shop, even if all the analysts pool them. That covers its totals and matched `cents`, which become the record, any sum that's added to the record later, and the next round's `earlier-cents`. Other rounds' sums have none of its figures, so they're no help, though that isn't a claim of its own.
+3. An analyst only gets lines for their own subscriptions. A total is the exact sum of what that subscription's shops reported, with their exact count. A matched line's two sums are exact and of the same shops: its panel, less at most the last two, and never cut below two.
+4. When a round is published, each subscription that covers it gets a line, which may be `WITHHELD`. A plain total is only withheld if it would expose a shop, together with the plain totals that are given. A panel is only cut or withheld if each larger choice that rule 3 allows would expose a shop in either round, together with the record, the plain totals and older grants' matched lines.
+5. Grants, released totals and the order in which shops enrolled are never changed or removed.
 6. A round is closed and then published, and never reopens. Its totals are all saved at once.
-7. A closed round's figures stay as they are, and it gets no new subscribers. The next round starts with no reports, and until it ends, the last one's figures stay as they are and its record is only added to.
-8. When a round ends, its figures take the place of the round before's, and no others are kept.
+7. A closed round gets no new subscribers, and its figures can't change, then or while it's kept. While it's kept, its record only grows. The next round starts with no reports.
+8. When a round is published, its figures replace the kept round's. Erasing the old ones from the disk is only tested.
 
-Rules 5 to 7 are also checked as each change is saved. The others aren't, so they say nothing of data that some other program wrote. Rule 2 covers every sum that a round's figures go into, since `LATEST`'s go on record too. That sums of other rounds are no help follows from their having none of those figures, and isn't a claim of its own.
+Rules 5 to 7 are also checked as each change is saved. The others aren't, so they say nothing of data that some other program wrote.
 
 **Of the audit and the tally:**
 
-- A plain total is withheld only if a shop could be solved for from it and the released totals of older groups. Only groups that had a subscriber when the round closed are counted. That grants are numbered oldest first, and that a panel's last shops are the last to be enrolled, are only tested.
-- The audit refuses a group only if a shop could be solved for from it and the groups before it. That a `SUBSCRIBE` or `MATCH` audits it against the right grants before refusing is only tested.
-- Every audit and tally runs while it holds a turn. That a repeated `PUBLISH` therefore costs no second tally is only tested.
-- A tally always ends, and the elimination's evidence always passes its check, which still runs. That its indexes are in range and its sums fit 64 bits is checked at run time, and tested at the limits.
+- Where plain totals conflict, the older grant wins. A total is only withheld for the sake of older groups that have a plain subscriber in that round. That grants are numbered oldest first, and that a panel's last shops are the last to be enrolled, are only tested.
+- The audit only refuses a group that would expose a shop, together with the groups before it. That a refused `SUBSCRIBE` or `MATCH` was audited against the right grants is only tested.
+- Every audit and tally waits for its turn to run. That a repeated `PUBLISH` therefore costs no second tally is only tested.
+- A tally always ends, and the audit's arithmetic always passes its own check, which still runs. That its indexes are in range and its sums fit 64 bits is checked at run time, and tested at the limits.
 
 **Of `LATEST`** (src/state_latest.stet):
 
-- A total names the last published round. It's the exact sum of the figures that are kept for that subscription's shops, with their exact count, and its sum is on record by the end of that change. Nothing else changes.
-- It's only withheld if its sum isn't on record, and a shop could be solved for from it and those that are.
-- If the round, the subscription's group and its shops' kept figures are the same, so is the line, whatever has gone on record meanwhile. That the line is only sent once the record is on disk, and is the same after a restart, is only tested.
-- It holds publishing's turn while it adds to the record. That it therefore waits for a tally is only tested.
+- A total names the kept round, and is the exact sum of what that subscription's shops reported in it, with their exact count.
+- Working out a total puts its sum on the record, and changes nothing else. That this change is really saved, and before the line is sent, is only tested. Rule 2 only covers `LATEST` if it is.
+- A total is only withheld if it isn't on the record, and would expose a shop together with the sums that are.
+- Asking again gives the same line, as long as the round, the group and its kept figures are the same, whatever has been added to the record. That this holds across a restart is only tested.
+- It takes turns with publishing. That it therefore waits for a tally is only tested.
 
 **Of who may do what** (src/talk.stet):
 
 - A `REPORT` is only stored for the shop that sent it, with the figure that it sent, and only the team can publish.
-- Only an analyst can subscribe, unsubscribe, list or be sent totals, and only under their own name. A subscription has just the shops that were named, and is of the kind that was asked for. Subscribing or unsubscribing changes no other subscription, and `LIST` has exactly the analyst's own.
-
-These start from the signed-in caller and the parsed request, and end where a reply is put into words.
+- Only an analyst can subscribe, unsubscribe, list or be sent totals, and only under their own name.
+- A subscription has just the shops that were named, and is of the kind that was asked for. Subscribing or unsubscribing changes no other subscription, and `LIST` has exactly the analyst's own.
 
 **Of a start** (src/main.stet):
 
-- Nobody is served until the subscriptions of every name but the roster's analysts have ended. Ending them changes nothing else, so the analysts keep all of theirs. Reading the roster from the tokens file, the log's lines, and that a refused start ends nothing are only tested.
+- Before it serves anyone, the broker runs the step that ends the subscriptions of everyone who isn't listed as an analyst. That step changes nothing else, so the analysts keep all of theirs. That it's really saved, that the tokens file is read correctly, what's logged, and that a refused start ends nothing are only tested.
 
 **Of what can depend on a figure:**
 
-- Once a figure is stored, code outside src/reports.stet, src/tally.stet and src/matching.stet that would read it, print it or compare it with another doesn't compile. That covers code that's added later, with no list to keep. There are four exceptions: publishing gets the tally's sums, `State.release_latest` gets a sum that's on record, `State.is_current` learns whether the tally had both rounds' present figures, and `State.rules` learns whether a change altered one. The code that handles a `REPORT` also sees that request's own figure.
-- Apart from the messages of a start, the broker's own code only logs through src/log.stet, which has a line for ended subscriptions and one for a store that has failed. Code that handles a request or publishes can't call either, or print. It can still fail or panic, which is logged. That those lines, and the ones that Stet's libraries log, don't depend on a figure is only tested.
-- Whatever the figures are, in the open round and the kept one, and whichever shops have reported in either, the saved data gives today's requests the same answers or the same refusals (src/state_privacy.stet), apart from the totals and `LATEST`. If the same shops reported in the kept round, `LATEST` has the same refusal, or the same line but for its cents.
-- If the same shops report, their figures never change which totals are withheld, or the counts. Given the same panels and the same shops in each earlier sum, the same matched lines are cut or withheld.
+- Only src/reports.stet, src/tally.stet and src/matching.stet can read a stored figure. Any other code that would read, print or compare one doesn't compile, even if it's added later. There are four exceptions: publishing gets the tally's sums, `State.release_latest` gets the sum for `LATEST`, `State.is_current` learns whether the tally used the saved figures, and `State.rules` learns whether a change altered one. The code that handles a `REPORT` also sees that request's own figure.
+- Code that handles a request or publishes can't log or print, though it can fail or panic, which is logged. The broker's other lines are the messages of a start and those in src/log.stet. That no line in the log depends on a figure is only tested.
+- Apart from the totals and `LATEST`, no answer or refusal from the saved data depends on the figures or on who has reported, in the open round or the kept one (src/state_privacy.stet). `LATEST` goes by who reported in the kept round, and only its cents depend on the figures.
+- If the same shops report, their figures never change which totals are withheld, or the counts. Nor do they change which matched lines are cut or withheld, given the same panels and the same shops in each earlier sum.
 
-None of that covers how long a reply takes, or the data folder, which holds the figures. A larger figure takes a few more bytes there, so it can slightly change when a disk fills up or where a crash cuts a write. The sizes that the store would log are left out, which goes by their wording.
+None of that covers how long a reply takes, or the data folder, which holds the figures. A larger figure takes a few more bytes there, so it can slightly change when a disk fills up or where a crash cuts a write. The sizes that the store would log are left out, but they're only recognized by their wording.
 
 ## What's checked at run time
 
