@@ -28,3 +28,24 @@ None of these is counted as a bug, but each was seen and could hurt someone. Sho
 ### What's called proved
 - Two slips were tried on a copy of the code: running `LATEST`, and the ending of former analysts' subscriptions, on a copy of the data that's then thrown away. The first lets `LATEST` expose a shop. `stet prove` passes with both, though the compiler warns and tests fail. So saving those two changes is only tested, which README.md didn't say.
 - Five ways to read, print or compare a stored figure were all refused by the compiler, as README.md says.
+
+## 2027-01-09, again, of 144c0d5 (the same code)
+
+**No bug found.** This review looked where the one above didn't, and its seven gaps still stand. It didn't check what's called proved.
+
+### What was tried
+All of it was on the built broker.
+
+- **Everyone at once.** 90 runs had nine shops, two team connections and twelve analyst connections racing, through 10,000 rounds, a million `LATEST`s, and 639 kills and SIGTERMs. Each sum showed which shops and which round were in it. None was wrong or left out an accepted report, no shop could be solved for, no repeated `LATEST` changed, and no stream had a gap or differed from `REPLAY`.
+- **A long life.** 3,000 rounds of 800 subscriptions, so that old totals moved from the journal into `store/*.table` files, with and without 85 restarts around a `PUBLISH`. Replays were exact, for analysts named `an`, `ann`, `ann-` and `anna` too. The log was the same with one-digit and twelve-digit figures.
+- **The data folder.** A table file that was removed, cut short or swapped stopped the start. When the folder or its journal was removed, moved or replaced under a running broker, the next change got `ERR down`. After failed writes, it recovered without a restart.
+- **Going back to older builds,** and forward again, including from the first saved format. No total was wrong. The build from before `MATCH` does still start on data where this one has only taken reports, which did no harm.
+- **Connections.** Base64, hashed and HTTP-like tokens, half a request across a `PUBLISH`, a timeout or a SIGTERM, a half-closed socket, an analyst who never reads, 1,500 strangers with room for 448, and README.md's demo.
+- **Size.** 10,000 shops connected at once, of which the 64 that didn't fit the file limit got `ERR try-later`. With 3,000 analysts and 100 subscriptions each, a round was published and sent in under a second. 461 nested regions, held both ways, took up to 41 s and 250 MB, with three brokers running. On one core, reports and publishing went on during long audits. Under a 64 MB limit, a `SUBSCRIBE` that didn't fit was disconnected, and the others were still served.
+
+### For the owner to decide
+None of these is counted as a bug, and README.md and NOTES.md don't warn of them. The figures are as above.
+
+8. **Renaming a shop in the middle of a round can expose it.** Shop c reports 300. It's renamed c2 in the tokens file, the broker restarts, and it reports 300 again. `SUBSCRIBE t c c2` is granted and gets `TOTAL 1 t 600 2`, which is twice its figure. The broker can't know that two names are one shop. Should README.md say that a shop must never report under two names in a round?
+9. **Publishing once too often breaks every index for two rounds.** With `MATCH m a b c`, the team sends `PUBLISH 2` straight after `PUBLISH 1`, before anyone has reported. That's accepted, and drops round 1's figures for good. Rounds 2 and 3 both give `0 0 0`, though every shop reports in round 3. The ticket's case 4 needs an empty round to be publishable, but the team has no way to see how many shops have reported first.
+10. **Damage to old totals isn't noticed at a start, and in the end stops all reporting.** With one bit changed inside a `store/*.table` file, the broker started with no warning. One analyst's `REPLAY 1` stopped partway with `ERR down`. After many more rounds, `PUBLISH` got `ERR down` too and left its round closed, so no shop could report. No wrong total was seen. The log says to copy that one file from a backup, so backups are needed in spite of gap 1.
