@@ -77,7 +77,8 @@ fn crash_while_publishing(round: Int) {
   is_closed = ask_afresh("tess", "ROUND") == "OK {round} closed"
   expect send("afresh", "LOGIN {token_of("tess")}") == "OK team tess"
   scenarios.set_disk_fault(:slow(2s))
-  expect write_bytes("afresh", "PUBLISH {round}\n", if is_closed { 1s } else { 3s }).bytes() == ""
+  patience = if is_closed { 1s } else { 3s }
+  expect write_bytes("afresh", "PUBLISH {round} EMPTY\n", patience).bytes() == ""
   power_loss()
   scenarios.set_disk_fault(:ok)
   scenarios.close("afresh")
@@ -314,7 +315,7 @@ test "only the team can publish, and each round only once" {
     log_in("a ann tess")
     for caller in ["a", "ann"] { expect send(caller, "PUBLISH 1") == "ERR forbidden" }
     expect send("tess", "PUBLISH 2") == "ERR not-open"
-    expect send("tess", "PUBLISH 1") == "OK"
+    expect send("tess", "PUBLISH 1 EMPTY") == "OK"
     expect send("tess", "PUBLISH 1") == "ERR published"
     expect send("a", "REPORT 1 5") == "ERR closed"
     expect send("a", "ROUND") == "OK 2 open"
@@ -329,7 +330,7 @@ test "an analyst can listen in silence, on several connections" {
     scenarios.wait(24h, jumps: 10)
 
     log_in("tess")
-    expect send("tess", "PUBLISH 1") == "OK"
+    expect send("tess", "PUBLISH 1 EMPTY") == "OK"
     for name in ["ann", "laptop"] { expect receive(name) == "TOTAL 1 east 0 0\nEND 1\n" }
   })
 }
@@ -339,7 +340,7 @@ test "a figure is erased from the disk within a day of the next round's being pu
     cents = 0x4B_43_49_55_51  // It's saved as the bytes of "QUICK".
     expect ask_afresh("a", "REPORT 1 {cents}") == "OK"
     for round in 1..=2 {
-      expect ask_afresh("tess", "PUBLISH {round}") == "OK"
+      expect ask_afresh("tess", "PUBLISH {round} EMPTY") == "OK"
       if each(false, true) { expect ask_afresh("a", "REPORT {round + 1} 5") == "OK" }
       scenarios.wait(24h, jumps: 10)
       expect (scenarios.count_files_containing("QUICK") > 0) == (round == 1)
@@ -359,7 +360,7 @@ test "released totals can be replayed after unsubscribing, and after a power fai
     expect send("tess", "PUBLISH 2") == "OK"
     expect receive("ann") == "TOTAL 1 east 21 2\nEND 1\nWITHHELD 2 east\nEND 2\n"
     expect send("ann", "UNSUBSCRIBE east") == "OK"
-    expect send("tess", "PUBLISH 3") == "OK"
+    expect send("tess", "PUBLISH 3 EMPTY") == "OK"
 
     restart("ann")
     expect receive("ann") == ""
@@ -701,7 +702,8 @@ test "LATEST gives 0 if none of the group reported, and has no figures if no sho
     _ = run_round(1, missing: "e f")
     expect send("ann", "SUBSCRIBE w e f") == "OK 2"
     expect send("ann", "LATEST w") == "TOTAL 1 w 0 0\nOK"
-    _ = run_round(2, missing: "a b c d e f")
+    expect ask_afresh("tess", "PUBLISH 2 EMPTY") == "OK"
+    expect receive("ann") == "TOTAL 2 w 0 0\nEND 2\n"
     expect send("ann", "LATEST w") == "ERR no-figures"
   })
 }
@@ -1180,7 +1182,7 @@ fn all_that_is_sent(drafts: [Int], figures: [Int]) -> List<Text> {
     sent.push(send("tess", "PUBLISH 1\nPUBLISH 1"))
     sent.push(send("a", "REPORT 1 100"))
     sent.append(try_everything(members, round: 2))
-    sent.push(send("tess", "PUBLISH 2"))
+    sent.push(send("tess", "PUBLISH 2 EMPTY"))
     sent.append(try_everything(members, round: 3))
   })
 
@@ -1482,7 +1484,7 @@ test "when a round is published twice at once, its totals are sent once" {
 test "an earlier reply isn't held back while a slow request runs" {
   with_broker(() => {
     (name, request) =
-      each(("ann", "SUBSCRIBE east a b"), ("ann", "UNSUBSCRIBE west"), ("tess", "PUBLISH 1"))
+      each(("ann", "SUBSCRIBE east a b"), ("ann", "UNSUBSCRIBE west"), ("tess", "PUBLISH 1 EMPTY"))
     log_in("ann tess")
     expect send("ann", "SUBSCRIBE west c d") == "OK 1"
     scenarios.set_disk_fault(:slow(2s))
@@ -1513,7 +1515,7 @@ test "whatever an analyst asks on all their connections, anyone else waits for j
     ("a", "REPORT 1 5"),
     ("bob", "SUBSCRIBE y c d"),
     ("bob", "UNSUBSCRIBE x"),
-    ("tess", "PUBLISH 1"),
+    ("tess", "PUBLISH 1 EMPTY"),
   )
   with_broker(() => {
     log_in("a bob tess")
@@ -1544,7 +1546,7 @@ test "whatever an analyst asks on all their connections, anyone else waits for j
 }
 
 test "an analyst who has many last totals saved at once doesn't keep another waiting" {
-  (name, request) = each(("bob", "LATEST x"), ("bob", "UNSUBSCRIBE x"), ("tess", "PUBLISH 2"))
+  (name, request) = each(("bob", "LATEST x"), ("bob", "UNSUBSCRIBE x"), ("tess", "PUBLISH 2 EMPTY"))
   with_broker(() => {
     log_in("ann bob tess")
     _ = run_round(1)

@@ -41,7 +41,7 @@ pub fn parse(line: [u8]) -> Request? {
     ["LIST"] => :list
     ["REPLAY", round] => :replay(try parse_round(round))
     ["LATEST", name] => :latest(try Name.of(name))
-    ["PUBLISH", round] => :publish(try parse_round(round))
+    ["PUBLISH", round] | ["PUBLISH", round, "EMPTY"] => :publish(try parse_round(round))
     else => none
   }
 }
