@@ -825,6 +825,44 @@ test "a total that LATEST gave counts against the next round's matched lines" {
   })
 }
 
+// ## Rounds with no reports
+
+test "a round in which no shop has reported is only published with EMPTY" {
+  with_broker(() => {
+    log_in("ann tess")
+    expect send("ann", "MATCH m a b c") == "OK 1"
+    _ = run_round(1)
+    expect send("tess", "PUBLISH 2") == "ERR no-reports"
+    expect receive("ann") == ""
+    expect send("tess", "ROUND") == "OK 2 open"
+    expect send("tess", "PUBLISH 3") == "ERR not-open"
+    expect send("tess", "PUBLISH 1") == "ERR published"
+    expect send("ann", "LATEST m") == "TOTAL 1 m 321 3\nOK"
+
+    report_all(2)
+    expect send("tess", "PUBLISH 2 EMPTY") == "OK"
+    expect receive("ann") == "MATCHED 2 m 642 321 3\nEND 2\n"
+    expect send("tess", "PUBLISH 3 EMPTY") == "OK"
+    expect receive("ann") == "MATCHED 3 m 0 0 0\nEND 3\n"
+
+    // A figure of 0 is a report like any other.
+    expect ask_afresh("f", "REPORT 4 0") == "OK"
+    expect send("tess", "PUBLISH 4") == "OK"
+    expect send("tess", "PUBLISH 5 NOW") == "ERR bad-request"
+    expect ask_afresh("ann", "PUBLISH 5 EMPTY") == "ERR forbidden"
+  })
+}
+
+test "a round with no reports that a crash left closed is published without EMPTY" {
+  with_broker(() => {
+    log_in("tess")
+    crash_while_publishing(1)
+    restart("tess")
+    expect send("tess", "ROUND") == "OK 1 closed"
+    expect send("tess", "PUBLISH 1") == "OK"
+  })
+}
+
 // ## The whole broker, against a model
 
 // g and h aren't in the tokens file at first.
