@@ -11,6 +11,7 @@ pub type Request =
   | replay(from: Int)
   | latest(label: Text)
   | publish(round: Int)
+  | publish_empty(round: Int)
 
 pub fn Request.line(self) -> Text {
   match self {
@@ -23,6 +24,7 @@ pub fn Request.line(self) -> Text {
     :replay(from) => "REPLAY {from}"
     :latest(label) => "LATEST {label}"
     :publish(round) => "PUBLISH {round}"
+    :publish_empty(round) => "PUBLISH {round} EMPTY"
   }
 }
 
@@ -78,6 +80,7 @@ pub fn Broker.crash_while_publishing(edit self) { @is_closed = true }
 // Only ann and bob are ever analysts.
 pub fn Broker.reply(edit self, caller: Text, request: Request) -> Text {
   is_analyst = @members.analysts.has(caller)
+  is_team = @members.team.has(caller)
   match request {
     :round => if @is_closed { "OK {@round} closed" } else { "OK {@round} open" }
     :report(round, cents) if @members.shops.has(caller) => @report(caller, round, cents)
@@ -91,7 +94,12 @@ pub fn Broker.reply(edit self, caller: Text, request: Request) -> Text {
       @sent_from(caller, from) + "OK"
     }
     :latest(label) if is_analyst => @latest(caller, label)
-    :publish(round) if @members.team.has(caller) => @publish(round)
+    :publish(round) if is_team => if round == @round and not @is_closed and @figures.is_empty() {
+      "ERR no-reports"
+    } else {
+      @publish(round)
+    }
+    :publish_empty(round) if is_team => @publish(round)
     else => "ERR forbidden"
   }
 }

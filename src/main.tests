@@ -886,6 +886,7 @@ type Verb =
   | replay
   | latest
   | publish
+  | publish_empty
 
 type Step =
   | subscribe(Analyst, Label, Mask)  // Shops that have never joined are left out.
@@ -919,7 +920,7 @@ fn compare(edit expected: Broker, caller: Text, request: Request) {
   }
 
   expect reply == expected.reply(caller, request)
-  if request is not :publish(_) { return }
+  if not (request is :publish(_) | :publish_empty(_)) { return }
   for analyst in expected.members.analysts {
     expect receive(analyst) == expected.sent_from(analyst, round)
   }
@@ -981,6 +982,10 @@ fn compare_with_model(steps: [Step]) {
           }
 
           compare(edit expected, "tess", :publish(round))
+          if expected.round == round {
+            compare(edit expected, "tess", :round)
+            compare(edit expected, "tess", :publish_empty(round))
+          }
         }
         :try_request(member, verb, ahead) =>
           compare(edit expected, member.name, sample_request(verb, max(round + ahead, 1)))
@@ -1025,6 +1030,7 @@ fn sample_request(verb: Verb, round: Int) -> Request {
     :replay => :replay(round)
     :latest => :latest("x")
     :publish => :publish(round)
+    :publish_empty => :publish_empty(round)
   }
 }
 
@@ -1136,6 +1142,25 @@ test "agrees with the model on LATEST, and on the matched lines that come after 
 
       steps.append([:latest(analyst, label), :latest(:ann, Label.all[rng.below(3)])])
     }
+  }
+
+  compare_with_model(steps)
+}
+
+// Generated steps seldom publish a round in which no shop has reported.
+test "agrees with the model when one shop reports or none does, and it may then leave" {
+  set_time_limit(120s)
+  var rng = random.new(each(0..4)), steps: List<Step> = [:subscribe_matched(:ann, :x, 0b111)]
+  for _ in 0..8 {
+    shop = rng.below(6)
+    if rng.below(2) == 0 { steps.push(:report(shop, u32(rng.below(2)))) }
+    match rng.below(4) {
+      0 => steps.push(:crash_while_publishing)
+      1 => steps.push(:restart(63 - (1 << shop)))
+      else => {}
+    }
+
+    steps.append([:publish([none; 8]), :latest(:ann, :x)])
   }
 
   compare_with_model(steps)

@@ -78,6 +78,9 @@ pub fn Sheet.tally(self) -> TalliedSheet {
 // Stops the round from taking reports and new subscriptions. It may be closed already.
 pub fn State.close(edit self, round: Round) -> Sheet {
   claim succeeds == (round == @round)
+
+  // Shops don't lose a round before any of them has reported.
+  claim if @reports.is_empty() { @is_closed == old @is_closed }
   claim if succeeds {
     @is_closed and result.round == round and @agrees_with(result)
   }
