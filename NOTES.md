@@ -1,7 +1,7 @@
 # Notes
 
 ## Open questions
-1. Is `WITHHELD round name`, and then `OK`, the right answer to a `LATEST` whose total would expose a shop? The ticket gives a total every time, but rule 1 outranks it. Say that d missed the round, and the total of a, b, c and d was released. Then that of a and b would give away c's figure. The sum that's in the way may be a matched line's, so rule 13 can't cover `LATEST`.
+None.
 
 ## Rules that must always hold
 1. Nobody can work out my shop's figure for any round by adding and subtracting multiples of all the sums ever released, plain, matched or by `LATEST`, whichever shops miss a round, and even if all the analysts, past and present, pool what they were sent.
@@ -19,6 +19,7 @@
 13. A matched line never causes a plain total to be withheld as a round is published.
 14. A total that `LATEST` gives is the exact sum of what that group's shops reported for the round that it names.
 15. If I send `LATEST` again before the next round is published, I get the same line, even after a restart.
+16. A round with no reports is only closed by `PUBLISH round EMPTY`.
 
 ## Other rules
 - Where plain totals conflict in a round, the group that was granted first gets its total, and likewise among matched lines. A group keeps that place if it's dropped and subscribed to again, in either way.
@@ -30,7 +31,8 @@
 - A panel of one shop is withheld. It's never cut to none.
 - Shops that are new at the same start are enrolled in the order of their names, and not of the tokens file's lines. So that's the order that decides which are cut from a panel.
 - A shop's second report for a round replaces its first. Figures are removed when the round after theirs is published, whether or not anyone has a matched subscription. The store erases them from its files within a day.
-- A round stays open until the team publishes it. If `PUBLISH` is cut short, the round may stay closed, with nothing released, until it's sent again.
+- A round stays open until the team publishes it. If `PUBLISH` is cut short, the round may stay closed, with nothing released, until it's sent again. It then needs no `EMPTY`.
+- For `ERR no-reports`, a figure of 0 counts as a report, and so does one from a shop that has since been removed.
 - Except by `LATEST`, a subscription never gets totals for a round that had closed before it was made.
 - An analyst with no subscription in a round is sent nothing for it, not even `END`.
 - If a group would expose several shops, the refusal names the one that was enrolled first. That can tell an analyst something about the others' groups.

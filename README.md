@@ -101,7 +101,8 @@ A request is one line of words, and its reply is `OK …` or `ERR reason`. A cha
 | Analyst | `LIST` | `OK name…` | |
 | Analyst | `REPLAY round` | What they were given from that round on, and then `OK` | `not-open` |
 | Analyst | `LATEST name` | A `TOTAL` or `WITHHELD` line for the last published round, and then `OK` | `not-subscribed`, `no-figures` |
-| Team | `PUBLISH round` | `OK`, and the next round opens | `not-open`, `published` |
+| Team | `PUBLISH round` | `OK`, and the next round opens | `not-open`, `published`, and then `no-reports` if the round is open and no shop has reported |
+| Team | `PUBLISH round EMPTY` | The same, with or without reports | `not-open`, `published` |
 
 As a round is published, each of an analyst's connections is sent `TOTAL round name cents reporting-shops`, `MATCHED round name cents earlier-cents shops` or `WITHHELD round name` for each subscription, and then `END round`. These lines can come before a reply. Subscriptions outlast connections, so use `REPLAY` for the rounds that you missed.
 
@@ -172,6 +173,7 @@ Rules 5 to 7 are also checked as each change is saved. The others aren't, so the
 **Of who may do what** (src/talk.stet):
 
 - A `REPORT` is only stored for the shop that sent it, with the figure that it sent, and only the team can publish.
+- A `PUBLISH` only closes a round with no reports if it says `EMPTY`. One that's refused as `no-reports` changes nothing, and that's never the answer if a shop has reported or the round is closed. That no other request closes a round is only tested.
 - Only an analyst can subscribe, unsubscribe, list or be sent totals, and only under their own name.
 - A subscription has just the shops that were named, and is of the kind that was asked for. Subscribing or unsubscribing changes no other subscription, and `LIST` has exactly the analyst's own.
 
@@ -183,7 +185,7 @@ Rules 5 to 7 are also checked as each change is saved. The others aren't, so the
 
 - Only src/reports.stet, src/tally.stet and src/matching.stet can read a stored figure. Any other code that would read, print or compare one doesn't compile, even if it's added later. There are four exceptions: publishing gets the tally's sums, `State.release_latest` gets the sum for `LATEST`, `State.is_current` learns whether the tally used the saved figures, and `State.rules` learns whether a change altered one. The code that handles a `REPORT` also sees that request's own figure.
 - Code that handles a request or publishes can't log or print, though it can fail or panic, which is logged. The broker's other lines are the messages of a start and those in src/log.stet. That no line in the log depends on a figure is only tested.
-- Apart from the totals and `LATEST`, no answer or refusal from the saved data depends on the figures or on who has reported, in the open round or the kept one (src/state_privacy.stet). `LATEST` goes by who reported in the kept round, and only its cents depend on the figures.
+- Apart from the totals, `LATEST` and `ERR no-reports`, no answer to a request from the saved data depends on the figures or on who has reported, in the open round or the kept one (src/state_privacy.stet). `ERR no-reports` only goes by whether any shop has reported. `LATEST` goes by who reported in the kept round, and only its cents depend on the figures.
 - If the same shops report, their figures never change which totals are withheld, or the counts. Nor do they change which matched lines are cut or withheld, given the same panels and the same shops in each earlier sum.
 
 None of that covers how long a reply takes, or the data folder, which holds the figures. A larger figure takes a few more bytes there, so it can slightly change when a disk fills up or where a crash cuts a write. The sizes that the store would log are left out, but they're only recognized by their wording.

@@ -1403,6 +1403,18 @@ test "a report that races with publishing is in the total exactly if it was acce
   })
 }
 
+test "when the only report races with publishing, the round is never published without it" {
+  with_broker(() => {
+    log_in("a ann tess")
+    expect send("ann", "SUBSCRIBE east a b") == "OK 1"
+
+    replies = send_at_once([("a", "REPORT 1 5"), ("tess", "PUBLISH 1")])
+    seen = (replies[1], receive("ann"))
+    expect replies[0] == "OK"
+    expect seen == ("ERR no-reports", "") or seen == ("OK", "WITHHELD 1 east\nEND 1\n")
+  })
+}
+
 test "a subscription that races with publishing starts from the round that its reply names" {
   with_broker(() => {
     log_in("a b c ann bob tess")

@@ -12,16 +12,16 @@ pub type Request =
   | list
   | replay(from: Round)
   | latest(name: Name)
-  | publish(round: Round)
+  | publish(round: Round, allows_empty: Bool)
 
 pub table may_send(role: Role, request: Request) -> Bool {
-  _        | :round        => true
-  :shop    | :report(_, _) => true
-  :team    | :publish(_)   => true
-  :analyst | :replay(_)    => true
-  :analyst | :latest(_)    => true
+  _        | :round         => true
+  :shop    | :report(_, _)  => true
+  :team    | :publish(_, _) => true
+  :analyst | :replay(_)     => true
+  :analyst | :latest(_)     => true
   :analyst | :subscribe(_, _, _) or :unsubscribe(_) or :list => true
-  _        | _             => false
+  _        | _              => false
 }
 
 // Returns the token from a connection's first line.
@@ -41,7 +41,8 @@ pub fn parse(line: [u8]) -> Request? {
     ["LIST"] => :list
     ["REPLAY", round] => :replay(try parse_round(round))
     ["LATEST", name] => :latest(try Name.of(name))
-    ["PUBLISH", round] | ["PUBLISH", round, "EMPTY"] => :publish(try parse_round(round))
+    ["PUBLISH", round] => :publish(try parse_round(round), false)
+    ["PUBLISH", round, "EMPTY"] => :publish(try parse_round(round), true)
     else => none
   }
 }

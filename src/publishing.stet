@@ -7,16 +7,20 @@ import semaphore
 import tasks
 import server/rules
 import ./refusal { Refusal }
-import ./state { database }
+import ./state { database, State }
 import ./values { Round }
 
 // Held from a round's closing until its totals are saved.
 pub shared port Turn = semaphore.Semaphore
 
 // A PUBLISH that's sent again waits for the first, and then has nothing left to tally.
-pub fn publish(round: Round) {
+pub fn publish(round: Round, allows_empty: Bool) {
+  claim before State.close(_, closed, may_be_empty) {
+    closed == round and may_be_empty == allows_empty
+  }
+
   in_turn(() => {
-    sheet = database.change(rules.no_caller(), (state, _) => state.close(round))
+    sheet = database.change(rules.no_caller(), (state, _) => state.close(round, allows_empty))
     tallied = cores.compute(() => sheet.tally()) else fail Refusal.try_later
     database.change(rules.no_caller(), (state, _) => state.publish(tallied))
   })

@@ -3,10 +3,11 @@
 import ./values { Name }
 
 pub type Refusal =
-  | forbidden  // The caller's role may not make this request.
-  | not_open   // The round hasn't opened yet.
-  | closed     // The round takes no more reports.
-  | published  // The round has been published already.
+  | forbidden   // The caller's role may not make this request.
+  | not_open    // The round hasn't opened yet.
+  | closed      // The round takes no more reports.
+  | published   // The round has been published already.
+  | no_reports  // No shop has reported for the round, and the team didn't say EMPTY.
   | unknown_shop(Name)
   | repeated_shop(Name)
   | exposes(Name)  // This shop's figure could be solved for.
@@ -23,6 +24,7 @@ pub fn Refusal.reply(self) -> Text {
     :not_open => "ERR not-open"
     :closed => "ERR closed"
     :published => "ERR published"
+    :no_reports => "ERR no-reports"
     :unknown_shop(shop) => "ERR unknown-shop {shop}"
     :repeated_shop(shop) => "ERR repeated-shop {shop}"
     :exposes(shop) => "ERR exposes {shop}"

@@ -57,6 +57,10 @@ pub spec fn Reports.has_figures_of(self, other: Reports) -> Bool {
 
 pub fn Reports.is_empty(self) -> Bool { @reports.size() == 0 }
 
+pub spec fn Reports.has_any(self) -> Bool {
+  any shop: Name { @figure_from(shop) is not none }
+}
+
 // Whether no figure has been removed since `before`, nor added or replaced if they were final.
 pub inline fn Reports.have_stayed(self, before: Reports, were_final: Bool) -> Bool {
   @reports.all_changes(before.reports, (_, _, report) => not were_final and report is not none)

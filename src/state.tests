@@ -131,7 +131,7 @@ test "a round's figures are kept until the next round is published, and no longe
   state.publish(state.close(2).tally())
   expect have_same_figures(state.kept_reports(), [none, report_of(70)])
 
-  state.publish(state.close(3).tally())
+  state.publish(state.close(3, allows_empty: true).tally())
   expect state.reports.is_empty() and state.earlier_reports.is_empty()
 }
 
@@ -151,7 +151,7 @@ test "the shops in the last round's released sums are on record until this round
   expect is_allowed(state, it => it.earlier_sums.put(1, Sum { shops: [0, 2, 3, 4] }))
 
   // Nobody reports, so the group that's left has a total of no shops.
-  state.publish(state.close(2).tally())
+  state.publish(state.close(2, allows_empty: true).tally())
   expect state.earlier_sums.all().values() == [Sum { shops: [] }]
 }
 

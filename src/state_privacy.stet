@@ -1,8 +1,9 @@
 // Proves that the figures make no difference to what the saved data answers. Nothing calls this.
 //
 // No method of State can read or compare a figure, whether or not it's listed here (reports.stet).
-// For those that are, this adds that it doesn't matter which shops have reported either,
-// except that LATEST goes by which of them reported in the kept round.
+// For those that are, this adds that it doesn't matter which shops have reported either, except
+// that LATEST goes by which of them reported in the kept round, and PUBLISH without EMPTY by
+// whether any has in this one.
 part of state
 
 // Whoever asks, and whatever they ask, two states that only differ in their reports give the same
@@ -19,6 +20,8 @@ pub fn figures_change_no_answer(
 ) -> ProofOnly<Bool> fails nothing {
   proved require differ_only_in_reports(one, other)
   proved require request is not :latest(_) or have_same_kept_reporters(one, other)
+  proved require request is not :publish(_, false)
+    or one.reports.has_any() == other.reports.has_any()
   claim result
 
   is_same = match request {
@@ -32,7 +35,7 @@ pub fn figures_change_no_answer(
     :replay(from) =>
       one.first_bulletin_from(caller, from) == other.first_bulletin_from(caller, from)
     :latest(name) => latest_agrees(edit one, edit other, caller, name, ruling)
-    :publish(round) => closing_agrees(edit one, edit other, round)
+    :publish(round, allows_empty) => closing_agrees(edit one, edit other, round, allows_empty)
   }
 
   proof_only(is_same and differ_only_in_reports(one, other))
@@ -72,11 +75,12 @@ fn subscribing_agrees(
   agree(edit one, edit other, (edit it) => it.subscribe(analyst, name, group, audit, kind))
 }
 
-fn closing_agrees(edit one: State, edit other: State, round: Round) -> Bool {
+fn closing_agrees(edit one: State, edit other: State, round: Round, allows_empty: Bool) -> Bool {
   proved require differ_only_in_reports(one, other)
+  proved require allows_empty or one.reports.has_any() == other.reports.has_any()
   claim result and differ_only_in_reports(one, other)
 
-  agree(edit one, edit other, (edit it) => it.close(round).groups)
+  agree(edit one, edit other, (edit it) => it.close(round, allows_empty).groups)
 }
 
 // The same shops are audited, and the line is the same but for its cents.

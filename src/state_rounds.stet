@@ -76,11 +76,12 @@ pub fn Sheet.tally(self) -> TalliedSheet {
 }
 
 // Stops the round from taking reports and new subscriptions. It may be closed already.
-pub fn State.close(edit self, round: Round) -> Sheet {
-  claim succeeds == (round == @round)
+pub fn State.close(edit self, round: Round, allows_empty: Bool = false) -> Sheet {
+  claim succeeds == (round == @round and (allows_empty or old @is_closed or @reports.has_any()))
+  claim if fails { identical(self, old self) }
 
-  // Shops don't lose a round before any of them has reported.
-  claim if @reports.is_empty() { @is_closed == old @is_closed }
+  // Shops don't lose a round before any of them has reported, unless the team means them to.
+  claim if @reports.is_empty() and not allows_empty { @is_closed == old @is_closed }
   claim if succeeds {
     @is_closed and result.round == round and @agrees_with(result)
   }
@@ -93,6 +94,7 @@ pub fn State.close(edit self, round: Round) -> Sheet {
 
   if round > @round { fail Refusal.not_open }
   if round < @round { fail Refusal.published }
+  if not @is_closed and @reports.is_empty() and not allows_empty { fail Refusal.no_reports }
   @is_closed = true
 
   grants = @due_grants(:plain)

@@ -94,7 +94,9 @@ fn respond(
     caller.role is :shop and shop == caller.name and request == :report(round, cents)
   }
 
-  claim before publishing.publish(round) { caller.role is :team and request == :publish(round) }
+  claim before publishing.publish(round, allows_empty) {
+    caller.role is :team and request == :publish(round, allows_empty)
+  }
 
   claim before subscribing.subscribe(_, name, shops, kind) {
     request == :subscribe(kind, name, shops)
@@ -120,7 +122,7 @@ fn respond(
   if not protocol.may_send(caller.role, request) { fail Refusal.forbidden }
 
   // These can take long, so earlier replies mustn't be held back for them.
-  if request is :subscribe(_, _, _) | :unsubscribe(_) | :latest(_) | :publish(_) {
+  if request is :subscribe(_, _, _) | :unsubscribe(_) | :latest(_) | :publish(_, _) {
     connection.flush()
   }
 
@@ -156,8 +158,8 @@ fn respond(
       feed.catch_up(edit connection)  // A round that it waited for comes before the reply.
       protocol.format_line(found.round, name, found.outcome) + "OK"
     }
-    :publish(round) => {
-      publishing.publish(round)
+    :publish(round, allows_empty) => {
+      publishing.publish(round, allows_empty)
       "OK"
     }
   }
