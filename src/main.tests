@@ -863,6 +863,79 @@ test "a round with no reports that a crash left closed is published without EMPT
   })
 }
 
+// ## Restoring a backup
+
+type Backup = Map<Text, List<u8>>
+
+fn copy_data() -> Backup {
+  scenarios.main_host().edit_disk(disk => {
+    var files = copy disk.files
+    files.retain((path, _) => path.starts_with("data/"))
+    files
+  })
+}
+
+// Stops the broker, and replaces its data folder.
+fn put_back(backup: Backup) {
+  send_sigterm()
+  for path in copy_data().keys() { scenarios.remove_file(path) }
+  for path, contents in backup { scenarios.write_file(path, contents) }
+}
+
+// Starts the broker again, with these options as well as the usual ones.
+fn restart_using(options: Str, names: Str) {
+  for name in names.words() { scenarios.close(name) }
+  start("{arguments} {options}".words().map(word => Text(word)))
+  log_in(names)
+}
+
+test "a restored round that was published since isn't published again, and later ones go on" {
+  with_broker(() => {
+    log_in("ann")
+    expect send("ann", "SUBSCRIBE t a b c") == "OK 1"
+    expect send("ann", "MATCH m a b c") == "OK 1"
+    report_all(1, missing: "c d e f")
+    backup = copy_data()
+    expect run_round(1, missing: "a b") == "MATCHED 1 m 0 0 0\nTOTAL 1 t 321 3\nEND 1\n"
+
+    put_back(backup)
+    restart_using("--resume-at 2", "ann")
+    expect ask_afresh("tess", "PUBLISH 1") == "ERR published"
+    expect ask_afresh("tess", "ROUND") == "OK 2 open"
+    expect ask_afresh("c", "REPORT 1 300") == "ERR closed"
+    expect send("ann", "LIST") == "OK m t"
+    expect send("ann", "REPLAY 1") == "OK"
+    expect send("ann", "LATEST t") == "ERR no-figures"
+    expect run_round(2) == "MATCHED 2 m 0 0 0\nTOTAL 2 t 642 3\nEND 2\n"
+
+    // Leaving the option on is harmless.
+    expect ask_afresh("a", "REPORT 3 3") == "OK"
+    restart_using("--resume-at 2", "ann")
+    expect send("ann", "LATEST t") == "TOTAL 2 t 642 3\nOK"
+    expect run_round(3, missing: "a") == "MATCHED 3 m 963 642 3\nTOTAL 3 t 963 3\nEND 3\n"
+  })
+}
+
+test "a restored broker gives no more sums of the round that it had kept" {
+  with_broker(() => {
+    log_in("ann")
+    _ = run_round(1)
+    expect ask_afresh("a", "REPORT 2 2") == "OK"
+    backup = copy_data()
+    expect send("ann", "SUBSCRIBE t a b c") == "OK 2"
+    expect send("ann", "LATEST t") == "TOTAL 1 t 321 3\nOK"
+
+    put_back(backup)
+    restart_using("--resume-at 2", "ann")
+    expect send("ann", "SUBSCRIBE u a b") == "OK 2"
+    expect send("ann", "LATEST u") == "ERR no-figures"
+    scenarios.kill()
+    restart_using("", "ann")
+    expect send("ann", "LATEST u") == "ERR no-figures"
+    expect run_round(2, missing: "a c d e f") == "TOTAL 2 u 42 2\nEND 2\n"
+  })
+}
+
 // ## The whole broker, against a model
 
 // g and h aren't in the tokens file at first.
