@@ -936,6 +936,71 @@ test "a restored broker gives no more sums of the round that it had kept" {
   })
 }
 
+fn current_round() -> Int {
+  ask_afresh("tess", "ROUND").words().get(1)?.to_int() else never
+}
+
+// Takes a few steps at random, and returns what Ann is sent. Each figure is a different power of
+// two, so a sum's bits show which shops are in it.
+fn carry_on(edit rng: random.Rng) -> Text {
+  var sent = ""
+  for _ in 0..1 + rng.below(4) {
+    round = current_round()
+    match rng.below(3) {
+      0 => {
+        for shop in model.shops_in(rng.below(16) | rng.below(16)) {
+          expect ask_afresh(first_shops[shop], "REPORT {round} {1 << shop}") == "OK"
+        }
+      }
+      1 => {
+        verb = if rng.below(2) == 0 { "SUBSCRIBE" } else { "MATCH" }
+        mask = (1 + rng.below(15)) | rng.below(16)
+        _ = ask_afresh("ann", "{verb} s{mask} {names_in(mask).join(" ")}")
+        sent.add(ask_afresh("ann", "LATEST s{mask}") + "\n")
+      }
+      else => {
+        _ = ask_afresh("tess", "PUBLISH {round}")
+        sent.add(ask_afresh("ann", "REPLAY {round}") + "\n")
+      }
+    }
+  }
+
+  sent
+}
+
+// This knows nothing of what a resumed broker drops.
+test "whichever backups are restored, the sums that are sent before and after give away no figure" {
+  set_time_limit(120s)
+  var rng = random.new(each(0..12))
+  with_broker(() => {
+    expect ask_afresh("ann", "SUBSCRIBE all a b c d") == "OK 1"
+    var backups = List<Backup>(), sent = ""
+    for _ in 0..8 {
+      sent.add(carry_on(edit rng))
+      backups.push(copy_data())
+      sent.add(carry_on(edit rng))
+
+      // It's one of the last two backups, and the team may skip a round more than it has to.
+      unpublished = current_round() + if rng.below(4) == 0 { 1 } else { 0 }
+      put_back(rng.choice(backups.last_items(2)) else never)
+      restart_using("--resume-at {unpublished}", "")
+      if rng.below(2) == 0 { restart_using("", "") }
+    }
+
+    var known = Map<Int, List<List<Size>>>()
+    for line in sent.lines() {
+      [round, cents, _, ..] = line.words().filter_map(word => word.to_int()) else continue
+      known.get_or_insert(round, []).push(model.shops_in(cents))
+      if line.words().list() is ["MATCHED", _, _, _, earlier_cents, _] {
+        known.get_or_insert(round - 1, []).push(model.shops_in(earlier_cents.to_int() else never))
+      }
+    }
+
+    expect known.any((_, sums) => sums.any(shops => not shops.is_empty()))
+    expect known.all((_, sums) => model.is_safe(sums, 4))
+  })
+}
+
 // ## The whole broker, against a model
 
 // g and h aren't in the tokens file at first.
