@@ -13,9 +13,9 @@ Nobody can solve for its figure in any round by adding and subtracting multiples
 3. **Grants never expire,** even if the group was dropped before its first total. So an early group blocks later ones for good, and when a new shop opens, no granted group can be extended by just that shop.
 4. **A removed analyst's subscriptions end at the next start.** Their grants still count against new groups, keep their place and count toward the limits. Totals that were already released stay.
 5. **There's room for 500 groups in the broker's whole life.** Five analysts can use them all up for good.
-6. **It rests on the data folder.** A broker that's restored from a backup forgets what it granted and released after that, so its next totals can expose a shop.
+6. **It rests on the data folder.** A broker that's restored from a backup forgets what it granted and released after that. So restoring is unsafe, unless it's done with `--resume-at` as described below.
 
-A shop's figure is kept until the round after its own is published, whether or not anyone has a matched subscription. It's then removed, and a running broker erases it from its files within a day. Until then it's guarded like the open round's, and never stands in for a missing report.
+A shop's figure is kept until the round after its own is published, whether or not anyone has a matched subscription, or until `--resume-at` drops it. It's then removed, and a running broker erases it from its files within a day. Until then it's guarded like the open round's, and never stands in for a missing report.
 
 ## Running it
 
@@ -54,6 +54,22 @@ To try it, connect once for each member, with a tool such as `nc 127.0.0.1 7000`
     ann>                                         WITHHELD 1 north
     ann>                                         END 1
 
+## Restoring a backup
+
+**Restoring without `--resume-at` is unsafe.** The broker can't tell a copy from the original, so it would release new sums of rounds that it has already published, and the difference can be one shop's figure.
+
+1. Stop the broker, and never start it on the old folder again.
+2. Find the first round that was never published. That's the one that `ROUND` last gave, unless a `PUBLISH` was sent after that. Count any `PUBLISH` that got no clear reply as done. If in doubt, choose a later round, since only one that's too early is unsafe.
+3. Replace the whole data folder with the backup.
+4. Start with `--resume-at ROUND`, and check the round in the log's `resumed in round 5`.
+5. Have the shops report for that round again, in case the backup missed them. They mustn't send a skipped round's figures in its place (limit 1). Have the analysts check `LIST`.
+
+Before it serves anyone, the broker drops every figure that it holds of an earlier round, for good. If it's still in an earlier round, open or closed, `ROUND` opens. A skipped round counts as published, but has no lines and no `END`. Until `ROUND` is published, `LATEST` gets `ERR no-figures`, and every panel in that round is empty.
+
+Grants and totals since the backup are forgotten, and so are changes to subscriptions. Those totals can't be replayed, and a group that conflicts with a forgotten one can be granted. What the backup has of them all stays.
+
+Figures of `ROUND` or later stay too, so leaving the option on is harmless. But it doesn't cover the next restore, which needs its own round. A value that isn't a round exits with code 2. A broker from before this option won't start on data that this one has changed.
+
 ## Chaining an index
 
 Plain totals can't show change, since different shops miss each round. After `MATCH name shop…`, an analyst is sent `MATCHED round name cents earlier-cents shops`. The group's *panel* is its shops that reported in both this round and the one before, and the line has the panel's sum in each, and its size.
@@ -82,9 +98,9 @@ That total is one more sum of the round's figures, so it's audited against all t
     ann>   LATEST north                          WITHHELD 1 north
     ann>                                         OK
 
-A total that's given then counts against later `LATEST` requests, and against the next round's matched lines. A group gets the same line until the next round is published, even after a restart.
+A total that's given then counts against later `LATEST` requests, and against the next round's matched lines. A group gets the same line until the next round is published, even after a restart, unless `--resume-at` drops the figures.
 
-`LATEST` waits for a `PUBLISH` that's under way. If one was cut short, the last published round is the one before the closed one. The reply is `ERR no-figures` if no round has been published, if no shop at all reported in the last one, or if it was published by a broker from before `MATCH`.
+`LATEST` waits for a `PUBLISH` that's under way. If one was cut short, the last published round is the one before the closed one. The reply is `ERR no-figures` if no round has been published, if no shop at all reported in the last one, if `--resume-at` skipped it or dropped its figures, or if it was published by a broker from before `MATCH`.
 
 ## The protocol
 
@@ -138,7 +154,7 @@ This section uses a few words in a fixed way:
 
 The proofs share three limits:
 
-- **They only know what's in the data folder,** so they don't cover grants and totals that a restored backup has forgotten.
+- **They only know what's in the data folder,** so they don't cover grants and totals that a restored backup has forgotten. They show that a resumed broker has no figure of an earlier round, and can't show that the team chose the right one.
 - **They start from the signed-in caller and the parsed request, and end with the answer that's worked out.** Passing that answer on and putting it into words are only tested.
 - **They trust the store and Stet's other libraries,** and say nothing of a request that panics, which saves no part of the change that it was making.
 
@@ -149,9 +165,10 @@ The proofs share three limits:
 3. An analyst only gets lines for their own subscriptions. A total is the exact sum of what that subscription's shops reported, with their exact count. A matched line's two sums are exact and of the same shops: its panel, less at most the last two, and never cut below two.
 4. When a round is published, each subscription that covers it gets a line, which may be `WITHHELD`. A plain total is only withheld if it would expose a shop, together with the plain totals that are given. A panel is only cut or withheld if each larger choice that rule 3 allows would expose a shop in either round, together with the record, the plain totals and older grants' matched lines.
 5. Grants, released totals and the order in which shops enrolled are never changed or removed.
-6. A round is closed and then published, and never reopens. Its totals are all saved at once.
-7. A closed round gets no new subscribers, and its figures can't change, then or while it's kept. While it's kept, its record only grows. The next round starts with no reports.
+6. A round is closed and then published, or else skipped by resuming, and never reopens. Its totals are all saved at once.
+7. A closed round gets no new subscribers, and its figures can't change, then or while it's kept. While it's kept, its record only grows. Only publishing the next round or resuming ends that. The next round starts with no reports.
 8. When a round is published, its figures replace the kept round's. Erasing the old ones from the disk is only tested.
+9. Once the broker is past a round and has none of its figures, it never has one again.
 
 Rules 5 to 7 are also checked as each change is saved. The others aren't, so they say nothing of data that some other program wrote.
 
@@ -179,7 +196,9 @@ Rules 5 to 7 are also checked as each change is saved. The others aren't, so the
 
 **Of a start** (src/main.stet):
 
-- Before it serves anyone, the broker runs the step that ends the subscriptions of everyone who isn't listed as an analyst. That step changes nothing else, so the analysts keep all of theirs. That it's really saved, that the tokens file is read correctly, what's logged, and that a refused start ends nothing are only tested.
+- Before it serves anyone, the broker runs the step that ends the subscriptions of everyone who isn't listed as an analyst. That step changes nothing else, so the analysts keep all of theirs.
+- Given a round to resume at, it also runs the step that resumes, which nothing else runs. That leaves no figure of an earlier round, and goes no further than that round. It changes no grant, subscription or released total, and no figure of that round or a later one.
+- That those steps are really saved, that the options and the tokens file are read correctly, what's logged, and that a refused start changes nothing are only tested.
 
 **Of what can depend on a figure:**
 
@@ -198,8 +217,8 @@ Publishing takes two changes, with the tally between them. The second checks tha
 
 Signing in, parsing requests, wording replies and totals, streaming and replaying every round in order, the quotas, fair turns among analysts, erasing figures from the disk, opening older data, and races, crashes and disk faults.
 
-- The whole broker is compared with a plain model on every kind of request, from every role, while shops and analysts join and leave, and crashes leave rounds closed. The audit, the tally and the matched lines are compared with one too.
-- With figures whose sums show which shops are in them, nothing that an analyst is sent over eight rounds, with or without `LATEST`, gives a figure away.
+- The whole broker is compared with a plain model on every kind of request, from every role, while shops and analysts join and leave, crashes leave rounds closed, and starts resume. The audit, the tally and the matched lines are compared with one too.
+- With figures whose sums show which shops are in them, nothing that an analyst is sent over eight rounds, with or without `LATEST`, gives a figure away. Nor does all that's sent before and after eight restores with `--resume-at`.
 - Two runs with different figures and the same totals have to send every member the same bytes, and log the same lines. The logs are also compared after a disk fault and after a torn write.
 - test/largest.py runs the built broker at its limits, and slow/random_groups.sh does so with random groups. test/largest_matched.py does so with matched groups, and slow/matched_rounds.sh gives the times in the table above. test/largest_latest.py does so with `LATEST`.
 - test/unchanged_figures.py checks that the row counts that the store logs don't show whether figures changed.

@@ -75,6 +75,19 @@ pub fn Broker.start_with(edit self, members: Members) -> List<Text> {
   logged
 }
 
+pub fn Broker.resume_at(edit self, round: Int) {
+  if @round - 1 < round {
+    @earlier_figures.clear()
+    @earlier_known.clear()
+  }
+
+  if @round < round {
+    @figures.clear()
+    @round = round
+    @is_closed = false
+  }
+}
+
 pub fn Broker.crash_while_publishing(edit self) { @is_closed = true }
 
 // Only ann and bob are ever analysts.

@@ -2,12 +2,14 @@
 // module write to the log, and claims in main.stet and talk.stet say who may call these.
 import error
 import system
-import ./values { Name }
+import ./values { Name, Round }
 
 pub fn subscriptions_ended(name: Name, count: Int) {
   noun = if count == 1 { "subscription" } else { "subscriptions" }
   Log.line("ended {count} {noun} of {name}, who isn't listed as an analyst")
 }
+
+pub fn resumed(round: Round) { Log.line("resumed in round {round}") }
 
 pub fn store_failed(failure: error.Error) { Log.line("the store failed: {failure}") }
 

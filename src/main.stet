@@ -1,4 +1,4 @@
-// totals --listen HOST:PORT --tokens FILE --data DIR
+// totals --listen HOST:PORT --tokens FILE --data DIR [--resume-at ROUND]
 //
 // A broker that streams price totals over groups of shops, and keeps each shop's figure secret.
 // README.md describes the protocol.
@@ -16,13 +16,14 @@ import ./audit
 import ./audit_cache { AuditCache }
 import ./latest
 import ./log
+import ./protocol
 import ./publishing
 import ./reports
 import ./roster { Roster }
 import ./state { database, TooManyShops }
 import ./subscribing
 import ./talk
-import ./values { max_shops, Name }
+import ./values { max_shops, Name, Round }
 
 // Figures are only ever read to tally a round that has closed, or for a sum that's on record.
 claim never uses reports.tally_reports except [state.Sheet.tally]
@@ -40,7 +41,8 @@ claim never uses reports.Reports.put except [state.State.report]
 claim never uses reports.Reports.replace_with except [state.State.publish]
 
 // Each of the broker's own lines is logged from one place.
-claim never uses log.subscriptions_ended except [apply_roster]
+claim never uses log.subscriptions_ended except [prepare_data]
+claim never uses log.resumed except [prepare_data]
 claim never uses log.store_failed except [talk.handle_connection]
 
 // These have no other callers, so the claims in talk.stet about who may do what cover them all.
@@ -67,17 +69,33 @@ claim before state.State.release_latest(_, _, _, _) inside publishing.in_turn { 
 claim never uses state.State.release_latest except [latest.release]
 
 // Only a start ends subscriptions that their analyst didn't ask to end.
-claim never uses state.State.end_subscriptions_except except [apply_roster]
+claim never uses state.State.end_subscriptions_except except [prepare_data]
 
-data Options is cli.Cli {
+// Only a start skips rounds, or drops figures before their time.
+claim never uses state.State.resume_at except [prepare_data]
+
+data Options {
   listen: net.Address,  // where clients connect
   tokens: cli.File,     // lines of NAME ROLE TOKEN, where 1 is a shop, 2 an analyst and 3 the team
   data: cli.File,       // the folder for the broker's data
+  resume_at: Text?,     // after restoring a backup, the first round that was never published
 }
 
-// Brings the saved data into line with the tokens file. It's one change, so a start that's refused
-// ends no subscription.
-fn apply_roster(members: Roster) {
+Options is cli.Cli { resume_at as "--resume-at ROUND" }
+
+// It's read as a request's round is, so that "+1" can't pass for round 1 and skip nothing.
+fn Options.resumed_round(self) -> Round? {
+  word = try @resume_at
+  round =
+    protocol.parse_round(word) else fail cli.invalid("totals", "--resume-at has to be a round")
+  round
+}
+
+// Brings the saved data into line with --resume-at and the tokens file. It's one change, so a start
+// that's refused changes nothing.
+fn prepare_data(members: Roster, resume_at: Round?) {
+  claim if succeeds and resume_at is not none { state.State.resume_at returned _ }
+  claim before state.State.resume_at(_, round) { resume_at == round }
   claim if succeeds { state.State.end_subscriptions_except returned _ }
   claim before state.State.end_subscriptions_except(_, kept) {
     any Roster.names_with(_, role) returned names {
@@ -88,20 +106,22 @@ fn apply_roster(members: Roster) {
   shops = members.names_with(:shop)
   analysts = Set.of(members.names_with(:analyst))
   ended = database.change(rules.no_caller(), (state, _) => {
+    if resume_at is some(round) { state.resume_at(round) }
     state.enroll(shops)
     state.end_subscriptions_except(analysts)
   }) catch TooManyShops(_) {
     fail config.exit_error(2, "there's only room for {max_shops} shops, including former ones")
   }
 
+  if resume_at is not none { log.resumed(database.state().round) }
   for name, count in ended { log.subscriptions_ended(name, count) }
 }
 
-fn run_broker(address: net.Address, members: Roster) {
-  // Nobody is served until former analysts' subscriptions have ended.
-  claim before run_listener(_, _) { apply_roster returned _ }
+fn run_broker(address: net.Address, members: Roster, resume_at: Round?) {
+  // Nobody is served until the broker has resumed, and former analysts' subscriptions have ended.
+  claim before run_listener(_, _) { prepare_data(_, resume_at) returned _ }
 
-  apply_roster(members)
+  prepare_data(members, resume_at)
   shop_count = database.state().shop_count()
   with subscribing.Turn = semaphore.Semaphore.new(1), subscribing.Cache = AuditCache(shop_count) {
     with latest.Turn = semaphore.Semaphore.new(1), latest.Cache = AuditCache(shop_count) {
@@ -127,13 +147,14 @@ fn run_listener(address: net.Address, members: Roster) {
 fn main() {
   system.private_file_modes()  // so that this machine's other users can't read the shops' figures
   options = cli.read<Options>("totals")
+  resume_at = options.resumed_round()
   members = roster.load(options.tokens.path())
 
   // All of a round's totals are saved in one change, however many analysts there are.
   settings = saved_state.Options { max_change_bytes: system.no_limit }
   with Log = log.WithoutSizes {} {
     with saved_state.Store = saved_state_disk.open_in(database, options.data.path(), settings) {
-      database.upkeep().run(() => run_broker(options.listen, members))
+      database.upkeep().run(() => run_broker(options.listen, members, resume_at))
     }
   }
 }

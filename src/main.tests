@@ -936,6 +936,49 @@ test "a restored broker gives no more sums of the round that it had kept" {
   })
 }
 
+test "resuming skips a round that was left closed, and keeps the grants and the released totals" {
+  with_broker(() => {
+    log_in("ann")
+    expect send("ann", "SUBSCRIBE t a b c") == "OK 1"
+    _ = run_round(1)
+    report_all(2)
+    crash_while_publishing(2)
+    for value in ["0", "x", "-1", "+1", "2.5", "''", "99999999999999999999"] {
+      expect scenarios.run_command("{arguments} --resume-at {value}").exit_code == 2
+    }
+
+    since = checkpoint()
+    restart_using("--resume-at 5", "ann")
+    expect since.was_logged("resumed in round 5")
+    expect ask_afresh("tess", "ROUND") == "OK 5 open"
+    expect ask_afresh("tess", "PUBLISH 2") == "ERR published"
+    expect ask_afresh("tess", "PUBLISH 5") == "ERR no-reports"
+    expect send("ann", "REPLAY 1") == "TOTAL 1 t 321 3\nEND 1\nOK"
+    expect send("ann", "SUBSCRIBE u a b") == "ERR exposes c"
+  })
+}
+
+test "data from before --resume-at can be resumed" {
+  with_journal(journal_before_latest, () => {
+    log_in("bob")
+    restart_using("--resume-at 2", "bob")
+    expect send("bob", "LATEST all") == "ERR no-figures"
+    expect send("bob", "REPLAY 1") == "TOTAL 1 all 654321 6\nEND 1\nOK"
+  })
+}
+
+test "a figure that resuming drops is erased from the disk within a day" {
+  with_broker(() => {
+    expect ask_afresh("a", "REPORT 1 {0x4B_43_49_55_51}") == "OK"  // the bytes of "QUICK"
+    if each(false, true) { expect ask_afresh("tess", "PUBLISH 1") == "OK" }
+    expect scenarios.count_files_containing("QUICK") > 0
+
+    restart_using("--resume-at 2", "")
+    scenarios.wait(24h, jumps: 10)
+    expect scenarios.count_files_containing("QUICK") == 0
+  })
+}
+
 fn current_round() -> Int {
   ask_afresh("tess", "ROUND").words().get(1)?.to_int() else never
 }
@@ -1012,7 +1055,7 @@ type Listing = analyst | shop | team | removed
 type Label = x | y | z
 type Mask = Int where 1 <= it < 256
 type ShopNumber = Int where 0 <= it < 8
-type RoundsAhead = Int where -2 <= it <= 1
+type RoundsAhead = Int where -2 <= it <= 2
 
 type Verb =
   | round
@@ -1037,6 +1080,7 @@ type Step =
   | try_request(Member, Verb, RoundsAhead)  // It may be for the wrong role or the wrong round.
   | restart(shops: Mask)
   | restart_with(Analyst, Listing)
+  | resume_at(RoundsAhead)  // The option stays on for later starts.
   | crash_while_publishing
 
 type Steps = List<Step> where it.size <= 16
@@ -1136,6 +1180,13 @@ fn compare_with_model(steps: [Step]) {
         }
         :restart_with(analyst, listing) =>
           compare_restart(edit expected, relisted(members, analyst.name, listing))
+        :resume_at(ahead) => {
+          resume_at = max(round + ahead, 1)
+          since = checkpoint()
+          restart_using("--resume-at {resume_at}", members.analysts.join(" "))
+          expected.resume_at(resume_at)
+          expect since.was_logged("resumed in round {expected.round}")
+        }
         :crash_while_publishing => {
           crash_while_publishing(round)
           expected.crash_while_publishing()
@@ -1280,6 +1331,20 @@ test "agrees with the model on LATEST, and on the matched lines that come after 
 
       steps.append([:latest(analyst, label), :latest(:ann, Label.all[rng.below(3)])])
     }
+  }
+
+  compare_with_model(steps)
+}
+
+test "agrees with the model when it resumes behind, at or beyond an open round or a closed one" {
+  set_time_limit(120s)
+  var steps: List<Step> = [:subscribe_matched(:ann, :x, 0b1111), :subscribe(:bob, :x, 0b11)]
+  steps.append([:publish([1; 8]), :publish([20; 8]), :report(0, 300), :report(1, 4000)])
+  if each(false, true) { steps.push(:crash_while_publishing) }
+
+  steps.append([:subscribe(:ann, :y, 0b1100), :resume_at(each(-2, -1, 0, 1, 2))])
+  for _ in 0..2 {
+    steps.append([:latest(:ann, :x), :restart(63), :report(2, 5), :publish([none; 8])])
   }
 
   compare_with_model(steps)
@@ -1854,6 +1919,19 @@ test "whatever fails in a start, nobody is served until a former analyst's subsc
 
     expect ask_afresh("tess", "PUBLISH 2") == "OK"
     expect ask_afresh("ann", "REPLAY 2") == "TOTAL 2 east 21 2\nEND 2\nOK"
+  })
+}
+
+test "whatever fails in a start that resumes, nobody is served until the old figures are gone" {
+  with_bob_ahead_of_ann(() => {
+    report_without_d(2)
+    simulate(() => restart_using("--resume-at 3", ""))
+    expect ask_afresh("tess", "ROUND") == "OK 3 open"
+
+    power_loss()
+    restart_using("", "")
+    expect ask_afresh("tess", "PUBLISH 3") == "ERR no-reports"
+    expect ask_afresh("bob", "LATEST all") == "ERR no-figures"
   })
 }
 

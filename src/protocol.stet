@@ -54,7 +54,7 @@ fn parse_names(words: [Str]) -> List<Name>? {
   names
 }
 
-fn parse_round(word: Str) -> Round? { Round.of(try word.parse_digits(10)) }
+pub fn parse_round(word: Str) -> Round? { Round.of(try word.parse_digits(10)) }
 
 fn parse_cents(word: Str) -> Cents? { Cents.of(try word.parse_digits(10)) }
 

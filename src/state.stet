@@ -43,6 +43,7 @@ ShopIndexes is store.Indexes<Name, Enrollment> {
 pub type State {
   pub readonly round: Round = 1,  // The first round that hasn't been published.
   pub readonly is_closed: Bool = false,  // Whether the team has begun to publish it.
+  resumptions: Int = 0,  // Goes up when the broker resumes, which is how the rules can tell.
   reports: Reports = Reports(),  // Each shop's figure for that round.
   earlier_reports: Reports = Reports(),  // The same for the round before.
   earlier_sums: store.Table<Int, Sum> = store.Table(),  // What's been released of those figures.

@@ -244,6 +244,28 @@ test "a round has to close before it ends, and can't reopen or be skipped" {
   })
 }
 
+test "only resuming skips a round or drops the kept one, and it can't go back or keep a figure" {
+  var before = state_with_shops(2)
+  before.report("shop0", 1, 5)
+  before.publish(before.close(1).tally())
+  before.report("shop0", 2, 6)
+  before.is_closed = each(false, true)
+
+  round: Round = each(2, 4)
+  expect is_allowed(before, state => state.resume_at(round))
+  expect not is_allowed(before, state => {
+    state.resume_at(round)
+    match each(0..6) {
+      0 => state.resumptions = before.resumptions
+      1 => state.round = 1
+      2 => state.earlier_reports.put("shop0", 5)
+      3 => state.earlier_sums.put(0, Sum { shops: [0, 1] })
+      4 => state.bulletins.put(("ann", 2), Bulletin { entries: [] })
+      else => if round == 2 { state.reports.clear() } else { state.reports.put("shop0", 6) }
+    }
+  })
+}
+
 test "a figure can only be given or replaced while its round is open, and goes when it ends" {
   var before = state_with_shops(2)
   before.report("shop0", 1, 5)

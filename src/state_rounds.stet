@@ -1,4 +1,4 @@
-// Takes a round's reports, closes it, and saves its totals.
+// Takes a round's reports, closes it, and saves its totals. After a restore, it skips rounds.
 part of state
 
 // A second report for the same round replaces the first.
@@ -283,6 +283,33 @@ fn replace_sums(edit saved: store.Table<Int, Sum>, sums: [Group]) {
   }
 
   prove every number, shops in sums { saved.row(number)?.shops == shops }
+}
+
+// Treats the rounds before this one as published. A backup doesn't know which sums of them were
+// released after it was made, so any other sum of their figures might expose a shop.
+pub fn State.resume_at(edit self, round: Round) {
+  claim @is_done_with_rounds_before(round)
+  claim @round == max(old @round, round)
+  claim if old @round < round { not @is_closed and not @reports.has_any() }
+
+  // Figures of this round or a later one stay, and so does all that was granted or released.
+  claim if old @round > round { identical(self, old self) }
+  claim if old @round == round {
+    @is_closed == old @is_closed and identical(@reports, old @reports)
+  }
+
+  claim identical(@shops, old @shops) and identical(@grants, old @grants)
+  claim identical(@subscriptions, old @subscriptions) and identical(@bulletins, old @bulletins)
+
+  if @round > round { return }
+  @resumptions += 1
+  @earlier_reports.clear()
+  @earlier_sums.clear()
+  if @round < round {
+    @reports.clear()
+    @round = round
+    @is_closed = false
+  }
 }
 
 pub fn State.first_bulletin_from(self, analyst: Name, round: Round) -> (Round, Bulletin)? {

@@ -8,7 +8,10 @@ pub State is saved_state.Stored {
     State { reports, earlier_reports, earlier_sums, shops, grants, subscriptions, bulletins, .. } =
       after
     is_same_round = after.round == before.round
-    is_publishing = before.is_closed and after.round - 1 == before.round
+    is_resuming = after.resumptions != before.resumptions
+    is_publishing = not is_resuming and before.is_closed and after.round - 1 == before.round
+    is_skipping = is_resuming and after.round > before.round and not after.is_closed
+    keeps_earlier_round = is_same_round and not is_resuming
 
     numbers_stay = shops.all_old_rows(before.shops, _ => false)
     kept_numbers = tx.keeps_rule("a shop keeps its number", numbers_stay)
@@ -31,8 +34,10 @@ pub State is saved_state.Stored {
       tx.keeps_rule("a round's totals are released at once, as it ends", released_at_once)
     proved require kept_at_once
 
-    in_order = is_publishing or (is_same_round and (after.is_closed or not before.is_closed))
-    kept_order = tx.keeps_rule("a round is closed and then published, and never reopens", in_order)
+    in_order =
+      is_publishing or is_skipping or (is_same_round and (after.is_closed or not before.is_closed))
+    kept_order =
+      tx.keeps_rule("a round is skipped, or closed and then published, and never reopens", in_order)
     proved require kept_order
 
     // A tally runs between two changes, so what it was given has to hold still meanwhile.
@@ -42,13 +47,14 @@ pub State is saved_state.Stored {
       tx.keeps_rule("a figure stays for its round, and is final once that closes", figures_stay)
     proved require kept_figures
 
-    earlier_figures_stay =
-      not is_same_round or earlier_reports.have_stayed(before.earlier_reports, were_final: true)
+    earlier_figures_stay = not keeps_earlier_round
+      or earlier_reports.have_stayed(before.earlier_reports, were_final: true)
     kept_earlier_figures =
       tx.keeps_rule("a published round's figures stay until the next is", earlier_figures_stay)
     proved require kept_earlier_figures
 
-    sums_stay = not is_same_round or earlier_sums.all_old_rows(before.earlier_sums, _ => false)
+    sums_stay =
+      not keeps_earlier_round or earlier_sums.all_old_rows(before.earlier_sums, _ => false)
     kept_sums =
       tx.keeps_rule("the record of a round's sums stays as long as its figures", sums_stay)
     proved require kept_sums
@@ -66,6 +72,10 @@ pub State is saved_state.Stored {
     kept_empty = tx.keeps_rule("no figure carries into the next round", starts_empty)
     proved require kept_empty
 
+    resumes_afresh = not is_resuming or (earlier_reports.is_empty() and earlier_sums.size() == 0)
+    kept_afresh = tx.keeps_rule("resuming keeps nothing of the round before", resumes_afresh)
+    proved require kept_afresh
+
     // These are proved, but never run, since checking secrecy would take an audit at each change.
     if not tx.skips_proof {
       proved require identical(grants, before.grants) or keeps_secrets(after.granted())
@@ -75,10 +85,11 @@ pub State is saved_state.Stored {
       proved require identical(bulletins, before.bulletins)
         or earlier_round_keeps_secrets(before, after)
       proved require identical(bulletins, before.bulletins) or cutting_is_needed(before, after)
-      proved require not is_same_round or record_only_grows_safely(before, after)
-      proved require is_same_round or nobody_is_left_out(before, after)
-      proved require is_same_round or sums_are_recorded(before, after)
-      proved require is_same_round or earlier_reports.has_figures_of(before.reports)
+      proved require not keeps_earlier_round or record_only_grows_safely(before, after)
+      proved require not is_publishing or nobody_is_left_out(before, after)
+      proved require not is_publishing or sums_are_recorded(before, after)
+      proved require not is_publishing or earlier_reports.has_figures_of(before.reports)
+      proved require never_goes_back(before, after)
     }
   }
 }
@@ -131,6 +142,19 @@ spec fn record_only_grows_safely(before: State, after: State) -> Bool {
 
 spec fn State.has_on_record(self, pool: [Group]) -> Bool {
   every shops in pool { is_on_record(@earlier_sums, shops) }
+}
+
+// **Secrecy across a restore.** Once the broker is done with a round, it never again holds a figure
+// of it, and so has none to put in a sum.
+spec fn never_goes_back(before: State, after: State) -> Bool {
+  every round: Int {
+    if before.is_done_with_rounds_before(round) { after.is_done_with_rounds_before(round) }
+  }
+}
+
+// It takes no reports for those rounds, and has none of their figures.
+spec fn State.is_done_with_rounds_before(self, round: Int) -> Bool {
+  @round > round or (@round == round and not @earlier_reports.has_any())
 }
 
 // What's on record for the next round is just what this one released.
