@@ -1044,6 +1044,67 @@ test "whichever backups are restored, the sums that are sent before and after gi
   })
 }
 
+// ## Starts that are refused
+
+// Stops the broker, and returns the last line of a start that has to exit with code 2.
+fn refusal_of(tokens: Str, options: Str = "") -> Text {
+  if scenarios.program_is_running() { send_sigterm() }
+  scenarios.write_file("tokens", tokens)
+  refused = scenarios.start_command("{arguments} {options}")
+  expect refused.wait_for_exit(10s) == 2
+  refused.stderr().lines().last() else never
+}
+
+fn start_with(tokens: Str, options: Str = "") {
+  scenarios.write_file("tokens", tokens)
+  restart_using(options, "")
+}
+
+fn with_c_renamed() -> Text { tokens_with(["a", "b", "c2", "d", "e", "f"]) }
+
+test "a shop can't be renamed while it has a figure in the open round, even in two starts" {
+  without_c = tokens_with(["a", "b", "d", "e", "f"])
+  refusal = "can't enroll c2 while c, which isn't listed as a shop, has a figure in the open round"
+  with_broker(() => {
+    expect ask_afresh("bob", "SUBSCRIBE w e f") == "OK 1"
+    expect ask_afresh("c", "REPORT 1 300") == "OK"
+    expect refusal_of(without_bob(with_c_renamed())).ends_with(refusal)
+
+    start_with(without_c)
+    expect ask_afresh("bob", "LIST") == "OK w"
+    expect ask_afresh("bob", "SUBSCRIBE t c c2") == "ERR unknown-shop c2"
+    expect refusal_of(with_c_renamed()).ends_with(refusal)
+
+    start_with(without_c)
+    expect ask_afresh("tess", "PUBLISH 1") == "OK"
+    start_with(with_c_renamed())
+    expect ask_afresh("c2", "REPORT 2 600") == "OK"
+  })
+}
+
+test "a shop can be renamed if it hasn't reported, its round is closed or its figure is dropped" {
+  (reporter, is_closed, round) = each(("a", false, 1), ("c", true, 1), ("c", false, 2))
+  with_broker(() => {
+    expect ask_afresh(reporter, "REPORT 1 300") == "OK"
+    if is_closed { crash_while_publishing(1) }
+    start_with(with_c_renamed(), if round == 2 { "--resume-at 2" } else { "" })
+    expect ask_afresh("c2", "ROUND") == "OK {round} {if is_closed { "closed" } else { "open" }}"
+  })
+}
+
+test "a start that's refused for a renamed shop doesn't resume" {
+  with_broker(() => {
+    expect ask_afresh("ann", "SUBSCRIBE t a b c") == "OK 1"
+    report_all(1)
+    expect ask_afresh("tess", "PUBLISH 1") == "OK"
+    report_all(2)
+    _ = refusal_of(with_c_renamed(), "--resume-at 2")
+
+    start_with(everyone())
+    expect ask_afresh("ann", "LATEST t") == "TOTAL 1 t 321 3\nOK"
+  })
+}
+
 // ## The whole broker, against a model
 
 // g and h aren't in the tokens file at first.
