@@ -57,6 +57,12 @@ pub type Broker {
 
 pub fn Broker.new() -> Broker { Broker {} }
 
+pub fn Broker.refuses_to_start_with(self, members: Members) -> Bool {
+  not @is_closed
+    and members.shops.any(shop => not @enrolled.has(shop))
+    and @figures.any((shop, _) => not members.shops.has(shop))
+}
+
 // Returns what's logged about subscriptions.
 pub fn Broker.start_with(edit self, members: Members) -> List<Text> {
   @members = members

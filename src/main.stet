@@ -71,6 +71,9 @@ claim never uses state.State.release_latest except [latest.release]
 // Only a start ends subscriptions that their analyst didn't ask to end.
 claim never uses state.State.end_subscriptions_except except [prepare_data]
 
+// Only a start enrolls shops, and it gives the whole list of them.
+claim never uses state.State.enroll except [prepare_data]
+
 // Only a start skips rounds, or drops figures before their time.
 claim never uses state.State.resume_at except [prepare_data]
 
@@ -96,6 +99,10 @@ fn Options.resumed_round(self) -> Round? {
 fn prepare_data(members: Roster, resume_at: Round?) {
   claim if succeeds and resume_at is not none { state.State.resume_at returned _ }
   claim before state.State.resume_at(_, round) { resume_at == round }
+  claim before state.State.enroll(_, listed) {
+    any Roster.names_with(_, role) returned names { role is :shop and listed == names }
+  }
+
   claim if succeeds { state.State.end_subscriptions_except returned _ }
   claim before state.State.end_subscriptions_except(_, kept) {
     any Roster.names_with(_, role) returned names {

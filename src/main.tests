@@ -1169,8 +1169,16 @@ fn compare(edit expected: Broker, caller: Text, request: Request) {
   }
 }
 
-// Restarts both brokers, and compares what they log about subscriptions.
-fn compare_restart(edit expected: Broker, members: Members) {
+// Restarts both brokers, and compares what they log about subscriptions. If the start is refused,
+// it's tried again without the new shops.
+fn compare_restart(edit expected: Broker, wanted: Members) {
+  var members = copy wanted
+  if expected.refuses_to_start_with(members) {
+    _ = refusal_of(tokens_of(members))
+    start_with(tokens_of(expected.members))
+    members.shops.retain(shop => expected.enrolled.has(shop))
+  }
+
   logged = restart_with(tokens_of(members), members.analysts.join(" "))
   expect logged == expected.start_with(members)
 }
@@ -1408,6 +1416,17 @@ test "agrees with the model when it resumes behind, at or beyond an open round o
     steps.append([:latest(:ann, :x), :restart(63), :report(2, 5), :publish([none; 8])])
   }
 
+  compare_with_model(steps)
+}
+
+test "agrees with the model on a new shop, whoever has reported and whoever leaves with it" {
+  set_time_limit(120s)
+  var steps: List<Step> = [:publish([1; 8])]
+  for shop in model.shops_in(each(0..4)) { steps.push(:report(shop, 0)) }
+  if each(false, true) { steps.push(:crash_while_publishing) }
+
+  // Shop g joins, in place of neither, one or both of a and b.
+  steps.append([:restart(0b111_1100 | each(0..4)), :try_shops([0, 1, 6]), :report(6, 5)])
   compare_with_model(steps)
 }
 

@@ -64,6 +64,11 @@ pub data TooManyShops {}
 
 // Numbers the shops that are new. One that has left keeps its number, since grants still name it.
 pub fn State.enroll(edit self, names: [Name]) {
+  // A new name might be a former shop's, which could then report twice in one round.
+  claim every new: Name {
+    if @shops.row(new) != (old @shops).row(new) { not (old self).has_unlisted_reporter(names) }
+  }
+
   for name in names {
     invariant every other: Name {
       (old @shops).row(other) is none or @shops.row(other) == (old @shops).row(other)
@@ -72,6 +77,13 @@ pub fn State.enroll(edit self, names: [Name]) {
     if @shops.has(name) { continue }
     if @shops.size() >= max_shops { fail TooManyShops {} }
     @shops.insert(name, Enrollment { number: @shops.size() })
+  }
+}
+
+// A shop that isn't one of these has a figure in a round that's still open.
+spec fn State.has_unlisted_reporter(self, names: [Name]) -> Bool {
+  not @is_closed and any shop: Name {
+    @shops.row(shop) is not none and not names.has(shop) and @reports.figure_from(shop) is not none
   }
 }
 
