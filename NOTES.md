@@ -21,6 +21,7 @@ None.
 15. If I send `LATEST` again before the next round is published, I get the same line, even after a restart, unless `--resume-at` has dropped that round's figures.
 16. A round with no reports is only closed by `PUBLISH round EMPTY`, or skipped by `--resume-at`.
 17. A start that's refused changes nothing.
+18. No shop is enrolled while one that's no longer listed has a figure in the open round. That refusal and `ERR no-reports` go by who has reported, and never by a figure.
 
 ## Other rules
 - Where plain totals conflict in a round, the group that was granted first gets its total, and likewise among matched lines. A group keeps that place if it's dropped and subscribed to again, in either way.
@@ -40,6 +41,7 @@ None.
 - If a group would expose several shops, the refusal names the one that was enrolled first. That can tell an analyst something about the others' groups.
 - The tokens file is read at startup. A member may have several tokens, but only one role. A token of over 250 bytes is loaded, but is too long to sign in with.
 - A shop that's removed from that file misses every later round, and still counts toward the 10,000. A figure that it has already reported is still used, and is kept as long as any other.
+- A start that's refused for a renamed shop names the first new shop and the first former one with a figure, in the order of their names. A shop that now has another role counts as a former one.
 - A removed analyst's grants and released totals belong to the name, so they pass to whoever is next listed as an analyst under it.
 - The broker resumes and ends subscriptions before it listens. So a start that isn't refused, but then finds its port taken, has still done both. They're logged once that's saved, so a crash or a disk fault at that moment can lose the lines.
 - A larger figure is saved in more bytes. So where the store would log a size, as it does after a crash, the log has `N`, and its lines that only say that it's large are left out.

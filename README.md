@@ -14,6 +14,7 @@ Nobody can solve for its figure in any round by adding and subtracting multiples
 4. **A removed analyst's subscriptions end at the next start.** Their grants still count against new groups, keep their place and count toward the limits. Totals that were already released stay.
 5. **There's room for 500 groups in the broker's whole life.** Five analysts can use them all up for good.
 6. **It rests on the data folder.** A broker that's restored from a backup forgets what it granted and released after that. So restoring is unsafe, unless it's done with `--resume-at` as described below.
+7. **A shop must never report under two names in a round.** The broker can't know that they're one shop, and their total would be twice its figure.
 
 A shop's figure is kept until the round after its own is published, whether or not anyone has a matched subscription, or until `--resume-at` drops it. It's then removed, and a running broker erases it from its files within a day. Until then it's guarded like the open round's, and never stands in for a missing report.
 
@@ -34,7 +35,9 @@ Each line of the tokens file has a name, a role (1 for a shop, 2 for an analyst,
 
 After the first start, set `DATA_THERE=1`. Otherwise a mistyped or unmounted `--data` starts an empty broker, which knows nothing of the groups that were granted.
 
-To remove an analyst, take them out of the tokens file and restart. Before it serves anyone, the broker ends every subscription of each name that isn't listed as an analyst, and logs a line such as `ended 2 subscriptions of bob, who isn't listed as an analyst`. It's as if they had unsubscribed, even for a round that an unfinished `PUBLISH` left closed. Their grants stay, and so do their released totals, which they can replay if they come back. Their subscriptions don't come back. An analyst who only has a new token keeps everything, and a start that's refused for its tokens file, or for too many shops, ends nothing.
+To remove an analyst, take them out of the tokens file and restart. Before it serves anyone, the broker ends every subscription of each name that isn't listed as an analyst, and logs a line such as `ended 2 subscriptions of bob, who isn't listed as an analyst`. It's as if they had unsubscribed, even for a round that an unfinished `PUBLISH` left closed. Their grants stay, and so do their released totals, which they can replay if they come back. Their subscriptions don't come back. An analyst who only has a new token keeps everything, and a start that's refused changes nothing.
+
+To rename a shop, do it after a round is published and before the shop reports again. The new name is a new shop. A start exits with code 2 if it would enroll a new shop while one that's no longer listed has a figure in a round that's still open, and it names one of each. Leave the new shop out until that round is published. Figures that `--resume-at` drops don't count. This doesn't catch two names that are listed together, or a return to a name that was enrolled before.
 
 To try it, connect once for each member, with a tool such as `nc 127.0.0.1 7000`. Here dale misses the round, so the two totals would differ by just cedar's figure.
 
@@ -198,6 +201,7 @@ Rules 5 to 7 are also checked as each change is saved. The others aren't, so the
 
 - Before it serves anyone, the broker runs the step that ends the subscriptions of everyone who isn't listed as an analyst. That step changes nothing else, so the analysts keep all of theirs.
 - Given a round to resume at, it also runs the step that resumes, which nothing else runs. That leaves no figure of an earlier round, and goes no further than that round. It changes no grant, subscription or released total, and no figure of that round or a later one.
+- No shop is enrolled while one that isn't listed has a figure in the open round. The check for that refuses no other start. Which two shops it names is only tested.
 - That those steps are really saved, that the options and the tokens file are read correctly, what's logged, and that a refused start changes nothing are only tested.
 
 **Of what can depend on a figure:**

@@ -20,7 +20,7 @@ import ./protocol
 import ./publishing
 import ./reports
 import ./roster { Roster }
-import ./state { database, TooManyShops }
+import ./state { CannotEnroll, database }
 import ./subscribing
 import ./talk
 import ./values { max_shops, Name, Round }
@@ -116,8 +116,11 @@ fn prepare_data(members: Roster, resume_at: Round?) {
     if resume_at is some(round) { state.resume_at(round) }
     state.enroll(shops)
     state.end_subscriptions_except(analysts)
-  }) catch TooManyShops(_) {
-    fail config.exit_error(2, "there's only room for {max_shops} shops, including former ones")
+  }) catch CannotEnroll(reason) {
+    fail config.exit_error(2, match reason {
+      :too_many_shops => "there's only room for {max_shops} shops, including former ones"
+      :possible_renaming(former, new) => "can't enroll {new} while {former}, which is no longer a shop, has a figure in the open round"
+    })
   }
 
   if resume_at is not none { log.resumed(database.state().round) }

@@ -1064,7 +1064,7 @@ fn with_c_renamed() -> Text { tokens_with(["a", "b", "c2", "d", "e", "f"]) }
 
 test "a shop can't be renamed while it has a figure in the open round, even in two starts" {
   without_c = tokens_with(["a", "b", "d", "e", "f"])
-  refusal = "can't enroll c2 while c, which isn't listed as a shop, has a figure in the open round"
+  refusal = "can't enroll c2 while c, which is no longer a shop, has a figure in the open round"
   with_broker(() => {
     expect ask_afresh("bob", "SUBSCRIBE w e f") == "OK 1"
     expect ask_afresh("c", "REPORT 1 300") == "OK"
@@ -1102,6 +1102,18 @@ test "a start that's refused for a renamed shop doesn't resume" {
 
     start_with(everyone())
     expect ask_afresh("ann", "LATEST t") == "TOTAL 1 t 321 3\nOK"
+  })
+}
+
+test "a refusal for a renamed shop doesn't depend on the figures" {
+  with_broker(() => {
+    for shop in ["a", "c"] {
+      expect ask_afresh(shop, "REPORT 1 {each(0, 1_000_000_000_000)}") == "OK"
+    }
+
+    expect refusal_of(tokens_with(["b", "c2", "a2"])).ends_with(
+      "can't enroll a2 while a, which is no longer a shop, has a figure in the open round"
+    )
   })
 }
 

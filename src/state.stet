@@ -60,14 +60,17 @@ pub const database = saved_state.Database<State>.new()
 
 // ## Shops
 
-pub data TooManyShops {}
+pub type CannotEnroll = too_many_shops | possible_renaming(former: Name, new: Name)
 
-// Numbers the shops that are new. One that has left keeps its number, since grants still name it.
+// Numbers the shops that are new, given all that are listed. One that has left keeps its number,
+// since grants still name it.
 pub fn State.enroll(edit self, names: [Name]) {
   // A new name might be a former shop's, which could then report twice in one round.
   claim every new: Name {
     if @shops.row(new) != (old @shops).row(new) { not (old self).has_unlisted_reporter(names) }
   }
+
+  if @possible_renaming(names) is some(renaming) { fail renaming }
 
   for name in names {
     invariant every other: Name {
@@ -75,9 +78,21 @@ pub fn State.enroll(edit self, names: [Name]) {
     }
 
     if @shops.has(name) { continue }
-    if @shops.size() >= max_shops { fail TooManyShops {} }
+    if @shops.size() >= max_shops { fail CannotEnroll.too_many_shops }
     @shops.insert(name, Enrollment { number: @shops.size() })
   }
+}
+
+fn State.possible_renaming(self, names: [Name]) -> CannotEnroll? {
+  claim (result is not none)
+    == (@has_unlisted_reporter(names) and any name in names { @shops.row(name) is none })
+
+  if @is_closed { return none }
+  new = try names.first_where(name => not @shops.has(name))
+  listed = Set.of(names)
+  enrolled = @shops.all().keys()
+  former = try enrolled.first_where(name => not listed.has(name) and @reports.get(name) is not none)
+  :possible_renaming(former, new)
 }
 
 // A shop that isn't one of these has a figure in a round that's still open.

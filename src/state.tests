@@ -72,7 +72,7 @@ test "the grants of an analyst who has left still count toward their quota" {
 test "there's room for 10,000 shops, however often they're enrolled" {
   var state = state_with_shops(10_000)
   state.enroll(shop_names(10_000))
-  expect state.enroll(["extra"]) fails TooManyShops {}
+  expect state.enroll(["extra"]) fails :too_many_shops
 }
 
 test "a closed round takes no reports or subscribers, but lets one leave" {
