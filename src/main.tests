@@ -1117,6 +1117,19 @@ test "a refusal for a renamed shop doesn't depend on the figures" {
   })
 }
 
+test "a tokens file with nobody in the team is refused, and changes nothing" {
+  only_shops = tokens_of(Members { shops: first_shops, analysts: [], team: [] })
+  with_broker(() => {
+    expect ask_afresh("ann", "SUBSCRIBE t a b c") == "OK 1"
+    expect refusal_of("# members\n").ends_with("the tokens file lists nobody in the team")
+    expect refusal_of(only_shops, "--resume-at 9").ends_with("lists nobody in the team")
+
+    start_with(everyone())
+    expect ask_afresh("tess", "ROUND") == "OK 1 open"
+    expect ask_afresh("ann", "LIST") == "OK t"
+  })
+}
+
 // ## The whole broker, against a model
 
 // g and h aren't in the tokens file at first.
