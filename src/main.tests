@@ -1130,6 +1130,20 @@ test "a tokens file with nobody in the team is refused, and changes nothing" {
   })
 }
 
+test "wherever a tokens file is cut short before the team's token, no subscription ends" {
+  set_time_limit(120s)
+  lines = everyone().lines()
+  whole = each(0..lines.size)
+  tokens = lines[..whole].map(line => "{line}\n").join("") + lines[whole].first_bytes(each(0, 3, 9))
+  with_broker(() => {
+    expect ask_afresh("bob", "SUBSCRIBE t a b c") == "OK 1"
+    _ = refusal_of(tokens)
+
+    start_with(everyone())
+    expect ask_afresh("bob", "LIST") == "OK t"
+  })
+}
+
 // ## The whole broker, against a model
 
 // g and h aren't in the tokens file at first.

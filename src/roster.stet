@@ -12,7 +12,10 @@ pub table Role | number: Int {
 }
 
 pub type Caller { pub readonly name: Name, pub readonly role: Role }
+
 pub type Roster { tokens: config.Tokens, roles: Map<Text, Role> }
+  // No broker can be run without the team, so a file that lists none of them has lost lines.
+  claim any name: Text { @roles.get(name) == :team }
 
 pub fn load(file: Path) -> Roster {
   tokens = config.tokens_from_file(file)
