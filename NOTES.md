@@ -22,6 +22,7 @@ None.
 16. A round with no reports is only closed by `PUBLISH round EMPTY`, or skipped by `--resume-at`.
 17. A start that's refused changes nothing.
 18. No shop is enrolled while one that's no longer listed has a figure in the open round. That refusal and `ERR no-reports` go by who has reported, and never by a figure.
+19. The broker never starts on a tokens file that lists nobody in the team.
 
 ## Other rules
 - Where plain totals conflict in a round, the group that was granted first gets its total, and likewise among matched lines. A group keeps that place if it's dropped and subscribed to again, in either way.

@@ -37,6 +37,8 @@ After the first start, set `DATA_THERE=1`. Otherwise a mistyped or unmounted `--
 
 To remove an analyst, take them out of the tokens file and restart. Before it serves anyone, the broker ends every subscription of each name that isn't listed as an analyst, and logs a line such as `ended 2 subscriptions of bob, who isn't listed as an analyst`. It's as if they had unsubscribed, even for a round that an unfinished `PUBLISH` left closed. Their grants stay, and so do their released totals, which they can replay if they come back. Their subscriptions don't come back. An analyst who only has a new token keeps everything, and a start that's refused changes nothing.
 
+A tokens file that lists nobody in the team is refused, with exit code 2. But **a lost analyst's line looks like a removal,** and ends their subscriptions for good. So list the team last, and then a file that's cut short before them is refused.
+
 To rename a shop, do it after a round is published and before the shop reports again. The new name is a new shop. A start exits with code 2 if it would enroll a new shop while one that's no longer listed has a figure in a round that's still open, and it names one of each. Leave the new shop out until that round is published. Figures that `--resume-at` drops don't count. This doesn't catch two names that are listed together, or a return to a name that was enrolled before.
 
 To try it, connect once for each member, with a tool such as `nc 127.0.0.1 7000`. Here dale misses the round, so the two totals would differ by just cedar's figure.
@@ -201,6 +203,7 @@ Rules 5 to 7 are also checked as each change is saved. The others aren't, so the
 
 - Before it serves anyone, the broker runs the step that ends the subscriptions of everyone who isn't listed as an analyst. That step changes nothing else, so the analysts keep all of theirs.
 - Given a round to resume at, it also runs the step that resumes, which nothing else runs. That leaves no figure of an earlier round, and goes no further than that round. It changes no grant, subscription or released total, and no figure of that round or a later one.
+- The broker only starts if it has read someone in the team from the tokens file (src/roster.stet).
 - No shop is enrolled while one that isn't listed has a figure in the open round. The check for that refuses no other start. Which two shops it names is only tested.
 - That those steps are really saved, that the options and the tokens file are read correctly, what's logged, and that a refused start changes nothing are only tested.
 

@@ -34,6 +34,10 @@ pub fn load(file: Path) -> Roster {
     if not roles.has(name) { fail config.exit_error(2, "{name} needs the role 1, 2 or 3") }
   }
 
+  if not roles.any((_, role) => role is :team) {
+    fail config.exit_error(2, "the tokens file lists nobody in the team")
+  }
+
   Roster { tokens, roles }
 }
 
