@@ -41,11 +41,14 @@ class Client:
         return self.read()
 
 
+def command(options=()):
+    usual = ["--listen", f"127.0.0.1:{PORT}", "--tokens", "tokens", "--data", "data"]
+    return [os.environ["PROGRAM"], *usual, *options]
+
+
 @contextmanager
-def broker(log=None):
-    options = ["--listen", f"127.0.0.1:{PORT}", "--tokens", "tokens", "--data", "data"]
-    command = [os.environ["PROGRAM"], *options]
-    process = subprocess.Popen(command, stdout=subprocess.PIPE, stderr=log)
+def broker(log=None, options=()):
+    process = subprocess.Popen(command(options), stdout=subprocess.PIPE, stderr=log)
     try:
         assert process.stdout.readline().startswith(b"listening")
         yield process
