@@ -73,7 +73,7 @@ Before it serves anyone, the broker drops every figure that it holds of an earli
 
 Grants and totals since the backup are forgotten, and so are changes to subscriptions. Those totals can't be replayed, and a group that conflicts with a forgotten one can be granted. What the backup has of them all stays.
 
-Figures of `ROUND` or later stay too, so leaving the option on is harmless. But it doesn't cover the next restore, which needs its own round. A value that isn't a round exits with code 2. A broker from before this option won't start on data that this one has changed.
+Figures of `ROUND` or later stay too, so leaving the option on is harmless. But it doesn't cover the next restore, which needs its own round. A value that isn't a round exits with code 2. A broker from before this option won't start on data that has been resumed.
 
 ## Chaining an index
 
@@ -195,7 +195,7 @@ Rules 5 to 7 are also checked as each change is saved. The others aren't, so the
 **Of who may do what** (src/talk.stet):
 
 - A `REPORT` is only stored for the shop that sent it, with the figure that it sent, and only the team can publish.
-- A `PUBLISH` only closes a round with no reports if it says `EMPTY`. One that's refused as `no-reports` changes nothing, and that's never the answer if a shop has reported or the round is closed. That no other request closes a round is only tested.
+- A `PUBLISH` only closes a round with no reports if it says `EMPTY`. One that's refused for that changes nothing, and the current round is never refused for it if a shop has reported or it's closed already. The order of the refusals, and that no other request closes a round, are only tested.
 - Only an analyst can subscribe, unsubscribe, list or be sent totals, and only under their own name.
 - A subscription has just the shops that were named, and is of the kind that was asked for. Subscribing or unsubscribing changes no other subscription, and `LIST` has exactly the analyst's own.
 

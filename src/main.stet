@@ -119,7 +119,8 @@ fn prepare_data(members: Roster, resume_at: Round?) {
   }) catch CannotEnroll(reason) {
     fail config.exit_error(2, match reason {
       :too_many_shops => "there's only room for {max_shops} shops, including former ones"
-      :possible_renaming(former, new) => "can't enroll {new} while {former}, which is no longer a shop, has a figure in the open round"
+      :possible_renaming(former, new) =>
+        "can't enroll {new} while former shop {former} has a figure in the open round"
     })
   }
 

@@ -1064,7 +1064,7 @@ fn with_c_renamed() -> Text { tokens_with(["a", "b", "c2", "d", "e", "f"]) }
 
 test "a shop can't be renamed while it has a figure in the open round, even in two starts" {
   without_c = tokens_with(["a", "b", "d", "e", "f"])
-  refusal = "can't enroll c2 while c, which is no longer a shop, has a figure in the open round"
+  refusal = "can't enroll c2 while former shop c has a figure in the open round"
   with_broker(() => {
     expect ask_afresh("bob", "SUBSCRIBE w e f") == "OK 1"
     expect ask_afresh("c", "REPORT 1 300") == "OK"
@@ -1111,9 +1111,8 @@ test "a refusal for a renamed shop doesn't depend on the figures" {
       expect ask_afresh(shop, "REPORT 1 {each(0, 1_000_000_000_000)}") == "OK"
     }
 
-    expect refusal_of(tokens_with(["b", "c2", "a2"])).ends_with(
-      "can't enroll a2 while a, which is no longer a shop, has a figure in the open round"
-    )
+    expect refusal_of(tokens_with(["b", "c2", "a2"]))
+      .ends_with("can't enroll a2 while former shop a has a figure in the open round")
   })
 }
 
