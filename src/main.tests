@@ -37,9 +37,10 @@ fn send(connection: Str, line: Str) -> Text {
   write_bytes(connection, "{line}\n", 10s).bytes().utf8_lossy().trim_end()
 }
 
-// Opens a connection for each of these members, under their own name.
+// Opens a new connection for each of these members, under their own name.
 fn log_in(names: Str) {
   for name in names.words() {
+    scenarios.connect_to(name, 8090)
     expect send(name, "LOGIN {token_of(name)}").starts_with("OK ")
   }
 }
@@ -64,12 +65,24 @@ fn send_at_once(requests: [(Str, Str)]) -> List<Text> {
   simulate(only: [], () => tasks.map(requests, ((name, line)) => send(name, line)))
 }
 
-// Cuts the power and starts the broker again. These members then open new connections.
-fn restart(names: Str) {
+// The next start reads this.
+fn write_tokens(tokens: Str) { scenarios.write_file("tokens", tokens) }
+
+// Stops the broker cleanly if it's running, and starts it. No start keeps an earlier one's options.
+fn start_broker(options: Str = "") {
+  start("{arguments} {options}".words().map(word => Text(word)))
+}
+
+fn restart_after_a_power_cut(options: Str = "") {
   power_loss()
-  for name in names.words() { scenarios.close(name) }
-  start([])
-  log_in(names)
+  start_broker(options)
+}
+
+// Returns the lines about subscriptions that the broker logs during these steps.
+fn subscriptions_logged_by(steps: fn()) -> List<Text> {
+  since = checkpoint()
+  steps()
+  since.log_lines().filter(line => line.contains("subscription"))
 }
 
 // Cuts the power between a PUBLISH's two changes, which leaves the round closed.
@@ -90,7 +103,7 @@ fn restart_after_a_torn_write() {
   journal = scenarios.read_file_bytes("data/state.1") else never
   end = journal.find_last_where(byte => byte != 0) else never
   scenarios.write_file("data/state.1", concat([journal[..end + 1], "\n12345"]))
-  start([])
+  start_broker()
 }
 
 // ## Signing in
@@ -119,8 +132,8 @@ test "nothing runs before a good token, or after a line that isn't a request" {
 
 test "a member can have two tokens, as while one is being replaced" {
   with_broker(() => {
-    scenarios.write_file("tokens", "{everyone()}a 1 another-0123456789abcdef\n")
-    start([])
+    write_tokens("{everyone()}a 1 another-0123456789abcdef\n")
+    start_broker()
     log_in("a")
     expect send("till", "LOGIN another-0123456789abcdef") == "OK shop a"
   })
@@ -197,7 +210,8 @@ test "a grant still counts after unsubscribing, and after a power failure" {
     expect send("ann", "LIST") == "OK"
     expect send("ann", "SUBSCRIBE north a b") == "ERR exposes c"
 
-    restart("ann")
+    restart_after_a_power_cut()
+    log_in("ann")
     expect send("ann", "SUBSCRIBE north a b") == "ERR exposes c"
     expect send("ann", "SUBSCRIBE north a b c") == "OK 1"
   })
@@ -208,8 +222,9 @@ test "grants keep their meaning when shops join and leave" {
     log_in("ann")
     expect send("ann", "SUBSCRIBE north b c d") == "OK 1"
 
-    scenarios.write_file("tokens", everyone().replace("a 1 ", "z 1 "))
-    restart("ann")
+    write_tokens(everyone().replace("a 1 ", "z 1 "))
+    restart_after_a_power_cut()
+    log_in("ann")
     expect send("ann", "SUBSCRIBE small b c") == "ERR exposes d"
     expect send("ann", "SUBSCRIBE large b c d z") == "ERR exposes z"
   })
@@ -237,8 +252,8 @@ test "a subscription needs an analyst, known shops and a free name" {
 test "an analyst who reaches a quota is told which" {
   set_time_limit(120s)
   with_broker(() => {
-    scenarios.write_file("tokens", tokens_with(List.filled_by(202, i => "s{i}")))
-    start([])
+    write_tokens(tokens_with(List.filled_by(202, i => "s{i}")))
+    start_broker()
     log_in("ann")
     for i in 0..100 {
       expect send("ann", "SUBSCRIBE p{i} s{2 * i} s{2 * i + 1}") == "OK 1"
@@ -362,7 +377,8 @@ test "released totals can be replayed after unsubscribing, and after a power fai
     expect send("ann", "UNSUBSCRIBE east") == "OK"
     expect send("tess", "PUBLISH 3 EMPTY") == "OK"
 
-    restart("ann")
+    restart_after_a_power_cut()
+    log_in("ann")
     expect receive("ann") == ""
     expect send("ann", "REPLAY 1") == "TOTAL 1 east 21 2\nEND 1\nWITHHELD 2 east\nEND 2\nOK"
     expect send("ann", "REPLAY 2") == "WITHHELD 2 east\nEND 2\nOK"
@@ -405,24 +421,20 @@ fn with_bob_ahead_of_ann(scenario: fn()) {
   })
 }
 
-// Restarts with another tokens file, and returns what's logged about subscriptions.
-fn restart_with(tokens: Str, names: Str) -> List<Text> {
-  since = checkpoint()
-  scenarios.write_file("tokens", tokens)
-  restart(names)
-  since.log_lines().filter(line => line.contains("subscription"))
-}
-
 test "an analyst who is removed loses their subscriptions, but not their grants or their totals" {
   with_bob_ahead_of_ann(() => {
-    logged = restart_with(without_bob(everyone()), "a b c ann tess")
+    write_tokens(without_bob(everyone()))
+    logged = subscriptions_logged_by(() => restart_after_a_power_cut())
+    log_in("a b c ann tess")
     report_without_d(2)
     expect send("tess", "PUBLISH 2") == "OK"
     expect receive("ann") == "TOTAL 2 east 21 2\nEND 2\n"
     expect send("ann", "SUBSCRIBE most b c d") == "ERR exposes a"
     expect logged == ["ended 1 subscription of bob, who isn't listed as an analyst"]
 
-    expect restart_with(everyone(), "a b c ann bob tess").is_empty()
+    write_tokens(everyone())
+    expect subscriptions_logged_by(() => restart_after_a_power_cut()).is_empty()
+    log_in("a b c ann bob tess")
     expect send("bob", "LIST") == "OK"
     expect send("bob", "REPLAY 1") == "TOTAL 1 all 321 3\nEND 1\nOK"
 
@@ -439,21 +451,25 @@ test "an analyst who gets another role has no part in a round that a crash left 
   with_bob_ahead_of_ann(() => {
     report_without_d(2)
     crash_while_publishing(2)
-    logged = restart_with(everyone().replace("bob 2 ", "bob {each(3, 1)} "), "ann tess")
+    write_tokens(everyone().replace("bob 2 ", "bob {each(3, 1)} "))
+    logged = subscriptions_logged_by(() => restart_after_a_power_cut())
+    log_in("ann tess")
     expect send("ann", "ROUND") == "OK 2 closed"
     expect send("tess", "PUBLISH 2") == "OK"
     expect receive("ann") == "TOTAL 2 east 21 2\nEND 2\n"
     expect logged == ["ended 1 subscription of bob, who isn't listed as an analyst"]
 
-    expect restart_with(everyone(), "bob").is_empty()
+    write_tokens(everyone())
+    expect subscriptions_logged_by(() => restart_after_a_power_cut()).is_empty()
+    log_in("bob")
     expect send("bob", "REPLAY 2") == "OK"
   })
 }
 
 test "an analyst who only has a new token keeps their subscriptions" {
   with_bob_ahead_of_ann(() => {
-    tokens = everyone().replace(token_of("bob"), token_of("another"))
-    expect restart_with(tokens, "").is_empty()
+    write_tokens(everyone().replace(token_of("bob"), token_of("another")))
+    expect subscriptions_logged_by(() => restart_after_a_power_cut()).is_empty()
     expect ask_afresh("another", "LIST") == "OK all"
   })
 }
@@ -463,12 +479,12 @@ test "a start that's refused for its tokens file, or for too many shops, ends no
   shops: List<Text> = each(["Big/Shop"], List.filled_by(9_995, i => "s{i}"))
   with_bob_ahead_of_ann(() => {
     send_sigterm()
-    scenarios.write_file("tokens", without_bob(tokens_with(first_shops + shops)))
+    write_tokens(without_bob(tokens_with(first_shops + shops)))
     refused = scenarios.run_command(arguments)
     expect refused.exit_code == 2 and not refused.stderr.contains("subscription")
 
-    scenarios.write_file("tokens", everyone())
-    start([])
+    write_tokens(everyone())
+    start_broker()
     expect ask_afresh("bob", "LIST") == "OK all"
   })
 }
@@ -508,7 +524,8 @@ test "a matched line sums the same shops in two rounds, and is cut while one wou
     expect run_round(2) == lines[1]
     expect run_round(3, missing: "b") == lines[2]
 
-    restart("ann")
+    restart_after_a_power_cut()
+    log_in("ann")
     expect run_round(4) == lines[3]
     expect run_round(5) == lines[4]
     expect send("ann", "REPLAY 1") == lines.join("") + "OK"
@@ -532,7 +549,9 @@ test "a total that was sent to an analyst who has left still counts against matc
     expect run_round(1) == ""
     expect receive("bob") == "TOTAL 1 t 321 3\nEND 1\n"
 
-    _ = restart_with(without_bob(everyone()), "ann")
+    write_tokens(without_bob(everyone()))
+    restart_after_a_power_cut()
+    log_in("ann")
     expect send("ann", "MATCH x a b c") == "OK 2"
     expect send("ann", "MATCH y a b c d e") == "OK 2"
     expect run_round(2, missing: "c e") == "WITHHELD 2 x\nMATCHED 2 y 8042 4021 3\nEND 2\n"
@@ -560,7 +579,8 @@ test "a matched group is decided once, oldest first, in a round that a crash lef
     report_all(2, missing: "d")
     crash_while_publishing(2)
 
-    restart("ann bob")
+    restart_after_a_power_cut()
+    log_in("ann bob")
     expect send("bob", "MATCH late e f") == "OK 3"
     expect ask_afresh("tess", "PUBLISH 2") == "OK"
     expect receive("bob") == "MATCHED 2 z 642 321 3\nEND 2\n"
@@ -585,7 +605,8 @@ test "the two kinds of subscription share their names, grants and refusals" {
 
 test "the shop that's cut is the last to be enrolled, whatever its name or place in the request" {
   with_broker(() => {
-    _ = restart_with(tokens_with(first_shops + ["aa"]), "")
+    write_tokens(tokens_with(first_shops + ["aa"]))
+    restart_after_a_power_cut()
     log_in("ann")
     expect send("ann", "MATCH m aa d c b a") == "OK 1"
     expect ask_afresh("aa", "REPORT 1 7") == "OK"
@@ -679,7 +700,8 @@ test "a new subscriber gets the last round's total on just that connection, unti
     expect send("ann", "REPLAY 1") == "OK"
 
     expect ask_afresh("a", "REPORT 2 2") == "OK"
-    restart("ann")
+    restart_after_a_power_cut()
+    log_in("ann")
     expect send("ann", "LATEST t") == "TOTAL 1 t 321 3\nOK"
     expect run_round(2, missing: "a") == "TOTAL 2 t 642 3\nEND 2\n"
     expect send("ann", "LATEST t") == "TOTAL 2 t 642 3\nOK"
@@ -734,7 +756,8 @@ test "LATEST passes over a round that a crash left closed, until that's publishe
     report_all(2)
     crash_while_publishing(2)
 
-    restart("ann")
+    restart_after_a_power_cut()
+    log_in("ann")
     expect send("ann", "SUBSCRIBE t c d") == "OK 3"
     expect send("ann", "LATEST t") == "TOTAL 1 t 4300 2\nOK"
     expect ask_afresh("tess", "PUBLISH 2") == "OK"
@@ -767,7 +790,9 @@ test "LATEST has no figures from a round that was published before they were kep
 test "LATEST is withheld if it would expose a shop, with a total that the round released" {
   with_bob_ahead_of_ann(() => {
     expect send("ann", "LATEST east") == "WITHHELD 1 east\nOK"
-    _ = restart_with(without_bob(everyone()), "ann")
+    write_tokens(without_bob(everyone()))
+    restart_after_a_power_cut()
+    log_in("ann")
     expect send("ann", "MATCH alone c d") == "OK 2"
     expect send("ann", "LATEST east") == "WITHHELD 1 east\nOK"
     expect send("ann", "LATEST alone") == "WITHHELD 1 alone\nOK"
@@ -799,7 +824,11 @@ test "a total that LATEST gave counts against later ones, after unsubscribing an
   with_two_late_subscribers(() => {
     expect send("ann", "LATEST east") == "TOTAL 1 east 21 2\nOK"
     expect send("ann", "UNSUBSCRIBE east") == "OK"
-    if each(false, true) { restart("ann bob") }
+    if each(false, true) {
+      restart_after_a_power_cut()
+      log_in("ann bob")
+    }
+
     expect send("bob", "LATEST all") == "WITHHELD 1 all\nOK"
 
     expect send("ann", "SUBSCRIBE again a b") == "OK 2"
@@ -815,7 +844,8 @@ test "a total that LATEST gave counts against the next round's matched lines" {
     report_all(2, missing: "d")
     if each(false, true) {
       crash_while_publishing(2)
-      restart("ann")
+      restart_after_a_power_cut()
+      log_in("ann")
     }
 
     // The whole panel's sum for round 1 would differ from this by just d's figure.
@@ -857,7 +887,8 @@ test "a round with no reports that a crash left closed is published without EMPT
   with_broker(() => {
     log_in("tess")
     crash_while_publishing(1)
-    restart("tess")
+    restart_after_a_power_cut()
+    log_in("tess")
     expect send("tess", "ROUND") == "OK 1 closed"
     expect send("tess", "PUBLISH 1") == "OK"
   })
@@ -882,13 +913,6 @@ fn put_back(backup: Backup) {
   for path, contents in backup { scenarios.write_file(path, contents) }
 }
 
-// Starts the broker again, with these options as well as the usual ones.
-fn restart_using(options: Str, names: Str) {
-  for name in names.words() { scenarios.close(name) }
-  start("{arguments} {options}".words().map(word => Text(word)))
-  log_in(names)
-}
-
 test "a restored round that was published since isn't published again, and later ones go on" {
   with_broker(() => {
     log_in("ann")
@@ -899,7 +923,8 @@ test "a restored round that was published since isn't published again, and later
     expect run_round(1, missing: "a b") == "MATCHED 1 m 0 0 0\nTOTAL 1 t 321 3\nEND 1\n"
 
     put_back(backup)
-    restart_using("--resume-at 2", "ann")
+    start_broker("--resume-at 2")
+    log_in("ann")
     expect ask_afresh("tess", "PUBLISH 1") == "ERR published"
     expect ask_afresh("tess", "ROUND") == "OK 2 open"
     expect ask_afresh("c", "REPORT 1 300") == "ERR closed"
@@ -910,7 +935,8 @@ test "a restored round that was published since isn't published again, and later
 
     // Leaving the option on is harmless.
     expect ask_afresh("a", "REPORT 3 3") == "OK"
-    restart_using("--resume-at 2", "ann")
+    start_broker("--resume-at 2")
+    log_in("ann")
     expect send("ann", "LATEST t") == "TOTAL 2 t 642 3\nOK"
     expect run_round(3, missing: "a") == "MATCHED 3 m 963 642 3\nTOTAL 3 t 963 3\nEND 3\n"
   })
@@ -926,11 +952,13 @@ test "a restored broker gives no more sums of the round that it had kept" {
     expect send("ann", "LATEST t") == "TOTAL 1 t 321 3\nOK"
 
     put_back(backup)
-    restart_using("--resume-at 2", "ann")
+    start_broker("--resume-at 2")
+    log_in("ann")
     expect send("ann", "SUBSCRIBE u a b") == "OK 2"
     expect send("ann", "LATEST u") == "ERR no-figures"
     scenarios.kill()
-    restart_using("", "ann")
+    start_broker()
+    log_in("ann")
     expect send("ann", "LATEST u") == "ERR no-figures"
     expect run_round(2, missing: "a c d e f") == "TOTAL 2 u 42 2\nEND 2\n"
   })
@@ -948,7 +976,8 @@ test "resuming skips a round that was left closed, and keeps the grants and the 
     }
 
     since = checkpoint()
-    restart_using("--resume-at 5", "ann")
+    start_broker("--resume-at 5")
+    log_in("ann")
     expect since.was_logged("resumed in round 5")
     expect ask_afresh("tess", "ROUND") == "OK 5 open"
     expect ask_afresh("tess", "PUBLISH 2") == "ERR published"
@@ -960,8 +989,8 @@ test "resuming skips a round that was left closed, and keeps the grants and the 
 
 test "data from before --resume-at can be resumed" {
   with_journal(journal_before_latest, () => {
+    start_broker("--resume-at 2")
     log_in("bob")
-    restart_using("--resume-at 2", "bob")
     expect send("bob", "LATEST all") == "ERR no-figures"
     expect send("bob", "REPLAY 1") == "TOTAL 1 all 654321 6\nEND 1\nOK"
   })
@@ -973,7 +1002,7 @@ test "a figure that resuming drops is erased from the disk within a day" {
     if each(false, true) { expect ask_afresh("tess", "PUBLISH 1") == "OK" }
     expect scenarios.count_files_containing("QUICK") > 0
 
-    restart_using("--resume-at 2", "")
+    start_broker("--resume-at 2")
     scenarios.wait(24h, jumps: 10)
     expect scenarios.count_files_containing("QUICK") == 0
   })
@@ -1026,8 +1055,8 @@ test "whichever backups are restored, the sums that are sent before and after gi
       // It's one of the last two backups, and the team may skip a round more than it has to.
       unpublished = current_round() + if rng.below(4) == 0 { 1 } else { 0 }
       put_back(rng.choice(backups.last_items(2)) else never)
-      restart_using("--resume-at {unpublished}", "")
-      if rng.below(2) == 0 { restart_using("", "") }
+      start_broker("--resume-at {unpublished}")
+      if rng.below(2) == 0 { start_broker() }
     }
 
     var known = Map<Int, List<List<Size>>>()
@@ -1049,15 +1078,10 @@ test "whichever backups are restored, the sums that are sent before and after gi
 // Stops the broker, and returns the last line of a start that has to exit with code 2.
 fn refusal_of(tokens: Str, options: Str = "") -> Text {
   if scenarios.program_is_running() { send_sigterm() }
-  scenarios.write_file("tokens", tokens)
+  write_tokens(tokens)
   refused = scenarios.start_command("{arguments} {options}")
   expect refused.wait_for_exit(10s) == 2
   refused.stderr().lines().last() else never
-}
-
-fn start_with(tokens: Str, options: Str = "") {
-  scenarios.write_file("tokens", tokens)
-  restart_using(options, "")
 }
 
 fn with_c_renamed() -> Text { tokens_with(["a", "b", "c2", "d", "e", "f"]) }
@@ -1070,14 +1094,17 @@ test "a shop can't be renamed while it has a figure in the open round, even in t
     expect ask_afresh("c", "REPORT 1 300") == "OK"
     expect refusal_of(without_bob(with_c_renamed())).ends_with(refusal)
 
-    start_with(without_c)
+    write_tokens(without_c)
+    start_broker()
     expect ask_afresh("bob", "LIST") == "OK w"
     expect ask_afresh("bob", "SUBSCRIBE t c c2") == "ERR unknown-shop c2"
     expect refusal_of(with_c_renamed()).ends_with(refusal)
 
-    start_with(without_c)
+    write_tokens(without_c)
+    start_broker()
     expect ask_afresh("tess", "PUBLISH 1") == "OK"
-    start_with(with_c_renamed())
+    write_tokens(with_c_renamed())
+    start_broker()
     expect ask_afresh("c2", "REPORT 2 600") == "OK"
   })
 }
@@ -1087,7 +1114,8 @@ test "a shop can be renamed if it hasn't reported, its round is closed or its fi
   with_broker(() => {
     expect ask_afresh(reporter, "REPORT 1 300") == "OK"
     if is_closed { crash_while_publishing(1) }
-    start_with(with_c_renamed(), if round == 2 { "--resume-at 2" } else { "" })
+    write_tokens(with_c_renamed())
+    start_broker(if round == 2 { "--resume-at 2" } else { "" })
     expect ask_afresh("c2", "ROUND") == "OK {round} {if is_closed { "closed" } else { "open" }}"
   })
 }
@@ -1100,7 +1128,8 @@ test "a start that's refused for a renamed shop doesn't resume" {
     report_all(2)
     _ = refusal_of(with_c_renamed(), "--resume-at 2")
 
-    start_with(everyone())
+    write_tokens(everyone())
+    start_broker()
     expect ask_afresh("ann", "LATEST t") == "TOTAL 1 t 321 3\nOK"
   })
 }
@@ -1123,7 +1152,8 @@ test "a tokens file with nobody in the team is refused, and changes nothing" {
     expect refusal_of("# members\n").ends_with("the tokens file lists nobody in the team")
     expect refusal_of(only_shops, "--resume-at 9").ends_with("lists nobody in the team")
 
-    start_with(everyone())
+    write_tokens(everyone())
+    start_broker()
     expect ask_afresh("tess", "ROUND") == "OK 1 open"
     expect ask_afresh("ann", "LIST") == "OK t"
   })
@@ -1138,7 +1168,8 @@ test "wherever a tokens file is cut short before the team's token, no subscripti
     expect ask_afresh("bob", "SUBSCRIBE t a b c") == "OK 1"
     _ = refusal_of(tokens)
 
-    start_with(everyone())
+    write_tokens(everyone())
+    start_broker()
     expect ask_afresh("bob", "LIST") == "OK t"
   })
 }
@@ -1208,16 +1239,20 @@ fn compare(edit expected: Broker, caller: Text, request: Request) {
 }
 
 // Restarts both brokers, and compares what they log about subscriptions. If the start is refused,
-// it's tried again without the new shops.
-fn compare_restart(edit expected: Broker, wanted: Members) {
+// it's tried again without the new shops, and `options` is dropped.
+fn compare_restart(edit expected: Broker, wanted: Members, edit options: Text) {
   var members = copy wanted
   if expected.refuses_to_start_with(members) {
     _ = refusal_of(tokens_of(members))
-    start_with(tokens_of(expected.members))
+    options.clear()
+    write_tokens(tokens_of(expected.members))
+    start_broker()
     members.shops.retain(shop => expected.enrolled.has(shop))
   }
 
-  logged = restart_with(tokens_of(members), members.analysts.join(" "))
+  write_tokens(tokens_of(members))
+  logged = subscriptions_logged_by(() => restart_after_a_power_cut(options))
+  log_in(members.analysts.join(" "))
   expect logged == expected.start_with(members)
 }
 
@@ -1240,7 +1275,7 @@ fn relisted(members: Members, name: Text, listing: Listing) -> Members {
 
 fn compare_with_model(steps: [Step]) {
   with_broker(() => {
-    var expected = Broker()
+    var expected = Broker(), options = ""
     _ = expected.start_with(members_with(first_shops))
     log_in("ann bob")
     for step in steps {
@@ -1280,31 +1315,31 @@ fn compare_with_model(steps: [Step]) {
           compare(edit expected, member.name, sample_request(verb, max(round + ahead, 1)))
         :restart(mask) => {
           former_analysts = members.shops.filter(shop => not shop_names.has(shop))
-          compare_restart(edit expected, Members {
-            ..members,
-            shops: names_in(mask) + former_analysts,
-          })
+          wanted = Members { ..members, shops: names_in(mask) + former_analysts }
+          compare_restart(edit expected, wanted, edit options)
         }
         :restart_with(analyst, listing) =>
-          compare_restart(edit expected, relisted(members, analyst.name, listing))
+          compare_restart(edit expected, relisted(members, analyst.name, listing), edit options)
         :resume_at(ahead) => {
           resume_at = max(round + ahead, 1)
           since = checkpoint()
-          restart_using("--resume-at {resume_at}", members.analysts.join(" "))
+          options = "--resume-at {resume_at}"
+          start_broker(options)
+          log_in(members.analysts.join(" "))
           expected.resume_at(resume_at)
           expect since.was_logged("resumed in round {expected.round}")
         }
         :crash_while_publishing => {
           crash_while_publishing(round)
           expected.crash_while_publishing()
-          compare_restart(edit expected, members)
+          compare_restart(edit expected, members, edit options)
         }
       }
     }
 
     // Whoever has left comes back, to show what was kept for them.
     if expected.members.analysts.size < 2 {
-      compare_restart(edit expected, members_with(first_shops))
+      compare_restart(edit expected, members_with(first_shops), edit options)
     }
 
     compare(edit expected, "tess", :round)
@@ -1521,7 +1556,7 @@ fn all_that_is_logged(scenario: fn()) -> List<Text> {
   tokens = everyone()
   scenarios.run(main, autostart: false, files: [("tokens", tokens)], () => {
     since = checkpoint()
-    start(arguments.words().map(word => Text(word)))
+    start_broker()
     scenario()
     send_sigterm()
     logged = since.log_lines() + [since.output()]
@@ -1560,7 +1595,8 @@ fn all_that_is_sent(drafts: [Int], figures: [Int]) -> List<Text> {
 
     sent.append(try_everything(members, round: 1))
     crash_while_publishing(1)
-    restart(members)
+    restart_after_a_power_cut()
+    log_in(members)
     sent.push(send("a", "REPORT 1 100"))
     sent.append(try_everything(members, round: 1))
     sent.push(send("tess", "PUBLISH 1\nPUBLISH 1"))
@@ -1630,7 +1666,8 @@ fn all_that_matching_shows(shifts: [Int]) -> List<Text> {
       report(round, [("a", 500 + shift), ("c", 500 - shift)])
       sent.push(send("tess", "PUBLISH {round}"))
       sent.push(receive("ann"))
-      restart(members)
+      restart_after_a_power_cut()
+      log_in(members)
     }
 
     sent.append(try_everything(members, round: 4))
@@ -1683,7 +1720,7 @@ fn all_that_a_fault_shows(fault: scenarios.DiskFault, cents: Int) -> List<Text> 
     reply = send("a", "REPORT 1 {cents}")
     scenarios.kill()
     scenarios.set_disk_fault(:ok)
-    start([])
+    start_broker()
   })
 
   logged + [reply]
@@ -2022,7 +2059,7 @@ test "whatever fails, a last total that was sent counts against later ones" {
       () => send("ann", "LATEST east") + send("laptop", "LOGIN {token_of("ann")}\nLATEST east")
     )
 
-    restart("")
+    restart_after_a_power_cut()
     later = (ask_afresh("bob", "LATEST all"), ask_afresh("ann", "LATEST east"))
     expect later == ("WITHHELD 1 all\nOK", "TOTAL 1 east 21 2\nOK")
       or (later == ("TOTAL 1 all 321 3\nOK", "WITHHELD 1 east\nOK") and not seen.contains("TOTAL"))
@@ -2032,8 +2069,8 @@ test "whatever fails, a last total that was sent counts against later ones" {
 test "whatever fails in a start, nobody is served until a former analyst's subscriptions have ended" {
   with_bob_ahead_of_ann(() => {
     report_without_d(2)
-    scenarios.write_file("tokens", without_bob(everyone()))
-    simulate(() => start([]))
+    write_tokens(without_bob(everyone()))
+    simulate(() => start_broker())
 
     expect ask_afresh("tess", "PUBLISH 2") == "OK"
     expect ask_afresh("ann", "REPLAY 2") == "TOTAL 2 east 21 2\nEND 2\nOK"
@@ -2043,11 +2080,10 @@ test "whatever fails in a start, nobody is served until a former analyst's subsc
 test "whatever fails in a start that resumes, nobody is served until the old figures are gone" {
   with_bob_ahead_of_ann(() => {
     report_without_d(2)
-    simulate(() => restart_using("--resume-at 3", ""))
+    simulate(() => start_broker("--resume-at 3"))
     expect ask_afresh("tess", "ROUND") == "OK 3 open"
 
-    power_loss()
-    restart_using("", "")
+    restart_after_a_power_cut()
     expect ask_afresh("tess", "PUBLISH 3") == "ERR no-reports"
     expect ask_afresh("bob", "LATEST all") == "ERR no-figures"
   })
@@ -2064,7 +2100,7 @@ test "whatever fails while figures are saved, published and erased, no number is
     log_in("b tess")
     _ = simulate(() => (send("b", "REPORT 1 20"), send("tess", "PUBLISH 1")))
     scenarios.wait(24h, jumps: 10)
-    start([])
+    start_broker()
     expect since.log_lines().filter(line => line.words().any(word => word.to_int() is not none))
       == []
   })
