@@ -8,6 +8,7 @@ import ./model
 with scenarios
 
 const arguments = "--listen 127.0.0.1:8090 --tokens tokens --data data"
+const journal_path = "data/state.1"
 
 fn token_of(name: Str) -> Text { "{name}-0123456789abcdef" }
 
@@ -27,9 +28,13 @@ const first_shops: List<Text> = ["a", "b", "c", "d", "e", "f"]
 
 fn everyone() -> Text { tokens_with(first_shops) }
 
-fn with_broker(scenario: fn()) {
+// Runs the scenario on a new machine that has everyone's tokens, and no data unless it's given a
+// journal. `simulate` only brings the broker back after a fault if `autostart` is on.
+fn with_broker(journal: [u8]? = none, autostart: Bool = true, scenario: fn()) {
   tokens = everyone()
-  scenarios.run(main, settings: arguments.words().list(), files: [("tokens", tokens)], scenario)
+  var files: List<(Str, [u8])> = [("tokens", tokens.bytes)]
+  if journal is some(bytes) { files.push((journal_path, bytes)) }
+  scenarios.run(main, autostart, settings: arguments.words().list(), files: files, scenario)
 }
 
 // Sends a line on the named connection, which stays open, and returns what comes back.
@@ -100,9 +105,9 @@ fn crash_while_publishing(round: Int) {
 // Leaves the start of a line at the end of the store's journal, which is padded with zeros.
 fn restart_after_a_torn_write() {
   scenarios.kill()
-  journal = scenarios.read_file_bytes("data/state.1") else never
+  journal = scenarios.read_file_bytes(journal_path) else never
   end = journal.find_last_where(byte => byte != 0) else never
-  scenarios.write_file("data/state.1", concat([journal[..end + 1], "\n12345"]))
+  scenarios.write_file(journal_path, concat([journal[..end + 1], "\n12345"]))
   start_broker()
 }
 
@@ -159,8 +164,8 @@ test "a member can have 20 connections, and one that ends makes room for another
 
 test "the broker doesn't start with a bad name, an unknown role or two roles for one name" {
   line = each("Big/Shop 1", "g 4", "a 2")
-  tokens = "{everyone()}{line} another-0123456789abcdef\n"
-  scenarios.run(main, autostart: false, files: [("tokens", tokens)], () => {
+  with_broker(autostart: false, () => {
+    write_tokens("{everyone()}{line} another-0123456789abcdef\n")
     expect scenarios.run_command(arguments).exit_code == 2
   })
 }
@@ -669,14 +674,8 @@ test "whatever is subscribed to and whoever misses, the sums that are sent give 
 // `SUBSCRIBE t a b c d`, every shop reported, and round 1 was published.
 const journal_before_matching: [u8] = embed "before_matching.journal"
 
-fn with_journal(journal: [u8], scenario: fn()) {
-  tokens = everyone()
-  files: List<(Str, [u8])> = [("tokens", tokens.bytes), ("data/state.1", journal)]
-  scenarios.run(main, settings: arguments.words().list(), files: files, scenario)
-}
-
 test "data from before matched totals opens, and its next round has empty panels" {
-  with_journal(journal_before_matching, () => {
+  with_broker(journal: journal_before_matching, () => {
     log_in("ann")
     expect send("ann", "MATCH m a b c d") == "OK 2"
     for round in 2..=3 { _ = run_round(round) }
@@ -771,7 +770,7 @@ test "LATEST passes over a round that a crash left closed, until that's publishe
 const journal_before_latest: [u8] = embed "before_latest.journal"
 
 test "LATEST works at once on data from before it" {
-  with_journal(journal_before_latest, () => {
+  with_broker(journal: journal_before_latest, () => {
     log_in("ann bob")
     expect send("ann", "SUBSCRIBE east a b") == "OK 2"
     expect send("ann", "SUBSCRIBE west c d e f") == "OK 2"
@@ -782,7 +781,7 @@ test "LATEST works at once on data from before it" {
 }
 
 test "LATEST has no figures from a round that was published before they were kept" {
-  with_journal(journal_before_matching, () => {
+  with_broker(journal: journal_before_matching, () => {
     expect ask_afresh("ann", "LATEST t") == "ERR no-figures"
   })
 }
@@ -988,7 +987,7 @@ test "resuming skips a round that was left closed, and keeps the grants and the 
 }
 
 test "data from before --resume-at can be resumed" {
-  with_journal(journal_before_latest, () => {
+  with_broker(journal: journal_before_latest, () => {
     start_broker("--resume-at 2")
     log_in("bob")
     expect send("bob", "LATEST all") == "ERR no-figures"
@@ -1553,8 +1552,7 @@ fn random_figures(edit rng: random.Rng) -> [u32?; 8] {
 // Runs a new broker, and returns all that it logs or prints from its start to its shutdown.
 fn all_that_is_logged(scenario: fn()) -> List<Text> {
   var logged = List<Text>()
-  tokens = everyone()
-  scenarios.run(main, autostart: false, files: [("tokens", tokens)], () => {
+  with_broker(autostart: false, () => {
     since = checkpoint()
     start_broker()
     scenario()
