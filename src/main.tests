@@ -498,19 +498,29 @@ test "a start that's refused for its tokens file, or for too many shops, ends no
 
 const first_figures: List<Int> = [1, 20, 300, 4000, 50_000, 600_000]
 
-// Each shop that isn't `missing` reports its first figure times the round's number.
-fn report_all(round: Int, missing: Str = "") {
-  for i, shop in first_shops {
-    if missing.words().has(shop) { continue }
-    expect ask_afresh(shop, "REPORT {round} {round * first_figures[i]}") == "OK"
+// Each of these shops reports its first figure times the round's number.
+fn report_from(round: Int, shops: Str) {
+  for shop in shops.words() {
+    cents = round * first_figures[first_shops.find(shop) else never]
+    expect ask_afresh(shop, "REPORT {round} {cents}") == "OK"
   }
 }
 
+// Every shop does so, except those that miss the round.
+fn report_all(round: Int, missing: Str = "") {
+  report_from(round, first_shops.filter(shop => not missing.words().has(shop)).join(" "))
+}
+
 // Returns what Ann is sent.
-fn run_round(round: Int, missing: Str = "") -> Text {
-  report_all(round, missing)
+fn publish(round: Int) -> Text {
   expect ask_afresh("tess", "PUBLISH {round}") == "OK"
   receive("ann")
+}
+
+// Runs a round in which no shop has reported yet, and returns what Ann is sent.
+fn run_round(round: Int, missing: Str = "") -> Text {
+  report_all(round, missing)
+  publish(round)
 }
 
 test "a matched line sums the same shops in two rounds, and is cut while one would be exposed" {
@@ -698,11 +708,12 @@ test "a new subscriber gets the last round's total on just that connection, unti
     expect receive("laptop") == ""
     expect send("ann", "REPLAY 1") == "OK"
 
-    expect ask_afresh("a", "REPORT 2 2") == "OK"
+    report_from(2, "a")
     restart_after_a_power_cut()
     log_in("ann")
     expect send("ann", "LATEST t") == "TOTAL 1 t 321 3\nOK"
-    expect run_round(2, missing: "a") == "TOTAL 2 t 642 3\nEND 2\n"
+    report_from(2, "b c d e f")
+    expect publish(2) == "TOTAL 2 t 642 3\nEND 2\n"
     expect send("ann", "LATEST t") == "TOTAL 2 t 642 3\nOK"
   })
 }
@@ -917,9 +928,10 @@ test "a restored round that was published since isn't published again, and later
     log_in("ann")
     expect send("ann", "SUBSCRIBE t a b c") == "OK 1"
     expect send("ann", "MATCH m a b c") == "OK 1"
-    report_all(1, missing: "c d e f")
+    report_from(1, "a b")
     backup = copy_data()
-    expect run_round(1, missing: "a b") == "MATCHED 1 m 0 0 0\nTOTAL 1 t 321 3\nEND 1\n"
+    report_from(1, "c d e f")
+    expect publish(1) == "MATCHED 1 m 0 0 0\nTOTAL 1 t 321 3\nEND 1\n"
 
     put_back(backup)
     start_broker("--resume-at 2")
@@ -933,11 +945,12 @@ test "a restored round that was published since isn't published again, and later
     expect run_round(2) == "MATCHED 2 m 0 0 0\nTOTAL 2 t 642 3\nEND 2\n"
 
     // Leaving the option on is harmless.
-    expect ask_afresh("a", "REPORT 3 3") == "OK"
+    report_from(3, "a")
     start_broker("--resume-at 2")
     log_in("ann")
     expect send("ann", "LATEST t") == "TOTAL 2 t 642 3\nOK"
-    expect run_round(3, missing: "a") == "MATCHED 3 m 963 642 3\nTOTAL 3 t 963 3\nEND 3\n"
+    report_from(3, "b c d e f")
+    expect publish(3) == "MATCHED 3 m 963 642 3\nTOTAL 3 t 963 3\nEND 3\n"
   })
 }
 
@@ -945,7 +958,7 @@ test "a restored broker gives no more sums of the round that it had kept" {
   with_broker(() => {
     log_in("ann")
     _ = run_round(1)
-    expect ask_afresh("a", "REPORT 2 2") == "OK"
+    report_from(2, "a")
     backup = copy_data()
     expect send("ann", "SUBSCRIBE t a b c") == "OK 2"
     expect send("ann", "LATEST t") == "TOTAL 1 t 321 3\nOK"
@@ -959,7 +972,8 @@ test "a restored broker gives no more sums of the round that it had kept" {
     start_broker()
     log_in("ann")
     expect send("ann", "LATEST u") == "ERR no-figures"
-    expect run_round(2, missing: "a c d e f") == "TOTAL 2 u 42 2\nEND 2\n"
+    report_from(2, "b")
+    expect publish(2) == "TOTAL 2 u 42 2\nEND 2\n"
   })
 }
 
@@ -1660,7 +1674,7 @@ fn all_that_matching_shows(shifts: [Int]) -> List<Text> {
     for i, shift in shifts {
       round = i + 1
       if round == 3 { expect send("ann", "MATCH two a b") == "OK 3" }
-      report_all(round, missing: if round == 3 { "a b c" } else { "a c" })
+      report_from(round, if round == 3 { "d e f" } else { "b d e f" })
       report(round, [("a", 500 + shift), ("c", 500 - shift)])
       sent.push(send("tess", "PUBLISH {round}"))
       sent.push(receive("ann"))
@@ -1825,7 +1839,7 @@ test "a MATCH that races with publishing and a report looks back from the round 
   with_broker(() => {
     log_in("ann")
     _ = run_round(1)
-    report_all(2, missing: "c")
+    report_from(2, "a b d e f")
 
     log_in("c tess")
     replies = send_at_once([("ann", "MATCH m a b c"), ("c", "REPORT 2 600"), ("tess", "PUBLISH 2")])
