@@ -1,114 +1,22 @@
 // These tests run the real main on a simulated network, disk and clock.
 import random
 import tasks
-import server/scenarios { checkpoint, power_loss, send_sigterm, start, write_bytes }
+import server/scenarios { checkpoint, send_sigterm, write_bytes }
 import ./broker_model { Broker, Members, Request }
 import ./model
+import ./scenes/steps {
+  arguments, ask_afresh, crash_while_publishing, everyone, first_shops, journal_before_latest,
+  journal_before_matching, log_in, members_with, publish, receive, refusal_of, report, report_all,
+  report_from, report_without_d, restart_after_a_power_cut, restart_after_a_torn_write, run_round,
+  send, start_broker, subscriptions_logged_by, token_of, tokens_of, tokens_with,
+  with_bob_ahead_of_ann, with_broker, with_two_late_subscribers, without_bob, write_tokens,
+}
 
 with scenarios
-
-const arguments = "--listen 127.0.0.1:8090 --tokens tokens --data data"
-const journal_path = "data/state.1"
-
-fn token_of(name: Str) -> Text { "{name}-0123456789abcdef" }
-
-fn tokens_of(members: Members) -> Text {
-  members.shops.map(name => "{name} 1 {token_of(name)}\n").join("")
-    + members.analysts.map(name => "{name} 2 {token_of(name)}\n").join("")
-    + members.team.map(name => "{name} 3 {token_of(name)}\n").join("")
-}
-
-fn members_with(shops: [Text]) -> Members {
-  Members { shops, analysts: ["ann", "bob"], team: ["tess"] }
-}
-
-fn tokens_with(shops: [Text]) -> Text { tokens_of(members_with(shops)) }
-
-const first_shops: List<Text> = ["a", "b", "c", "d", "e", "f"]
-
-fn everyone() -> Text { tokens_with(first_shops) }
-
-// Runs the scenario on a new machine that has everyone's tokens, and no data unless it's given a
-// journal. `simulate` only brings the broker back after a fault if `autostart` is on.
-fn with_broker(journal: [u8]? = none, autostart: Bool = true, scenario: fn()) {
-  tokens = everyone()
-  var files: List<(Str, [u8])> = [("tokens", tokens.bytes)]
-  if journal is some(bytes) { files.push((journal_path, bytes)) }
-  scenarios.run(main, autostart, settings: arguments.words().list(), files: files, scenario)
-}
-
-// Sends a line on the named connection, which stays open, and returns what comes back.
-fn send(connection: Str, line: Str) -> Text {
-  write_bytes(connection, "{line}\n", 10s).bytes().utf8_lossy().trim_end()
-}
-
-// Opens a new connection for each of these members, under their own name.
-fn log_in(names: Str) {
-  for name in names.words() {
-    scenarios.connect_to(name, 8090)
-    expect send(name, "LOGIN {token_of(name)}").starts_with("OK ")
-  }
-}
-
-// Returns what a connection has been sent since it last looked.
-fn receive(connection: Str) -> Text { write_bytes(connection, "", 1s).bytes().utf8_lossy() }
-
-fn report(round: Int, figures: [(Str, Int)]) {
-  for (shop, cents) in figures { expect send(shop, "REPORT {round} {cents}") == "OK" }
-}
-
-// Signs in on a new connection, and returns the reply to one request.
-fn ask_afresh(name: Str, line: Str) -> Text {
-  expect send("afresh", "LOGIN {token_of(name)}").starts_with("OK ")
-  reply = send("afresh", line)
-  scenarios.close("afresh")
-  reply
-}
 
 // Sends each line on its own member's connection, all at once and in every order.
 fn send_at_once(requests: [(Str, Str)]) -> List<Text> {
   simulate(only: [], () => tasks.map(requests, ((name, line)) => send(name, line)))
-}
-
-// The next start reads this.
-fn write_tokens(tokens: Str) { scenarios.write_file("tokens", tokens) }
-
-// Stops the broker cleanly if it's running, and starts it. No start keeps an earlier one's options.
-fn start_broker(options: Str = "") {
-  start("{arguments} {options}".words().map(word => Text(word)))
-}
-
-fn restart_after_a_power_cut(options: Str = "") {
-  power_loss()
-  start_broker(options)
-}
-
-// Returns the lines about subscriptions that the broker logs during these steps.
-fn subscriptions_logged_by(steps: fn()) -> List<Text> {
-  since = checkpoint()
-  steps()
-  since.log_lines().filter(line => line.contains("subscription"))
-}
-
-// Cuts the power between a PUBLISH's two changes, which leaves the round closed.
-fn crash_while_publishing(round: Int) {
-  is_closed = ask_afresh("tess", "ROUND") == "OK {round} closed"
-  expect send("afresh", "LOGIN {token_of("tess")}") == "OK team tess"
-  scenarios.set_disk_fault(:slow(2s))
-  patience = if is_closed { 1s } else { 3s }
-  expect write_bytes("afresh", "PUBLISH {round} EMPTY\n", patience).bytes() == ""
-  power_loss()
-  scenarios.set_disk_fault(:ok)
-  scenarios.close("afresh")
-}
-
-// Leaves the start of a line at the end of the store's journal, which is padded with zeros.
-fn restart_after_a_torn_write() {
-  scenarios.kill()
-  journal = scenarios.read_file_bytes(journal_path) else never
-  end = journal.find_last_where(byte => byte != 0) else never
-  scenarios.write_file(journal_path, concat([journal[..end + 1], "\n12345"]))
-  start_broker()
 }
 
 // ## Signing in
@@ -407,25 +315,6 @@ test "a replay has nothing of other analysts', or from before a subscription" {
 
 // ## Analysts who leave
 
-fn without_bob(tokens: Str) -> Text { tokens.replace("bob 2 {token_of("bob")}\n", "") }
-
-// Shop d misses the round, so the totals of "all" and "east" would differ by just c's figure.
-fn report_without_d(round: Int) { report(round, [("a", 1), ("b", 20), ("c", 300)]) }
-
-// Starts from the end of a round in which Bob's older grant cost Ann her total.
-fn with_bob_ahead_of_ann(scenario: fn()) {
-  with_broker(() => {
-    log_in("a b c ann bob tess")
-    expect send("bob", "SUBSCRIBE all a b c d") == "OK 1"
-    expect send("ann", "SUBSCRIBE east a b") == "OK 1"
-    report_without_d(1)
-    expect send("tess", "PUBLISH 1") == "OK"
-    expect receive("bob") == "TOTAL 1 all 321 3\nEND 1\n"
-    expect receive("ann") == "WITHHELD 1 east\nEND 1\n"
-    scenario()
-  })
-}
-
 test "an analyst who is removed loses their subscriptions, but not their grants or their totals" {
   with_bob_ahead_of_ann(() => {
     write_tokens(without_bob(everyone()))
@@ -495,33 +384,6 @@ test "a start that's refused for its tokens file, or for too many shops, ends no
 }
 
 // ## Matched totals
-
-const first_figures: List<Int> = [1, 20, 300, 4000, 50_000, 600_000]
-
-// Each of these shops reports its first figure times the round's number.
-fn report_from(round: Int, shops: Str) {
-  for shop in shops.words() {
-    cents = round * first_figures[first_shops.find(shop) else never]
-    expect ask_afresh(shop, "REPORT {round} {cents}") == "OK"
-  }
-}
-
-// Every shop does so, except those that miss the round.
-fn report_all(round: Int, missing: Str = "") {
-  report_from(round, first_shops.filter(shop => not missing.words().has(shop)).join(" "))
-}
-
-// Returns what Ann is sent.
-fn publish(round: Int) -> Text {
-  expect ask_afresh("tess", "PUBLISH {round}") == "OK"
-  receive("ann")
-}
-
-// Runs a round in which no shop has reported yet, and returns what Ann is sent.
-fn run_round(round: Int, missing: Str = "") -> Text {
-  report_all(round, missing)
-  publish(round)
-}
 
 test "a matched line sums the same shops in two rounds, and is cut while one would be exposed" {
   with_broker(() => {
@@ -680,10 +542,6 @@ test "whatever is subscribed to and whoever misses, the sums that are sent give 
   })
 }
 
-// This journal was written by the last build that had no MATCH. In it, Ann sent
-// `SUBSCRIBE t a b c d`, every shop reported, and round 1 was published.
-const journal_before_matching: [u8] = embed "before_matching.journal"
-
 test "data from before matched totals opens, and its next round has empty panels" {
   with_broker(journal: journal_before_matching, () => {
     log_in("ann")
@@ -776,10 +634,6 @@ test "LATEST passes over a round that a crash left closed, until that's publishe
   })
 }
 
-// This journal was written by the last build that had no LATEST. In it, Bob sent
-// `SUBSCRIBE all a b c d e f`, every shop reported, and round 1 was published.
-const journal_before_latest: [u8] = embed "before_latest.journal"
-
 test "LATEST works at once on data from before it" {
   with_broker(journal: journal_before_latest, () => {
     log_in("ann bob")
@@ -816,17 +670,6 @@ test "LATEST is withheld if it would expose a shop, with a matched line that the
     _ = run_round(1, missing: "d")
     expect run_round(2) == "MATCHED 2 m 642 321 3\nEND 2\n"
     expect send("ann", "LATEST m") == "WITHHELD 2 m\nOK"
-  })
-}
-
-// Shop d has missed round 1. Then Bob subscribed to "all", and Ann to "east", which conflict in it.
-fn with_two_late_subscribers(scenario: fn()) {
-  with_broker(() => {
-    log_in("ann bob")
-    _ = run_round(1, missing: "d")
-    expect send("bob", "SUBSCRIBE all a b c d") == "OK 2"
-    expect send("ann", "SUBSCRIBE east a b") == "OK 2"
-    scenario()
   })
 }
 
@@ -1087,15 +930,6 @@ test "whichever backups are restored, the sums that are sent before and after gi
 }
 
 // ## Starts that are refused
-
-// Stops the broker, and returns the last line of a start that has to exit with code 2.
-fn refusal_of(tokens: Str, options: Str = "") -> Text {
-  if scenarios.program_is_running() { send_sigterm() }
-  write_tokens(tokens)
-  refused = scenarios.start_command("{arguments} {options}")
-  expect refused.wait_for_exit(10s) == 2
-  refused.stderr().lines().last() else never
-}
 
 fn with_c_renamed() -> Text { tokens_with(["a", "b", "c2", "d", "e", "f"]) }
 
