@@ -2,14 +2,15 @@
 import random
 import tasks
 import server/scenarios { checkpoint, send_sigterm, write_bytes }
-import ./broker_model { Broker, Members, Request }
+import ./broker_model { Members }
 import ./model
+import ./scenes/model_driver { names_in, sample_request, Verb }
 import ./scenes/steps {
   arguments, ask_afresh, crash_while_publishing, everyone, first_shops, journal_before_latest,
-  journal_before_matching, log_in, members_with, publish, receive, refusal_of, report, report_all,
-  report_from, report_without_d, restart_after_a_power_cut, restart_after_a_torn_write, run_round,
-  send, start_broker, subscriptions_logged_by, token_of, tokens_of, tokens_with,
-  with_bob_ahead_of_ann, with_broker, with_two_late_subscribers, without_bob, write_tokens,
+  journal_before_matching, log_in, publish, receive, refusal_of, report, report_all, report_from,
+  report_without_d, restart_after_a_power_cut, restart_after_a_torn_write, run_round, send,
+  start_broker, subscriptions_logged_by, token_of, tokens_of, tokens_with, with_bob_ahead_of_ann,
+  with_broker, with_two_late_subscribers, without_bob, write_tokens,
 }
 
 with scenarios
@@ -1019,380 +1020,6 @@ test "wherever a tokens file is cut short before the team's token, no subscripti
     start_broker()
     expect ask_afresh("bob", "LIST") == "OK t"
   })
-}
-
-// ## The whole broker, against a model
-
-// g and h aren't in the tokens file at first.
-const shop_names: List<Text> = ["a", "b", "c", "d", "e", "f", "g", "h"]
-
-type Analyst = ann | bob
-type Member = a | g | ann | bob | tess
-type Listing = analyst | shop | team | removed
-type Label = x | y | z
-type Mask = Int where 1 <= it < 256
-type ShopNumber = Int where 0 <= it < 8
-type RoundsAhead = Int where -2 <= it <= 2
-
-type Verb =
-  | round
-  | report
-  | subscribe
-  | subscribe_matched
-  | unsubscribe
-  | list
-  | replay
-  | latest
-  | publish
-  | publish_empty
-
-type Step =
-  | subscribe(Analyst, Label, Mask)  // Shops that have never joined are left out.
-  | subscribe_matched(Analyst, Label, Mask)
-  | try_shops([ShopNumber; 3])  // They may be unknown, or repeated.
-  | unsubscribe(Analyst, Label)
-  | latest(Analyst, Label)
-  | report(ShopNumber, u32)
-  | publish([u32?; 8])                      // These figures are reported first.
-  | try_request(Member, Verb, RoundsAhead)  // It may be for the wrong role or the wrong round.
-  | restart(shops: Mask)
-  | restart_with(Analyst, Listing)
-  | resume_at(RoundsAhead)  // The option stays on for later starts.
-  | crash_while_publishing
-
-type Steps = List<Step> where it.size <= 16
-
-fn names_in(mask: Mask) -> List<Text> { model.shops_in(mask).map(shop => shop_names[shop]) }
-
-// Sends one request to both brokers, and compares its reply and the totals that it sets off.
-fn compare(edit expected: Broker, caller: Text, request: Request) {
-  if not expected.members.has(caller) {
-    expect send("afresh", "LOGIN {token_of(caller)}") == "ERR bad-token"
-    return scenarios.close("afresh")
-  }
-
-  round = expected.round
-  reply = if expected.members.analysts.has(caller) {
-    send(caller, request.line())
-  } else {
-    ask_afresh(caller, request.line())
-  }
-
-  expect reply == expected.reply(caller, request)
-  if not (request is :publish(_) | :publish_empty(_)) { return }
-  for analyst in expected.members.analysts {
-    expect receive(analyst) == expected.sent_from(analyst, round)
-  }
-}
-
-// Restarts both brokers, and compares what they log about subscriptions. If the start is refused,
-// it's tried again without the new shops, and `options` is dropped.
-fn compare_restart(edit expected: Broker, wanted: Members, edit options: Text) {
-  var members = copy wanted
-  if expected.refuses_to_start_with(members) {
-    _ = refusal_of(tokens_of(members))
-    options.clear()
-    write_tokens(tokens_of(expected.members))
-    start_broker()
-    members.shops.retain(shop => expected.enrolled.has(shop))
-  }
-
-  write_tokens(tokens_of(members))
-  logged = subscriptions_logged_by(() => restart_after_a_power_cut(options))
-  log_in(members.analysts.join(" "))
-  expect logged == expected.start_with(members)
-}
-
-fn relisted(members: Members, name: Text, listing: Listing) -> Members {
-  var changed = Members {
-    shops: members.shops.filter(it => it != name),
-    analysts: members.analysts.filter(it => it != name),
-    team: members.team.filter(it => it != name),
-  }
-
-  match listing {
-    :analyst => changed.analysts.push(name)
-    :shop => changed.shops.push(name)
-    :team => changed.team.push(name)
-    :removed => {}
-  }
-
-  changed
-}
-
-fn compare_with_model(steps: [Step]) {
-  with_broker(() => {
-    var expected = Broker(), options = ""
-    _ = expected.start_with(members_with(first_shops))
-    log_in("ann bob")
-    for step in steps {
-      round = expected.round
-      members = expected.members
-      match step {
-        :subscribe(analyst, label, mask) | :subscribe_matched(analyst, label, mask) => {
-          group = names_in(mask).filter(shop => expected.enrolled.has(shop))
-          if group.is_empty() { continue }
-          request: Request = if step is :subscribe(_, _, _) {
-            :subscribe(label.name, group)
-          } else {
-            :subscribe_matched(label.name, group)
-          }
-
-          compare(edit expected, analyst.name, request)
-        }
-        :try_shops(numbers) =>
-          compare(edit expected, "bob", :subscribe("z", numbers.map(shop => shop_names[shop])))
-        :unsubscribe(analyst, label) =>
-          compare(edit expected, analyst.name, :unsubscribe(label.name))
-        :latest(analyst, label) => compare(edit expected, analyst.name, :latest(label.name))
-        :report(shop, cents) => compare(edit expected, shop_names[shop], :report(round, cents))
-        :publish(figures) => {
-          for i, shop in shop_names {
-            cents = figures[i] else continue
-            if members.has(shop) { compare(edit expected, shop, :report(round, cents)) }
-          }
-
-          compare(edit expected, "tess", :publish(round))
-          if expected.round == round {
-            compare(edit expected, "tess", :round)
-            compare(edit expected, "tess", :publish_empty(round))
-          }
-        }
-        :try_request(member, verb, ahead) =>
-          compare(edit expected, member.name, sample_request(verb, max(round + ahead, 1)))
-        :restart(mask) => {
-          former_analysts = members.shops.filter(shop => not shop_names.has(shop))
-          wanted = Members { ..members, shops: names_in(mask) + former_analysts }
-          compare_restart(edit expected, wanted, edit options)
-        }
-        :restart_with(analyst, listing) =>
-          compare_restart(edit expected, relisted(members, analyst.name, listing), edit options)
-        :resume_at(ahead) => {
-          resume_at = max(round + ahead, 1)
-          since = checkpoint()
-          options = "--resume-at {resume_at}"
-          start_broker(options)
-          log_in(members.analysts.join(" "))
-          expected.resume_at(resume_at)
-          expect since.was_logged("resumed in round {expected.round}")
-        }
-        :crash_while_publishing => {
-          crash_while_publishing(round)
-          expected.crash_while_publishing()
-          compare_restart(edit expected, members, edit options)
-        }
-      }
-    }
-
-    // Whoever has left comes back, to show what was kept for them.
-    if expected.members.analysts.size < 2 {
-      compare_restart(edit expected, members_with(first_shops), edit options)
-    }
-
-    compare(edit expected, "tess", :round)
-    for analyst in Analyst.all {
-      compare(edit expected, analyst.name, :list)
-      compare(edit expected, analyst.name, :replay(1))
-    }
-  })
-}
-
-fn sample_request(verb: Verb, round: Int) -> Request {
-  match verb {
-    :round => :round
-    :report => :report(round, 77)
-    :subscribe => :subscribe("x", ["b", "a"])
-    :subscribe_matched => :subscribe_matched("y", ["d", "c"])
-    :unsubscribe => :unsubscribe("x")
-    :list => :list
-    :replay => :replay(round)
-    :latest => :latest("x")
-    :publish => :publish(round)
-    :publish_empty => :publish_empty(round)
-  }
-}
-
-test "every reply and every total is the model's" (steps: Steps) {
-  set_time_limit(120s)
-  compare_with_model(steps)
-}
-
-// Generated steps seldom pile up enough overlapping groups for a missing shop to matter.
-test "agrees with the model on many subscriptions, when a quarter of the shops miss each round" {
-  set_time_limit(120s)
-  var rng = random.new(each(0..8)), steps = List<Step>()
-  for _ in 0..15 { steps.push(random_subscription(edit rng, 63)) }
-  for _ in 0..6 { steps.push(:publish(random_figures(edit rng))) }
-
-  compare_with_model(steps)
-}
-
-test "agrees with the model when shops come and go, and crashes leave rounds closed" {
-  set_time_limit(120s)
-  var rng = random.new(each(0..8)), steps = List<Step>()
-  for _ in 0..3 {
-    for _ in 0..4 { steps.push(random_subscription(edit rng, 255)) }
-    for shop, figure in random_figures(edit rng) { steps.push(:report(shop, figure else continue)) }
-
-    // About a quarter of the shops are left out, even if they've reported.
-    steps.push(:restart((1 + rng.below(255)) | rng.below(256)))
-    if rng.below(3) != 0 { steps.push(:crash_while_publishing) }
-    steps.push(:unsubscribe(Analyst.all[rng.below(2)], Label.all[rng.below(3)]))
-    steps.push(random_subscription(edit rng, 255))
-    steps.push(:publish(random_figures(edit rng)))
-  }
-
-  compare_with_model(steps)
-}
-
-test "agrees with the model when analysts leave, get other roles and come back" {
-  set_time_limit(120s)
-  var rng = random.new(each(0..8)), steps = List<Step>()
-  for _ in 0..3 {
-    for _ in 0..5 { steps.push(random_subscription(edit rng, 63)) }
-    for shop, figure in random_figures(edit rng) { steps.push(:report(shop, figure else continue)) }
-
-    if rng.below(2) == 0 { steps.push(:crash_while_publishing) }
-    for analyst in Analyst.all {
-      steps.push(:restart_with(analyst, Listing.all[rng.below(4)]))
-    }
-
-    steps.push(:publish([none; 8]))
-    for analyst in Analyst.all { steps.push(:restart_with(analyst, :analyst)) }
-  }
-
-  compare_with_model(steps)
-}
-
-test "agrees with the model on matched lines, while members and subscriptions come and go" {
-  set_time_limit(120s)
-  var rng = random.new(each(0..12)), steps: List<Step> = [:restart(0b1011_1111), :restart(255)]
-  for _ in 0..7 {
-    // Large groups, which still have a panel when some of their shops are missing.
-    for _ in 0..2 {
-      mask = (1 + rng.below(255)) | rng.below(256)
-      steps.push(:subscribe_matched(Analyst.all[rng.below(2)], Label.all[rng.below(3)], mask))
-      if rng.below(2) == 0 { steps.push(:subscribe(:bob, Label.all[rng.below(3)], mask)) }
-    }
-
-    for shop in 0..8 {
-      if rng.below(8) != 0 { steps.push(:report(shop, u32(rng.below(10_000)))) }
-    }
-
-    match rng.below(5) {
-      0 => steps.push(:crash_while_publishing)
-      1 => steps.append([:restart_with(:bob, :removed), :restart_with(:bob, :analyst)])
-      2 => steps.push(:restart(255 - (1 << rng.below(8))))
-      else => steps.push(:unsubscribe(:ann, Label.all[rng.below(3)]))
-    }
-
-    steps.push(:publish([none; 8]))
-  }
-
-  compare_with_model(steps)
-}
-
-test "agrees with the model on LATEST, and on the matched lines that come after it" {
-  set_time_limit(120s)
-  var rng = random.new(each(0..8)), steps = List<Step>()
-  for _ in 0..5 {
-    steps.push(:publish(random_figures(edit rng)))
-
-    // Shops may join after the round, and the next one may be left closed.
-    match rng.below(3) {
-      0 => steps.push(:crash_while_publishing)
-      1 => steps.push(:restart(255 - (1 << rng.below(8))))
-      else => {}
-    }
-
-    for _ in 0..6 {
-      analyst = Analyst.all[rng.below(2)]
-      label = Label.all[rng.below(3)]
-      mask = (1 + rng.below(255)) | rng.below(256)
-      if rng.below(3) == 0 { steps.push(:unsubscribe(analyst, label)) }
-      steps.push(
-        if label is :x {
-          :subscribe(analyst, label, mask)
-        } else {
-          :subscribe_matched(analyst, label, mask)
-        }
-      )
-
-      steps.append([:latest(analyst, label), :latest(:ann, Label.all[rng.below(3)])])
-    }
-  }
-
-  compare_with_model(steps)
-}
-
-test "agrees with the model when it resumes behind, at or beyond an open round or a closed one" {
-  set_time_limit(120s)
-  var steps: List<Step> = [:subscribe_matched(:ann, :x, 0b1111), :subscribe(:bob, :x, 0b11)]
-  steps.append([:publish([1; 8]), :publish([20; 8]), :report(0, 300), :report(1, 4000)])
-  if each(false, true) { steps.push(:crash_while_publishing) }
-
-  steps.append([:subscribe(:ann, :y, 0b1100), :resume_at(each(-2, -1, 0, 1, 2))])
-  for _ in 0..2 {
-    steps.append([:latest(:ann, :x), :restart(63), :report(2, 5), :publish([none; 8])])
-  }
-
-  compare_with_model(steps)
-}
-
-test "agrees with the model on a new shop, whoever has reported and whoever leaves with it" {
-  set_time_limit(120s)
-  var steps: List<Step> = [:publish([1; 8])]
-  for shop in model.shops_in(each(0..4)) { steps.push(:report(shop, 0)) }
-  if each(false, true) { steps.push(:crash_while_publishing) }
-
-  // Shop g joins, in place of neither, one or both of a and b.
-  steps.append([:restart(0b111_1100 | each(0..4)), :try_shops([0, 1, 6]), :report(6, 5)])
-  compare_with_model(steps)
-}
-
-// Generated steps seldom publish a round in which no shop has reported.
-test "agrees with the model when one shop reports or none does, and it may then leave" {
-  set_time_limit(120s)
-  var rng = random.new(each(0..4)), steps: List<Step> = [:subscribe_matched(:ann, :x, 0b111)]
-  for _ in 0..8 {
-    shop = rng.below(6)
-    if rng.below(2) == 0 { steps.push(:report(shop, u32(rng.below(2)))) }
-    match rng.below(4) {
-      0 => steps.push(:crash_while_publishing)
-      1 => steps.push(:restart(63 - (1 << shop)))
-      else => {}
-    }
-
-    steps.append([:publish([none; 8]), :latest(:ann, :x)])
-  }
-
-  compare_with_model(steps)
-}
-
-test "agrees with the model on every request from every role, in an open round and a closed one" {
-  set_time_limit(120s)
-  var steps: List<Step> = [:subscribe(:ann, :x, 0b1111), :publish([1; 8]), :report(1, 20)]
-  if each(false, true) { steps.push(:crash_while_publishing) }
-
-  ahead: RoundsAhead = each(-1, 0, 1)
-  for member in Member.all {
-    for verb in Verb.all { steps.push(:try_request(member, verb, ahead)) }
-  }
-
-  compare_with_model(steps)
-}
-
-fn random_subscription(edit rng: random.Rng, max_mask: Mask) -> Step {
-  :subscribe(Analyst.all[rng.below(2)], Label.all[rng.below(3)], 1 + rng.below(max_mask))
-}
-
-fn random_figures(edit rng: random.Rng) -> [u32?; 8] {
-  var figures: [u32?; 8] = [none; 8]
-  for edit figure in figures {
-    if rng.below(4) != 0 { figure = u32(rng.below(10_000)) }
-  }
-
-  figures
 }
 
 // ## Two worlds, whose figures differ and whose totals don't
