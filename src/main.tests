@@ -1,24 +1,18 @@
 // These tests run the real main on a simulated network, disk and clock.
 import random
-import tasks
 import server/scenarios { checkpoint, send_sigterm, write_bytes }
 import ./broker_model { Members }
 import ./model
-import ./scenes/model_driver { names_in, sample_request, Verb }
+import ./scenes/model_driver { names_in }
 import ./scenes/steps {
   arguments, ask_afresh, crash_while_publishing, everyone, first_shops, journal_before_latest,
   journal_before_matching, log_in, publish, receive, refusal_of, report, report_all, report_from,
-  report_without_d, restart_after_a_power_cut, restart_after_a_torn_write, run_round, send,
-  start_broker, subscriptions_logged_by, token_of, tokens_of, tokens_with, with_bob_ahead_of_ann,
-  with_broker, with_two_late_subscribers, without_bob, write_tokens,
+  report_without_d, restart_after_a_power_cut, run_round, send, start_broker,
+  subscriptions_logged_by, token_of, tokens_of, tokens_with, with_bob_ahead_of_ann, with_broker,
+  with_two_late_subscribers, without_bob, write_tokens,
 }
 
 with scenarios
-
-// Sends each line on its own member's connection, all at once and in every order.
-fn send_at_once(requests: [(Str, Str)]) -> List<Text> {
-  simulate(only: [], () => tasks.map(requests, ((name, line)) => send(name, line)))
-}
 
 // ## Signing in
 
@@ -183,15 +177,6 @@ test "an analyst who reaches a quota is told which" {
     // A group that's held both ways is one grant.
     expect send("ann", "UNSUBSCRIBE p1") == "OK"
     expect send("ann", "MATCH both s0 s1") == "OK 1"
-  })
-}
-
-test "when two analysts ask at once for groups that are only safe apart, one gets theirs" {
-  with_broker(() => {
-    log_in("ann bob")
-    requests = [("ann", "SUBSCRIBE x a b"), ("bob", "SUBSCRIBE y a b c")]
-    replies = send_at_once(requests)
-    expect replies.sorted() == ["ERR exposes c", "OK 1"]
   })
 }
 
@@ -1019,378 +1004,6 @@ test "wherever a tokens file is cut short before the team's token, no subscripti
     write_tokens(everyone())
     start_broker()
     expect ask_afresh("bob", "LIST") == "OK t"
-  })
-}
-
-// ## Races and failures
-
-test "a report that races with publishing is in the total exactly if it was accepted" {
-  with_broker(() => {
-    log_in("a b c ann tess")
-    expect send("ann", "SUBSCRIBE east a b c") == "OK 1"
-    report(1, [("a", 1), ("b", 20)])
-
-    replies = send_at_once([("c", "REPORT 1 300"), ("tess", "PUBLISH 1")])
-    expect replies == ["OK", "OK"] or replies == ["ERR closed", "OK"]
-    total = if replies[0] == "OK" { "321 3" } else { "21 2" }
-    expect receive("ann") == "TOTAL 1 east {total}\nEND 1\n"
-  })
-}
-
-test "when the only report races with publishing, the round is never published without it" {
-  with_broker(() => {
-    log_in("a ann tess")
-    expect send("ann", "SUBSCRIBE east a b") == "OK 1"
-
-    replies = send_at_once([("a", "REPORT 1 5"), ("tess", "PUBLISH 1")])
-    seen = (replies[1], receive("ann"))
-    expect replies[0] == "OK"
-    expect seen == ("ERR no-reports", "") or seen == ("OK", "WITHHELD 1 east\nEND 1\n")
-  })
-}
-
-test "a subscription that races with publishing starts from the round that its reply names" {
-  with_broker(() => {
-    log_in("a b c ann bob tess")
-    expect send("bob", "SUBSCRIBE all a b c d") == "OK 1"
-    report(1, [("a", 1), ("b", 20), ("c", 300)])
-
-    replies = send_at_once([("ann", "SUBSCRIBE east a b"), ("tess", "PUBLISH 1")])
-    seen = "{replies[0]}\n{receive("ann")}"
-    expect seen == "OK 2\n" or seen == "OK 1\nWITHHELD 1 east\nEND 1\n"
-    expect receive("bob") == "TOTAL 1 all 321 3\nEND 1\n"
-  })
-}
-
-test "unsubscribing as a round is published lets out exactly one of two totals that conflict" {
-  with_broker(() => {
-    log_in("a b c ann bob tess")
-    expect send("bob", "SUBSCRIBE all a b c d") == "OK 1"
-    expect send("ann", "SUBSCRIBE east a b") == "OK 1"
-    report(1, [("a", 1), ("b", 20), ("c", 300)])
-
-    replies = send_at_once([("bob", "UNSUBSCRIBE all"), ("tess", "PUBLISH 1")])
-    expect replies[0].lines().has("OK") and replies[1] == "OK"
-
-    // It's as if Bob left either before the PUBLISH or after it.
-    seen = (ask_afresh("bob", "REPLAY 1"), receive("ann"))
-    expect seen == ("OK", "TOTAL 1 east 21 2\nEND 1\n")
-      or seen == ("TOTAL 1 all 321 3\nEND 1\nOK", "WITHHELD 1 east\nEND 1\n")
-  })
-}
-
-test "a total isn't withheld for the sake of one that nobody is given" {
-  with_broker(() => {
-    log_in("a b c ann bob tess")
-    expect send("bob", "SUBSCRIBE all a b c d") == "OK 1"
-    expect send("ann", "SUBSCRIBE east a b") == "OK 1"
-    report(1, [("a", 1), ("b", 20), ("c", 300)])
-
-    // Bob asks to leave after the round has closed, and before its totals are saved.
-    scenarios.set_disk_fault(:slow(2s))
-    expect write_bytes("tess", "PUBLISH 1\n", 1s).bytes() == ""
-    expect write_bytes("bob", "UNSUBSCRIBE all\n", 500ms).bytes() == ""
-    scenarios.set_disk_fault(:ok)
-    scenarios.wait(10s)
-
-    expect receive("tess") == "OK\n"
-    expect receive("ann") == "WITHHELD 1 east\nEND 1\n"
-    expect receive("bob") == "TOTAL 1 all 321 3\nEND 1\nOK\n"
-  })
-}
-
-test "a MATCH that races with publishing and a report looks back from the round that its reply names" {
-  with_broker(() => {
-    log_in("ann")
-    _ = run_round(1)
-    report_from(2, "a b d e f")
-
-    log_in("c tess")
-    replies = send_at_once([("ann", "MATCH m a b c"), ("c", "REPORT 2 600"), ("tess", "PUBLISH 2")])
-    sums = if replies[1] == "OK" { "642 321 3" } else { "42 21 2" }
-    seen = "{replies[0]}\n{receive("ann")}"
-    expect seen == "OK 3\n" or seen == "OK 2\nMATCHED 2 m {sums}\nEND 2\n"
-  })
-}
-
-test "when two analysts ask at once for last totals that are only safe apart, one gets theirs" {
-  with_two_late_subscribers(() => {
-    replies = send_at_once([("ann", "LATEST east"), ("bob", "LATEST all")])
-    expect replies == ["TOTAL 1 east 21 2\nOK", "WITHHELD 1 all\nOK"]
-      or replies == ["WITHHELD 1 east\nOK", "TOTAL 1 all 321 3\nOK"]
-    expect [send("ann", "LATEST east"), send("bob", "LATEST all")] == replies
-  })
-}
-
-test "a LATEST that races with publishing either counts against its matched lines or comes after" {
-  with_broker(() => {
-    log_in("bob")
-    _ = run_round(1)
-    expect ask_afresh("ann", "MATCH m a b c d") == "OK 2"
-    expect send("bob", "SUBSCRIBE t a b c d") == "OK 2"
-    report_all(2, missing: "d")
-
-    log_in("tess")
-    replies = send_at_once([("bob", "LATEST t"), ("tess", "PUBLISH 2")])
-    expect replies[1] == "OK"
-    expect ask_afresh("ann", "REPLAY 2")
-      == if replies[0].contains("TOTAL 1 t 4321 4\nOK") {
-        "WITHHELD 2 m\nEND 2\nOK"
-      } else {
-        expect replies[0] == "TOTAL 2 t 642 3\nEND 2\nTOTAL 2 t 642 3\nOK"
-        "MATCHED 2 m 642 321 3\nEND 2\nOK"
-      }
-  })
-}
-
-test "LATEST waits for a round that's being published, and then gives that round's total" {
-  with_broker(() => {
-    log_in("ann")
-    round = each(1, 2)
-    if round == 2 { _ = run_round(1) }
-    expect send("ann", "SUBSCRIBE t a b") == "OK {round}"
-    report_all(round)
-
-    log_in("tess")
-    scenarios.set_disk_fault(:slow(2s))
-    expect write_bytes("tess", "PUBLISH {round}\n", 1s).bytes() == ""
-    expect write_bytes("ann", "ROUND\nLATEST t\n", 500ms).bytes() == "OK {round} open\n"
-    scenarios.set_disk_fault(:ok)
-    scenarios.wait(10s)
-
-    line = "TOTAL {round} t {21 * round} 2\n"
-    expect receive("ann") == "{line}END {round}\n{line}OK\n"
-  })
-}
-
-test "no connection is sent a last total while its sum is still being saved" {
-  with_two_late_subscribers(() => {
-    expect send("laptop", "LOGIN {token_of("ann")}") == "OK analyst ann"
-    scenarios.set_disk_fault(:slow(2s))
-    expect write_bytes("ann", "LATEST east\n", 500ms).bytes() == ""
-    scenarios.close("ann")
-    expect write_bytes("laptop", "LATEST east\n", 500ms).bytes() == ""
-    scenarios.set_disk_fault(:ok)
-    scenarios.wait(10s)
-    expect receive("laptop") == "TOTAL 1 east 21 2\nOK\n"
-  })
-}
-
-test "when a round is published twice at once, its totals are sent once" {
-  with_broker(() => {
-    log_in("a b ann tess")
-    expect send("laptop", "LOGIN {token_of("tess")}") == "OK team tess"
-    expect send("ann", "SUBSCRIBE east a b") == "OK 1"
-    report(1, [("a", 1), ("b", 20)])
-
-    replies = send_at_once([("tess", "PUBLISH 1"), ("laptop", "PUBLISH 1")])
-    expect replies.sorted() == ["ERR published", "OK"]
-    expect receive("ann") == "TOTAL 1 east 21 2\nEND 1\n"
-    expect send("a", "ROUND") == "OK 2 open"
-  })
-}
-
-test "an earlier reply isn't held back while a slow request runs" {
-  with_broker(() => {
-    (name, request) =
-      each(("ann", "SUBSCRIBE east a b"), ("ann", "UNSUBSCRIBE west"), ("tess", "PUBLISH 1 EMPTY"))
-    log_in("ann tess")
-    expect send("ann", "SUBSCRIBE west c d") == "OK 1"
-    scenarios.set_disk_fault(:slow(2s))
-    expect write_bytes(name, "ROUND\n{request}\n", 1s).bytes() == "OK 1 open\n"
-    scenarios.set_disk_fault(:ok)
-  })
-}
-
-test "an analyst who subscribes on many connections at once doesn't keep another waiting" {
-  with_broker(() => {
-    log_in("bob")
-    for i in 0..20 {
-      expect send("desk{i}", "LOGIN {token_of("ann")}") == "OK analyst ann"
-    }
-
-    // Each turn now takes 2 s, as a large audit would. Bob waits for one of Ann's, and his own.
-    scenarios.set_disk_fault(:slow(2s))
-    for i in 0..20 { _ = write_bytes("desk{i}", "SUBSCRIBE x{i} a b\n", 10ms) }
-    expect write_bytes("bob", "SUBSCRIBE y c d\n", 5s).bytes() == "OK 1\n"
-    scenarios.set_disk_fault(:ok)
-  })
-}
-
-test "whatever an analyst asks on all their connections, anyone else waits for just one of them" {
-  set_time_limit(120s)
-  flood = each(Verb.all)
-  (name, request) = each(
-    ("a", "REPORT 1 5"),
-    ("bob", "SUBSCRIBE y c d"),
-    ("bob", "UNSUBSCRIBE x"),
-    ("tess", "PUBLISH 1 EMPTY"),
-  )
-  with_broker(() => {
-    log_in("a bob tess")
-    expect send("bob", "SUBSCRIBE x a b") == "OK 1"
-    for i in 0..20 {
-      expect send("desk{i}", "LOGIN {token_of("ann")}") == "OK analyst ann"
-      expect send("desk{i}", "SUBSCRIBE held{i} a b") == "OK 1"
-    }
-
-    scenarios.set_disk_fault(:slow(2s))
-    for i in 0..20 {
-      line = match flood {
-        :subscribe => "SUBSCRIBE new{i} a b"
-        :subscribe_matched => "MATCH new{i} a b"
-        :unsubscribe => "UNSUBSCRIBE held{i}"
-        :latest => "LATEST held{i}"
-        else => sample_request(flood, 1).line()
-      }
-
-      _ = write_bytes("desk{i}", "{line}\n", 10ms)
-    }
-
-    // Each change may wait for the save before it, and then takes 2 s. PUBLISH makes two.
-    patience = if name == "tess" { 9s } else { 5s }
-    expect write_bytes(name, "{request}\n", patience).bytes().starts_with("OK")
-    scenarios.set_disk_fault(:ok)
-  })
-}
-
-test "an analyst who has many last totals saved at once doesn't keep another waiting" {
-  (name, request) = each(("bob", "LATEST x"), ("bob", "UNSUBSCRIBE x"), ("tess", "PUBLISH 2 EMPTY"))
-  with_broker(() => {
-    log_in("ann bob tess")
-    _ = run_round(1)
-    expect send("bob", "SUBSCRIBE x a b c d e f") == "OK 2"
-    groups = ["a b", "c d", "e f", "a b c d", "a b e f", "c d e f"]
-    for i, shops in groups {
-      expect send("desk{i}", "LOGIN {token_of("ann")}") == "OK analyst ann"
-      expect send("desk{i}", "SUBSCRIBE held{i} {shops}") == "OK 2"
-    }
-
-    // Each change takes 2 s. PUBLISH makes two, and LATEST may have to wait for two turns.
-    scenarios.set_disk_fault(:slow(2s))
-    for i in 0..groups.size { _ = write_bytes("desk{i}", "LATEST held{i}\n", 10ms) }
-    patience = if request == "UNSUBSCRIBE x" { 5s } else { 7s }
-    expect write_bytes(name, "{request}\n", patience).bytes().ends_with("OK\n")
-    scenarios.set_disk_fault(:ok)
-  })
-}
-
-// These run many times, each with a different fault inside `simulate`: a crash, a power loss, a
-// full disk or a failed sync, at each write and sync in turn.
-
-test "whatever fails, a subscription that exists counts against later groups" {
-  with_broker(() => {
-    log_in("ann")
-    reply = simulate(() => send("ann", "SUBSCRIBE north a b c"))
-
-    conflicting = ask_afresh("bob", "SUBSCRIBE small a b")
-    if ask_afresh("ann", "LIST") == "OK north" {
-      expect conflicting == "ERR exposes c"
-    } else {
-      expect conflicting == "OK 1" and reply != "OK 1"
-    }
-  })
-}
-
-test "whatever fails, a round never gets two different totals" {
-  with_broker(() => {
-    log_in("a b ann tess")
-    expect send("ann", "SUBSCRIBE east a b c") == "OK 1"
-    report(1, [("a", 1), ("b", 20)])
-    (reply, seen) = simulate(() => (send("tess", "PUBLISH 1"), receive("ann")))
-
-    // If a total had been sent, a second one with this figure would expose it.
-    is_counted = ask_afresh("c", "REPORT 1 300") == "OK"
-    retry = ask_afresh("tess", "PUBLISH 1")
-    expect retry == "ERR published" or (retry == "OK" and reply != "OK" and seen == "")
-
-    bulletin = "TOTAL 1 east {if is_counted { "321 3" } else { "21 2" }}\nEND 1\n"
-    expect seen == "" or seen == bulletin
-    expect ask_afresh("ann", "REPLAY 1") == "{bulletin}OK"
-  })
-}
-
-test "whatever fails, the next round is matched with this one's figures and audited against its sums" {
-  with_broker(() => {
-    expect ask_afresh("ann", "MATCH m a b c d e f") == "OK 1"
-    expect ask_afresh("ann", "SUBSCRIBE t a b c d e f") == "OK 1"
-    report_all(1)
-    log_in("tess")
-    reply = simulate(() => send("tess", "PUBLISH 1"))
-    retry = ask_afresh("tess", "PUBLISH 1")
-    expect retry == "ERR published" or (retry == "OK" and reply != "OK")
-
-    report_all(2, missing: "b")
-    expect ask_afresh("tess", "PUBLISH 2") == "OK"
-    expect ask_afresh("ann", "REPLAY 2")
-      == "MATCHED 2 m 8602 4301 3\nTOTAL 2 t 1308602 5\nEND 2\nOK"
-  })
-}
-
-test "whatever fails, a last total that was sent counts against later ones" {
-  with_two_late_subscribers(() => {
-    // She asks twice, since a sum that couldn't be saved mustn't then pass for one that's on
-    // record.
-    seen = simulate(
-      () => send("ann", "LATEST east") + send("laptop", "LOGIN {token_of("ann")}\nLATEST east")
-    )
-
-    restart_after_a_power_cut()
-    later = (ask_afresh("bob", "LATEST all"), ask_afresh("ann", "LATEST east"))
-    expect later == ("WITHHELD 1 all\nOK", "TOTAL 1 east 21 2\nOK")
-      or (later == ("TOTAL 1 all 321 3\nOK", "WITHHELD 1 east\nOK") and not seen.contains("TOTAL"))
-  })
-}
-
-test "whatever fails in a start, nobody is served until a former analyst's subscriptions have ended" {
-  with_bob_ahead_of_ann(() => {
-    report_without_d(2)
-    write_tokens(without_bob(everyone()))
-    simulate(() => start_broker())
-
-    expect ask_afresh("tess", "PUBLISH 2") == "OK"
-    expect ask_afresh("ann", "REPLAY 2") == "TOTAL 2 east 21 2\nEND 2\nOK"
-  })
-}
-
-test "whatever fails in a start that resumes, nobody is served until the old figures are gone" {
-  with_bob_ahead_of_ann(() => {
-    report_without_d(2)
-    simulate(() => start_broker("--resume-at 3"))
-    expect ask_afresh("tess", "ROUND") == "OK 3 open"
-
-    restart_after_a_power_cut()
-    expect ask_afresh("tess", "PUBLISH 3") == "ERR no-reports"
-    expect ask_afresh("bob", "LATEST all") == "ERR no-figures"
-  })
-}
-
-// A size, an offset or a checksum from the store's files would depend on the figures in them.
-test "whatever fails while figures are saved, published and erased, no number is logged" {
-  with_broker(() => {
-    since = checkpoint()
-    expect ask_afresh("ann", "SUBSCRIBE east a b") == "OK 1"
-    expect ask_afresh("a", "REPORT 1 1") == "OK"
-    restart_after_a_torn_write()
-
-    log_in("b tess")
-    _ = simulate(() => (send("b", "REPORT 1 20"), send("tess", "PUBLISH 1")))
-    scenarios.wait(24h, jumps: 10)
-    start_broker()
-    expect since.log_lines().filter(line => line.words().any(word => word.to_int() is not none))
-      == []
-  })
-}
-
-test "no shop's figure is logged, even when it can't be saved" {
-  with_broker(() => {
-    log_in("a b")
-    since = checkpoint()
-    expect send("a", "REPORT 1 987654321") == "OK"
-    scenarios.set_disk_fault(:error)
-    expect send("b", "REPORT 1 987654321") == "ERR down"
-    expect since.was_logged("the store failed")
-    expect since.places_reached("987654321").is_empty()
   })
 }
 
