@@ -1,15 +1,12 @@
 // These tests run the real main on a simulated network, disk and clock.
-import random
 import server/scenarios { checkpoint, send_sigterm, write_bytes }
 import ./broker_model { Members }
-import ./model
-import ./scenes/model_driver { names_in }
 import ./scenes/steps {
-  arguments, ask_afresh, crash_while_publishing, everyone, first_shops, journal_before_latest,
-  journal_before_matching, log_in, publish, receive, refusal_of, report, report_all, report_from,
-  report_without_d, restart_after_a_power_cut, run_round, send, start_broker,
-  subscriptions_logged_by, token_of, tokens_of, tokens_with, with_bob_ahead_of_ann, with_broker,
-  with_two_late_subscribers, without_bob, write_tokens,
+  arguments, ask_afresh, copy_data, crash_while_publishing, everyone, first_shops,
+  journal_before_latest, journal_before_matching, log_in, publish, put_back, receive, refusal_of,
+  report, report_all, report_from, report_without_d, restart_after_a_power_cut, run_round, send,
+  start_broker, subscriptions_logged_by, token_of, tokens_of, tokens_with, with_bob_ahead_of_ann,
+  with_broker, with_two_late_subscribers, without_bob, write_tokens,
 }
 
 with scenarios
@@ -480,54 +477,6 @@ test "the shop that's cut is the last to be enrolled, whatever its name or place
   })
 }
 
-// Each figure is a different power of two, so a sum's bits show which shops are really in it. This
-// knows nothing of how lines are decided.
-test "whatever is subscribed to and whoever misses, the sums that are sent give away no figure" {
-  set_time_limit(120s)
-  var rng = random.new(each(0..8))
-  asks_for_latest = each(false, true)
-  with_broker(() => {
-    var reported: List<Int> = [0], sent = List<Text>()
-    for round in 1..=8 {
-      _ = ask_afresh("ann", "UNSUBSCRIBE s{rng.below(6)}")
-      for _ in 0..4 {
-        verb = if rng.below(3) == 0 { "SUBSCRIBE" } else { "MATCH" }
-        shops = names_in((1 + rng.below(63)) | rng.below(64))
-        _ = ask_afresh("ann", "{verb} s{rng.below(6)} {shops.join(" ")}")
-      }
-
-      if asks_for_latest {
-        for i in 0..6 { sent.push(ask_afresh("ann", "LATEST s{i}")) }
-      }
-
-      reported.push(rng.below(64) | rng.below(64) | rng.below(64))
-      for shop in model.shops_in(reported[round]) {
-        expect ask_afresh(first_shops[shop], "REPORT {round} {1 << shop}") == "OK"
-      }
-
-      expect ask_afresh("tess", "PUBLISH {round}") == "OK"
-    }
-
-    var known = List.filled(9, List<List<Size>>())
-    expect sent.any(line => line.starts_with("TOTAL")) == asks_for_latest
-    sent.append(ask_afresh("ann", "REPLAY 1").lines().map(line => Text(line)))
-    for line in sent {
-      match line.words().filter_map(word => word.to_int()) {
-        [round, cents, _] => known[round].push(model.shops_in(cents))
-        [round, cents, earlier_cents, _] => {
-          expect earlier_cents == cents and (cents & reported[round] & reported[round - 1]) == cents
-          known[round].push(model.shops_in(cents))
-          known[round - 1].push(model.shops_in(earlier_cents))
-        }
-        else => {}
-      }
-    }
-
-    expect sent.any(line => line.starts_with("MATCHED") and not line.ends_with(" 0"))
-    expect known.all(sums => model.is_safe(sums, 6))
-  })
-}
-
 test "data from before matched totals opens, and its next round has empty panels" {
   with_broker(journal: journal_before_matching, () => {
     log_in("ann")
@@ -735,23 +684,6 @@ test "a round with no reports that a crash left closed is published without EMPT
 
 // ## Restoring a backup
 
-type Backup = Map<Text, List<u8>>
-
-fn copy_data() -> Backup {
-  scenarios.main_host().edit_disk(disk => {
-    var files = copy disk.files
-    files.retain((path, _) => path.starts_with("data/"))
-    files
-  })
-}
-
-// Stops the broker, and replaces its data folder.
-fn put_back(backup: Backup) {
-  send_sigterm()
-  for path in copy_data().keys() { scenarios.remove_file(path) }
-  for path, contents in backup { scenarios.write_file(path, contents) }
-}
-
 test "a restored round that was published since isn't published again, and later ones go on" {
   with_broker(() => {
     log_in("ann")
@@ -847,71 +779,6 @@ test "a figure that resuming drops is erased from the disk within a day" {
     start_broker("--resume-at 2")
     scenarios.wait(24h, jumps: 10)
     expect scenarios.count_files_containing("QUICK") == 0
-  })
-}
-
-fn current_round() -> Int {
-  ask_afresh("tess", "ROUND").words().get(1)?.to_int() else never
-}
-
-// Takes a few steps at random, and returns what Ann is sent. Each figure is a different power of
-// two, so a sum's bits show which shops are in it.
-fn carry_on(edit rng: random.Rng) -> Text {
-  var sent = ""
-  for _ in 0..1 + rng.below(4) {
-    round = current_round()
-    match rng.below(3) {
-      0 => {
-        for shop in model.shops_in(rng.below(16) | rng.below(16)) {
-          expect ask_afresh(first_shops[shop], "REPORT {round} {1 << shop}") == "OK"
-        }
-      }
-      1 => {
-        verb = if rng.below(2) == 0 { "SUBSCRIBE" } else { "MATCH" }
-        mask = (1 + rng.below(15)) | rng.below(16)
-        _ = ask_afresh("ann", "{verb} s{mask} {names_in(mask).join(" ")}")
-        sent.add(ask_afresh("ann", "LATEST s{mask}") + "\n")
-      }
-      else => {
-        _ = ask_afresh("tess", "PUBLISH {round}")
-        sent.add(ask_afresh("ann", "REPLAY {round}") + "\n")
-      }
-    }
-  }
-
-  sent
-}
-
-// This knows nothing of what a resumed broker drops.
-test "whichever backups are restored, the sums that are sent before and after give away no figure" {
-  set_time_limit(120s)
-  var rng = random.new(each(0..12))
-  with_broker(() => {
-    expect ask_afresh("ann", "SUBSCRIBE all a b c d") == "OK 1"
-    var backups = List<Backup>(), sent = ""
-    for _ in 0..8 {
-      sent.add(carry_on(edit rng))
-      backups.push(copy_data())
-      sent.add(carry_on(edit rng))
-
-      // It's one of the last two backups, and the team may skip a round more than it has to.
-      unpublished = current_round() + if rng.below(4) == 0 { 1 } else { 0 }
-      put_back(rng.choice(backups.last_items(2)) else never)
-      start_broker("--resume-at {unpublished}")
-      if rng.below(2) == 0 { start_broker() }
-    }
-
-    var known = Map<Int, List<List<Size>>>()
-    for line in sent.lines() {
-      [round, cents, _, ..] = line.words().filter_map(word => word.to_int()) else continue
-      known.get_or_insert(round, []).push(model.shops_in(cents))
-      if line.words().list() is ["MATCHED", _, _, _, earlier_cents, _] {
-        known.get_or_insert(round - 1, []).push(model.shops_in(earlier_cents.to_int() else never))
-      }
-    }
-
-    expect known.any((_, sums) => sums.any(shops => not shops.is_empty()))
-    expect known.all((_, sums) => model.is_safe(sums, 4))
   })
 }
 

@@ -99,6 +99,25 @@ pub fn subscriptions_logged_by(steps: fn()) -> List<Text> {
   since.log_lines().filter(line => line.contains("subscription"))
 }
 
+// ## Backups
+
+pub type Backup = Map<Text, List<u8>>
+
+pub fn copy_data() -> Backup {
+  scenarios.main_host().edit_disk(disk => {
+    var files = copy disk.files
+    files.retain((path, _) => path.starts_with("data/"))
+    files
+  })
+}
+
+// Stops the broker, and replaces its data folder.
+pub fn put_back(backup: Backup) {
+  send_sigterm()
+  for path in copy_data().keys() { scenarios.remove_file(path) }
+  for path, contents in backup { scenarios.write_file(path, contents) }
+}
+
 // ## Connections
 
 // Opens a new connection for each of these members, under their own name.
