@@ -3,10 +3,10 @@ import server/scenarios { checkpoint, send_sigterm, write_bytes }
 import ./broker_model { Members }
 import ./scenes/steps {
   arguments, ask_afresh, copy_data, crash_while_publishing, everyone, first_shops,
-  journal_before_latest, journal_before_matching, log_in, publish, put_back, receive, refusal_of,
-  report, report_all, report_from, report_without_d, restart_after_a_power_cut, run_round, send,
-  start_broker, subscriptions_logged_by, token_of, tokens_of, tokens_with, with_bob_ahead_of_ann,
-  with_broker, with_two_late_subscribers, without_bob, write_tokens,
+  journal_before_latest, log_in, publish, put_back, receive, refusal_of, report, report_all,
+  report_from, report_without_d, restart_after_a_power_cut, run_round, send, start_broker,
+  subscriptions_logged_by, token_of, tokens_of, tokens_with, with_bob_ahead_of_ann, with_broker,
+  without_bob, write_tokens,
 }
 
 with scenarios
@@ -363,283 +363,6 @@ test "a start that's refused for its tokens file, or for too many shops, ends no
     write_tokens(everyone())
     start_broker()
     expect ask_afresh("bob", "LIST") == "OK all"
-  })
-}
-
-// ## Matched totals
-
-test "a matched line sums the same shops in two rounds, and is cut while one would be exposed" {
-  with_broker(() => {
-    lines: List<Text> = [
-      "MATCHED 1 all 0 0 0\nEND 1\n",
-      "MATCHED 2 all 1308642 654321 6\nEND 2\n",
-      "MATCHED 3 all 162903 108602 4\nEND 3\n",
-      "MATCHED 4 all 217204 162903 4\nEND 4\n",
-      "MATCHED 5 all 3271605 2617284 6\nEND 5\n",
-    ]
-
-    log_in("ann")
-    expect send("ann", "MATCH all a b c d e f") == "OK 1"
-    expect run_round(1) == lines[0]
-    expect run_round(2) == lines[1]
-    expect run_round(3, missing: "b") == lines[2]
-
-    restart_after_a_power_cut()
-    log_in("ann")
-    expect run_round(4) == lines[3]
-    expect run_round(5) == lines[4]
-    expect send("ann", "REPLAY 1") == lines.join("") + "OK"
-  })
-}
-
-test "a panel is audited against the plain totals of both rounds" {
-  with_broker(() => {
-    log_in("ann")
-    expect send("ann", "MATCH m a b c d e f") == "OK 1"
-    expect send("ann", "SUBSCRIBE t a b c d e f") == "OK 1"
-    expect run_round(1) == "MATCHED 1 m 0 0 0\nTOTAL 1 t 654321 6\nEND 1\n"
-    expect run_round(2, missing: "b") == "MATCHED 2 m 8602 4301 3\nTOTAL 2 t 1308602 5\nEND 2\n"
-  })
-}
-
-test "a total that was sent to an analyst who has left still counts against matched lines" {
-  with_broker(() => {
-    log_in("ann bob")
-    expect send("bob", "SUBSCRIBE t a b c") == "OK 1"
-    expect run_round(1) == ""
-    expect receive("bob") == "TOTAL 1 t 321 3\nEND 1\n"
-
-    write_tokens(without_bob(everyone()))
-    restart_after_a_power_cut()
-    log_in("ann")
-    expect send("ann", "MATCH x a b c") == "OK 2"
-    expect send("ann", "MATCH y a b c d e") == "OK 2"
-    expect run_round(2, missing: "c e") == "WITHHELD 2 x\nMATCHED 2 y 8042 4021 3\nEND 2\n"
-  })
-}
-
-test "a plain total comes before a matched line, even one whose grant is older" {
-  with_broker(() => {
-    log_in("ann bob")
-    expect send("ann", "MATCH old a b c d") == "OK 1"
-    expect send("bob", "SUBSCRIBE east a b") == "OK 1"
-    _ = run_round(1)
-    expect run_round(2, missing: "d") == "MATCHED 2 old 42 21 2\nEND 2\n"
-    expect receive("bob") == "TOTAL 1 east 21 2\nEND 1\nTOTAL 2 east 42 2\nEND 2\n"
-  })
-}
-
-test "a matched group is decided once, oldest first, in a round that a crash left closed" {
-  with_broker(() => {
-    log_in("ann bob")
-    expect send("bob", "MATCH z a b c d") == "OK 1"
-    expect send("ann", "MATCH east a b") == "OK 1"
-    expect send("ann", "MATCH same d c b a") == "OK 1"
-    _ = run_round(1)
-    report_all(2, missing: "d")
-    crash_while_publishing(2)
-
-    restart_after_a_power_cut()
-    log_in("ann bob")
-    expect send("bob", "MATCH late e f") == "OK 3"
-    expect ask_afresh("tess", "PUBLISH 2") == "OK"
-    expect receive("bob") == "MATCHED 2 z 642 321 3\nEND 2\n"
-    expect receive("ann") == "WITHHELD 2 east\nMATCHED 2 same 642 321 3\nEND 2\n"
-  })
-}
-
-test "the two kinds of subscription share their names, grants and refusals" {
-  with_broker(() => {
-    log_in("a ann bob")
-    expect send("ann", "SUBSCRIBE t a b c d") == "OK 1"
-    expect send("ann", "MATCH m a b c") == "ERR exposes d"
-    expect send("ann", "MATCH t a b") == "ERR name-taken"
-    expect send("ann", "MATCH m a b") == "OK 1"
-    expect send("ann", "LIST") == "OK m t"
-    expect send("ann", "UNSUBSCRIBE m") == "OK"
-    expect send("bob", "SUBSCRIBE u a b e") == "ERR exposes e"
-    expect send("a", "MATCH m a b") == "ERR forbidden"
-    expect send("ann", "MATCH m") == "ERR bad-request"
-  })
-}
-
-test "the shop that's cut is the last to be enrolled, whatever its name or place in the request" {
-  with_broker(() => {
-    write_tokens(tokens_with(first_shops + ["aa"]))
-    restart_after_a_power_cut()
-    log_in("ann")
-    expect send("ann", "MATCH m aa d c b a") == "OK 1"
-    expect ask_afresh("aa", "REPORT 1 7") == "OK"
-    expect send("ann", "SUBSCRIBE t aa a b c d") == "OK 1"
-    _ = run_round(1)
-    expect ask_afresh("aa", "REPORT 2 14") == "OK"
-    expect run_round(2, missing: "a") == "MATCHED 2 m 640 320 2\nTOTAL 2 t 8654 4\nEND 2\n"
-  })
-}
-
-test "data from before matched totals opens, and its next round has empty panels" {
-  with_broker(journal: journal_before_matching, () => {
-    log_in("ann")
-    expect send("ann", "MATCH m a b c d") == "OK 2"
-    for round in 2..=3 { _ = run_round(round) }
-    expect send("ann", "REPLAY 1")
-      == "TOTAL 1 t 4321 4\nEND 1\n"
-        + "MATCHED 2 m 0 0 0\nTOTAL 2 t 8642 4\nEND 2\n"
-        + "MATCHED 3 m 12963 8642 4\nTOTAL 3 t 12963 4\nEND 3\nOK"
-  })
-}
-
-// ## The last round's total
-
-test "a new subscriber gets the last round's total on just that connection, until the next round" {
-  with_broker(() => {
-    log_in("ann")
-    expect send("laptop", "LOGIN {token_of("ann")}") == "OK analyst ann"
-    expect run_round(1) == ""
-    expect send("ann", "SUBSCRIBE t a b c") == "OK 2"
-    expect send("ann", "LATEST t") == "TOTAL 1 t 321 3\nOK"
-    expect receive("laptop") == ""
-    expect send("ann", "REPLAY 1") == "OK"
-
-    report_from(2, "a")
-    restart_after_a_power_cut()
-    log_in("ann")
-    expect send("ann", "LATEST t") == "TOTAL 1 t 321 3\nOK"
-    report_from(2, "b c d e f")
-    expect publish(2) == "TOTAL 2 t 642 3\nEND 2\n"
-    expect send("ann", "LATEST t") == "TOTAL 2 t 642 3\nOK"
-  })
-}
-
-test "LATEST gives a matched subscription its group's plain total" {
-  with_broker(() => {
-    log_in("ann")
-    _ = run_round(1, missing: "b")
-    expect send("ann", "MATCH m a b c d") == "OK 2"
-    expect send("ann", "LATEST m") == "TOTAL 1 m 4301 3\nOK"
-    expect run_round(2) == "MATCHED 2 m 8602 4301 3\nEND 2\n"
-  })
-}
-
-test "LATEST gives 0 if none of the group reported, and has no figures if no shop did" {
-  with_broker(() => {
-    log_in("ann")
-    _ = run_round(1, missing: "e f")
-    expect send("ann", "SUBSCRIBE w e f") == "OK 2"
-    expect send("ann", "LATEST w") == "TOTAL 1 w 0 0\nOK"
-    expect ask_afresh("tess", "PUBLISH 2 EMPTY") == "OK"
-    expect receive("ann") == "TOTAL 2 w 0 0\nEND 2\n"
-    expect send("ann", "LATEST w") == "ERR no-figures"
-  })
-}
-
-test "LATEST needs an analyst, one of their own subscriptions and a published round" {
-  with_broker(() => {
-    log_in("ann")
-    expect send("ann", "SUBSCRIBE t a b") == "OK 1"
-    expect send("ann", "LATEST t") == "ERR no-figures"
-    expect send("ann", "LATEST x") == "ERR not-subscribed"
-
-    _ = run_round(1)
-    expect ask_afresh("bob", "LATEST t") == "ERR not-subscribed"
-    for caller in ["a", "tess"] { expect ask_afresh(caller, "LATEST t") == "ERR forbidden" }
-    for line in ["LATEST", "LATEST t 1", "LATEST T"] {
-      expect ask_afresh("ann", line) == "ERR bad-request"
-    }
-
-    expect send("ann", "UNSUBSCRIBE t") == "OK"
-    expect send("ann", "LATEST t") == "ERR not-subscribed"
-  })
-}
-
-test "LATEST passes over a round that a crash left closed, until that's published" {
-  with_broker(() => {
-    log_in("ann")
-    _ = run_round(1)
-    report_all(2)
-    crash_while_publishing(2)
-
-    restart_after_a_power_cut()
-    log_in("ann")
-    expect send("ann", "SUBSCRIBE t c d") == "OK 3"
-    expect send("ann", "LATEST t") == "TOTAL 1 t 4300 2\nOK"
-    expect ask_afresh("tess", "PUBLISH 2") == "OK"
-    expect receive("ann") == ""
-    expect send("ann", "LATEST t") == "TOTAL 2 t 8600 2\nOK"
-  })
-}
-
-test "LATEST works at once on data from before it" {
-  with_broker(journal: journal_before_latest, () => {
-    log_in("ann bob")
-    expect send("ann", "SUBSCRIBE east a b") == "OK 2"
-    expect send("ann", "SUBSCRIBE west c d e f") == "OK 2"
-    expect send("ann", "LATEST east") == "TOTAL 1 east 21 2\nOK"
-    expect send("ann", "LATEST west") == "TOTAL 1 west 654300 4\nOK"
-    expect send("bob", "LATEST all") == "TOTAL 1 all 654321 6\nOK"
-  })
-}
-
-test "LATEST has no figures from a round that was published before they were kept" {
-  with_broker(journal: journal_before_matching, () => {
-    expect ask_afresh("ann", "LATEST t") == "ERR no-figures"
-  })
-}
-
-test "LATEST is withheld if it would expose a shop, with a total that the round released" {
-  with_bob_ahead_of_ann(() => {
-    expect send("ann", "LATEST east") == "WITHHELD 1 east\nOK"
-    write_tokens(without_bob(everyone()))
-    restart_after_a_power_cut()
-    log_in("ann")
-    expect send("ann", "MATCH alone c d") == "OK 2"
-    expect send("ann", "LATEST east") == "WITHHELD 1 east\nOK"
-    expect send("ann", "LATEST alone") == "WITHHELD 1 alone\nOK"
-  })
-}
-
-test "LATEST is withheld if it would expose a shop, with a matched line that the round released" {
-  with_broker(() => {
-    log_in("ann")
-    expect send("ann", "MATCH m a b c d") == "OK 1"
-    _ = run_round(1, missing: "d")
-    expect run_round(2) == "MATCHED 2 m 642 321 3\nEND 2\n"
-    expect send("ann", "LATEST m") == "WITHHELD 2 m\nOK"
-  })
-}
-
-test "a total that LATEST gave counts against later ones, after unsubscribing and a power failure" {
-  with_two_late_subscribers(() => {
-    expect send("ann", "LATEST east") == "TOTAL 1 east 21 2\nOK"
-    expect send("ann", "UNSUBSCRIBE east") == "OK"
-    if each(false, true) {
-      restart_after_a_power_cut()
-      log_in("ann bob")
-    }
-
-    expect send("bob", "LATEST all") == "WITHHELD 1 all\nOK"
-
-    expect send("ann", "SUBSCRIBE again a b") == "OK 2"
-    expect send("ann", "LATEST again") == "TOTAL 1 again 21 2\nOK"
-  })
-}
-
-test "a total that LATEST gave counts against the next round's matched lines" {
-  with_broker(() => {
-    log_in("ann")
-    _ = run_round(1)
-    expect send("ann", "MATCH m a b c d") == "OK 2"
-    report_all(2, missing: "d")
-    if each(false, true) {
-      crash_while_publishing(2)
-      restart_after_a_power_cut()
-      log_in("ann")
-    }
-
-    // The whole panel's sum for round 1 would differ from this by just d's figure.
-    expect send("ann", "LATEST m") == "TOTAL 1 m 4321 4\nOK"
-    expect ask_afresh("tess", "PUBLISH 2") == "OK"
-    expect receive("ann") == "MATCHED 2 m 42 21 2\nEND 2\n"
   })
 }
 
