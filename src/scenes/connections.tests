@@ -1,6 +1,9 @@
-// How a connection begins and ends.
+// How a connection begins, how its lines are read, and how it ends.
 import server/scenarios { checkpoint, send_sigterm, write_bytes }
-import ./steps { everyone, log_in, send, start_broker, token_of, with_broker, write_tokens }
+import ./steps {
+  ask_afresh, everyone, log_in, publish, send, start_broker, token_of, tokens_with, with_broker,
+  write_tokens,
+}
 
 with scenarios
 
@@ -37,6 +40,17 @@ test "a member can have two tokens, as while one is being replaced" {
   })
 }
 
+test "a token of over 250 bytes is loaded, but is too long to sign in with" {
+  longest = token_of("a").pad_end(250, 'x')
+  too_long = token_of("b").pad_end(251, 'x')
+  with_broker(autostart: false, () => {
+    write_tokens(tokens_with([]) + "a 1 {longest}\nb 1 {too_long}\n")
+    start_broker()
+    expect send("a", "LOGIN {longest}") == "OK shop a"
+    expect send("b", "LOGIN {too_long}") == "ERR too-long"
+  })
+}
+
 test "a member can have 20 connections, and one that ends makes room for another" {
   with_broker(() => {
     (name, role) = each(("a", "shop"), ("ann", "analyst"), ("tess", "team"))
@@ -55,7 +69,44 @@ test "a member can have 20 connections, and one that ends makes room for another
   })
 }
 
-// ## Stopping
+// ## Reading a line
+
+test "a request may have any spacing and leading zeros, but its keywords have to be in capitals" {
+  with_broker(() => {
+    log_in("a b ann")
+    expect send("ann", "SUBSCRIBE\tt  a b\r") == "OK 1"
+    expect send("a", "  REPORT 01 007") == "OK"
+    expect send("b", "REPORT 1 20") == "OK"
+    for (name, line) in [("b", "report 1 5"), ("b", ""), ("tess", "PUBLISH 1 empty")] {
+      expect ask_afresh(name, line) == "ERR bad-request"
+    }
+
+    expect publish(1) == "TOTAL 1 t 27 2\nEND 1\n"
+  })
+}
+
+// ## Ending
+
+test "a shop or a team member is disconnected after a minute of silence, and an analyst isn't" {
+  names = ["a", "tess", "ann"]
+  with_broker(() => {
+    for name in names {
+      log_in(name)
+      expect send("{name}-idle", "LOGIN {token_of(name)}").starts_with("OK ")
+    }
+
+    scenarios.wait(55s)
+    for name in names { expect send(name, "ROUND") == "OK 1 open" }
+
+    scenarios.wait(10s)
+    for name in ["a", "tess"] {
+      reply = write_bytes("{name}-idle", "", 1s)
+      expect reply.bytes() == "" and reply.is_closed()
+    }
+
+    expect send("ann-idle", "ROUND") == "OK 1 open"
+  })
+}
 
 test "a shutdown doesn't wait for an idle client" {
   with_broker(() => {

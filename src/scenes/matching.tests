@@ -2,8 +2,8 @@
 import server/scenarios
 import ./steps {
   ask_afresh, crash_while_publishing, everyone, first_shops, journal_before_matching, log_in,
-  receive, report_all, restart_after_a_power_cut, run_round, send, tokens_with, with_broker,
-  without_bob, write_tokens,
+  receive, report_all, restart_after_a_power_cut, run_round, send, start_broker, tokens_with,
+  with_broker, without_bob, write_tokens,
 }
 
 with scenarios
@@ -114,6 +114,36 @@ test "the shop that's cut is the last to be enrolled, whatever its name or place
     _ = run_round(1)
     expect ask_afresh("aa", "REPORT 2 14") == "OK"
     expect run_round(2, missing: "a") == "MATCHED 2 m 640 320 2\nTOTAL 2 t 8654 4\nEND 2\n"
+  })
+}
+
+test "shops that are new at one start are enrolled in the order of their names" {
+  with_broker(autostart: false, () => {
+    write_tokens(tokens_with(first_shops.reversed()))
+    start_broker()
+    log_in("ann bob")
+    expect send("ann", "MATCH all f e d c b a") == "OK 1"
+    _ = run_round(1)
+    expect run_round(2) == "MATCHED 2 all 1308642 654321 6\nEND 2\n"
+
+    // It's f that's cut, and b that's named of the three shops that the last group would expose.
+    expect run_round(3, missing: "a") == "MATCHED 3 all 162960 108640 4\nEND 3\n"
+    expect send("bob", "SUBSCRIBE x c b") == "OK 4"
+    expect send("bob", "SUBSCRIBE y d c") == "OK 4"
+    expect send("bob", "SUBSCRIBE z d b") == "ERR exposes b"
+  })
+}
+
+test "a group of three that one shop misses once can stay cut to two" {
+  with_broker(() => {
+    log_in("ann")
+    expect send("ann", "MATCH m a b c") == "OK 1"
+    _ = run_round(1)
+    expect run_round(2, missing: "c") == "MATCHED 2 m 42 21 2\nEND 2\n"
+    expect run_round(3) == "MATCHED 3 m 63 42 2\nEND 3\n"
+    expect run_round(4) == "MATCHED 4 m 84 63 2\nEND 4\n"
+    expect run_round(5) == "MATCHED 5 m 105 84 2\nEND 5\n"
+    expect send("ann", "LATEST m") == "WITHHELD 5 m\nOK"
   })
 }
 

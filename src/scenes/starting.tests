@@ -1,11 +1,11 @@
-// What a start does when the tokens file has changed.
+// What a start does when the tokens file has changed, and how one can fail.
 import server/scenarios { send_sigterm }
 import ../broker_model { Members }
 import ./steps {
-  arguments, ask_afresh, crash_while_publishing, everyone, first_shops, log_in, receive, refusal_of,
-  report_all, report_without_d, restart_after_a_power_cut, send, start_broker,
-  subscriptions_logged_by, token_of, tokens_of, tokens_with, with_bob_ahead_of_ann, with_broker,
-  without_bob, write_tokens,
+  arguments, ask_afresh, crash_while_publishing, everyone, first_shops, log_in, publish, receive,
+  refusal_of, report_all, report_from, report_without_d, restart_after_a_power_cut, send,
+  start_broker, subscriptions_logged_by, token_of, tokens_of, tokens_with, with_bob_ahead_of_ann,
+  with_broker, without_bob, write_tokens,
 }
 
 with scenarios
@@ -126,6 +126,22 @@ test "a shop can be renamed if it hasn't reported, its round is closed or its fi
   })
 }
 
+test "a shop that now has another role counts as a former shop, and its figure is still used" {
+  c_as_analyst = everyone().replace("c 1 ", "c 2 ")
+  with_broker(() => {
+    expect ask_afresh("ann", "SUBSCRIBE t a b c") == "OK 1"
+    report_from(1, "a b c")
+    expect refusal_of("{c_as_analyst}g 1 {token_of("g")}\n")
+      .ends_with("can't enroll g while former shop c has a figure in the open round")
+
+    write_tokens(c_as_analyst)
+    start_broker()
+    log_in("ann")
+    expect ask_afresh("c", "REPORT 1 5") == "ERR forbidden"
+    expect publish(1) == "TOTAL 1 t 321 3\nEND 1\n"
+  })
+}
+
 test "a start that's refused for a renamed shop doesn't resume" {
   with_broker(() => {
     expect ask_afresh("ann", "SUBSCRIBE t a b c") == "OK 1"
@@ -177,5 +193,31 @@ test "wherever a tokens file is cut short before the team's token, no subscripti
     write_tokens(everyone())
     start_broker()
     expect ask_afresh("bob", "LIST") == "OK t"
+  })
+}
+
+// ## Exit codes
+
+test "a start exits with 3 if its data is in use, 2 if that's missing, and 1 if its port is taken" {
+  with_broker(() => {
+    expect ask_afresh("ann", "SUBSCRIBE t a b c") == "OK 1"
+    on_another_port = arguments.replace("8090", "8091")
+    expect scenarios.run_command("{on_another_port} --resume-at 9").exit_code == 3
+    expect ask_afresh("tess", "ROUND") == "OK 1 open"
+
+    send_sigterm()
+    on_other_data = arguments.replace("--data data", "--data other")
+    expect scenarios.run_command("DATA_THERE=1 {on_other_data}").exit_code == 2
+
+    // The start that finds its port taken has resumed already.
+    rival = scenarios.start_command(on_other_data)
+    expect scenarios.becomes_true(1s, () => rival.stdout().starts_with("listening"))
+    expect scenarios.run_command("{arguments} --resume-at 4").exit_code == 1
+    rival.signal(:term)
+    expect rival.wait_for_exit(10s) == 0
+
+    start_broker()
+    expect ask_afresh("tess", "ROUND") == "OK 4 open"
+    expect ask_afresh("ann", "LIST") == "OK t"
   })
 }
