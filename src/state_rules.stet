@@ -2,97 +2,147 @@
 // program can break one, including any that's added later.
 part of state
 
+// A rule that goes through `keeps_rule` also runs after every change, and nothing is saved if it's
+// broken. The rest never run, since checking secrecy would take an audit at each change.
 pub State is saved_state.Stored {
-  // This also runs after every change, and nothing is saved if a rule is broken.
   fn rules(before: State, after: State, edit tx: saved_state.Tx) {
-    State { reports, earlier_reports, earlier_sums, shops, grants, subscriptions, bulletins, .. } =
-      after
-    is_same_round = after.round == before.round
-    is_resuming = after.resumptions != before.resumptions
-    is_publishing = not is_resuming and before.is_closed and after.round - 1 == before.round
-    is_skipping = is_resuming and after.round > before.round and not after.is_closed
-    keeps_earlier_round = is_same_round and not is_resuming
-
-    numbers_stay = shops.all_old_rows(before.shops, _ => false)
-    kept_numbers = tx.keeps_rule("a shop keeps its number", numbers_stay)
-    proved require kept_numbers
-
-    grants_stay = grants.all_old_rows(before.grants, _ => false)
-    kept_grants = tx.keeps_rule("a grant is never changed or removed", grants_stay)
-    proved require kept_grants
-
-    bulletins_stay = bulletins.all_old_rows(before.bulletins, _ => false)
-    kept_bulletins = tx.keeps_rule("a released total is never changed or removed", bulletins_stay)
-    proved require kept_bulletins
-
-    // Totals from two tallies of one round wouldn't have been audited together.
-    released_at_once = bulletins.all_changes(before.bulletins, ((_, round), _, _) => {
-      is_publishing and round == before.round
-    })
-
-    kept_at_once =
-      tx.keeps_rule("a round's totals are released at once, as it ends", released_at_once)
-    proved require kept_at_once
-
-    in_order =
-      is_publishing or is_skipping or (is_same_round and (after.is_closed or not before.is_closed))
-    kept_order =
-      tx.keeps_rule("a round is skipped, or closed and then published, and never reopens", in_order)
-    proved require kept_order
-
-    // A tally runs between two changes, so what it was given has to hold still meanwhile.
-    figures_stay =
-      not is_same_round or reports.have_stayed(before.reports, were_final: before.is_closed)
-    kept_figures =
-      tx.keeps_rule("a figure stays for its round, and is final once that closes", figures_stay)
-    proved require kept_figures
-
-    earlier_figures_stay = not keeps_earlier_round
-      or earlier_reports.have_stayed(before.earlier_reports, were_final: true)
-    kept_earlier_figures =
-      tx.keeps_rule("a published round's figures stay until the next is", earlier_figures_stay)
-    proved require kept_earlier_figures
-
-    sums_stay =
-      not keeps_earlier_round or earlier_sums.all_old_rows(before.earlier_sums, _ => false)
-    kept_sums =
-      tx.keeps_rule("the record of a round's sums stays as long as its figures", sums_stay)
-    proved require kept_sums
-
-    first_open_round = if before.is_closed { before.round + 1 } else { before.round }
-    start_later = subscriptions.all_changes(before.subscriptions, (_, _, new) => {
-      new is none or new?.first_round == first_open_round
-    })
-
-    kept_start =
-      tx.keeps_rule("a subscription starts with the first round that's open", start_later)
-    proved require kept_start
-
-    starts_empty = is_same_round or reports.is_empty()
-    kept_empty = tx.keeps_rule("no figure carries into the next round", starts_empty)
-    proved require kept_empty
-
-    resumes_afresh = not is_resuming or (earlier_reports.is_empty() and earlier_sums.size() == 0)
-    kept_afresh = tx.keeps_rule("resuming keeps nothing of the round before", resumes_afresh)
-    proved require kept_afresh
-
-    // These are proved, but never run, since checking secrecy would take an audit at each change.
+    // These two bind every change. Unless this function states some rule itself, the prover can't
+    // pass those of the functions below on to each change.
     if not tx.skips_proof {
-      proved require identical(grants, before.grants) or keeps_secrets(after.granted())
-      proved require identical(bulletins, before.bulletins) or totals_keep_secrets(before, after)
-      proved require identical(bulletins, before.bulletins) or totals_are_exact(before, after)
-      proved require identical(bulletins, before.bulletins) or withholding_is_needed(before, after)
-      proved require identical(bulletins, before.bulletins)
-        or earlier_round_keeps_secrets(before, after)
-      proved require identical(bulletins, before.bulletins) or cutting_is_needed(before, after)
-      proved require not keeps_earlier_round or record_only_grows_safely(before, after)
-      proved require not is_publishing or nobody_is_left_out(before, after)
-      proved require not is_publishing or sums_are_recorded(before, after)
-      proved require not is_publishing or earlier_reports.has_figures_of(before.reports)
+      proved require identical(after.grants, before.grants) or keeps_secrets(after.granted())
       proved require never_goes_back(before, after)
+    }
+
+    rules_of_every_change(before, after, edit tx)
+    if after.resumptions != before.resumptions {
+      rules_of_resuming(before, after, edit tx)
+    } else if after.round != before.round {
+      rules_of_publishing(before, after, edit tx)
+    } else {
+      rules_of_other_changes(before, after, edit tx)
     }
   }
 }
+
+fn rules_of_every_change(before: State, after: State, edit tx: saved_state.Tx) {
+  numbers_stay =
+    tx.keeps_rule("a shop keeps its number", after.shops.all_old_rows(before.shops, _ => false))
+  proved require numbers_stay
+
+  grants_stay = tx.keeps_rule(
+    "a grant is never changed or removed",
+    after.grants.all_old_rows(before.grants, _ => false),
+  )
+  proved require grants_stay
+
+  bulletins_stay = tx.keeps_rule(
+    "a released total is never changed or removed",
+    after.bulletins.all_old_rows(before.bulletins, _ => false),
+  )
+  proved require bulletins_stay
+
+  first_open_round = if before.is_closed { before.round + 1 } else { before.round }
+  subscriptions_start_later = tx.keeps_rule(
+    "a subscription starts with the first round that's open",
+    after.subscriptions.all_changes(before.subscriptions, (_, _, new) => {
+      new is none or new?.first_round == first_open_round
+    }),
+  )
+  proved require subscriptions_start_later
+}
+
+fn rules_of_publishing(before: State, after: State, edit tx: saved_state.Tx) {
+  is_in_order = tx.keeps_rule(
+    "a round is closed and then published, and the next one follows",
+    before.is_closed and after.round - 1 == before.round,
+  )
+  proved require is_in_order
+
+  releases_one_round = tx.keeps_rule(
+    "publishing a round releases no other round's totals",
+    after.bulletins.all_changes(before.bulletins, ((_, round), _, _) => round == before.round),
+  )
+  proved require releases_one_round
+
+  starts_empty = tx.keeps_rule("no figure carries into the next round", after.reports.is_empty())
+  proved require starts_empty
+
+  if not tx.skips_proof {
+    proved require totals_keep_secrets(before, after)
+    proved require earlier_round_keeps_secrets(before, after)
+    proved require totals_are_exact(before, after)
+    proved require withholding_is_needed(before, after)
+    proved require cutting_is_needed(before, after)
+    proved require nobody_is_left_out(before, after)
+    proved require sums_are_recorded(before, after)
+    proved require after.earlier_reports.has_figures_of(before.reports)
+  }
+}
+
+fn rules_of_resuming(before: State, after: State, edit tx: saved_state.Tx) {
+  nothing_is_released(before, after, edit tx)
+
+  starts_afresh = tx.keeps_rule(
+    "resuming keeps nothing of the round before",
+    after.earlier_reports.is_empty() and after.earlier_sums.size() == 0,
+  )
+  proved require starts_afresh
+
+  if after.round == before.round {
+    round_carries_on(before, after, edit tx)
+  } else {
+    skips_ahead = tx.keeps_rule(
+      "resuming only skips to a later round, which opens with no figures",
+      after.round > before.round and not after.is_closed and after.reports.is_empty(),
+    )
+    proved require skips_ahead
+  }
+}
+
+// These bind reports, subscriptions, LATEST, closing a round, and a start that doesn't resume.
+fn rules_of_other_changes(before: State, after: State, edit tx: saved_state.Tx) {
+  nothing_is_released(before, after, edit tx)
+  round_carries_on(before, after, edit tx)
+
+  earlier_figures_stay = tx.keeps_rule(
+    "a published round's figures stay until the next is",
+    after.earlier_reports.have_stayed(before.earlier_reports, were_final: true),
+  )
+  proved require earlier_figures_stay
+
+  record_stays = tx.keeps_rule(
+    "the record of a round's sums stays as long as its figures",
+    after.earlier_sums.all_old_rows(before.earlier_sums, _ => false),
+  )
+  proved require record_stays
+
+  if not tx.skips_proof {
+    proved require record_only_grows_safely(before, after)
+  }
+}
+
+// Totals from two tallies of one round wouldn't have been audited together.
+fn nothing_is_released(before: State, after: State, edit tx: saved_state.Tx) {
+  releases_nothing = tx.keeps_rule(
+    "a round's totals are released at once, as it ends",
+    after.bulletins.all_changes(before.bulletins, (_, _, _) => false),
+  )
+  proved require releases_nothing
+}
+
+// A tally runs between two changes, so what it was given has to hold still meanwhile.
+fn round_carries_on(before: State, after: State, edit tx: saved_state.Tx) {
+  stays_closed = tx.keeps_rule("a round never reopens", after.is_closed or not before.is_closed)
+  proved require stays_closed
+
+  figures_stay = tx.keeps_rule(
+    "a figure stays for its round, and is final once that closes",
+    after.reports.have_stayed(before.reports, were_final: before.is_closed),
+  )
+  proved require figures_stay
+}
+
+// ## What the rules that never run say
 
 // Every group that was ever granted to anyone.
 spec fn State.granted(self) -> [Group] { @grants.entries().map(((_, grant)) => grant.group) }
