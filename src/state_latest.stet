@@ -52,9 +52,9 @@ pub fn State.release_latest(edit self, analyst: Name, name: Name, ruling: Ruling
     if not given.is_safe { return Latest { round, outcome: :withheld } }
     @earlier_sums.insert(record.size, Sum { shops })
     prove every pool: Pool {
-      if @has_on_record(pool.earlier_sums) { keeps_secrets(pool.earlier_sums) }
+      if @has_on_record(pool.sums) { keeps_secrets(pool.sums) }
     } by {
-      secrecy.any_pool_keeps_secrets(record + [shops], pool.earlier_sums)
+      secrecy.any_pool_keeps_secrets(record + [shops], pool.sums)
     }
   }
 
@@ -140,8 +140,8 @@ proof fn an_added_sum_was_safe(first: State, later: State, shops: Group) {
   prove every pool: List<Group> {
     if first.has_on_record(pool) { keeps_secrets(pool + [shops]) }
   } by {
-    grown = Pool { sums: [], earlier_sums: pool + [shops] }
-    prove later.has_on_record(grown.earlier_sums)
-    prove keeps_secrets(grown.earlier_sums)
+    grown = Pool { sums: pool + [shops] }
+    prove later.has_on_record(grown.sums)
+    prove keeps_secrets(grown.sums)
   }
 }

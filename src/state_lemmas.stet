@@ -151,5 +151,5 @@ proof fn one_cut_is_needed(before: State, after: State, tallied: TalliedSheet, a
   earlier_sums = sheet.earlier_sums + older
   prove every i in 0..at { sheet.grants[i] < grant }
   prove every shops in older { is_older_panel(before, after, shops, grant) }
-  prove comes_before(before, after, Pool { sums, earlier_sums }, grant)
+  prove comes_before(before, after, PoolOfTwoRounds { sums, earlier_sums }, grant)
 }

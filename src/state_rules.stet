@@ -186,9 +186,13 @@ spec fn record_only_grows_safely(before: State, after: State) -> Bool {
 
   keeps_all
     and (adds_nothing or every pool: Pool {
-      if after.has_on_record(pool.earlier_sums) { keeps_secrets(pool.earlier_sums) }
+      if after.has_on_record(pool.sums) { keeps_secrets(pool.sums) }
     })
 }
+
+// A bare list would say the same. But `an_added_sum_was_safe` has to apply the rule above to one
+// pool, and the prover only finds that step if the pool is a record.
+spec data Pool { sums: List<Group> }
 
 spec fn State.has_on_record(self, pool: [Group]) -> Bool {
   every shops in pool { is_on_record(@earlier_sums, shops) }
@@ -312,17 +316,17 @@ spec fn cutting_is_needed(before: State, after: State) -> Bool {
 
 spec fn is_cut_as_needed(before: State, after: State, grant: Size, outcome: Outcome) -> Bool {
   panel = before.panel(grant) else return false
-  any pool: Pool {
+  any pool: PoolOfTwoRounds {
     comes_before(before, after, pool, grant)
       and matching_rules.is_first_safe_try(size_in(outcome), panel, pool.sums, pool.earlier_sums)
   }
 }
 
 // The shops in some sums of this round's figures, and in some of the round before's.
-spec data Pool { sums: List<Group>, earlier_sums: List<Group> }
+spec data PoolOfTwoRounds { sums: List<Group>, earlier_sums: List<Group> }
 
 // A grant's own line is left out, since a panel that's cut by one would justify itself.
-spec fn comes_before(before: State, after: State, pool: Pool, grant: Size) -> Bool {
+spec fn comes_before(before: State, after: State, pool: PoolOfTwoRounds, grant: Size) -> Bool {
   are_released = every shops in pool.sums {
     is_new_total(before, after, shops) or is_older_panel(before, after, shops, grant)
   }
