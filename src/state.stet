@@ -1,6 +1,7 @@
 // The saved data, and the changes that can be made to it. A change runs on a draft, which is
 // discarded if the change is refused. state_rules.stet has the rules that every change keeps.
-part state_latest, state_lemmas, state_matching, state_privacy, state_rounds, state_rules
+part state_latest, state_lemmas, state_matching, state_privacy, state_record, state_rounds
+part state_rules
 
 import server/saved_state
 import server/store
@@ -30,9 +31,6 @@ data Subscription { grant: Size, first_round: Round, kind: Kind = :plain }
 // What one analyst was given in one round, with an entry for each of their subscriptions.
 pub data Bulletin { entries: List<Entry> }
 pub data Entry { name: Name, outcome: Outcome }
-
-// The shops in a sum that was released. Bulletins don't say, and the subscription may have ended.
-data Sum { shops: Group }
 
 data ShopIndexes { number: store.Index<Int> }
 

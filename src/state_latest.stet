@@ -50,12 +50,7 @@ pub fn State.release_latest(edit self, analyst: Name, name: Name, ruling: Ruling
     given = try ruling
     if given.groups != record or given.group != shops { return none }
     if not given.is_safe { return Latest { round, outcome: :withheld } }
-    @earlier_sums.insert(record.size, Sum { shops })
-    prove every pool: Pool {
-      if @has_on_record(pool.sums) { keeps_secrets(pool.sums) }
-    } by {
-      secrecy.any_pool_keeps_secrets(record + [shops], pool.sums)
-    }
+    @add_to_record(given)
   }
 
   cents = add_up_reports(shops, @reports_by_shop(@earlier_reports))
@@ -121,27 +116,5 @@ proof fn same_figures_add_up_alike(group: [Shop], figures: [Cents?], others: [Ce
 
   if group.size > 0 {
     same_figures_add_up_alike(group[..group.size - 1], figures, others)
-  }
-}
-
-// So a sum that was withheld can't have gone on record since.
-proof fn an_added_sum_was_safe(first: State, later: State, shops: Group) {
-  require record_only_grows_safely(first, later)
-  claim if is_on_record(later.earlier_sums, shops) and not is_on_record(first.earlier_sums, shops) {
-    every pool: List<Group> {
-      if first.has_on_record(pool) { keeps_secrets(pool + [shops]) }
-    }
-  }
-
-  if is_on_record(first.earlier_sums, shops) or not is_on_record(later.earlier_sums, shops) {
-    return
-  }
-
-  prove every pool: List<Group> {
-    if first.has_on_record(pool) { keeps_secrets(pool + [shops]) }
-  } by {
-    grown = Pool { sums: pool + [shops] }
-    prove later.has_on_record(grown.sums)
-    prove keeps_secrets(grown.sums)
   }
 }

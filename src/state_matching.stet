@@ -51,13 +51,3 @@ fn shops_in_both(group: [Shop], reports: [Report?], earlier_reports: [Report?]) 
 
   group.filter(shop => reports[shop] is not none and earlier_reports[shop] is not none)
 }
-
-spec fn is_on_record(sums: store.Table<Int, Sum>, shops: Group) -> Bool {
-  any number: Int { sums.row(number)?.shops == shops }
-}
-
-pub fn State.recorded_sums(self) -> List<Group> {
-  claim every shops: Group { result.has(shops) == is_on_record(@earlier_sums, shops) }
-
-  @earlier_sums.all().values().map(sum => sum.shops)
-}

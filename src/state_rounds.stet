@@ -175,7 +175,7 @@ pub fn State.publish(edit self, tallied: TalliedSheet) {
   bulletins = @entries_by_analyst(tallied)
   add_bulletins(edit @bulletins, @round, bulletins)
   @earlier_reports.replace_with(@reports)
-  replace_sums(edit @earlier_sums, tallied.sums)
+  replace_record(edit @earlier_sums, tallied.sums)
   @reports.clear()
   @round += 1
   @is_closed = false
@@ -269,20 +269,6 @@ fn add_bulletins(
 
     saved.insert((analyst, round), Bulletin { entries })
   }
-}
-
-fn replace_sums(edit saved: store.Table<Int, Sum>, sums: [Group]) {
-  claim saved.has_same_origin(old saved)
-  claim every shops: Group { is_on_record(saved, shops) == sums.has(shops) }
-
-  saved.clear()
-  for done, shops in sums {
-    invariant every number: Int { saved.row(number)?.shops == sums[..done].get(number) }
-
-    saved.put(done, Sum { shops })
-  }
-
-  prove every number, shops in sums { saved.row(number)?.shops == shops }
 }
 
 // Treats the rounds before this one as published. A backup doesn't know which sums of them were

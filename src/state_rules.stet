@@ -194,10 +194,6 @@ spec fn record_only_grows_safely(before: State, after: State) -> Bool {
 // pool, and the prover only finds that step if the pool is a record.
 spec data Pool { sums: List<Group> }
 
-spec fn State.has_on_record(self, pool: [Group]) -> Bool {
-  every shops in pool { is_on_record(@earlier_sums, shops) }
-}
-
 // **Secrecy across a restore.** Once the broker is done with a round, it never again holds a figure
 // of it, and so has none to put in a sum.
 spec fn never_goes_back(before: State, after: State) -> Bool {
