@@ -1,7 +1,6 @@
 // The saved data, and the changes that can be made to it. A change runs on a draft, which is
 // discarded if the change is refused. state_rules.stet has the rules that every change keeps.
-part state_latest, state_lemmas, state_matching, state_privacy, state_record, state_rounds
-part state_rules
+part state_latest, state_lemmas, state_privacy, state_record, state_rounds, state_rules, state_sheet
 
 import server/saved_state
 import server/store

@@ -86,7 +86,7 @@ test "a closed round takes no reports or subscribers, but lets one leave" {
   expect state.subscribe("ann", "late", [2, 3], audit_of(state, [[0, 1], [2, 3]])) == 2
   state.unsubscribe("ann", "leaves")
   for closed in [sheet, state.close(1)] {
-    expect closed.round == 1 and closed.grants == [0] and closed.groups == [[0, 1]]
+    expect closed.round == 1 and closed.plain_grants == [0] and closed.groups == [[0, 1]]
     expect have_same_figures(closed.reports, [none, report_of(20), none, none])
   }
 
@@ -106,9 +106,9 @@ test "a tally of other figures, of other groups or of a dropped group isn't publ
   match each(0..7) {
     0 => sheet.reports[0] = report_of(21)
     1 => sheet.groups[0] = [2, 3]
-    2 => sheet.matched.earlier_reports[0] = report_of(21)
-    3 => sheet.matched.panels[0] = [0, 1]
-    4 => sheet.matched.earlier_sums.push([2, 3])
+    2 => sheet.earlier_reports[0] = report_of(21)
+    3 => sheet.panels[0] = [0, 1]
+    4 => sheet.earlier_sums.push([2, 3])
     5 => state.unsubscribe("ann", "m")
     else => state.unsubscribe("ann", "x")
   }

@@ -4,8 +4,6 @@ part of state
 // The change gives each subscription that's due its outcome in a tally of this very round.
 spec fn is_publication(before: State, after: State, tallied: TalliedSheet) -> Bool {
   before.agrees_with(tallied.sheet)
-    and before.has_only_due_grants(tallied.sheet)
-    and before.agrees_with_matched(tallied.sheet.matched)
     and nobody_is_left_out(before, after)
     and every key: (Name, Int) {
       every entry in new_entries(before, after, key) { before.is_entry_of(tallied, key.0, entry) }
@@ -20,34 +18,36 @@ proof fn tallied_sums_are_exact(before: State, after: State, tallied: TalliedShe
 proof fn tallied_totals_are_the_new_ones(before: State, after: State, tallied: TalliedSheet) {
   require is_publication(before, after, tallied)
   claim every shops: Group {
-    is_new_total(before, after, shops) == tallied.sheet.totals(tallied.outcomes).has(shops)
+    is_new_total(before, after, shops) == tallied.sheet.totals(tallied.plain_outcomes).has(shops)
   }
 
   groups = tallied.sheet.groups
   figures = before.figures()
 
   // Each total that the tally released has a subscriber, who is given it.
-  prove every at, outcome in tallied.outcomes {
+  prove every at, outcome in tallied.plain_outcomes {
     outcome is :withheld or is_new_total(before, after, reporters(groups[at], figures))
   }
 
-  prove every shops in released(groups, figures, tallied.outcomes) {
+  prove every shops in released(groups, figures, tallied.plain_outcomes) {
     is_new_total(before, after, shops)
   }
 
   prove every shops: Group {
-    if is_new_total(before, after, shops) { released(groups, figures, tallied.outcomes).has(shops) }
+    if is_new_total(before, after, shops) {
+      released(groups, figures, tallied.plain_outcomes).has(shops)
+    }
   }
 }
 
 proof fn tallied_panels_are_the_new_ones(before: State, after: State, tallied: TalliedSheet) {
-  spec sheet = tallied.sheet.matched
+  spec sheet = tallied.sheet
 
   require is_publication(before, after, tallied)
 
   claim every at, outcome in tallied.matched_outcomes {
     if shops_used(outcome, sheet.panels[at]) is some(shops) {
-      is_new_panel_of(before, after, shops, sheet.grants[at])
+      is_new_panel_of(before, after, shops, sheet.matched_grants[at])
     }
   }
 
@@ -58,7 +58,7 @@ proof fn tallied_panels_are_the_new_ones(before: State, after: State, tallied: T
 
   prove every at, outcome in tallied.matched_outcomes {
     if shops_used(outcome, sheet.panels[at]) is some(shops) {
-      is_new_panel_of(before, after, shops, sheet.grants[at])
+      is_new_panel_of(before, after, shops, sheet.matched_grants[at])
     }
   }
 
@@ -93,7 +93,7 @@ proof fn tallied_sums_keep_secrets(before: State, after: State, tallied: Tallied
     secrecy.any_pool_keeps_secrets(tallied.sums, pool)
   }
 
-  sheet = tallied.sheet.matched
+  sheet = tallied.sheet
   tallied_panels_are_the_new_ones(before, after, tallied)
   if sheet.panels.is_empty() { return }
   audited = sheet.earlier_sums + used_panels(sheet.panels, tallied.matched_outcomes)
@@ -112,14 +112,14 @@ proof fn tallied_withholding_is_needed(before: State, after: State, tallied: Tal
   groups = tallied.sheet.groups
   figures = before.figures()
   tallied_totals_are_the_new_ones(before, after, tallied)
-  prove every at, outcome in tallied.outcomes {
+  prove every at, outcome in tallied.plain_outcomes {
     outcome is :withheld or is_new_total(before, after, reporters(groups[at], figures))
   }
 
-  prove every at, outcome in tallied.outcomes {
+  prove every at, outcome in tallied.plain_outcomes {
     outcome is :total(_, _) or would_expose(before, after, reporters(groups[at], figures))
   } by {
-    pool = released(groups, figures, tallied.outcomes[..at])
+    pool = released(groups, figures, tallied.plain_outcomes[..at])
     prove every shops in pool { is_new_total(before, after, shops) }
     prove outcome is :total(_, _) or not keeps_secrets(pool + [reporters(groups[at], figures)])
   }
@@ -130,26 +130,26 @@ proof fn tallied_cutting_is_needed(before: State, after: State, tallied: Tallied
   claim cutting_is_needed(before, after)
 
   prove every at, outcome in tallied.matched_outcomes {
-    is_cut_as_needed(before, after, tallied.sheet.matched.grants[at], outcome)
+    is_cut_as_needed(before, after, tallied.sheet.matched_grants[at], outcome)
   } by {
     one_cut_is_needed(before, after, tallied, at)
   }
 }
 
 proof fn one_cut_is_needed(before: State, after: State, tallied: TalliedSheet, at: Size) {
-  spec sheet = tallied.sheet.matched
+  spec sheet = tallied.sheet
 
-  require is_publication(before, after, tallied), at < sheet.grants.size
+  require is_publication(before, after, tallied), at < sheet.matched_grants.size
 
-  claim is_cut_as_needed(before, after, sheet.grants[at], tallied.matched_outcomes[at])
+  claim is_cut_as_needed(before, after, sheet.matched_grants[at], tallied.matched_outcomes[at])
 
   tallied_totals_are_the_new_ones(before, after, tallied)
   tallied_panels_are_the_new_ones(before, after, tallied)
-  grant = sheet.grants[at]
+  grant = sheet.matched_grants[at]
   older = used_panels(sheet.panels, tallied.matched_outcomes[..at])
-  sums = tallied.sheet.totals(tallied.outcomes) + older
+  sums = tallied.sheet.totals(tallied.plain_outcomes) + older
   earlier_sums = sheet.earlier_sums + older
-  prove every i in 0..at { sheet.grants[i] < grant }
+  prove every i in 0..at { sheet.matched_grants[i] < grant }
   prove every shops in older { is_older_panel(before, after, shops, grant) }
   prove comes_before(before, after, PoolOfTwoRounds { sums, earlier_sums }, grant)
 }

@@ -18,6 +18,9 @@ pub fn State.report(edit self, shop: Name, round: Round, cents: Cents) {
 // What each shop has reported for this round, by the shop's number.
 spec fn State.figures(self) -> [Cents?] { @figures_by_shop(@reports) }
 
+// What each shop reported for the round before this one, by the shop's number.
+spec fn State.earlier_figures(self) -> [Cents?] { @figures_by_shop(@earlier_reports) }
+
 spec fn State.figures_by_shop(self, round: Reports) -> [Cents?] {
   range_list(0, @shops.count_in(:all)).map(shop => @figure_from(shop, round))
 }
@@ -33,48 +36,6 @@ fn State.reports_by_shop(self, round: Reports) -> List<Report?> {
   List.filled_by(@shop_count(), shop => round.get(@shop_name(shop)))
 }
 
-// What a round's tally needs. `grants` are those that have a plain subscriber, oldest first, and
-// `groups` are their groups.
-pub type Sheet {
-  round: Round,
-  grants: List<Size>,
-  groups: List<Group>,
-  reports: List<Report?>,
-  matched: MatchedSheet,
-}
-
-// Only this module can see the outcomes, so nobody is sent one before it's saved. `sums` has the
-// shops in each sum that they release of this round's figures.
-pub type TalliedSheet {
-  sheet: Sheet,
-  outcomes: List<Outcome>,
-  matched_outcomes: List<Outcome>,
-  sums: List<Group>,
-}
-  claim is_tally_of(@outcomes, @sheet.groups, figures_in(@sheet.reports))
-  claim is_matching_of(
-    @matched_outcomes,
-    @sheet.matched.panels,
-    figures_in(@sheet.reports),
-    @sheet.totals(@outcomes),
-    figures_in(@sheet.matched.earlier_reports),
-    @sheet.matched.earlier_sums,
-  )
-  claim @sums == @sheet.totals(@outcomes) + used_panels(@sheet.matched.panels, @matched_outcomes)
-
-// The shops in each plain total that's released.
-spec fn Sheet.totals(self, outcomes: [Outcome]) -> [Group] {
-  released(@groups, figures_in(@reports), outcomes)
-}
-
-pub fn Sheet.tally(self) -> TalliedSheet {
-  MatchedSheet { panels, earlier_reports, earlier_sums, .. } = @matched
-  var audit = Audit(@reports.size)
-  outcomes = tally_reports(@groups, @reports, edit audit)
-  matched_outcomes = match_reports(panels, @reports, edit audit, earlier_reports, earlier_sums)
-  TalliedSheet { sheet: self, outcomes, matched_outcomes, sums: audit.groups }
-}
-
 // Stops the round from taking reports and new subscriptions. It may be closed already.
 pub fn State.close(edit self, round: Round, allows_empty: Bool = false) -> Sheet {
   claim succeeds == (round == @round and (allows_empty or old @is_closed or @reports.has_any()))
@@ -88,63 +49,15 @@ pub fn State.close(edit self, round: Round, allows_empty: Bool = false) -> Sheet
 
   // It has every grant that's due a total and no other, so none is withheld for an unused one.
   claim if succeeds {
-    result.grants.is_sorted()
-      and every grant: Size { result.grants.has(grant) == @is_due(grant, :plain) }
+    result.plain_grants.is_sorted()
+      and every grant: Size { result.plain_grants.has(grant) == @is_due(grant, :plain) }
   }
 
   if round > @round { fail Refusal.not_open }
   if round < @round { fail Refusal.published }
   if not @is_closed and @reports.is_empty() and not allows_empty { fail Refusal.no_reports }
   @is_closed = true
-
-  grants = @due_grants(:plain)
-  Sheet {
-    round,
-    grants,
-    groups: @groups_of(grants),
-    reports: @reports_by_shop(@reports),
-    matched: @matched_sheet(),
-  }
-}
-
-fn State.groups_of(self, grants: [Size]) -> List<Group> {
-  claim result.size == grants.size
-  claim every i, grant in grants { @grants.row(grant)?.group == result[i] }
-
-  grants.map(number => @grants.get(number)?.group else panic("a grant is never removed"))
-}
-
-fn State.due_grants(self, kind: Kind) -> List<Size> {
-  claim result.is_sorted() and every grant: Size { result.has(grant) == @is_due(grant, kind) }
-  claim result.all_distinct(grant => grant)
-
-  var grants = Set<Size>()
-  for done, subscription in @subscriptions.all().values() {
-    invariant every grant: Size {
-      grants.has(grant) == any (_, it) in @subscriptions.entries()[..done] {
-        it.grant == grant and it.kind == kind and it.first_round <= @round
-      }
-    }
-
-    if subscription.kind == kind and subscription.first_round <= @round {
-      _ = grants.add(subscription.grant)
-    }
-  }
-
-  grants.keys().sorted()
-}
-
-spec fn State.is_due(self, grant: Size, kind: Kind) -> Bool {
-  any (_, it) in @subscriptions.entries() {
-    it.grant == grant and it.kind == kind and it.first_round <= @round
-  }
-}
-
-// The sheet has this round's figures, and the group that each of its grants is really for.
-spec fn State.agrees_with(self, sheet: Sheet) -> Bool {
-  figures_in(sheet.reports) == @figures()
-    and sheet.groups.size == sheet.grants.size
-    and every i, grant in sheet.grants { @grants.row(grant)?.group == sheet.groups[i] }
+  @sheet()
 }
 
 // Saves the outcomes of the sheet's groups for their subscribers, and opens the next round. Each
@@ -188,26 +101,6 @@ pub fn State.publish(edit self, tallied: TalliedSheet) {
   proof tallied_cutting_is_needed(old self, self, tallied)
 }
 
-// The sheet was made by an earlier change, which a proof of this one can't see.
-fn State.is_current(self, sheet: Sheet) -> Bool {
-  claim if result { @agrees_with(sheet) and @has_only_due_grants(sheet) }
-  claim if result { @agrees_with_matched(sheet.matched) }
-
-  matched = @matched_sheet()
-  sheet.grants == @due_grants(:plain)
-    and sheet.groups == @groups_of(sheet.grants)
-    and have_same_figures(sheet.reports, @reports_by_shop(@reports))
-    and sheet.matched.grants == matched.grants
-    and sheet.matched.panels == matched.panels
-    and sheet.matched.earlier_sums == matched.earlier_sums
-    and have_same_figures(sheet.matched.earlier_reports, matched.earlier_reports)
-}
-
-spec fn State.has_only_due_grants(self, sheet: Sheet) -> Bool {
-  sheet.grants.all_distinct(grant => grant)
-    and every grant in sheet.grants { @is_due(grant, :plain) }
-}
-
 fn State.entries_by_analyst(self, tallied: TalliedSheet) -> Map<Name, List<Entry>> {
   claim every analyst, entries in result {
     every entry in entries { @is_entry_of(tallied, analyst, entry) }
@@ -229,13 +122,6 @@ fn State.entries_by_analyst(self, tallied: TalliedSheet) -> Map<Name, List<Entry
   }
 
   bulletins
-}
-
-fn TalliedSheet.outcome_for(self, subscription: Subscription) -> Outcome? {
-  match subscription.kind {
-    :plain => @outcomes.get(try @sheet.grants.find(subscription.grant))
-    :matched => @matched_outcomes.get(try @sheet.matched.grants.find(subscription.grant))
-  }
 }
 
 // The entry is for one of the analyst's subscriptions that's due, and has its grant's outcome.
