@@ -148,7 +148,10 @@ pub fn State.subscribe(
   kind: Kind = :plain,
 ) -> Round {
   claim if succeeds {
-    keeps_secrets(@granted()) and @subscribed_group(analyst, name, kind) == group
+    keeps_secrets(@granted())
+      and @holding(analyst, name) is some(held)
+      and held.kind == kind
+      and held.group == group
   }
 
   claim @has_other_subscriptions_of(old self, (analyst, name))
@@ -176,9 +179,12 @@ pub fn State.subscribe(
   first_round
 }
 
-spec fn State.subscribed_group(self, analyst: Name, name: Name, kind: Kind) -> Group? {
-  subscription = try @subscriptions.row((analyst, name))
-  if subscription.kind == kind { @grants.row(subscription.grant)?.group } else { none }
+// A subscription, together with its grant's group.
+spec data Holding { kind: Kind, grant: Size, group: Group }
+
+spec fn State.holding(self, analyst: Name, name: Name) -> Holding? {
+  Subscription { kind, grant, .. } = try @subscriptions.row((analyst, name))
+  Holding { kind, grant, group: (try @grants.row(grant)).group }
 }
 
 // Every subscription but this one is as it was.

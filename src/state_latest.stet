@@ -7,7 +7,7 @@ pub data Latest { round: Round, outcome: Outcome }
 // Returns the subscription's shops that reported in the last published round.
 pub fn State.latest_shops(self, analyst: Name, name: Name) -> Group {
   claim if succeeds {
-    @held_group(analyst, name) is some(group) and result == reporters(group, @earlier_figures())
+    @holding(analyst, name)?.group is some(group) and result == reporters(group, @earlier_figures())
   }
 
   subscription = @subscriptions.get((analyst, name)) else fail Refusal.not_subscribed
@@ -38,7 +38,7 @@ pub fn State.release_latest(edit self, analyst: Name, name: Name, ruling: Ruling
     if is_on_record(@earlier_sums, shops) and not is_on_record(old @earlier_sums, shops) {
       succeeds
         and result?.outcome is some(:total(_, _))
-        and @held_group(analyst, name) is some(group)
+        and @holding(analyst, name)?.group is some(group)
         and shops == reporters(group, @earlier_figures())
     }
   }
@@ -57,12 +57,8 @@ pub fn State.release_latest(edit self, analyst: Name, name: Name, ruling: Ruling
   Latest { round, outcome: :total(cents, shops.size) }
 }
 
-spec fn State.held_group(self, analyst: Name, name: Name) -> Group? {
-  @grants.row((try @subscriptions.row((analyst, name))).grant)?.group
-}
-
 spec fn State.is_latest(self, analyst: Name, name: Name, line: Latest) -> Bool {
-  group = @held_group(analyst, name) else return false
+  group = @holding(analyst, name)?.group else return false
   figures = @earlier_figures()
   shops = reporters(group, figures)
   line.round == @round - 1 and match line.outcome {
@@ -88,13 +84,14 @@ pub proof fn asking_again_gives_the_same_line(
   line: Latest,
   later_line: Latest,
 ) {
-  spec group = first.held_group(analyst, name) else []
+  spec group = first.holding(analyst, name)?.group else []
   spec figures = first.earlier_figures()
   spec later_figures = later.earlier_figures()
 
   require first.is_latest(analyst, name, line), later.is_latest(analyst, name, later_line)
   require later.round == first.round, record_only_grows_safely(first, later)
-  require later.held_group(analyst, name) == group, are_the_same_for(group, figures, later_figures)
+  require later.holding(analyst, name)?.group == group,
+    are_the_same_for(group, figures, later_figures)
 
   claim later_line == line
 

@@ -15,6 +15,25 @@ proof fn tallied_sums_are_exact(before: State, after: State, tallied: TalliedShe
   claim totals_are_exact(before, after)
 }
 
+// Each grant in the tally has a subscriber, who is given its outcome.
+proof fn a_due_grant_is_given_its_line(
+  before: State,
+  after: State,
+  tallied: TalliedSheet,
+  grant: Size,
+  kind: Kind,
+) {
+  require is_publication(before, after, tallied), before.is_due(grant, kind)
+  claim any key: (Name, Int) {
+    any entry in new_entries(before, after, key) {
+      before.subscriptions.row((key.0, entry.name)) is some(it)
+        and it.grant == grant
+        and it.kind == kind
+        and tallied.outcome_for(it) == entry.outcome
+    }
+  }
+}
+
 proof fn tallied_totals_are_the_new_ones(before: State, after: State, tallied: TalliedSheet) {
   require is_publication(before, after, tallied)
   claim every shops: Group {
@@ -24,9 +43,10 @@ proof fn tallied_totals_are_the_new_ones(before: State, after: State, tallied: T
   groups = tallied.sheet.groups
   figures = before.figures()
 
-  // Each total that the tally released has a subscriber, who is given it.
   prove every at, outcome in tallied.plain_outcomes {
     outcome is :withheld or is_new_total(before, after, reporters(groups[at], figures))
+  } by {
+    a_due_grant_is_given_its_line(before, after, tallied, tallied.sheet.plain_grants[at], :plain)
   }
 
   prove every shops in released(groups, figures, tallied.plain_outcomes) {
@@ -60,6 +80,8 @@ proof fn tallied_panels_are_the_new_ones(before: State, after: State, tallied: T
     if shops_used(outcome, sheet.panels[at]) is some(shops) {
       is_new_panel_of(before, after, shops, sheet.matched_grants[at])
     }
+  } by {
+    a_due_grant_is_given_its_line(before, after, tallied, sheet.matched_grants[at], :matched)
   }
 
   prove every shops in used_panels(sheet.panels, tallied.matched_outcomes) {

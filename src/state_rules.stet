@@ -232,16 +232,13 @@ spec fn is_new_panel(before: State, after: State, shops: Group) -> Bool {
 spec fn is_new_panel_of(before: State, after: State, shops: Group, grant: Size) -> Bool {
   any key: (Name, Int) {
     any entry in new_entries(before, after, key) {
-      before.matched_grant(key.0, entry.name) == grant
+      before.holding(key.0, entry.name) is some(held)
+        and held.kind is :matched
+        and held.grant == grant
         and before.panel(grant) is some(panel)
         and shops_used(entry.outcome, panel) == shops
     }
   }
-}
-
-spec fn State.matched_grant(self, analyst: Name, name: Name) -> Size? {
-  subscription = try @subscriptions.row((analyst, name))
-  if subscription.kind is :matched { subscription.grant } else { none }
 }
 
 // The change gives some analyst a total whose reporting shops are these.
@@ -249,7 +246,7 @@ spec fn is_new_total(before: State, after: State, shops: Group) -> Bool {
   any key: (Name, Int) {
     any entry in new_entries(before, after, key) {
       entry.outcome is :total(_, _)
-        and before.subscribed_group(key.0, entry.name, :plain) is some(group)
+        and before.holding(key.0, entry.name) is some(Holding { kind: :plain, group, .. })
         and shops == reporters(group, before.figures())
     }
   }
@@ -264,13 +261,14 @@ spec fn totals_are_exact(before: State, after: State) -> Bool {
 }
 
 spec fn State.is_exact(self, analyst: Name, entry: Entry) -> Bool {
+  Holding { kind, grant, group } = @holding(analyst, entry.name) else return false
   figures = @figures()
-  if @matched_grant(analyst, entry.name) is some(grant) {
+  if kind is :matched {
     panel = @panel(grant) else return false
     return matching_rules.is_exact(entry.outcome, panel, figures, @earlier_figures())
   }
 
-  @subscribed_group(analyst, entry.name, :plain) is some(group) and match entry.outcome {
+  match entry.outcome {
     :total(cents, shops) => cents == group.sum(shop => figure_of(shop, figures))
       and shops == reporters(group, figures).size
     :matched(_, _, _) => false
@@ -284,9 +282,9 @@ spec fn withholding_is_needed(before: State, after: State) -> Bool {
   every key: (Name, Int) {
     every entry in new_entries(before, after, key) {
       entry.outcome is :total(_, _)
-        or before.matched_grant(key.0, entry.name) is not none
-        or (before.subscribed_group(key.0, entry.name, :plain) is some(group)
-          and would_expose(before, after, reporters(group, before.figures())))
+        or (before.holding(key.0, entry.name) is some(held)
+          and (held.kind is :matched
+            or would_expose(before, after, reporters(held.group, before.figures()))))
     }
   }
 }
@@ -303,7 +301,7 @@ spec fn would_expose(before: State, after: State, withheld: Group) -> Bool {
 spec fn cutting_is_needed(before: State, after: State) -> Bool {
   every key: (Name, Int) {
     every entry in new_entries(before, after, key) {
-      if before.matched_grant(key.0, entry.name) is some(grant) {
+      if before.holding(key.0, entry.name) is some(Holding { kind: :matched, grant, .. }) {
         is_cut_as_needed(before, after, grant, entry.outcome)
       }
     }
