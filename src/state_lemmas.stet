@@ -12,7 +12,7 @@ spec fn is_publication(before: State, after: State, tallied: TalliedSheet) -> Bo
 
 proof fn tallied_sums_are_exact(before: State, after: State, tallied: TalliedSheet) {
   require is_publication(before, after, tallied)
-  claim totals_are_exact(before, after)
+  claim lines_are_exact(before, after)
 }
 
 // Each grant in the tally has a subscriber, who is given its outcome.
@@ -105,7 +105,7 @@ proof fn tallied_sums_are_the_new_ones(before: State, after: State, tallied: Tal
 
 proof fn tallied_sums_keep_secrets(before: State, after: State, tallied: TalliedSheet) {
   require is_publication(before, after, tallied)
-  claim totals_keep_secrets(before, after)
+  claim round_keeps_secrets(before, after)
   claim earlier_round_keeps_secrets(before, after)
 
   tallied_sums_are_the_new_ones(before, after, tallied)

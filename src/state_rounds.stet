@@ -65,8 +65,8 @@ pub fn State.close(edit self, round: Round, allows_empty: Bool = false) -> Sheet
 pub fn State.publish(edit self, tallied: TalliedSheet) {
   claim if tallied.sheet.round == old @round { succeeds } else { fails :published }
   claim if succeeds { @round == old @round + 1 and not @is_closed }
-  claim if succeeds { totals_are_exact(old self, self) }
-  claim if succeeds { totals_keep_secrets(old self, self) }
+  claim if succeeds { lines_are_exact(old self, self) }
+  claim if succeeds { round_keeps_secrets(old self, self) }
   claim if succeeds { nobody_is_left_out(old self, self) }
   claim if succeeds { withholding_is_needed(old self, self) }
   claim if succeeds { earlier_round_keeps_secrets(old self, self) }

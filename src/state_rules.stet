@@ -68,9 +68,9 @@ fn rules_of_publishing(before: State, after: State, edit tx: saved_state.Tx) {
   proved require starts_empty
 
   if not tx.skips_proof {
-    proved require totals_keep_secrets(before, after)
+    proved require round_keeps_secrets(before, after)
     proved require earlier_round_keeps_secrets(before, after)
-    proved require totals_are_exact(before, after)
+    proved require lines_are_exact(before, after)
     proved require withholding_is_needed(before, after)
     proved require cutting_is_needed(before, after)
     proved require nobody_is_left_out(before, after)
@@ -158,7 +158,7 @@ spec fn new_entries(before: State, after: State, key: (Name, Int)) -> [Entry] {
 
 // **Secrecy of a round.** No shop can be solved for, whichever of its totals and matched lines the
 // analysts pool.
-spec fn totals_keep_secrets(before: State, after: State) -> Bool {
+spec fn round_keeps_secrets(before: State, after: State) -> Bool {
   every pool: List<Group> {
     if every shops in pool { is_new_sum(before, after, shops) } { keeps_secrets(pool) }
   }
@@ -254,7 +254,7 @@ spec fn is_new_total(before: State, after: State, shops: Group) -> Bool {
 
 // **Exactness.** An analyst is only given entries for their own subscriptions, and each total is
 // the sum of what that subscription's shops reported. A matched line's sums are of its panel.
-spec fn totals_are_exact(before: State, after: State) -> Bool {
+spec fn lines_are_exact(before: State, after: State) -> Bool {
   every key: (Name, Int) {
     every entry in new_entries(before, after, key) { before.is_exact(key.0, entry) }
   }
