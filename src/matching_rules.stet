@@ -1,7 +1,8 @@
 // What a round's matched lines have to be. Only claims use this, and it shares no code or limit
 // with matching.stet, which works them out.
 import ./secrecy { hides_every_shop, keeps_secrets }
-import ./tally { figure_of, has_reported, Outcome }
+import ./tally { Outcome }
+import ./tally_rules { figure_of, has_reported }
 import ./values { Cents, Group, Shop }
 
 pub spec fn panel_of(group: [Shop], figures: [Cents?], earlier_figures: [Cents?]) -> Group {

@@ -5,8 +5,8 @@ import server/store
 import ./audit { Audit }
 import ./matching
 import ./matching_rules { is_matching_of, used_panels }
-import ./secrecy { hides_every_shop, keeps_secrets }
-import ./tally { figure_of, is_right, Outcome, released, reporters }
+import ./tally { Outcome }
+import ./tally_rules { figure_of, is_tally_of, released }
 import ./values { Cents, Group, Name, Shop }
 
 // A seal has no `==`, so neither has a report, or anything that holds one.
@@ -121,45 +121,4 @@ pub fn add_up_reports(shops: [Shop], reports: [Report?]) -> Int {
   claim result == shops.sum(shop => figure_of(shop, figures_in(reports)))
 
   tally.add_up(shops, revealed(reports))
-}
-
-pub spec fn is_tally_of(outcomes: [Outcome], groups: [Group], figures: [Cents?]) -> Bool {
-  outcomes.size == groups.size
-    and hides_every_shop(released(groups, figures, outcomes))
-    and every i, outcome in outcomes { is_right(outcome, groups, figures, outcomes[..i]) }
-}
-
-// If the same shops report, then whatever their figures are, the same totals are withheld, and the
-// rest have the same counts.
-pub proof fn figures_only_change_the_sums(
-  groups: [Group],
-  figures: [Cents?],
-  outcomes: [Outcome],
-  other_figures: [Cents?],
-  other_outcomes: [Outcome],
-) {
-  require is_tally_of(outcomes, groups, figures), is_tally_of(other_outcomes, groups, other_figures)
-  require every group in groups { reporters(group, figures) == reporters(group, other_figures) }
-  claim every i, outcome in outcomes { count_in(outcome) == count_in(other_outcomes[i]) }
-
-  prove every n in 0..=groups.size {
-    released(groups, figures, outcomes[..n]) == released(groups, other_figures, other_outcomes[..n])
-      and every i in 0..n { count_in(outcomes[i]) == count_in(other_outcomes[i]) }
-  } by {
-    if n > 0 { total_exposes_nobody(groups, figures, outcomes, n - 1) }
-  }
-}
-
-// What an outcome says apart from its sum.
-spec fn count_in(outcome: Outcome) -> Size? {
-  if outcome is :total(_, shops) { shops } else { none }
-}
-
-proof fn total_exposes_nobody(groups: [Group], figures: [Cents?], outcomes: [Outcome], at: Int) {
-  require is_tally_of(outcomes, groups, figures), 0 <= at < groups.size
-  claim outcomes[at] is :withheld
-    or keeps_secrets(released(groups, figures, outcomes[..at]) + [reporters(groups[at], figures)])
-
-  all = released(groups, figures, outcomes)
-  secrecy.any_pool_keeps_secrets(all, released(groups, figures, outcomes[..at + 1]))
 }

@@ -9,11 +9,11 @@ import ./matching_rules { is_matching_of, panel_of, shops_used, size_in, used_pa
 import ./protocol { Request }
 import ./refusal { Refusal }
 import ./reports {
-  add_up_reports, figures_in, have_same_figures, is_tally_of, match_reports, Report, Reports,
-  tally_reports,
+  add_up_reports, figures_in, have_same_figures, match_reports, Report, Reports, tally_reports,
 }
 import ./secrecy { keeps_secrets }
-import ./tally { figure_of, Outcome, released, reporters }
+import ./tally { Outcome }
+import ./tally_rules { figure_of, is_tally_of, released, reporters }
 import ./values { Cents, Group, Kind, max_shops, Name, Round, Shop }
 
 // Grants are permanent, so no one analyst may use them all up.
