@@ -4,7 +4,7 @@ import cores
 import semaphore
 import tasks
 import server/rules
-import ./audit { Audit, Ruling }
+import ./audit { Ruling }
 import ./audit_cache { AuditCache }
 import ./publishing
 import ./refusal { Refusal }
@@ -15,7 +15,7 @@ import ./values { Name }
 pub shared port Turn = semaphore.Semaphore
 
 // An audit of the record as it last was. It may be behind, or of a round that's no longer kept.
-pub shared port Cache = AuditCache { get, set }
+pub shared port Cache = AuditCache
 
 // Returns the subscription's line for the last published round, once its sum is on record.
 pub fn look_up(analyst: Name, name: Name) -> Latest {
@@ -39,21 +39,8 @@ fn release(analyst: Name, name: Name, ruling: Ruling?) -> Latest? {
 
 fn ruling_on(analyst: Name, name: Name) -> Ruling {
   shops = database.state().latest_shops(analyst, name)
-  audit = audit_of_record()
-  cores.compute(() => audit.rule_on(shops)) else fail Refusal.try_later
-}
-
-// Brings the cache up to date, which after a start or a new round means going through every sum.
-fn audit_of_record() -> Frozen<Audit> {
   record = database.state().recorded_sums()
-  cached = Cache.get()
-  audit = cores.compute(() => {
-    is_usable = record.first_items(cached.groups.size) == cached.groups
-    var extended: Audit = if is_usable { copy cached } else { Audit(cached.shop_count) }
-    extended.admit_again(record[extended.groups.size..])
-    Frozen.of(extended)
-  }) else fail Refusal.try_later
-
-  Cache.set(audit)
-  audit
+  Cache.clear_unless_start_of(record)
+  audit = audit_cache.catch_up(Cache, record[Cache.group_count()..])
+  cores.compute(() => audit.rule_on(shops)) else fail Refusal.try_later
 }

@@ -14,7 +14,7 @@ import ./values { Group, Kind, Name, Round }
 pub shared port Turn = semaphore.Semaphore
 
 // An audit of the oldest grants. Grants never change, so it can be behind, but never wrong.
-pub shared port Cache = AuditCache { get, set }
+pub shared port Cache = AuditCache
 
 // Returns the first round that the subscription covers.
 pub fn subscribe(analyst: Name, name: Name, shops: [Name], kind: Kind) -> Round {
@@ -41,7 +41,8 @@ pub fn subscribe(analyst: Name, name: Name, shops: [Name], kind: Kind) -> Round 
 }
 
 fn audit_with(group: Group) -> Frozen<Audit> {
-  granted = audit_of_grants()
+  missing = database.state().granted_groups(skipped: Cache.group_count())
+  granted = audit_cache.catch_up(Cache, missing)
   if granted.groups.has(group) { return granted }
 
   (verdict, audit) = cores.compute(() => {
@@ -54,20 +55,4 @@ fn audit_with(group: Group) -> Frozen<Audit> {
     :admitted => audit
     :exposes(shop) => fail Refusal.exposes(database.state().shop_name(shop))
   }
-}
-
-// Brings the cache up to date, which after a start means going through every grant.
-fn audit_of_grants() -> Frozen<Audit> {
-  cached = Cache.get()
-  missing = database.state().granted_groups(skipped: cached.groups.size)
-  if missing.is_empty() { return cached }
-
-  audit = cores.compute(() => {
-    var extended: Audit = copy cached
-    extended.admit_again(missing)
-    Frozen.of(extended)
-  }) else fail Refusal.try_later
-
-  Cache.set(audit)
-  audit
 }
