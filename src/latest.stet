@@ -2,13 +2,13 @@
 // so it's done on a helper thread, and it doesn't keep a round from being published.
 import cores
 import semaphore
-import tasks
 import server/rules
 import ./audit { Ruling }
 import ./audit_cache { AuditCache }
 import ./publishing
 import ./refusal { Refusal }
 import ./state { database, Latest }
+import ./turns
 import ./values { Name }
 
 // Audits take turns, since each sum that goes on record makes the others in progress useless.
@@ -21,14 +21,12 @@ pub shared port Cache = AuditCache
 pub fn look_up(analyst: Name, name: Name) -> Latest {
   if release(analyst, name, none) is some(line) { return line }
 
-  semaphore.with_permit(Turn, () => {
+  turns.run_in(Turn, () => {
     // This only repeats if a round is published during the audit.
     loop {
       return release(analyst, name, ruling_on(analyst, name)) else continue
     }
-  }) catch tasks.CancelReason(_) {
-    fail Refusal.try_later
-  }
+  })
 }
 
 fn release(analyst: Name, name: Name, ruling: Ruling?) -> Latest? {

@@ -4,10 +4,10 @@
 import cores
 import error
 import semaphore
-import tasks
 import server/rules
 import ./refusal { Refusal }
 import ./state { database, State }
+import ./turns
 import ./values { Round }
 
 // Held from a round's closing until its totals are saved.
@@ -28,5 +28,5 @@ pub fn publish(round: Round, allows_empty: Bool) {
 
 // Runs `work` once no round is being published, and lets none be until it's done.
 pub fn in_turn<T: Owned>(work: fn() -> T fails Refusal | error.Error) -> T {
-  semaphore.with_permit(Turn, () => work()) catch tasks.CancelReason(_) { fail Refusal.try_later }
+  turns.run_in(Turn, work)
 }

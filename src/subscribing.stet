@@ -2,12 +2,12 @@
 // so it's done on a helper thread and outside the store's change, and reports go on meanwhile.
 import cores
 import semaphore
-import tasks
 import server/rules
 import ./audit { Audit }
 import ./audit_cache { AuditCache }
 import ./refusal { Refusal }
 import ./state { database, State }
+import ./turns
 import ./values { Group, Kind, Name, Round }
 
 // Subscribers take turns, since each new grant makes the other audits in progress useless.
@@ -27,7 +27,7 @@ pub fn subscribe(analyst: Name, name: Name, shops: [Name], kind: Kind) -> Round 
   }
 
   group = database.state().group_of(shops)
-  semaphore.with_permit(Turn, () => {
+  turns.run_in(Turn, () => {
     audit = audit_with(group)
     first_round = database.change(
       rules.no_caller(),
@@ -35,9 +35,7 @@ pub fn subscribe(analyst: Name, name: Name, shops: [Name], kind: Kind) -> Round 
     )
     Cache.set(audit)
     first_round
-  }) catch tasks.CancelReason(_) {
-    fail Refusal.try_later
-  }
+  })
 }
 
 fn audit_with(group: Group) -> Frozen<Audit> {
