@@ -25,58 +25,6 @@ import ./subscribing
 import ./talk
 import ./values { max_shops, Name, Round }
 
-// Figures are only ever read to tally a round that has closed, or for a sum that's on record.
-claim never uses reports.tally_reports except [state.Sheet.tally]
-claim never uses reports.match_reports except [state.Sheet.tally]
-claim never uses state.Sheet.tally except [publishing.publish]
-claim never uses reports.add_up_reports except [state.State.release_latest]
-
-// They're only compared to check that a closed round's figures have held still.
-claim never uses reports.have_same_figures except [state.State.is_current]
-claim never uses state.State.is_current except [state.State.publish]
-claim never uses reports.Reports.have_stayed except [state.State.rules]
-
-// Nor can code make up a report, to have it tallied with a shop's and so find the figure.
-claim never uses reports.Reports.put except [state.State.report]
-claim never uses reports.Reports.replace_with except [state.State.publish]
-
-// Each of the broker's own lines is logged from one place.
-claim never uses log.subscriptions_ended except [prepare_data]
-claim never uses log.resumed except [prepare_data]
-claim never uses log.store_failed except [talk.handle_connection]
-
-// These have no other callers, so the claims in talk.stet about who may do what cover them all.
-claim never uses state.State.report except [talk.respond]
-claim never uses state.State.subscribe except [talk.respond]
-claim never uses state.State.unsubscribe except [talk.respond]
-claim never uses state.State.subscription_names except [talk.respond]
-claim never uses state.State.release_latest except [talk.respond]
-claim never uses publishing.publish except [talk.respond]
-claim never uses state.State.close except [publishing.publish]
-claim never uses state.State.publish except [publishing.publish]
-claim never uses state.State.first_bulletin_from except [talk.serve]
-
-// Long work takes turns, so repeating a request can't multiply the memory or threads in use.
-claim before audit.Audit.admit(_, _) inside semaphore.with_permit { true }
-
-// Nobody leaves during a tally, which may be withholding another total for the sake of theirs.
-claim before state.State.unsubscribe(_, _, _) inside publishing.in_turn { true }
-
-// Nor does the record grow during one, since its matched lines wouldn't be audited against that.
-claim before state.State.release_latest(_, _, _, _) inside publishing.in_turn { true }
-
-// That's only called in a change, since on a copy of the state its sum wouldn't stay on record.
-claim never uses state.State.release_latest except [latest.release]
-
-// Only a start ends subscriptions that their analyst didn't ask to end.
-claim never uses state.State.end_subscriptions_except except [prepare_data]
-
-// Only a start enrolls shops, and it gives the whole list of them.
-claim never uses state.State.enroll except [prepare_data]
-
-// Only a start skips rounds, or drops figures before their time.
-claim never uses state.State.resume_at except [prepare_data]
-
 data Options {
   listen: net.Address,  // where clients connect
   tokens: cli.File,     // lines of NAME ROLE TOKEN, where 1 is a shop, 2 an analyst and 3 the team
@@ -169,3 +117,67 @@ fn main() {
     }
   }
 }
+
+// ## Who may read a figure
+//
+// The claims from here on cover the whole program, which they can only do from this file.
+
+// Figures are only ever read to tally a round that has closed, or for a sum that's on record.
+claim never uses reports.tally_reports except [state.Sheet.tally]
+claim never uses reports.match_reports except [state.Sheet.tally]
+claim never uses state.Sheet.tally except [publishing.publish]
+claim never uses reports.add_up_reports except [state.State.release_latest]
+
+// They're only compared to check that a closed round's figures have held still.
+claim never uses reports.have_same_figures except [state.State.is_current]
+claim never uses state.State.is_current except [state.State.publish]
+claim never uses reports.Reports.have_stayed except [state.State.rules]
+
+// Nor can code make up a report, to have it tallied with a shop's and so find the figure.
+claim never uses reports.Reports.put except [state.State.report]
+claim never uses reports.Reports.replace_with except [state.State.publish]
+
+// ## What only a request may do
+
+// These have no other callers, so the claims in talk.stet about who may do what cover them all.
+claim never uses state.State.report except [talk.respond]
+claim never uses state.State.subscribe except [talk.respond]
+claim never uses state.State.unsubscribe except [talk.respond]
+claim never uses state.State.subscription_names except [talk.respond]
+claim never uses latest.release except [talk.respond]
+claim never uses publishing.publish except [talk.respond]
+claim never uses state.State.close except [publishing.publish]
+claim never uses state.State.publish except [publishing.publish]
+claim never uses state.State.first_bulletin_from except [talk.serve]
+
+// `latest.release` calls this in a change. On a copy of the state, its sum wouldn't stay on record.
+claim never uses state.State.release_latest except [latest.release]
+
+// ## What has to wait for its turn
+
+// Long work takes turns, so repeating a request can't multiply the memory or threads in use.
+claim before audit.Audit.admit(_, _) inside semaphore.with_permit { true }
+
+// Nobody leaves during a tally, which may be withholding another total for the sake of theirs.
+claim before state.State.unsubscribe(_, _, _) inside publishing.in_turn { true }
+
+// Nor does the record grow during one, since its matched lines wouldn't be audited against that.
+claim before state.State.release_latest(_, _, _, _) inside publishing.in_turn { true }
+
+// ## What only a start may do
+
+// Only a start ends subscriptions that their analyst didn't ask to end.
+claim never uses state.State.end_subscriptions_except except [prepare_data]
+
+// Only a start enrolls shops, and it gives the whole list of them.
+claim never uses state.State.enroll except [prepare_data]
+
+// Only a start skips rounds, or drops figures before their time.
+claim never uses state.State.resume_at except [prepare_data]
+
+// ## Who may log
+
+// Each of the broker's own lines is logged from one place.
+claim never uses log.subscriptions_ended except [prepare_data]
+claim never uses log.resumed except [prepare_data]
+claim never uses log.store_failed except [talk.handle_connection]
