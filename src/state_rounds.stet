@@ -38,11 +38,9 @@ fn State.reports_by_shop(self, round: Reports) -> List<Report?> {
 
 // Stops the round from taking reports and new subscriptions. It may be closed already.
 pub fn State.close(edit self, round: Round, allows_empty: Bool = false) -> Sheet {
+  // Shops don't lose a round before any of them has reported, unless the team means them to.
   claim succeeds == (round == @round and (allows_empty or old @is_closed or @reports.has_any()))
   claim if fails { identical(self, old self) }
-
-  // Shops don't lose a round before any of them has reported, unless the team means them to.
-  claim if @reports.is_empty() and not allows_empty { @is_closed == old @is_closed }
   claim if succeeds {
     @is_closed and result.round == round and @agrees_with(result)
   }
