@@ -132,6 +132,7 @@ fn respond(
       "OK {state.round} {if state.is_closed { "closed" } else { "open" }}"
     }
     :report(round, cents) => {
+      // allow(slow-guard): it looks up one shop's name in a table in memory, and doesn't scan it.
       database.change(rules.no_caller(), (state, _) => state.report(caller.name, round, cents))
       "OK"
     }
