@@ -6,4 +6,4 @@ script="$(cd "$(dirname "$0")/../test" && pwd)/largest.py"
 folder="$(mktemp -d)"
 trap 'rm -r "$folder"' EXIT
 cd "$folder"
-PROGRAM="$1" PORT="$2" "$script" --random
+PROGRAM="$1" PORT="$2" "$script" --random 499

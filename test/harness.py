@@ -3,9 +3,11 @@
 A script starts in an empty folder, with the program's path in PROGRAM and a free port in PORT.
 """
 import os
+import resource
 import socket
 import subprocess
 import time
+from concurrent.futures import ThreadPoolExecutor
 from contextlib import contextmanager
 
 PORT = int(os.environ["PORT"])
@@ -41,6 +43,15 @@ class Client:
         return self.read()
 
 
+def report_all(round, figures):
+    """Has each of these shops report its figure, on a connection of its own, 50 at a time."""
+    def report(shop):
+        check(Client(shop).ask(f"REPORT {round} {figures[shop]}"), "OK")
+
+    with ThreadPoolExecutor(50) as pool:
+        list(pool.map(report, figures))
+
+
 def command(options=()):
     usual = ["--listen", f"127.0.0.1:{PORT}", "--tokens", "tokens", "--data", "data"]
     return [os.environ["PROGRAM"], *usual, *options]
@@ -62,6 +73,11 @@ def timed(step):
     start = time.monotonic()
     yield
     print(f"{step}: {time.monotonic() - start:.1f} s", flush=True)
+
+
+def peak_megabytes():
+    """The most memory that was used by any broker that has ended."""
+    return resource.getrusage(resource.RUSAGE_CHILDREN).ru_maxrss // 1024
 
 
 def check(actual, expected):

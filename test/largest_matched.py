@@ -5,26 +5,14 @@ About 5% of the shops miss each round. A third round (--rounds 3) is slower, sin
 look back on matched lines. With --random N, there are N groups, each a random half of the shops.
 With --latest, LATEST has to repeat each plain line of the last round, whose record is the longest.
 """
-import argparse
 import random
-import resource
 from collections import Counter
-from concurrent.futures import ThreadPoolExecutor
 
-from harness import Client, broker, check, timed, write_tokens
+from harness import Client, broker, check, peak_megabytes, report_all, timed, write_tokens
+from limits import SHOPS, choose_groups, option_parser
 
-SHOPS = [f"shop-{number:027}" for number in range(10_000)]  # the longest names
 ANALYSTS = [f"analyst{number}" for number in range(10)]
 rng = random.Random(1)
-
-
-def choose_groups(random_count):
-    if random_count:
-        return [sorted(rng.sample(SHOPS, 5_000)) for _ in range(random_count)]
-
-    # Towns of 40, each town without its first two shops, and then every shop.
-    towns = [SHOPS[start:start + 40] for start in range(0, 10_000, 40)]
-    return towns + [town[2:] for town in towns[:249]] + [SHOPS]
 
 
 def subscribe(groups):
@@ -35,12 +23,7 @@ def subscribe(groups):
 
 
 def publish(round, figures):
-    def report(shop):
-        check(Client(shop).ask(f"REPORT {round} {figures[shop]}"), "OK")
-
-    with ThreadPoolExecutor(50) as pool:
-        list(pool.map(report, figures))
-
+    report_all(round, figures)
     with timed(f"publishing round {round}"):
         check(Client("team", timeout=None).ask(f"PUBLISH {round}"), "OK")
 
@@ -79,14 +62,15 @@ def repeat_by_latest(round):
 
 
 def main():
-    parser = argparse.ArgumentParser()
+    parser = option_parser(__doc__)
     parser.add_argument("--rounds", type=int, default=2)
-    parser.add_argument("--random", type=int)
     parser.add_argument("--latest", action="store_true")
     options = parser.parse_args()
 
     write_tokens(SHOPS, ANALYSTS)
-    groups = choose_groups(options.random)
+
+    # A panel is cut in the order of enrollment, which is that of the names.
+    groups = [sorted(group) for group in choose_groups(rng, options.random)]
     with broker():
         subscribe(groups)
 
@@ -98,8 +82,7 @@ def main():
             publish(round, figures)
             kinds = Counter(check_line(line, groups, figures, earlier) for line in lines_of(round))
 
-        megabytes = resource.getrusage(resource.RUSAGE_CHILDREN).ru_maxrss // 1024
-        print(f"{dict(kinds)}, and at most {megabytes} MB", flush=True)
+        print(f"{dict(kinds)}, and at most {peak_megabytes()} MB", flush=True)
         check(sum(kinds.values()), 2 * len(groups))
         assert kinds["panel withheld"] < len(groups) / 20, kinds
         earlier = figures

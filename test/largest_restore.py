@@ -3,26 +3,21 @@
 import os
 import shutil
 import subprocess
-from concurrent.futures import ThreadPoolExecutor
 
-from harness import Client, broker, check, command, timed, write_tokens
+import limits
+from harness import Client, broker, check, command, report_all, timed, write_tokens
 
-*SHOPS, NEW_NAME = [f"shop-{number:027}" for number in range(10_000)]  # the longest names
-
-
-def report_all(round, shops):
-    with ThreadPoolExecutor(50) as pool:
-        replies = pool.map(lambda shop: Client(shop).ask(f"REPORT {round} {10**12}"), shops)
-        check(set(replies), {"OK"})
+*SHOPS, NEW_NAME = limits.SHOPS
+FIGURES = dict.fromkeys(SHOPS, 10**12)
 
 
 def main():
     write_tokens(SHOPS, ["ann"])
     with broker():
         check(Client("ann").ask(f"MATCH all {' '.join(SHOPS)}"), "OK 1")
-        report_all(1, SHOPS)
+        report_all(1, FIGURES)
         check(Client("team").ask("PUBLISH 1"), "OK")
-        report_all(2, SHOPS)
+        report_all(2, FIGURES)
 
     shutil.copytree("data", "backup")
     with broker():

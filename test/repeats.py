@@ -6,7 +6,7 @@ It compares processor time, which a slow or busy machine changes for both runs a
 import random
 import resource
 
-from harness import Client, broker, check, write_tokens
+from harness import Client, broker, check, report_all, write_tokens
 
 SHOPS = [f"shop{number}" for number in range(400)]
 ANALYSTS = ["ann", "bob"]
@@ -21,8 +21,7 @@ def processor_time():
 
 def time_to_publish(round, copies):
     with broker():
-        for shop in SHOPS:
-            check(Client(shop).ask(f"REPORT {round} 100"), "OK")
+        report_all(round, dict.fromkeys(SHOPS, 100))
 
     start = processor_time()
     with broker():

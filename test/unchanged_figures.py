@@ -4,18 +4,15 @@
 The store logs how many rows a change edited, but only if that's more than a scene has time for.
 """
 import shutil
-from concurrent.futures import ThreadPoolExecutor
 
-from harness import Client, broker, check, write_tokens
-
-SHOPS = [f"shop{number}" for number in range(10_000)]
+from harness import Client, broker, check, report_all, write_tokens
+from limits import SHOPS
 
 
 def counts_logged(figures):
-    with open("log", "w") as log, broker(log), ThreadPoolExecutor(50) as pool:
+    with open("log", "w") as log, broker(log):
         for round, cents in enumerate(figures, start=1):
-            replies = pool.map(lambda shop: Client(shop).ask(f"REPORT {round} {cents}"), SHOPS)
-            check(set(replies), {"OK"})
+            report_all(round, dict.fromkeys(SHOPS, cents))
             check(Client("team").ask(f"PUBLISH {round}"), "OK")
 
     shutil.rmtree("data")
