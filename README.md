@@ -227,6 +227,6 @@ Signing in, parsing requests, wording replies and totals, streaming and replayin
 - The whole broker is compared with a plain model on every kind of request, from every role, while shops and analysts join and leave, crashes leave rounds closed, and starts resume. The audit, the tally and the matched lines are compared with one too.
 - With figures whose sums show which shops are in them, nothing that an analyst is sent over eight rounds, with or without `LATEST`, gives a figure away. Nor does all that's sent before and after eight restores with `--resume-at`.
 - Two runs with different figures and the same totals have to send every member the same bytes, and log the same lines. The logs are also compared after a disk fault and after a torn write.
-- test/largest.py runs the built broker at its limits, and slow/random_groups.sh does so with random groups. test/largest_matched.py does so with matched groups, and slow/matched_rounds.sh gives the times in the table above. test/largest_latest.py does so with `LATEST`, and test/largest_restore.py with a restore and a renamed shop.
+- test/largest.py runs the built broker at its limits, and slow/largest.sh does so with random groups. test/largest_matched.py does so with matched groups, and slow/largest.sh gives the times in the table above. test/largest_latest.py does so with `LATEST`, and test/largest_restore.py with a restore and a renamed shop.
 - test/unchanged_figures.py checks that the row counts that the store logs don't show whether figures changed.
 - test/crowding.py has one member take every connection that they can, and test/repeats.py sends a `PUBLISH` eight times at once.
