@@ -96,6 +96,8 @@ pub proof fn asking_again_gives_the_same_line(
   claim later_line == line
 
   same_figures_add_up_alike(group, figures, later_figures)
+
+  // A total stays on record, so it's given again. A withheld sum can't have gone on record since.
   an_added_sum_was_safe(first, later, reporters(group, figures))
 }
 
